@@ -1,0 +1,110 @@
+// Which legs a passenger may take, and so what counts as a route.
+import ../airport/links { Leg }
+import ../airport/stops { Stop }
+import ./trip { Standing, Trip }
+
+pub type Goal = flight | transfer_desk
+
+pub fn Goal.is_reached(self, trip: Trip, standing: Standing) -> Bool {
+  match self {
+    :flight => standing.place == trip.onward.plane
+    :transfer_desk => standing.place.is_transfer_desk()
+  }
+}
+
+// Whether the staff at a stop would serve her.
+fn admits(stop: Stop, trip: Trip, standing: Standing) -> Bool {
+  match stop {
+    :plane_door | :arrivals_passport | :transfer_passport => true
+    :exit_passport | :transfer_security | :main_security | :west_security => {
+      standing.has_pass and standing.bag != :in_hand
+    }
+    :reclaim => standing.bag == :on_belt
+    :customs => standing.bag != :on_belt
+    :kiosk | :transfer_desk => not standing.has_pass
+    :bag_drop => standing.bag == :in_hand and standing.has_pass
+    :bag_recheck => standing.bag == :in_hand and trip.bags == :tagged_through
+    :gate => standing.has_pass and standing.bag == :settled
+  }
+}
+
+pub fn may_take(trip: Trip, standing: Standing, leg: Leg) -> Bool {
+  if leg.start() != standing.place or leg.is_wrong_way() { return false }
+
+  match leg.link.way {
+    :stairs => not trip.walking.avoids_stairs
+    :queue(stop) => admits(stop, trip, standing)
+    :walk(_) | :lift | :shuttle | :exit_doors => true
+  }
+}
+
+pub fn after(standing: Standing, leg: Leg) -> Standing {
+  var next = Standing { ..standing, place: leg.end() }
+  if leg.is_for(:get_pass) { next.has_pass = true }
+  if leg.is_for(:collect_bag) { next.bag = :in_hand }
+  if leg.is_for(:drop_bag) { next.bag = :settled }
+  next
+}
+
+pub spec fn is_route(trip: Trip, start: Standing, legs: [Leg], goal: Goal) -> Bool {
+  first = legs.first() else return goal.is_reached(trip, start)
+  may_take(trip, start, first) and is_route(trip, after(start, first), legs[1..], goal)
+}
+
+// What a route is like for the person who follows it, said without `may_take`.
+pub proof fn routes_are_walkable(trip: Trip, start: Standing, legs: [Leg], goal: Goal) {
+  require is_route(trip, start, legs, goal)
+
+  // It begins where she is, and has no gaps.
+  claim if legs.size > 0 { legs[0].start() == start.place }
+  claim every i in 1..legs.size { legs[i].start() == legs[i - 1].end() }
+
+  // It never goes backward through a checkpoint, or through any other wall between zones.
+  claim every leg in legs {
+    if leg.link.way is :queue(_) | :exit_doors { not leg.is_backward }
+  }
+
+  claim every leg in legs {
+    if leg.link.from.zone != leg.link.to.zone { not leg.is_backward }
+  }
+
+  // If she can't use stairs, it has none, and only changes floor by lift.
+  claim if trip.walking.avoids_stairs {
+    every leg in legs {
+      leg.link.way != :stairs and (leg.start().floor == leg.end().floor or leg.link.way == :lift)
+    }
+  }
+
+  if legs.first() is some(first) {
+    routes_are_walkable(trip, after(start, first), legs[1..], goal)
+  }
+}
+
+// A route to her flight leaves out no stop that she needs.
+pub proof fn routes_skip_nothing(trip: Trip, start: Standing, legs: [Leg]) {
+  require is_route(trip, start, legs, :flight) and start.place != trip.onward.plane
+  claim if start.place.zone.is_abroad != trip.onward.goes_abroad() {
+    any leg in legs { leg.is_for(:passport) }
+  }
+
+  claim if not start.place.zone.is_screened {
+    any leg in legs { leg.is_for(:security) }
+  }
+
+  claim if not start.has_pass {
+    any leg in legs { leg.is_for(:get_pass) }
+  }
+
+  claim if start.bag == :on_belt {
+    any leg in legs { leg.is_for(:collect_bag) }
+  }
+
+  claim if start.bag != :settled {
+    any leg in legs { leg.is_for(:drop_bag) }
+  }
+
+  claim any leg in legs { leg.is_for(:board) }
+
+  next = after(start, legs[0])
+  if next.place != trip.onward.plane { routes_skip_nothing(trip, next, legs[1..]) }
+}
