@@ -1,0 +1,127 @@
+// Finds the route that can be begun latest, from everywhere in the airport at once. It works back
+// from the goal, putting one leg in front of the routes found so far, until none can be improved.
+import ../airport/links { Leg }
+import ../airport/stops { Queues }
+import ./deadlines { lead, lead_before, minutes }
+import ./moves { Move, all_standings, allowed_moves }
+import ./routes { Goal, after, is_route }
+import ./trip { Standing, Trip }
+
+pub data Route { legs: List<Leg> = [], lead: Int = 0, minutes: Int = 0 }
+
+pub data Search { trip: Trip, goal: Goal, queues: Queues }
+
+pub type BestRoutes { pub readonly search: Search, found: Map<Standing, Route> }
+  claim @search.is_sound(@found) and @search.has_goals(@found)
+  claim every move: Move {
+    if move.is_allowed(@search.trip) { @search.is_no_help(@found, move) }
+  }
+
+spec fn Search.is_valid(self, start: Standing, route: Route) -> Bool {
+  is_route(@trip, start, route.legs, @goal)
+    and route.lead == lead(route.legs, @trip.walking.pace, @queues)
+}
+
+spec fn Search.is_sound(self, found: Map<Standing, Route>) -> Bool {
+  every start, route in found { @is_valid(start, route) }
+}
+
+spec fn Search.has_goals(self, found: Map<Standing, Route>) -> Bool {
+  every standing: Standing {
+    if @goal.is_reached(@trip, standing) { found.get(standing) is some(route) and route.lead <= 0 }
+  }
+}
+
+spec fn Search.is_no_help(self, found: Map<Standing, Route>, move: Move) -> Bool {
+  rest = found.get(after(move.standing, move.leg)) else return true
+  known = found.get(move.standing) else return false
+  known.lead <= lead([move.leg] + rest.legs, @trip.walking.pace, @queues)
+}
+
+fn Search.empty_routes(self) -> Map<Standing, Route> {
+  claim @is_sound(result) and @has_goals(result)
+
+  var found = Map<Standing, Route>()
+  standings = all_standings()
+  for at, standing in standings {
+    invariant every goal, route in found { @goal.is_reached(@trip, goal) and route == Route {} }
+    invariant every seen in standings[..at] {
+      if @goal.is_reached(@trip, seen) { found.has(seen) }
+    }
+
+    if @goal.is_reached(@trip, standing) { found[standing] = Route {} }
+  }
+
+  found
+}
+
+// The route that begins with this move, if it beats the best one known. When bag drop sets the lead
+// of both, the quicker one wins, which leaves her more time at the gate.
+fn Search.improvement(self, found: Map<Standing, Route>, move: Move) -> Route? {
+  proved require @is_sound(found) and move.is_allowed(@trip)
+  claim if result is some(route) {
+    @is_valid(move.standing, route)
+  } else {
+    @is_no_help(found, move)
+  }
+
+  rest = try found.get(after(move.standing, move.leg))
+  new_lead = lead_before(move.leg, rest.lead, @trip.walking.pace, @queues)
+  total = rest.minutes + minutes(move.leg, @trip.walking.pace, @queues)
+  if found.get(move.standing) is some(known) and (known.lead, known.minutes) <= (new_lead, total) {
+    return none
+  }
+
+  Route { legs: [move.leg] + rest.legs, lead: new_lead, minutes: total }
+}
+
+pub fn Search.run(self) -> BestRoutes {
+  claim result.search == self
+
+  allowed = allowed_moves(@trip)
+  var found = @empty_routes()
+  loop {
+    invariant @is_sound(found) and @has_goals(found)
+
+    var has_improved = false
+    for at, move in allowed {
+      invariant @is_sound(found) and @has_goals(found)
+      invariant has_improved or every tried in allowed[..at] { @is_no_help(found, tried) }
+
+      found[move.standing] = @improvement(found, move) else continue
+      has_improved = true
+    }
+
+    if not has_improved { return BestRoutes { search: self, found } }
+  }
+}
+
+proof fn BestRoutes.beats(self, start: Standing, legs: [Leg]) {
+  require is_route(@search.trip, start, legs, @search.goal)
+  claim @found.get(start) is some(best)
+    and best.lead <= lead(legs, @search.trip.walking.pace, @search.queues)
+
+  if legs.first() is some(leg) {
+    @beats(after(start, leg), legs[1..])
+    prove @search.is_no_help(@found, Move { standing: start, leg })
+  }
+}
+
+pub fn BestRoutes.from(self, start: Standing) -> Route? {
+  spec pace = @search.trip.walking.pace
+  claim if result is some(best) {
+    is_route(@search.trip, start, best.legs, @search.goal)
+      and best.lead == lead(best.legs, pace, @search.queues)
+  }
+
+  // If there's any route then one is found, and no other could be begun later.
+  claim every legs: List<Leg> {
+    if is_route(@search.trip, start, legs, @search.goal) {
+      result is some(best) and best.lead <= lead(legs, pace, @search.queues)
+    }
+  } by {
+    @beats(start, legs)
+  }
+
+  @found.get(start)
+}
