@@ -37,8 +37,9 @@ pub table Link          | from: Place         | to: Place           | way: Way {
   west_shops            | :west_concourse     | :domestic_desk      | :walk(140)
   market_shops          | :domestic_desk      | :market_square      | :walk(140)
   arcade                | :market_square      | :clock_court        | :walk(200)
-  exit_stairs           | :clock_court        | :domestic_exit      | :stairs
-  exit_lift             | :clock_court        | :domestic_exit      | :lift
+  exit_stairs           | :clock_court        | :exit_corridor      | :stairs
+  exit_lift             | :clock_court        | :exit_corridor      | :lift
+  exit_corridor         | :exit_corridor      | :domestic_exit      | :walk(180)
   domestic_counter      | :domestic_desk      | :domestic_desk      | :queue(:transfer_desk)
   exit_passport         | :clock_court        | :east_concourse     | :queue(:exit_passport)
   exit_doors            | :domestic_exit      | :reclaim_west       | :exit_doors

@@ -41,6 +41,7 @@ pub table Place      | label: Str                         | zone: Zone     | flo
   domestic_desk      | "Transfer desk 3"                  | :domestic      | :upper
   market_square      | "Market Square"                    | :domestic      | :upper
   clock_court        | "Clock Court"                      | :domestic      | :upper
+  exit_corridor      | "the exit corridor"                | :domestic      | :lower
   domestic_exit      | "the domestic exit"                | :domestic      | :lower
 
   reclaim_east       | "the east end of the Baggage Hall" | :baggage_hall  | :lower

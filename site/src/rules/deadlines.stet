@@ -5,7 +5,7 @@ import ../airport/stops { Queues }
 import ./trip { Pace }
 
 // These count back from departure. The closing minute itself is still in time.
-pub const bag_drop_closes = 30
+pub const bag_drop_closes = 35
 pub const gate_closes = 15
 
 // Waiting for a lift or the shuttle is a queue too, so each has three listed times.
@@ -46,7 +46,7 @@ pub proof fn listed_times_are_in_order(leg: Leg, pace: Pace) {
 pub spec fn meets_deadlines(legs: [Leg], taken: [u16], left: Int) -> Bool {
   taken.size == legs.size and every i, leg in legs {
     left_after = left - taken[..i + 1].sum(it => Int(it))
-    (not leg.is_for(:drop_bag) or left_after >= 30) and (not leg.is_for(:board) or left_after >= 15)
+    (not leg.is_for(:drop_bag) or left_after >= 35) and (not leg.is_for(:board) or left_after >= 15)
   }
 }
 
@@ -92,6 +92,6 @@ expect minutes(Leg { link: :gallery }, :steady, :usual) == 1
 expect minutes(Leg { link: :pier_e }, :steady, :usual) == 4
 expect minutes(Leg { link: :pier_e }, :slow, :usual) == 6
 expect minutes(Leg { link: :hall_lift }, :brisk, :longest) == 5
-expect lead_before(Leg { link: :bag_drop }, 29, :steady, :usual) == 34
-expect lead_before(Leg { link: :bag_drop }, 31, :steady, :usual) == 35
+expect lead_before(Leg { link: :bag_drop }, 34, :steady, :usual) == 39
+expect lead_before(Leg { link: :bag_drop }, 36, :steady, :usual) == 40
 expect lead_before(Leg { link: :board_a6 }, 0, :steady, :longest) == 15

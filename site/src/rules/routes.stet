@@ -108,3 +108,10 @@ pub proof fn routes_skip_nothing(trip: Trip, start: Standing, legs: [Leg]) {
   next = after(start, legs[0])
   if next.place != trip.onward.plane { routes_skip_nothing(trip, next, legs[1..]) }
 }
+
+pub proof fn ends_by_boarding(trip: Trip, start: Standing, legs: [Leg]) {
+  require is_route(trip, start, legs, :flight) and start.place != trip.onward.plane
+  claim legs.size > 0 and legs[legs.size - 1].is_for(:board)
+
+  if legs.size > 1 { ends_by_boarding(trip, after(start, legs[0]), legs[1..]) }
+}

@@ -1,0 +1,35 @@
+// Times of day. A journey counts minutes from landing, so that midnight matters only here.
+
+const minutes_a_day = 24 * 60
+
+// Minutes since midnight.
+pub type ClockTime = Int where 0 <= it < minutes_a_day
+
+// Shows the time that many minutes after landing, as in "14:05".
+pub fn show(lands_at: ClockTime, minute: Int) -> Text {
+  of_day = (lands_at + minute).floor_mod(minutes_a_day)
+  "{(of_day / 60).zero_pad(2)}:{(of_day % 60).zero_pad(2)}"
+}
+
+pub fn parse(text: Str) -> ClockTime? {
+  (hour_text, some(minute_text)) = text.cut(':') else return none
+  (hour, minute) = (try hour_text.parse_digits(10), try minute_text.parse_digits(10))
+  if hour < 24 and minute < 60 { ClockTime.of(hour * 60 + minute) } else { none }
+}
+
+// A clock doesn't say which day it is, so this takes the nearer one. The result is negative for a
+// time before landing.
+pub fn since_landing(lands_at: ClockTime, time: ClockTime) -> Int {
+  claim (lands_at + result).floor_mod(minutes_a_day) == time and -720 <= result < 720
+
+  half_day = minutes_a_day / 2
+  (time - lands_at + half_day).floor_mod(minutes_a_day) - half_day
+}
+
+expect show(14 * 60 + 5, 70) == "15:15"
+expect show(23 * 60 + 30, 35) == "00:05"
+expect show(5, -10) == "23:55"
+expect parse("09:07") == 547
+expect parse(each("", "9", "24:00", "12:60", "-1:30", "12:3x")) is none
+expect since_landing(23 * 60 + 30, 5) == 35
+expect since_landing(5, 23 * 60 + 59) == -6

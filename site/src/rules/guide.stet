@@ -1,0 +1,142 @@
+// Chooses a route for a passenger, and says how her connection stands.
+import ../airport/links { Leg }
+import ../airport/stops { Queues }
+import ./deadlines { lead, lead_decides, works }
+import ./routes { ends_by_boarding, is_route }
+import ./search { BestRoutes, Route, Search }
+import ./trip { Standing, Trip }
+
+// In turn, these work with the longest queues, the usual ones, only the shortest, and not at all.
+pub type Verdict = comfortable | tight | unlikely | missed
+
+// The minutes before departure that she needs, for each length of queue.
+pub data Needs { longest: Int, usual: Int, shortest: Int }
+
+pub fn Needs.verdict(self, left: Int) -> Verdict {
+  if left >= @longest { return :comfortable }
+  if left >= @usual { return :tight }
+  if left >= @shortest { :unlikely } else { :missed }
+}
+
+pub data Advice {
+  verdict: Verdict,
+  // The way that she's sent, which leads to a transfer desk if the connection is missed.
+  legs: List<Leg>,
+  // The best way to her flight, even if it's too slow, to show how it meets each deadline.
+  flight_legs: List<Leg>,
+}
+
+// Searching is the slow part, and doesn't depend on the time, so it's done once for a trip.
+pub type Guide {
+  pub readonly trip: Trip,
+  longest: BestRoutes,
+  usual: BestRoutes,
+  shortest: BestRoutes,
+  to_desk: BestRoutes,
+}
+  claim @longest.search == Search { trip: @trip, goal: :flight, queues: :longest }
+  claim @usual.search == Search { trip: @trip, goal: :flight, queues: :usual }
+  claim @shortest.search == Search { trip: @trip, goal: :flight, queues: :shortest }
+  claim @to_desk.search == Search { trip: @trip, goal: :transfer_desk, queues: :longest }
+
+pub fn Guide.new(trip: Trip) -> Guide {
+  claim result.trip == trip
+
+  Guide {
+    trip,
+    longest: Search { trip, goal: :flight, queues: :longest }.run(),
+    usual: Search { trip, goal: :flight, queues: :usual }.run(),
+    shortest: Search { trip, goal: :flight, queues: :shortest }.run(),
+    to_desk: Search { trip, goal: :transfer_desk, queues: :longest }.run(),
+  }
+}
+
+fn stranded() -> never { panic("the only dead end is a departing plane") }
+
+fn Guide.route(self, standing: Standing, queues: Queues) -> Route {
+  spec pace = @trip.walking.pace
+  claim is_route(@trip, standing, result.legs, :flight)
+  claim result.lead == lead(result.legs, pace, queues)
+  claim every legs: List<Leg> {
+    if is_route(@trip, standing, legs, :flight) { result.lead <= lead(legs, pace, queues) }
+  }
+
+  found = match queues {
+    :longest => @longest.from(standing)
+    :usual => @usual.from(standing)
+    :shortest => @shortest.from(standing)
+  }
+
+  found else stranded()
+}
+
+pub fn Guide.way_to_desk(self, standing: Standing) -> List<Leg> {
+  claim is_route(@trip, standing, result, :transfer_desk)
+
+  (@to_desk.from(standing) else stranded()).legs
+}
+
+pub fn Guide.needs(self, standing: Standing) -> Needs {
+  Needs {
+    longest: @route(standing, :longest).lead,
+    usual: @route(standing, :usual).lead,
+    shortest: @route(standing, :shortest).lead,
+  }
+}
+
+// The route is the best one for the longest queues that she can afford.
+table queues_to_plan_for(verdict: Verdict) -> Queues {
+  :comfortable         => :longest
+  :tight               => :usual
+  :unlikely or :missed => :shortest
+}
+
+spec fn no_route_works(trip: Trip, standing: Standing, queues: Queues, left: Int) -> Bool {
+  every legs: List<Leg> {
+    if is_route(trip, standing, legs, :flight) { not works(legs, trip.walking.pace, queues, left) }
+  }
+}
+
+// `left` is the minutes until her onward flight departs.
+pub fn Guide.advise(self, standing: Standing, left: Int) -> Advice {
+  require standing.place != @trip.onward.plane
+  spec pace = @trip.walking.pace
+  claim is_route(@trip, standing, result.flight_legs, :flight)
+  claim if result.verdict == :missed {
+    is_route(@trip, standing, result.legs, :transfer_desk)
+  } else {
+    result.legs == result.flight_legs
+  }
+
+  // The verdict is never too hopeful.
+  claim if result.verdict == :comfortable { works(result.legs, pace, :longest, left) }
+  claim if result.verdict == :tight { works(result.legs, pace, :usual, left) }
+  claim if result.verdict == :unlikely { works(result.legs, pace, :shortest, left) }
+
+  // Nor is it too gloomy. Above all, she isn't told to give up on a flight that she could catch.
+  claim if result.verdict != :comfortable { no_route_works(@trip, standing, :longest, left) }
+  claim if result.verdict is :unlikely | :missed { no_route_works(@trip, standing, :usual, left) }
+  claim if result.verdict == :missed { no_route_works(@trip, standing, :shortest, left) }
+
+  proof leads_decide(@trip, standing, :longest, left)
+  proof leads_decide(@trip, standing, :usual, left)
+  proof leads_decide(@trip, standing, :shortest, left)
+  verdict = @needs(standing).verdict(left)
+  flight_legs = @route(standing, queues_to_plan_for(verdict)).legs
+  legs = if verdict == :missed { @way_to_desk(standing) } else { flight_legs }
+  Advice { verdict, legs, flight_legs }
+}
+
+proof fn leads_decide(trip: Trip, standing: Standing, queues: Queues, left: Int) {
+  require standing.place != trip.onward.plane
+
+  spec pace = trip.walking.pace
+  claim every legs: List<Leg> {
+    if is_route(trip, standing, legs, :flight) {
+      works(legs, pace, queues, left) == (lead(legs, pace, queues) <= left)
+    }
+  } by {
+    ends_by_boarding(trip, standing, legs)
+    lead_decides(legs, pace, queues, left)
+  }
+}
