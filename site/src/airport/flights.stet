@@ -2,17 +2,17 @@
 import ./places { Place }
 
 // Nordhavn's security is accepted at Halcyon, so its planes park among the departures.
-pub table Inbound | city: Str   | code: Str | plane: Place {
-  inverlay        | "Inverlay"  | "IVY"     | :plane_b3
-  nordhavn        | "Nordhavn"  | "NDH"     | :plane_c3
-  san_telmo       | "San Telmo" | "STO"     | :plane_e7
+pub table Inbound | city: Str   | plane: Place {
+  inverlay        | "Inverlay"  | :plane_b3
+  nordhavn        | "Nordhavn"  | :plane_c3
+  san_telmo       | "San Telmo" | :plane_e7
 }
 
-pub table Onward | city: Str     | code: Str | gate: Str | plane: Place {
-  kirkholm       | "Kirkholm"    | "KHM"     | "A6"      | :plane_a6
-  port_ellery    | "Port Ellery" | "PEY"     | "B14"     | :plane_b14
-  valmont        | "Valmont"     | "VMT"     | "C15"     | :plane_c15
-  marakai        | "Marakai"     | "MKI"     | "D4"      | :plane_d4
+pub table Onward | city: Str     | gate: Str | plane: Place {
+  kirkholm       | "Kirkholm"    | "A6"      | :plane_a6
+  port_ellery    | "Port Ellery" | "B14"     | :plane_b14
+  valmont        | "Valmont"     | "C15"     | :plane_c15
+  marakai        | "Marakai"     | "D4"      | :plane_d4
 }
 
 pub fn Inbound.is_from_abroad(self) -> Bool { @plane.zone.is_abroad }

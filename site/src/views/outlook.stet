@@ -1,0 +1,30 @@
+// The answer to the page's question, and the margin behind it.
+import ../airport/stops { Queues }
+import ../rules/guide { Advice }
+import ../rules/stages { margin }
+import ../state
+import ../words/verdicts
+
+pub view Outlook(advice: Advice) {
+  // The second figure is the one that settles the verdict, if the usual queues don't.
+  live extreme: Queues = if advice.verdict is :comfortable | :tight { :longest } else { :shortest }
+
+  <section class="outlook panel {advice.verdict.name}" aria-label="Outlook">
+    <div class="answer" role="status">
+      <p class="eyebrow">"As of {state.progress.time(state.progress.now())}"</p>
+      <h2>{verdicts.headline(advice.verdict)}</h2>
+      <p>{verdicts.meaning(advice.verdict)}</p>
+    </div>
+    <dl>
+      for queues in [Queues.usual, @extreme] {
+        spare = margin(advice.flight_legs, state.pace, queues, state.progress.left()) else continue
+        <div>
+          <dt>{verdicts.queues(queues)}</dt>
+          <dd class={if spare < 0 { "missed" } else { "comfortable" }}>
+            <b>"{spare.abs()}"</b> " min {verdicts.spare_or_late(spare)}"
+          </dd>
+        </div>
+      }
+    </dl>
+  </section>
+}

@@ -1,0 +1,131 @@
+// The questions that are asked before she sets off.
+import icons { Icon }
+import ../airport/flights { Inbound, Onward }
+import ../rules/clock
+import ../rules/guide { Verdict }
+import ../rules/journey { longest_layover, shortest_layover }
+import ../rules/trip { BagTag, Walking }
+import ../state
+import ./choice { Choice, Question }
+import ./time_slider { Thresholds, TimeSlider }
+import ./walking { WalkingQuestion }
+
+table origin_hint(flight: Inbound) -> Str {
+  :inverlay  => "Domestic"
+  :nordhavn  => "Abroad, trusted security"
+  :san_telmo => "Abroad, needs rescreening"
+}
+
+table bag_answer(tag: BagTag) -> (Str, Str) {
+  :tagged_through => ("All the way", "To my last stop")
+  :tagged_here    => ("Only Halcyon", "The tag says HCY")
+  :no_bags        => ("No bags", "Hand luggage only")
+}
+
+pub view Questions() {
+  <form class="panel" aria-label="Your connection">
+    <Flights/>
+    <Belongings/>
+    <WalkingQuestion
+      walking={state.trip.walking}
+      on.answer={state.answer(it => it.trip.walking = value)}
+    />
+    <Schedule/>
+  </form>
+}
+
+view Flights() {
+  <Question title="Where did you come from?">
+    for flight in Inbound.all {
+      <Choice
+        group="inbound"
+        label={flight.city}
+        hint={origin_hint(flight)}
+        is_chosen={state.trip.inbound == flight}
+        on.choose={state.answer(it => it.trip.inbound = flight)}
+      />
+    }
+  </Question>
+  <Question title="Where are you flying next?">
+    for flight in Onward.all {
+      <Choice
+        group="onward"
+        label={flight.city}
+        hint={if flight.goes_abroad() { "Abroad" } else { "Domestic" }}
+        is_chosen={state.trip.onward == flight}
+        on.choose={state.answer(it => it.trip.onward = flight)}
+      />
+    }
+  </Question>
+}
+
+view Belongings() {
+  <Question title="Where are your bags tagged to?">
+    for tag in [BagTag.tagged_through, BagTag.tagged_here, BagTag.no_bags] {
+      (label, hint) = bag_answer(tag)
+      <Choice
+        group="bags"
+        label={label}
+        hint={hint}
+        is_chosen={state.trip.bags == tag}
+        on.choose={state.answer(it => it.trip.bags = tag)}
+      />
+    }
+  </Question>
+  <Question title="Do you have your next boarding pass?">
+    <Choice
+      group="pass"
+      label="I have it"
+      icon={icons.ticket_check}
+      is_chosen={state.trip.has_pass}
+      on.choose={state.answer(it => it.trip.has_pass = true)}
+    />
+    <Choice
+      group="pass"
+      label="Not yet"
+      icon={icons.ticket_x}
+      is_chosen={not state.trip.has_pass}
+      on.choose={state.answer(it => it.trip.has_pass = false)}
+    />
+  </Question>
+}
+
+view Schedule() {
+  live layover = state.progress.answers.layover
+  live needs = state.planner.needs(state.trip.on_landing())
+  live track = List.filled_by(
+    longest_layover - shortest_layover + 1,
+    i => @needs.verdict(shortest_layover + i),
+  )
+  live limits: List<(Verdict, Text)> = [
+    (:unlikely, "from {@needs.shortest} min"),
+    (:tight, "from {@needs.usual} min"),
+    (:comfortable, "from {@needs.longest} min"),
+  ]
+
+  // A half-typed time stays in the field, and the last whole one stays in force.
+  var landing = state.progress.time(0)
+
+  fn save_landing() {
+    lands_at = clock.parse(@landing) else return
+    state.answer(it => it.lands_at = lands_at)
+  }
+
+  <div class="schedule">
+    <div class="times">
+      <label>
+        "Landed at" <input type="time" required value={edit @landing} on.input={save_landing()}/>
+      </label>
+      <p><b>"{@layover} min"</b> " between flights"</p>
+    </div>
+    <TimeSlider
+      label="Minutes between flights"
+      first={shortest_layover}
+      track={@track}
+      chosen={@layover}
+      spoken="{@layover} minutes"
+      on.slide={state.answer(it => it.layover = value)}
+    />
+    <Thresholds limits={@limits}/>
+  </div>
+}

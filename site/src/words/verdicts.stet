@@ -1,0 +1,34 @@
+// How the page words a verdict and a margin.
+import ../airport/stops { Queues }
+import ../rules/guide { Verdict }
+
+pub table title(verdict: Verdict) -> Str {
+  :comfortable => "Comfortable"
+  :tight       => "Tight"
+  :unlikely    => "Unlikely"
+  :missed      => "Missed"
+}
+
+pub table headline(verdict: Verdict) -> Str {
+  :comfortable => "Yes, it's comfortable."
+  :tight       => "Probably, but it's tight."
+  :unlikely    => "It's unlikely, but not over."
+  :missed      => "No. You'll need to rebook."
+}
+
+pub table meaning(verdict: Verdict) -> Str {
+  :comfortable => "You make it even if every queue is at its longest listed time."
+  :tight       => "You make it with the usual queues, but not with the longest."
+  :unlikely    => "You make it only if the queues are shorter than usual."
+  :missed      => "At your pace no route is in time, even with the shortest queues."
+}
+
+pub table queues(length: Queues) -> Str {
+  :shortest => "Shortest queues"
+  :usual    => "Usual queues"
+  :longest  => "Longest queues"
+}
+
+pub fn spare_or_late(spare: Int) -> Str {
+  if spare < 0 { "late" } else { "spare" }
+}
