@@ -1,4 +1,5 @@
 import ./state
+import ./views/itinerary { Itinerary }
 import ./views/masthead { Masthead }
 import ./views/outlook { Outlook }
 import ./views/questions { Questions }
@@ -8,7 +9,10 @@ view Page() {
   <main>
     <div class="controls"><Questions/></div>
     <div class="results">
-      if state.advice is some(advice) { <Outlook advice={advice}/> }
+      if state.advice is some(advice) {
+        <Outlook advice={advice}/>
+        <Itinerary advice={advice}/>
+      }
     </div>
   </main>
 }
