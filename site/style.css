@@ -13,7 +13,7 @@
   --surface: light-dark(#fff, #151e2e);
 }
 
-body { background: var(--ground) }
+html, body { background: var(--ground) }
 
 /* A verdict has a bright tone for fills, and a deeper one that can be read on a surface. */
 .comfortable { --tone: #3ecf8e; --tone-text: light-dark(#09734a, #5fe0a6) }

@@ -1,3 +1,4 @@
+import ./map/route_map { RouteMap }
 import ./state
 import ./views/itinerary { Itinerary }
 import ./views/masthead { Masthead }
@@ -11,6 +12,7 @@ view Page() {
     <div class="results">
       if state.advice is some(advice) {
         <Outlook advice={advice}/>
+        <RouteMap/>
         <Itinerary advice={advice}/>
       }
     </div>

@@ -21,7 +21,7 @@ label:hover { border-color: var(--muted-foreground) }
 label:has(:checked) { border-color: var(--night); background: var(--sign); color: var(--night) }
 label:has(:focus-visible) { outline: 2px solid var(--ring); outline-offset: 2px }
 strong { display: flex; align-items: center; justify-content: center; gap: 0.3rem; font-size: 0.85rem }
-span { font-size: 0.73rem; font-weight: 400; opacity: 0.8 }
+span { justify-self: center; font-size: 0.73rem; font-weight: 400; opacity: 0.8 }
 
 @media (forced-colors: active) {
   label:has(:checked) { border: 3px solid Highlight }

@@ -1,0 +1,59 @@
+// The airport, with the way that she has come and the way that she's sent.
+import icons { Icon }
+import extra/zoomable { Zoomable }
+import ../airport/links { Leg }
+import ../rules/stages { Stage, stages_of }
+import ../state
+import ../views/pictogram { Pictogram }
+import ./layout { Point, polyline, position, sign_position }
+import ./signs { Signs }
+import ./terminal { Terminal }
+
+pub view RouteMap() {
+  live behind = state.progress.legs_taken()
+  live ahead: List<Leg> = state.advice?.legs else []
+  live is_missed = state.advice?.verdict == :missed
+
+  <section class="map" aria-label="Map">
+    <Zoomable label="Map of the airport" most={4.0}>
+      <svg
+        viewBox="0 0 {layout.width} {layout.height}"
+        role="img"
+        aria-label="Your route from {state.standing.place.label}, which is also listed under Your stops"
+      >
+        <Terminal/>
+        <polyline class="behind" points={polyline(@behind)}/>
+        <polyline class="ahead" class.missed={@is_missed} points={polyline(@ahead)}/>
+        <polyline class="current" points={polyline(@ahead)}/>
+        <Signs route={@behind + @ahead}/>
+        for i, stage in stages_of(@ahead) key i {
+          (x, y) = end_of(stage)
+          <g class="stop-number" transform="translate({x + 15} {y - 16})">
+            <circle r="10"/>
+            <text y="4.5">"{state.progress.reports.size + i + 1}"</text>
+          </g>
+        }
+        <You at={position(state.standing.place)}/>
+      </svg>
+    </Zoomable>
+    <ul class="legend">
+      <li><span class="dot"></span>"You"</li>
+      <li><Pictogram link={:hall_stairs}/>"Stairs"</li>
+      <li><Pictogram link={:hall_lift}/>"Lift"</li>
+      <li><Pictogram link={:landside_counter}/>"Transfer desk"</li>
+      <li><Icon name={icons.play}/>"One way"</li>
+    </ul>
+  </section>
+}
+
+fn end_of(stage: Stage) -> Point {
+  last = stage.legs().last() else panic("a stage has at least one leg")
+  if stage.queue is none { position(last.end()) } else { sign_position(last.link) }
+}
+
+view You(at: Point) {
+  <g class="you" transform="translate({at.0} {at.1})">
+    <circle class="ripple" r="10"/>
+    <circle r="9"/>
+  </g>
+}
