@@ -12,4 +12,8 @@ main {
 
 @media (max-width: 60rem) {
   main { grid-template-columns: minmax(0, 1fr); padding: 0.75rem; gap: 0.75rem }
+
+  /* On the way, her margin goes above the instruction, so that one glance takes in both. */
+  .controls, .results { display: contents }
+  .underway :global(.outlook) { order: -1 }
 }

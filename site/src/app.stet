@@ -1,5 +1,7 @@
+import widgets/dialog
 import ./map/route_map { RouteMap }
 import ./state
+import ./views/guidance { Guidance }
 import ./views/itinerary { Itinerary }
 import ./views/masthead { Masthead }
 import ./views/outlook { Outlook }
@@ -7,14 +9,15 @@ import ./views/questions { Questions }
 
 view Page() {
   <Masthead/>
-  <main>
-    <div class="controls"><Questions/></div>
+  <main class.underway={state.is_underway}>
+    <div class="controls">
+      if state.is_underway { <Guidance/> } else { <Questions/> }
+    </div>
     <div class="results">
-      if state.advice is some(advice) {
-        <Outlook advice={advice}/>
-        <RouteMap/>
-        <Itinerary advice={advice}/>
-      }
+      if state.advice is some(advice) { <Outlook advice={advice}/> }
+      <RouteMap/>
+      <Itinerary/>
     </div>
   </main>
+  <dialog.ConfirmDialog/>
 }

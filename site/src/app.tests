@@ -58,5 +58,6 @@ test "a late landing departs after midnight, and clearing the time changes nothi
   tab.type("Landed at", "23:30")
   expect tab.texts(css(".board dd")) == ["23:30", "00:40", "B14"]
   tab.type("Landed at", "")
+  expect tab.is_disabled("Guide me through")
   expect tab.texts(css(".board dd")) == ["23:30", "00:40", "B14"]
 }

@@ -1,10 +1,11 @@
 // What the page knows, and the advice that follows from it.
 import ./rules/guide { Advice, Guide }
-import ./rules/journey { Answers, Journey }
+import ./rules/journey { Answers, Journey, Minute }
+import ./rules/stages { Stage, stages_of }
 
-var answers = Answers {}
+pub var progress = Journey(Answers {})
+pub var is_underway = false
 
-pub live progress = Journey(@answers)
 pub live trip = @progress.answers.trip
 pub live pace = @trip.walking.pace
 pub live standing = @progress.standing()
@@ -17,4 +18,24 @@ pub live advice: Advice? = if @progress.has_boarded() {
   @planner.advise(@standing, @progress.left())
 }
 
-pub fn answer(change: pure fn(edit Answers)) { change(edit @answers) }
+pub live is_missed = @advice?.verdict == :missed
+pub live legs_ahead = @advice?.legs else []
+pub live stages_ahead = stages_of(@legs_ahead)
+
+pub fn answer(change: pure fn(edit Answers)) {
+  var answers = copy @progress.answers
+  change(edit answers)
+  @progress = Journey(answers)
+}
+
+pub fn set_off() { @is_underway = true }
+
+pub fn report(stage: Stage, at: Minute) { _ = @progress.report(stage, at) }
+
+pub fn undo() { @progress.undo() }
+
+// Her answers are kept, since she'll usually want to change only one.
+pub fn start_over() {
+  @progress = Journey(@progress.answers)
+  @is_underway = false
+}

@@ -1,8 +1,7 @@
 // The airport, with the way that she has come and the way that she's sent.
 import icons { Icon }
 import extra/zoomable { Zoomable }
-import ../airport/links { Leg }
-import ../rules/stages { Stage, stages_of }
+import ../rules/stages { Stage }
 import ../state
 import ../views/pictogram { Pictogram }
 import ./layout { Point, polyline, position, sign_position }
@@ -11,8 +10,7 @@ import ./terminal { Terminal }
 
 pub view RouteMap() {
   live behind = state.progress.legs_taken()
-  live ahead: List<Leg> = state.advice?.legs else []
-  live is_missed = state.advice?.verdict == :missed
+  live ahead = state.legs_ahead
 
   <section class="map" aria-label="Map">
     <Zoomable label="Map of the airport" most={4.0}>
@@ -23,10 +21,10 @@ pub view RouteMap() {
       >
         <Terminal/>
         <polyline class="behind" points={polyline(@behind)}/>
-        <polyline class="ahead" class.missed={@is_missed} points={polyline(@ahead)}/>
+        <polyline class="ahead" class.missed={state.is_missed} points={polyline(@ahead)}/>
         <polyline class="current" points={polyline(@ahead)}/>
         <Signs route={@behind + @ahead}/>
-        for i, stage in stages_of(@ahead) key i {
+        for i, stage in state.stages_ahead key i {
           (x, y) = end_of(stage)
           <g class="stop-number" transform="translate({x + 15} {y - 16})">
             <circle r="10"/>

@@ -11,9 +11,13 @@ pub fn show(lands_at: ClockTime, minute: Int) -> Text {
   "{(of_day / 60).zero_pad(2)}:{(of_day % 60).zero_pad(2)}"
 }
 
+// A phone's number pad has no colon, so "1405" and "14.05" are read as well as "14:05".
 pub fn parse(text: Str) -> ClockTime? {
-  (hour_text, some(minute_text)) = text.cut(':') else return none
-  (hour, minute) = (try hour_text.parse_digits(10), try minute_text.parse_digits(10))
+  typed = text.trim().bytes
+  if typed.size < 3 { return none }
+  (front, minutes) = (typed[..typed.size - 2], typed[typed.size - 2..])
+  hours = front.strip_suffix(":") else front.strip_suffix(".") else front
+  (hour, minute) = (try hours.parse_digits(10), try minutes.parse_digits(10))
   if hour < 24 and minute < 60 { ClockTime.of(hour * 60 + minute) } else { none }
 }
 
@@ -29,7 +33,7 @@ pub fn since_landing(lands_at: ClockTime, time: ClockTime) -> Int {
 expect show(14 * 60 + 5, 70) == "15:15"
 expect show(23 * 60 + 30, 35) == "00:05"
 expect show(5, -10) == "23:55"
-expect parse("09:07") == 547
-expect parse(each("", "9", "24:00", "12:60", "-1:30", "12:3x")) is none
+expect parse(each("09:07", "9:07", "907", " 9.07 ")) == 547
+expect parse(each("", "9", "24:00", "12:60", "-1:30", "12:3x", "12:3", ":30")) is none
 expect since_landing(23 * 60 + 30, 5) == 35
 expect since_landing(5, 23 * 60 + 59) == -6

@@ -16,7 +16,7 @@ li:not(:last-child)::before {
   content: "";
   position: absolute;
   inset: 1.6rem auto 0 calc(0.8rem - 1.5px);
-  border-left: 3px solid var(--line, var(--sign));
+  border-left: 3px solid var(--tone, var(--sign));
 }
 
 .marker {
@@ -24,7 +24,7 @@ li:not(:last-child)::before {
   place-items: center;
   height: 1.6rem;
   border-radius: 50%;
-  background: var(--line, var(--sign));
+  background: var(--tone, var(--sign));
   color: var(--night);
   font-size: 0.85rem;
   font-weight: 700;
@@ -34,3 +34,4 @@ li small { display: block; color: var(--muted-foreground); font-size: 0.8rem }
 .when { text-align: right; font-variant-numeric: tabular-nums }
 time { font-weight: 700 }
 .skipped { margin: 1rem 0 0; padding: 0.6rem 0.8rem; border-radius: 10px; background: var(--ground); font-size: 0.88rem }
+.passed { color: var(--muted-foreground) }

@@ -1,33 +1,53 @@
 // Her stops in order, with the reason for each.
+import icons { Icon }
 import locale
-import ../rules/guide { Advice }
-import ../rules/stages { Stage, stages_of, total_minutes }
+import ../rules/journey { Report }
+import ../rules/stages { Stage, total_minutes }
 import ../state
 import ../words/stop_names
 
-pub view Itinerary(advice: Advice) {
-  live ahead = stages_of(advice.legs)
-  live skipped = stop_names.skipped(state.progress.legs_taken() + advice.legs)
+pub view Itinerary() {
+  live reports = state.progress.reports
+  live ahead = state.stages_ahead
+  live skipped = stop_names.skipped(state.progress.legs_taken() + state.legs_ahead)
 
   <section class="itinerary panel">
     <header>
       <h2>"Your stops"</h2>
-      <small class="muted">"Done by, with the usual queues"</small>
+      if not @ahead.is_empty() {
+        <small class="muted">"Done by, with the usual queues"</small>
+      }
     </header>
     <ol>
+      for i, report in @reports key i { <Behind report={report}/> }
       for i, stage in @ahead key i {
         so_far = @ahead[..i + 1].flat_map(it => it.legs())
         <Ahead
           stage={stage}
-          number={i + 1}
+          number={@reports.size + i + 1}
           done_by={state.progress.now() + total_minutes(so_far, state.pace, :usual)}
         />
       }
     </ol>
-    if advice.verdict != :missed and not @skipped.is_empty() {
+    if not state.is_missed and not @skipped.is_empty() {
       <p class="skipped">"You skip {locale.list(@skipped)}."</p>
     }
   </section>
+}
+
+view Behind(report: Report) {
+  <li class="passed" class.missed={report.was_closed} class.comfortable={not report.was_closed}>
+    <span class="marker">
+      <Icon name={if report.was_closed { icons.x } else { icons.check }}/>
+    </span>
+    <div>
+      <b class="name">{stop_names.name(report.stage)}</b>
+      <small>
+        if report.was_closed { "It had already closed." } else { "Done" }
+      </small>
+    </div>
+    <time>{state.progress.time(report.at)}</time>
+  </li>
 }
 
 view Ahead(stage: Stage, number: Int, done_by: Int) {

@@ -9,7 +9,7 @@ pub view Outlook(advice: Advice) {
   // The second figure is the one that settles the verdict, if the usual queues don't.
   live extreme: Queues = if advice.verdict is :comfortable | :tight { :longest } else { :shortest }
 
-  <section class="outlook panel {advice.verdict.name}" aria-label="Outlook">
+  <section id="outlook" class="outlook panel {advice.verdict.name}" aria-label="Outlook">
     <div class="answer" role="status">
       <p class="eyebrow">"As of {state.progress.time(state.progress.now())}"</p>
       <h2>{verdicts.headline(advice.verdict)}</h2>

@@ -23,7 +23,7 @@ table bag_answer(tag: BagTag) -> (Str, Str) {
 }
 
 pub view Questions() {
-  <form class="panel" aria-label="Your connection">
+  <form class="panel" aria-label="Your connection" on.submit={state.set_off()}>
     <Flights/>
     <Belongings/>
     <WalkingQuestion
@@ -106,6 +106,8 @@ view Schedule() {
   // A half-typed time stays in the field, and the last whole one stays in force.
   var landing = state.progress.time(0)
 
+  live is_landing_valid = clock.parse(@landing) is not none
+
   fn save_landing() {
     lands_at = clock.parse(@landing) else return
     state.answer(it => it.lands_at = lands_at)
@@ -114,10 +116,20 @@ view Schedule() {
   <div class="schedule">
     <div class="times">
       <label>
-        "Landed at" <input type="time" required value={edit @landing} on.input={save_landing()}/>
+        "Landed at"
+        <input
+          inputmode="numeric"
+          autocomplete="off"
+          aria-invalid={not @is_landing_valid}
+          value={edit @landing}
+          on.input={save_landing()}
+        />
       </label>
       <p><b>"{@layover} min"</b> " between flights"</p>
     </div>
+    if not @is_landing_valid {
+      <small class="danger" role="alert">"Use the 24-hour clock, as in 14:00."</small>
+    }
     <TimeSlider
       label="Minutes between flights"
       first={shortest_layover}
@@ -128,4 +140,7 @@ view Schedule() {
     />
     <Thresholds limits={@limits}/>
   </div>
+  <button class="primary go" disabled={not @is_landing_valid}>
+    "Guide me through"<Icon name={icons.arrow_right}/>
+  </button>
 }

@@ -1,0 +1,113 @@
+// What she sees on the way: the next instruction, a place to report it done, and when to give up.
+import icons { Icon }
+import widgets/dialog
+import ../airport/links { Leg }
+import ../rules/stages { Stage, after_all }
+import ../state
+import ../words/directions
+import ../words/stop_names
+import ./endings { AtDesk, Boarded }
+import ./pictogram { Pictogram }
+import ./report_form { ReportForm }
+
+pub view Guidance() {
+  live reported = state.progress.reports.size
+
+  // The control that she pressed has gone, so the focus moves to the instruction that replaced it.
+  task follow_instruction {
+    restart on @reported
+
+    await next_draw()
+    Window.focus("instruction")
+    Window.scroll_into_view("outlook")
+  }
+
+  <div id="instruction" tabindex="-1">
+    if state.stages_ahead.first() is some(stage) {
+      <NextStop stage={stage}/>
+    } else if state.is_missed {
+      <AtDesk/>
+    } else {
+      <Boarded/>
+    }
+  </div>
+  if state.stages_ahead.first() is some(stage) {
+    if not state.is_missed { <Fallback stage={stage}/> }
+    <ReportForm key={@reported} stage={stage}/>
+  }
+  <div class="row">
+    <button class="ghost" disabled={@reported == 0} on.click={state.undo()}>
+      <Icon name={icons.undo_2}/>"Undo last report"
+    </button>
+    <button class="ghost end" on.click={start_over()}>
+      <Icon name={icons.rotate_ccw}/>"Start over"
+    </button>
+  </div>
+}
+
+action start_over() {
+  skip if running
+
+  is_midway = not state.progress.reports.is_empty() and not state.stages_ahead.is_empty()
+  detail = "The times that you've reported will be forgotten. Your answers are kept."
+  if is_midway
+      and not await dialog.confirm(
+        "Start over?",
+        detail: detail,
+        accept: "Forget them",
+        is_destructive: true,
+      ) {
+    return
+  }
+
+  state.start_over()
+}
+
+view NextStop(stage: Stage) {
+  live reported = state.progress.reports.size
+
+  <section class="next-stop" class.missed={state.is_missed}>
+    <p class="eyebrow">
+      if state.is_missed {
+        "Head for the transfer desk"
+      } else {
+        "Stop {@reported + 1} of {@reported + state.stages_ahead.size}"
+      }
+    </p>
+    <h2><span class="arrow"><Icon name={icons.arrow_right}/></span>{stop_names.name(stage)}</h2>
+    <Directions legs={stage.legs()}/>
+  </section>
+}
+
+// The last minute at which finishing this stop could still get her aboard, and where to go after
+// it.
+view Fallback(stage: Stage) {
+  live last_chance =
+    state.progress.departure() - stage.needs_after(state.planner, state.standing).shortest
+  live in_queue = after_all(state.standing, stage.approach)
+  live way = state.planner.way_to_desk(@in_queue)
+  live desk = after_all(@in_queue, @way).place
+
+  <section class="fallback panel">
+    <h2>"Not done by {state.progress.time(@last_chance)}? Rebook at {@desk.label}."</h2>
+    <p class="muted">"After that, even the shortest queues would make you late."</p>
+    if not @way.is_empty() {
+      <details>
+        <summary>"The way there from this stop"</summary>
+        <Directions legs={@way}/>
+      </details>
+    }
+  </section>
+}
+
+view Directions(legs: List<Leg>) {
+  <ol>
+    for i, direction in directions.along(legs, state.pace) key i {
+      <li>
+        <Pictogram link={direction.link}/>
+        <span class="direction">{direction.text}</span>
+        <span class="duration">{direction.duration}</span>
+      </li>
+    }
+  </ol>
+}

@@ -1,0 +1,88 @@
+import test_tabs { css }
+import ../helpers { report, set_off }
+
+with test_tabs
+
+test "she is led from stop to stop, and boards" {
+  tab = set_off()
+  expect tab.texts(css(".next-stop h2")) == ["Leave the plane"]
+  report(tab, ["14:03"])
+  expect tab.is_visible("Stop 2 of 7") and tab.is_focused(css("#instruction"))
+  expect tab.texts(css(".next-stop .direction")) == [
+    "Walk 290 m to the Arrivals Gallery",
+    "Take the stairs down to the Passport Hall",
+    "Show your passport to enter the country",
+  ]
+  expect tab.texts(css(".next-stop .duration")) == ["5 min", "1 min", "3–18 min"]
+  expect tab.is_visible("As of 14:03")
+  expect tab.texts(css(".outlook dd")) == ["5 min spare", "28 min late"]
+  expect tab.texts(css(".itinerary time"))
+    == ["14:03", "14:17", "14:24", "14:27", "14:30", "14:39", "14:46"]
+  expect tab.attribute(css(".behind"), "points") == "925,482 925,405"
+  expect tab.attribute(css(".you"), "transform") == "translate(925 405)"
+  expect tab.texts(css(".stop-number")) == ["2", "3", "4", "5", "6", "7"]
+
+  report(tab, ["14:17", "14:24", "14:27", "14:30", "14:40"])
+  expect tab.is_visible("Yes, it's comfortable.")
+  report(tab, ["14:47"])
+  expect tab.is_visible("You reached Gate B14 at 14:47, 8 minutes before it closed.")
+}
+
+test "she is told when to give up, and that minute is exact" {
+  tab = set_off()
+  report(tab, ["14:05"])
+
+  // After passports she needs at least 1 + 2 + 1 + 1 + 1 + 1 minutes, and bag drop closes at 14:35.
+  expect tab.texts(css(".fallback h2")) == ["Not done by 14:28? Rebook at Transfer desk 1."]
+  tab.click("The way there from this stop")
+  expect tab.texts(css(".fallback .direction"))
+    == ["Take the stairs up to the Arrivals Gallery", "Walk 70 m to Transfer desk 1"]
+  report(tab, ["14:28"])
+  expect tab.is_visible("It's unlikely, but not over.")
+
+  // Once she's through, Desk 1 is behind a one-way checkpoint.
+  tab.click("Undo last report")
+  report(tab, ["14:29"])
+  expect tab.is_visible("No. You'll need to rebook.") and tab.count(css(".fallback")) == 0
+  expect tab.texts(css(".next-stop .direction")) == ["Walk 120 m to Transfer desk 4"]
+}
+
+test "a minute late at bag drop, she takes her bags to the desk" {
+  tab = set_off()
+  report(tab, ["14:05", "14:19", "14:26", "14:29", "14:36", "14:38"])
+  expect tab.texts(css(".itinerary .missed .name")) == ["Bag re-check"]
+  expect tab.is_visible("Rebook here, at Transfer desk 5.")
+  expect tab.has_text(
+    css("blockquote"),
+    "I can't make the 15:10 to Port Ellery. I have my bags with me.",
+  )
+}
+
+test "the gate takes her at 14:55, and not at 14:56" {
+  tab = set_off(answers: ["Inverlay"])
+  report(tab, ["14:05", "14:55"])
+  expect tab.is_visible("You reached Gate B14 at 14:55, in the very minute that it closed.")
+  tab.click("Undo last report")
+  report(tab, ["14:56"])
+  expect tab.texts(css(".next-stop .direction")) == ["Walk 570 m to Transfer desk 3"]
+}
+
+test "someone who can't use stairs is sent by lift, to the desk as well" {
+  tab = set_off(answers: ["I can't use stairs"])
+  report(tab, ["14:05"])
+  tab.click("The way there from this stop")
+  expect tab.is_visible("Take the lift down to the Passport Hall")
+  expect tab.is_visible("Take the lift up to the Arrivals Gallery")
+}
+
+test "starting over asks first, and keeps her answers" {
+  tab = set_off(answers: ["Valmont"])
+  expect tab.is_disabled("Undo last report")
+  report(tab, ["14:05"])
+  tab.click("Start over")
+  tab.click("Cancel")
+  expect tab.is_visible("Stop 2 of 3")
+  tab.click("Start over")
+  tab.click("Forget them")
+  expect tab.is_checked("Valmont") and tab.is_visible("As of 14:00")
+}

@@ -1,0 +1,114 @@
+// Asks what time she finished a stop, and shows what each time would mean before she commits to it.
+import icons { Icon }
+import ../rules/clock
+import ../rules/guide { Verdict }
+import ../rules/journey { Minute }
+import ../rules/stages { Stage, total_minutes }
+import ../state
+import ../words/directions
+import ../words/verdicts
+import ./time_slider { Thresholds, TimeSlider }
+
+// The slider runs this far past her last chance, so that she can see what lies beyond it.
+const overrun_minutes = 8
+
+// The next stop's form appears at once with a time filled in, so a double click would report both.
+action send(stage: Stage, at: Minute) {
+  skip if running
+
+  state.report(stage, at)
+  await sleep(500ms)
+}
+
+pub view ReportForm(stage: Stage) {
+  live now = state.progress.now()
+  live departure = state.progress.departure()
+  live needs = stage.needs_after(state.planner, state.standing)
+  live expected = @now + total_minutes(stage.legs(), state.pace, :usual)
+
+  // Until she touches it, the field follows the time that the usual queue would give.
+  var typed: Text? = none
+  live text = @typed else state.progress.time(@expected)
+  live entered =
+    clock.parse(@text).map(time => clock.since_landing(state.progress.answers.lands_at, time))
+  live minute: Minute? = if @entered is some(at) and at >= @now { Minute.of(at) } else { none }
+
+  live last = max(@departure - @needs.shortest, @expected) + overrun_minutes
+  live track = List.filled_by(@last - @now + 1, i => @needs.verdict(@departure - @now - i))
+  live limits = [
+    (Verdict.comfortable, @needs.longest),
+    (Verdict.tight, @needs.usual),
+    (Verdict.unlikely, @needs.shortest),
+  ]
+    .filter(((verdict, _)) => @track.has(verdict))
+    .map(((verdict, need)) => (verdict, "until {state.progress.time(@departure - need)}"))
+
+  fn choose(at: Int) { @typed = state.progress.time(max(at, @now)) }
+
+  <form
+    class="report panel"
+    aria-label="Report the time"
+    on.submit={send(stage, @minute else return)}
+  >
+    <label for="time">"When you've done that, what's the time?"</label>
+    <div class="clock">
+      <button
+        type="button"
+        aria-label="A minute earlier"
+        on.click={choose((@minute else @expected) - 1)}
+      >
+        <Icon name={icons.minus}/>
+      </button>
+      <input
+        id="time"
+        inputmode="numeric"
+        autocomplete="off"
+        aria-describedby="preview"
+        aria-invalid={@minute is none}
+        value={@text}
+        on.input={@typed = value}
+      />
+      <button
+        type="button"
+        aria-label="A minute later"
+        on.click={choose((@minute else @expected) + 1)}
+      >
+        <Icon name={icons.plus}/>
+      </button>
+    </div>
+    <p id="preview" aria-live="polite">
+      if @minute is some(at) {
+        verdict = @needs.verdict(@departure - at)
+        "{against_usual(at - @expected)} "
+        if not state.is_missed { <b class={verdict.name}>"{outcome(stage, verdict)}."</b> }
+      } else if @entered is none {
+        <b class="missed">"Use the 24-hour clock, as in {state.progress.time(@expected)}."</b>
+      } else {
+        <b class="missed">"It can't be earlier than {state.progress.time(@now)}."</b>
+      }
+    </p>
+    if not state.is_missed {
+      <TimeSlider
+        label="Slide to the time"
+        first={@now}
+        track={@track}
+        chosen={min(@minute else @expected, @last)}
+        spoken={@text}
+        on.slide={choose(value)}
+      />
+      <Thresholds limits={@limits}/>
+    }
+    <button class="primary go" disabled={@minute is none}>
+      if stage.stop() is some(stop) { {directions.done(stop.purpose)} } else { "I'm at the desk" }
+    </button>
+  </form>
+}
+
+fn against_usual(minutes_over: Int) -> Text {
+  if minutes_over == 0 { return "That's the usual time." }
+  "That's {minutes_over.abs()} min {if minutes_over > 0 { "slower" } else { "quicker" }} than usual."
+}
+
+fn outcome(stage: Stage, verdict: Verdict) -> Text {
+  if stage.stop() == :gate and verdict != :missed { "In time" } else { verdicts.title(verdict) }
+}

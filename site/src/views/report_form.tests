@@ -1,0 +1,52 @@
+import test_tabs { css, open_tab }
+import ../helpers { report, set_off, time_field }
+
+with test_tabs
+
+test "the buttons, the slider and the field set one time, and say what it would mean" {
+  tab = set_off()
+  expect tab.value(time_field) == "14:05"
+  expect tab.texts(css(".thresholds li")) == ["Tight until 14:08", "Unlikely until 14:19"]
+  tab.click("A minute earlier")
+  expect tab.texts(css("#preview")) == ["That's 1 min quicker than usual. Tight."]
+  tab.type("Slide to the time", "8")
+  tab.click("A minute later")
+  expect tab.value(time_field) == "14:09"
+  expect tab.texts(css("#preview")) == ["That's 4 min slower than usual. Unlikely."]
+  tab.type(time_field, "1420")
+  expect tab.value("Slide to the time") == "20"
+  expect tab.texts(css("#preview")) == ["That's 15 min slower than usual. Missed."]
+  expect (tab.count(css(".track .tight")), tab.count(css(".track .unlikely"))) == (9, 11)
+}
+
+test "a time that's half typed, or before her last report, isn't taken" {
+  tab = set_off()
+  report(tab, ["14:05"])
+  for (text, message) in [
+    ("14:", "Use the 24-hour clock, as in 14:19."),
+    ("", "Use the 24-hour clock, as in 14:19."),
+    ("14:04", "It can't be earlier than 14:05."),
+    ("2:19", "It can't be earlier than 14:05."),
+  ] {
+    tab.type(time_field, text)
+    tab.press("enter")
+    expect tab.texts(css("#preview")) == [message]
+    expect tab.is_disabled("I'm through passport control")
+  }
+}
+
+test "a double click reports one stop" {
+  tab = set_off()
+  tab.click(css(".report .go"))
+  tab.click(css(".report .go"))
+  expect tab.is_visible("Stop 2 of 7")
+}
+
+test "reports run on past midnight" {
+  tab = open_tab("/")
+  tab.type("Landed at", "23:50")
+  tab.click("Guide me through")
+  report(tab, ["23:55", "00:09"])
+  expect tab.is_visible("As of 00:09")
+  expect tab.texts(css(".outlook dd"))[0] == "3 min spare"
+}
