@@ -9,6 +9,7 @@ main {
 }
 
 .controls, .results { display: grid; grid-template-columns: minmax(0, 1fr); gap: 1rem }
+.details { display: grid; grid-template-columns: repeat(auto-fit, minmax(min(21rem, 100%), 1fr)); gap: 1rem }
 
 @media (max-width: 60rem) {
   main { grid-template-columns: minmax(0, 1fr); padding: 0.75rem; gap: 0.75rem }

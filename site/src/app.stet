@@ -1,6 +1,7 @@
 import widgets/dialog
 import ./map/route_map { RouteMap }
 import ./state
+import ./views/deadline_chart { DeadlineChart }
 import ./views/guidance { Guidance }
 import ./views/itinerary { Itinerary }
 import ./views/masthead { Masthead }
@@ -16,7 +17,10 @@ view Page() {
     <div class="results">
       if state.advice is some(advice) { <Outlook advice={advice}/> }
       <RouteMap/>
-      <Itinerary/>
+      <div class="details">
+        <Itinerary/>
+        if state.advice is some(advice) { <DeadlineChart legs={advice.flight_legs}/> }
+      </div>
     </div>
   </main>
   <dialog.ConfirmDialog/>

@@ -1,0 +1,59 @@
+// For each deadline ahead, a bar of walking and waiting for each length of queue.
+import ../airport/links { Leg }
+import ../airport/stops { Queues }
+import ../rules/deadlines { closes, minutes }
+import ../rules/stages { total_minutes }
+import ../state
+import ../words/verdicts
+
+pub view DeadlineChart(legs: List<Leg>) {
+  // Every bar has the same scale, and starts at her last report.
+  live span = max(total_minutes(legs, state.pace, :longest), max(state.progress.left(), 1))
+
+  <section class="deadlines panel">
+    <header>
+      <h2>"Your deadlines"</h2>
+      <small class="muted">
+        <span class="key"></span>"Walking"<span class="key waiting"></span>"Waiting"
+      </small>
+    </header>
+    for i, leg in legs key leg.link {
+      early = closes(leg) else continue
+      <Deadline
+        name={if leg.is_for(:board) { leg.start().label } else { "Bag drop" }}
+        legs={legs[..i + 1]}
+        closing={state.progress.departure() - early}
+        span={@span}
+      />
+    }
+  </section>
+}
+
+view Deadline(name: Str, legs: List<Leg>, closing: Int, span: Int) {
+  live now = state.progress.now()
+
+  <div class="deadline">
+    <h3>"{name} closes at {state.progress.time(closing)}"</h3>
+    for queues in Queues.all {
+      done = @now + total_minutes(legs, state.pace, queues)
+      spare = closing - done
+      <div class="forecast {if spare < 0 { "missed" } else { "comfortable" }}">
+        <p>
+          "{verdicts.queues(queues)}: {state.progress.time(done)} "
+          <b>"{spare.abs()} min {verdicts.spare_or_late(spare)}"</b>
+        </p>
+        <div class="bar" aria-hidden="true">
+          for i, leg in legs key i {
+            <span
+              class.waiting={leg.link.way is :queue(_) | :lift | :shuttle}
+              style.width="{percent(minutes(leg, state.pace, queues), span)}%"
+            ></span>
+          }
+          <div class="closed" style.left="{percent(max(closing - @now, 0), span)}%"></div>
+        </div>
+      </div>
+    }
+  </div>
+}
+
+fn percent(part: Int, whole: Int) -> F64 { F64(part) * 100.0 / F64(whole) }
