@@ -6,6 +6,7 @@ import ../rules/stages { Stage, after_all }
 import ../state
 import ../words/directions
 import ../words/stop_names
+import ./changes { Changes, Rerouted }
 import ./endings { AtDesk, Boarded }
 import ./pictogram { Pictogram }
 import ./report_form { ReportForm }
@@ -22,6 +23,7 @@ pub view Guidance() {
     Window.scroll_into_view("outlook")
   }
 
+  <Rerouted/>
   <div id="instruction" tabindex="-1">
     if state.stages_ahead.first() is some(stage) {
       <NextStop stage={stage}/>
@@ -43,6 +45,7 @@ pub view Guidance() {
       <Icon name={icons.rotate_ccw}/>"Start over"
     </button>
   </div>
+  if state.advice is not none { <Changes/> }
 }
 
 action start_over() {

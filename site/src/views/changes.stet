@@ -1,0 +1,58 @@
+// What can change on the way, and the notice that her route has changed.
+import icons { Icon }
+import locale
+import ../rules/journey { Delay }
+import ../state
+import ../words/stop_names
+import ./walking { WalkingQuestion }
+
+const delay_step = 5
+
+pub view Changes() {
+  live delay = state.progress.delay
+  live shorter = Delay.of(@delay - delay_step)
+  live longer = Delay.of(@delay + delay_step)
+
+  <section class="changes panel stack">
+    <div>
+      <h2>"Has anything changed?"</h2>
+      <small class="muted">"Your route is planned again from your last report."</small>
+    </div>
+    <div class="row">
+      <b class="delay" role="status">
+        if @delay == 0 { "The flight is on time" } else { "The flight is {@delay} min late" }
+      </b>
+      <button
+        class="end"
+        aria-label="Shorten the delay"
+        disabled={@shorter is none}
+        on.click={state.set_delay(@shorter else return)}
+      >
+        "−{delay_step}"
+      </button>
+      <button
+        aria-label="Add to the delay"
+        disabled={@longer is none}
+        on.click={state.set_delay(@longer else return)}
+      >
+        "+{delay_step}"
+      </button>
+    </div>
+    <WalkingQuestion walking={state.trip.walking} on.answer={state.set_walking(value)}/>
+  </section>
+}
+
+// She may have read ahead, so she's told if her last report swapped one queue for another.
+pub view Rerouted() {
+  live before = state.stages_expected.map(stop_names.name)
+  live now = state.stages_ahead.map(stop_names.name)
+  live added = @now.filter(name => not @before.has(name))
+  live dropped = @before.filter(name => not @now.has(name))
+
+  if not state.is_missed and not @added.is_empty() and not @dropped.is_empty() {
+    <p class="rerouted alert primary" role="status">
+      <Icon name={icons.route}/>
+      "New route: use {locale.list(@added)} instead of {locale.list(@dropped)}."
+    </p>
+  }
+}

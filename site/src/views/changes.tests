@@ -1,0 +1,48 @@
+import test_tabs { css }
+import ../helpers { report, set_off, time_field }
+
+with test_tabs
+
+test "a delay moves both deadlines, and can be taken back" {
+  tab = set_off()
+  expect tab.is_disabled("Shorten the delay")
+  for _ in 0..2 { tab.click("Add to the delay") }
+  expect tab.texts(css(".delay")) == ["The flight is 10 min late"]
+  expect tab.texts(css(".board dd")) == ["14:00", "15:20", "B14"]
+  expect tab.texts(css(".deadline h3")) == ["Bag drop closes at 14:45", "Gate B14 closes at 15:05"]
+  tab.click("Shorten the delay")
+  expect tab.texts(css(".outlook dd")) == ["8 min spare", "29 min late"]
+}
+
+test "a delay that she hears of at the desk rescues her, from there" {
+  tab = set_off()
+  report(tab, ["14:05", "14:19", "14:26", "14:29", "14:36", "14:38"])
+  tab.click("Add to the delay")
+  expect tab.is_visible("Rebook here, at Transfer desk 5.")
+  tab.click("Add to the delay")
+  expect tab.texts(css(".next-stop .direction"))
+    == ["Walk 90 m to the re-check belt", "Put your bags on the belt"]
+}
+
+test "giving up stairs on the way changes what's ahead, and keeps the time she has typed" {
+  tab = set_off()
+  report(tab, ["14:05", "14:19", "14:26", "14:29", "14:32"])
+  tab.type(time_field, "14:44")
+  tab.click("I can't use stairs")
+  expect tab.is_visible("Take the lift up to the Departures Hall")
+  expect tab.count(css(".lit[data-link=gallery_stairs]")) == 1
+  expect tab.value(time_field) == "14:44"
+}
+
+test "she is told when a report changes her route" {
+  tab = set_off(answers: ["Kirkholm"])
+  report(tab, ["14:05", "14:19", "14:26", "14:29"])
+  expect tab.texts(css(".itinerary .name")).has("Main security")
+  expect tab.count(css(".rerouted")) == 0
+
+  // With the longest queues, West security gets her to the gate in 6 + 12 + 5 minutes, at 14:55.
+  report(tab, ["14:32"])
+  expect tab.texts(css(".rerouted")) == ["New route: use West security instead of Main security."]
+  expect tab.is_visible("Yes, it's comfortable.")
+  expect tab.texts(css(".outlook dd")) == ["3 min spare", "0 min spare"]
+}
