@@ -1,12 +1,19 @@
 // What the page knows, and the advice that follows from it.
+import json { Json }
+import storage
 import ./rules/guide { Advice, Guide }
 import ./rules/journey { Answers, Delay, Journey, Minute }
 import ./rules/stages { Stage, stages_of }
 import ./rules/trip { Walking }
 
-pub var progress = Journey(Answers {})
-pub var is_underway = false
+data Saved { progress: Journey, is_underway: Bool = false }
+Saved is Json
 
+// A phone may drop the page while she's in a queue, so the journey is kept in the browser.
+live saved = storage.slot("journey", Saved { progress: Journey(Answers {}) })
+
+pub live progress = @saved.value.progress
+pub live is_underway = @saved.value.is_underway
 pub live trip = @progress.answers.trip
 pub live pace = @trip.walking.pace
 pub live standing = @progress.standing()
@@ -37,21 +44,22 @@ fn stages_before_last_report(take earlier: Journey, adviser: Guide) -> List<Stag
 pub fn answer(change: pure fn(edit Answers)) {
   var answers = copy @progress.answers
   change(edit answers)
-  @progress = Journey(answers)
+  @saved.change(it => if not it.is_underway { it.progress = Journey(answers) })
 }
 
-pub fn set_off() { @is_underway = true }
+pub fn set_off() { @saved.change(it => it.is_underway = true) }
 
-pub fn report(stage: Stage, at: Minute) { _ = @progress.report(stage, at) }
+// The stage was worked out from the journey on show, so it's dropped if another tab has moved on.
+pub fn report(stage: Stage, at: Minute) {
+  shown = copy @progress
+  @saved.change(it => if it.progress == shown { _ = it.progress.report(stage, at) })
+}
 
-pub fn undo() { @progress.undo() }
+pub fn undo() { @saved.change(it => it.progress.undo()) }
 
-pub fn set_delay(delay: Delay) { @progress.delay = delay }
+pub fn set_delay(delay: Delay) { @saved.change(it => it.progress.delay = delay) }
 
-pub fn set_walking(walking: Walking) { @progress.set_walking(walking) }
+pub fn set_walking(walking: Walking) { @saved.change(it => it.progress.set_walking(walking)) }
 
 // Her answers are kept, since she'll usually want to change only one.
-pub fn start_over() {
-  @progress = Journey(@progress.answers)
-  @is_underway = false
-}
+pub fn start_over() { @saved.set(Saved { progress: Journey(@progress.answers) }) }

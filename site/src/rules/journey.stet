@@ -1,4 +1,5 @@
 // A passenger's answers, and what she has reported since she landed.
+import json { Json }
 import ../airport/flights { Onward }
 import ../airport/links { Leg }
 import ./clock { ClockTime }
@@ -31,6 +32,8 @@ pub type Journey {
   pub readonly reports: List<Report> = [],
 }
   claim every i in 1..@reports.size { @reports[i - 1].at <= @reports[i].at }
+
+pub Journey is Json
 
 pub fn Journey.new(answers: Answers) -> Journey { Journey { answers } }
 

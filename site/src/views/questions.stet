@@ -108,6 +108,15 @@ view Schedule() {
 
   live is_landing_valid = clock.parse(@landing) is not none
 
+  // Another tab may change the time.
+  task follow_landing {
+    restart on state.progress.answers.lands_at
+
+    if clock.parse(@landing) != state.progress.answers.lands_at {
+      @landing = state.progress.time(0)
+    }
+  }
+
   fn save_landing() {
     lands_at = clock.parse(@landing) else return
     state.answer(it => it.lands_at = lands_at)

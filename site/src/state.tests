@@ -1,0 +1,41 @@
+import test_tabs { css, open_tab, wait }
+import ./helpers
+
+with test_tabs
+
+test "a reload keeps her answers, her reports and the delay" {
+  tab = helpers.set_off(answers: ["Valmont"])
+  helpers.report(tab, ["14:07"])
+  tab.click("Add to the delay")
+  tab.reload()
+  expect tab.is_visible("Stop 2 of 3") and tab.is_visible("As of 14:07")
+  expect tab.texts(css(".board dd")) == ["14:00", "15:15", "C15"]
+}
+
+test "two tabs follow one journey" {
+  (first, second) = (open_tab("/"), open_tab("/"))
+  first.type("Landed at", "0900")
+  wait(1s)
+  expect second.value("Landed at") == "09:00"
+  first.click("Guide me through")
+  second.type(helpers.time_field, "09:03")
+  helpers.report(first, ["09:06"])
+
+  // The time that was half entered belonged to the stop before.
+  expect second.is_visible("Stop 2 of 7") and second.value(helpers.time_field) == "09:20"
+  helpers.report(second, ["09:18"])
+  expect first.texts(css(".passed time")) == ["09:06", "09:18"]
+}
+
+test "a saved journey that can't be read gives way to the questions" {
+  tab = helpers.set_off()
+  tab.store(:local, "journey", `{"progress":{"answers":{"layover":-5}},"is_underway":true}`)
+  tab.reload()
+  expect tab.is_visible("Guide me through")
+}
+
+test "random use never breaks the page" {
+  set_time_limit(3m)
+  tab = if each(false, true) { helpers.set_off() } else { open_tab("/") }
+  tab.run_random_steps(60)
+}
