@@ -1,4 +1,5 @@
 header { display: flex; flex-wrap: wrap; align-items: baseline; justify-content: space-between }
+footer { margin-top: 1.25rem }
 h3 { margin: 1.1rem 0 0.3rem; font-size: 0.92rem; font-weight: 700 }
 p { display: flex; justify-content: space-between; margin: 0.55rem 0 0.2rem; color: var(--muted-foreground); font-size: 0.82rem }
 b { color: var(--tone-text) }

@@ -5,6 +5,7 @@ import ../rules/deadlines { closes, minutes }
 import ../rules/stages { total_minutes }
 import ../state
 import ../words/verdicts
+import ./queue_board { QueueBoardButton }
 
 pub view DeadlineChart(legs: List<Leg>) {
   // Every bar has the same scale, and starts at her last report.
@@ -26,6 +27,7 @@ pub view DeadlineChart(legs: List<Leg>) {
         span={@span}
       />
     }
+    <footer><QueueBoardButton/></footer>
   </section>
 }
 
