@@ -17,4 +17,5 @@ main {
   /* On the way, her margin goes above the instruction, so that one glance takes in both. */
   .controls, .results { display: contents }
   .underway :global(.outlook) { order: -1 }
+  .underway :global(.changes) { order: 1 }
 }

@@ -1,4 +1,4 @@
-import test_tabs { css, open_tab }
+import test_tabs { css, open_tab, wait }
 
 with test_tabs
 
@@ -60,4 +60,20 @@ test "a late landing departs after midnight, and clearing the time changes nothi
   tab.type("Landed at", "")
   expect tab.is_disabled("Guide me through")
   expect tab.texts(css(".board dd")) == ["23:30", "00:40", "B14"]
+}
+
+test "on a phone nothing overflows, and a report brings the verdict and the map along" {
+  set_time_limit(2m)
+  tab = open_tab("/")
+  tab.resize(340, 640)
+  expect not tab.overflows_horizontally(css("html"))
+  tab.click("Guide me through")
+  tab.click("I'm off the plane")
+  wait(1s)
+  expect not tab.overflows_horizontally(css("html"))
+  expect 0.0 <= tab.bounding_box(css(".outlook")).y < 200.0
+
+  (frame, marker) = (tab.bounding_box(css(".map")), tab.bounding_box(css(".you circle:last-child")))
+  expect marker.width > 10.0
+  expect frame.x < marker.x < frame.x + frame.width and frame.y < marker.y < frame.y + frame.height
 }

@@ -1,5 +1,9 @@
 .map { overflow: hidden; border: 1px solid #26324a; border-radius: 16px; background: var(--night); color-scheme: dark }
 .map :global(.zoomable-frame) { border: 0; border-radius: 0; background: none }
+
+/* The buttons go beside the legend, where they can't cover a gate. */
+.map :global(.zoomable-buttons) { inset: calc(100% + 0.4rem) 0.5rem auto auto }
+
 svg { display: block; width: 100%; height: auto }
 
 polyline { fill: none; stroke-linecap: round; stroke-linejoin: round }
@@ -17,6 +21,6 @@ polyline { fill: none; stroke-linecap: round; stroke-linejoin: round }
 .you .ripple { stroke: none; animation: ripple 1.8s ease-out infinite }
 @keyframes ripple { to { transform: scale(3.2); opacity: 0 } }
 
-.legend { display: flex; flex-wrap: wrap; gap: 0.2rem 1rem; margin: 0; padding: 0.5rem 1rem; border-top: 1px solid #26324a; color: #b4c0d4; font-size: 0.78rem; list-style: none }
+.legend { display: flex; flex-wrap: wrap; align-content: center; gap: 0 0.8rem; min-height: 3.1rem; margin: 0; padding: 0.3rem 9rem 0.3rem 1rem; border-top: 1px solid #26324a; color: #b4c0d4; font-size: 0.78rem; list-style: none }
 .legend li { display: flex; align-items: center; gap: 0.3rem; margin: 0 }
 .dot { width: 0.8rem; height: 0.8rem; border: 2px solid #fff; border-radius: 50%; background: #2f9bff }

@@ -1,19 +1,28 @@
 // The airport, with the way that she has come and the way that she's sent.
 import icons { Icon }
-import extra/zoomable { Zoomable }
+import extra/zoomable { Zoom, Zoomable }
 import ../rules/stages { Stage }
 import ../state
 import ../views/pictogram { Pictogram }
-import ./layout { Point, polyline, position, sign_position }
+import ./layout { Point, points_along, polyline, position, sign_position }
 import ./signs { Signs }
 import ./terminal { Terminal }
 
 pub view RouteMap() {
   live behind = state.progress.legs_taken()
   live ahead = state.legs_ahead
+  live next = if state.is_underway { state.stages_ahead.first()?.legs() else [] } else { [] }
+  var zoom = Zoom()
+
+  // The whole airport is too small to read on a phone, so there the map follows her.
+  task follow_her {
+    restart on @next
+
+    if Window.matches_media("(max-width: 40rem)") { @zoom = close_up(points_along(@next)) }
+  }
 
   <section class="map" aria-label="Map">
-    <Zoomable label="Map of the airport" most={4.0}>
+    <Zoomable label="Map of the airport" most={4.0} zoom={edit @zoom}>
       <svg
         viewBox="0 0 {layout.width} {layout.height}"
         role="img"
@@ -42,6 +51,15 @@ pub view RouteMap() {
       <li><Icon name={icons.play}/>"One way"</li>
     </ul>
   </section>
+}
+
+// The view that holds all these points, with room round them for their captions.
+fn close_up(points: [Point]) -> Zoom {
+  (xs, ys) = (points.map(point => point.0), points.map(point => point.1))
+  (some(left), some(right), some(top), some(bottom)) = (xs.min(), xs.max(), ys.min(), ys.max()) else return Zoom()
+  (width, height) = (F64(layout.width), F64(layout.height))
+  scale = min(width / F64(right - left + 200), height / F64(bottom - top + 120))
+  Zoom(scale: min(scale, 2.4), x: F64(left + right) / 2.0 / width, y: F64(top + bottom) / 2.0 / height)
 }
 
 fn end_of(stage: Stage) -> Point {

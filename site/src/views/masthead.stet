@@ -8,7 +8,7 @@ pub view Masthead() {
       <span class="logo"><Icon name={icons.plane}/></span>
       <div>
         <h1>"Will I make my connection?"</h1>
-        <p>"A transfer guide to Halcyon International, a made-up airport"</p>
+        <p>"Transfers at Halcyon, a made-up airport"</p>
       </div>
     </div>
     <dl class="board">

@@ -3,6 +3,7 @@
   flex-wrap: wrap;
   align-items: center;
   gap: 0.5rem 2rem;
+  scroll-margin-top: 0.75rem;
   padding-block: 0.9rem;
   border-color: var(--tone);
   background: color-mix(in srgb, var(--tone) 13%, var(--surface));
