@@ -30,6 +30,8 @@ html, body { background: var(--ground) }
 
 .panel h2 { margin: 0; font-size: 1.05rem }
 
+dialog[aria-label="Listed queue times"] { width: 34rem }
+
 .eyebrow {
   margin: 0;
   font-size: 0.72rem;

@@ -30,7 +30,7 @@ pub live is_missed = @advice?.verdict == :missed
 pub live legs_ahead = @advice?.legs else []
 pub live stages_ahead = stages_of(@legs_ahead)
 
-// What she was told would come next, before she made her last report.
+// The stages that would have come next, as things stood before her last report.
 pub live stages_expected = stages_before_last_report(@progress, @planner)
 
 fn stages_before_last_report(take earlier: Journey, adviser: Guide) -> List<Stage> {

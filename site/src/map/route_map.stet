@@ -56,10 +56,15 @@ pub view RouteMap() {
 // The view that holds all these points, with room round them for their captions.
 fn close_up(points: [Point]) -> Zoom {
   (xs, ys) = (points.map(point => point.0), points.map(point => point.1))
-  (some(left), some(right), some(top), some(bottom)) = (xs.min(), xs.max(), ys.min(), ys.max()) else return Zoom()
+  (some(left), some(right), some(top), some(bottom)) =
+    (xs.min(), xs.max(), ys.min(), ys.max()) else return Zoom()
   (width, height) = (F64(layout.width), F64(layout.height))
   scale = min(width / F64(right - left + 200), height / F64(bottom - top + 120))
-  Zoom(scale: min(scale, 2.4), x: F64(left + right) / 2.0 / width, y: F64(top + bottom) / 2.0 / height)
+  Zoom(
+    scale: min(scale, 2.4),
+    x: F64(left + right) / 2.0 / width,
+    y: F64(top + bottom) / 2.0 / height,
+  )
 }
 
 fn end_of(stage: Stage) -> Point {

@@ -20,7 +20,11 @@ pub view Changes() {
     </div>
     <div class="row">
       <b class="delay" role="status">
-        if @delay == 0 { "The flight is on time" } else { "The flight is {@delay} min late" }
+        if @delay == 0 {
+          "Your next flight is on time"
+        } else {
+          "Your next flight is {@delay} min late"
+        }
       </b>
       <button
         class="end"
@@ -50,7 +54,7 @@ pub view Rerouted() {
   live dropped = @before.filter(name => not @now.has(name))
 
   if not state.is_missed and not @added.is_empty() and not @dropped.is_empty() {
-    <p class="rerouted alert primary" role="status">
+    <p class="rerouted" role="status">
       <Icon name={icons.route}/>
       "New route: use {locale.list(@added)} instead of {locale.list(@dropped)}."
     </p>

@@ -7,7 +7,7 @@ test "a delay moves both deadlines, and can be taken back" {
   tab = set_off()
   expect tab.is_disabled("Shorten the delay")
   for _ in 0..2 { tab.click("Add to the delay") }
-  expect tab.texts(css(".delay")) == ["The flight is 10 min late"]
+  expect tab.texts(css(".delay")) == ["Your next flight is 10 min late"]
   expect tab.texts(css(".board dd")) == ["14:00", "15:20", "B14"]
   expect tab.texts(css(".deadline h3")) == ["Bag drop closes at 14:45", "Gate B14 closes at 15:05"]
   tab.click("Shorten the delay")

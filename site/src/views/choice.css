@@ -4,8 +4,10 @@ legend { margin: 0 0 0.4rem; padding: 0; font-size: 0.95rem; font-weight: 700 }
 
 label {
   position: relative;
-  display: grid;
-  align-content: center;
+  display: flex;
+  flex-flow: column;
+  align-items: center;
+  justify-content: center;
   gap: 0.1rem;
   min-height: 2.6rem;
   padding: 0.45rem 0.25rem;
@@ -21,7 +23,7 @@ label:hover { border-color: var(--muted-foreground) }
 label:has(:checked) { border-color: var(--night); background: var(--sign); color: var(--night) }
 label:has(:focus-visible) { outline: 2px solid var(--ring); outline-offset: 2px }
 strong { display: flex; align-items: center; justify-content: center; gap: 0.3rem; font-size: 0.85rem }
-span { justify-self: center; font-size: 0.73rem; font-weight: 400; opacity: 0.8 }
+span { font-size: 0.73rem; font-weight: 400; opacity: 0.8 }
 
 @media (forced-colors: active) {
   label:has(:checked) { border: 3px solid Highlight }

@@ -22,7 +22,7 @@ pub view DeadlineChart(legs: List<Leg>) {
       early = closes(leg) else continue
       <Deadline
         name={if leg.is_for(:board) { leg.start().label } else { "Bag drop" }}
-        legs={legs[..i + 1]}
+        legs={copy legs[..i + 1]}
         closing={state.progress.departure() - early}
         span={@span}
       />

@@ -93,7 +93,9 @@ view Fallback(stage: Stage) {
 
   <section class="fallback panel">
     <h2>"Not done by {state.progress.time(@last_chance)}? Rebook at {@desk.label}."</h2>
-    <p class="muted">"After that, even the shortest queues would make you late."</p>
+    <p class="muted">
+      "If you finish this stop any later, even the shortest queues won't save you."
+    </p>
     if not @way.is_empty() {
       <details>
         <summary>"The way there from this stop"</summary>

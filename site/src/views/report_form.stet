@@ -41,7 +41,7 @@ pub view ReportForm(stage: Stage) {
     (Verdict.unlikely, @needs.shortest),
   ]
     .filter(((verdict, _)) => @track.has(verdict))
-    .map(((verdict, need)) => (verdict, "until {state.progress.time(@departure - need)}"))
+    .map(((verdict, need)) => (verdict, "if done by {state.progress.time(@departure - need)}"))
 
   fn choose(at: Int) { @typed = state.progress.time(max(at, @now)) }
 

@@ -6,7 +6,7 @@ with test_tabs
 test "the buttons, the slider and the field set one time, and say what it would mean" {
   tab = set_off()
   expect tab.value(time_field) == "14:05"
-  expect tab.texts(css(".thresholds li")) == ["Tight until 14:08", "Unlikely until 14:19"]
+  expect tab.texts(css(".thresholds li")) == ["Tight if done by 14:08", "Unlikely if done by 14:19"]
   tab.click("A minute earlier")
   expect tab.texts(css("#preview")) == ["That's 1 min quicker than usual. Tight."]
   tab.type("Slide to the time", "8")
