@@ -1,6 +1,7 @@
 import ../airport/flights { Inbound, Onward }
 import ../airport/stops { Purpose }
 import ./moves { all_standings }
+import ./stages { after_all, stages_of }
 import ./trip { BagTag, Pace, Walking }
 
 fn verdicts(trip: Trip, layovers: [Int]) -> List<Verdict> {
@@ -54,7 +55,15 @@ fn expect_no_dead_ends(guide: Guide) {
     needs = guide.needs(standing)
     expect 15 <= needs.shortest <= needs.usual <= needs.longest
     expect guide.way_to_desk(standing).all(leg => leg.stop() is none | some(:plane_door))
+    for queues in Queues.all { expect_no_better_queue(guide, standing, queues) }
   }
+}
+
+// By the time that she's told to leave a queue for the desk, no other queue could save her.
+fn expect_no_better_queue(guide: Guide, standing: Standing, queues: Queues) {
+  stage = stages_of(guide.route(standing, queues).legs)[0]
+  in_queue = after_all(standing, stage.approach)
+  expect guide.needs(in_queue).shortest >= stage.needs_after(guide, standing).shortest
 }
 
 test "every trip has just the stops it needs, and from anywhere a way to its gate and to a desk" {

@@ -1,0 +1,39 @@
+// The brief's rules, in the passenger's terms, proved of the advice that she's given.
+import ./deadlines { longest_covers_any_day, meets_deadlines, minutes }
+import ./guide { Guide }
+import ./routes { routes_are_walkable }
+import ./trip { Standing }
+
+// These hold whether she's sent to her flight or to a desk.
+pub proof fn she_can_follow_it(adviser: Guide, standing: Standing, left: Int) {
+  require standing.place != adviser.trip.onward.plane
+
+  spec advice = adviser.advise(standing, left)
+
+  claim every leg in advice.legs {
+    if leg.start().zone != leg.end().zone { not leg.is_backward }
+  }
+
+  claim every leg in advice.legs {
+    if adviser.trip.walking.avoids_stairs { leg.link.way != :stairs }
+  }
+
+  goal = if advice.verdict == :missed { routes.Goal.transfer_desk } else { routes.Goal.flight }
+  routes_are_walkable(adviser.trip, standing, advice.legs, goal)
+}
+
+// Someone who's told that it's comfortable is never late, unless a leg takes longer than is listed.
+pub proof fn comfortable_is_safe(adviser: Guide, standing: Standing, left: Int, taken: [u16]) {
+  require standing.place != adviser.trip.onward.plane
+
+  spec advice = adviser.advise(standing, left)
+
+  require advice.verdict == :comfortable and taken.size == advice.legs.size
+  require every i, leg in advice.legs {
+    taken[i] <= minutes(leg, adviser.trip.walking.pace, :longest)
+  }
+
+  claim meets_deadlines(advice.legs, taken, left)
+
+  longest_covers_any_day(advice.legs, adviser.trip.walking.pace, taken, left)
+}
