@@ -1,7 +1,7 @@
 // Asks what time she finished a stop, and shows what each time would mean before she commits to it.
 import icons { Icon }
 import ../rules/clock
-import ../rules/guide { Verdict }
+import ../rules/guide { Needs, Verdict }
 import ../rules/journey { Minute }
 import ../rules/stages { Stage, total_minutes }
 import ../state
@@ -33,16 +33,6 @@ pub view ReportForm(stage: Stage) {
     clock.parse(@text).map(time => clock.since_landing(state.progress.answers.lands_at, time))
   live minute: Minute? = if @entered is some(at) and at >= @now { Minute.of(at) } else { none }
 
-  live last = max(@departure - @needs.shortest, @expected) + overrun_minutes
-  live track = List.filled_by(@last - @now + 1, i => @needs.verdict(@departure - @now - i))
-  live limits = [
-    (Verdict.comfortable, @needs.longest),
-    (Verdict.tight, @needs.usual),
-    (Verdict.unlikely, @needs.shortest),
-  ]
-    .filter(((verdict, _)) => @track.has(verdict))
-    .map(((verdict, need)) => (verdict, "if done by {state.progress.time(@departure - need)}"))
-
   fn choose(at: Int) { @typed = state.progress.time(max(at, @now)) }
 
   <form
@@ -50,32 +40,12 @@ pub view ReportForm(stage: Stage) {
     aria-label="Report the time"
     on.submit={send(stage, @minute else return)}
   >
-    <label for="time">"When you've done that, what's the time?"</label>
-    <div class="clock">
-      <button
-        type="button"
-        aria-label="A minute earlier"
-        on.click={choose((@minute else @expected) - 1)}
-      >
-        <Icon name={icons.minus}/>
-      </button>
-      <input
-        id="time"
-        inputmode="numeric"
-        autocomplete="off"
-        aria-describedby="preview"
-        aria-invalid={@minute is none}
-        value={@text}
-        on.input={@typed = value}
-      />
-      <button
-        type="button"
-        aria-label="A minute later"
-        on.click={choose((@minute else @expected) + 1)}
-      >
-        <Icon name={icons.plus}/>
-      </button>
-    </div>
+    <ClockField
+      text={@text}
+      is_valid={@minute is not none}
+      on.enter={@typed = value}
+      on.nudge={choose((@minute else @expected) + value)}
+    />
     <p id="preview" aria-live="polite">
       if @minute is some(at) {
         verdict = @needs.verdict(@departure - at)
@@ -88,15 +58,12 @@ pub view ReportForm(stage: Stage) {
       }
     </p>
     if not state.is_missed {
-      <TimeSlider
-        label="Slide to the time"
-        first={@now}
-        track={@track}
-        chosen={min(@minute else @expected, @last)}
-        spoken={@text}
+      <Outcomes
+        needs={@needs}
+        expected={@expected}
+        chosen={@minute else @expected}
         on.slide={choose(value)}
       />
-      <Thresholds limits={@limits}/>
     }
     <button class="primary go" disabled={@minute is none}>
       if stage.stop() is some(stop) { {directions.done(stop.purpose)} } else { "I'm at the desk" }
@@ -104,9 +71,54 @@ pub view ReportForm(stage: Stage) {
   </form>
 }
 
+view ClockField(text: Text, is_valid: Bool, on.enter: Text, on.nudge: Int) {
+  <label for="time">"When you've done that, what's the time?"</label>
+  <div class="clock">
+    <button type="button" aria-label="A minute earlier" on.click={on.nudge(-1)}>
+      <Icon name={icons.minus}/>
+    </button>
+    <input
+      id="time"
+      inputmode="numeric"
+      autocomplete="off"
+      aria-describedby="preview"
+      aria-invalid={not is_valid}
+      value={text}
+      on.input={on.enter(value)}
+    />
+    <button type="button" aria-label="A minute later" on.click={on.nudge(1)}>
+      <Icon name={icons.plus}/>
+    </button>
+  </div>
+}
+
+// Every minute that she might report, with the verdict that it would bring.
+view Outcomes(needs: Needs, expected: Int, chosen: Int, on.slide: Int) {
+  live now = state.progress.now()
+  live departure = state.progress.departure()
+  live last = max(@departure - needs.shortest, expected) + overrun_minutes
+  live track = List.filled_by(@last - @now + 1, i => needs.verdict(@departure - @now - i))
+  live limits: List<(Verdict, Text)> = [
+    (:comfortable, "if done by {state.progress.time(@departure - needs.longest)}"),
+    (:tight, "if done by {state.progress.time(@departure - needs.usual)}"),
+    (:unlikely, "if done by {state.progress.time(@departure - needs.shortest)}"),
+  ]
+
+  <TimeSlider
+    label="Slide to the time"
+    first={@now}
+    track={@track}
+    chosen={min(chosen, @last)}
+    spoken={state.progress.time(chosen)}
+    on.slide={on.slide(value)}
+  />
+  <Thresholds limits={@limits.filter(((verdict, _)) => @track.has(verdict))}/>
+}
+
 fn against_usual(minutes_over: Int) -> Text {
   if minutes_over == 0 { return "That's the usual time." }
-  "That's {minutes_over.abs()} min {if minutes_over > 0 { "slower" } else { "quicker" }} than usual."
+  direction = if minutes_over > 0 { "slower" } else { "quicker" }
+  "That's {minutes_over.abs()} min {direction} than usual."
 }
 
 fn outcome(stage: Stage, verdict: Verdict) -> Text {

@@ -50,3 +50,16 @@ test "reports run on past midnight" {
   expect tab.is_visible("As of 00:09")
   expect tab.texts(css(".outlook dd"))[0] == "3 min spare"
 }
+
+test "it stays comfortable until just the minute that's named" {
+  tab = set_off(answers: ["Valmont"])
+
+  // Once off the plane she has 16 minutes of walking, and security takes 22, 10 or 4.
+  expect tab.texts(css(".thresholds li"))
+    == ["Comfortable if done by 14:17", "Tight if done by 14:29", "Unlikely if done by 14:35"]
+  report(tab, ["14:17"])
+  expect tab.is_visible("Yes, it's comfortable.")
+  tab.click("Undo last report")
+  report(tab, ["14:18"])
+  expect tab.is_visible("Probably, but it's tight.")
+}
