@@ -118,9 +118,9 @@ pub fn Guide.advise(self, standing: Standing, left: Int) -> Advice {
   claim if result.verdict is :unlikely | :missed { no_route_works(@trip, standing, :usual, left) }
   claim if result.verdict == :missed { no_route_works(@trip, standing, :shortest, left) }
 
-  proof leads_decide(@trip, standing, :longest, left)
-  proof leads_decide(@trip, standing, :usual, left)
-  proof leads_decide(@trip, standing, :shortest, left)
+  proof leads_decide(@trip, standing, :longest, left)   // This settles "comfortable".
+  proof leads_decide(@trip, standing, :usual, left)     // This settles "tight".
+  proof leads_decide(@trip, standing, :shortest, left)  // This settles "missed".
   verdict = @needs(standing).verdict(left)
   flight_legs = @route(standing, queues_to_plan_for(verdict)).legs
   legs = if verdict == :missed { @way_to_desk(standing) } else { flight_legs }

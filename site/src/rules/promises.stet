@@ -40,5 +40,6 @@ pub proof fn comfortable_is_safe(adviser: Guide, standing: Standing, left: Int, 
 
   claim meets_deadlines(advice.legs, taken, left)
 
+  // The route works with the longest queues, and shorter ones only make her earlier.
   longest_covers_any_day(advice.legs, adviser.trip.walking.pace, taken, left)
 }

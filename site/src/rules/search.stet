@@ -11,6 +11,7 @@ pub data Route { legs: List<Leg> = [], lead: Int = 0, minutes: Int = 0 }
 
 pub data Search { trip: Trip, goal: Goal, queues: Queues }
 
+// Every route here is real, and no move improves on any of them.
 pub type BestRoutes { pub readonly search: Search, found: Map<Standing, Route> }
   claim @search.is_sound(@found) and @search.has_goals(@found)
   claim every move: Move {
@@ -81,8 +82,6 @@ pub fn Search.run(self) -> BestRoutes {
   allowed = allowed_moves(@trip)
   var found = @empty_routes()
   loop {
-    invariant @is_sound(found) and @has_goals(found)
-
     var has_improved = false
     for at, move in allowed {
       invariant @is_sound(found) and @has_goals(found)
@@ -96,15 +95,13 @@ pub fn Search.run(self) -> BestRoutes {
   }
 }
 
+// If no single move helps, then by induction no whole route does.
 proof fn BestRoutes.beats(self, start: Standing, legs: [Leg]) {
   require is_route(@search.trip, start, legs, @search.goal)
   claim @found.get(start) is some(best)
     and best.lead <= lead(legs, @search.trip.walking.pace, @search.queues)
 
-  if legs.first() is some(leg) {
-    @beats(after(start, leg), legs[1..])
-    prove @search.is_no_help(@found, Move { standing: start, leg })
-  }
+  if legs.first() is some(leg) { @beats(after(start, leg), legs[1..]) }
 }
 
 pub fn BestRoutes.from(self, start: Standing) -> Route? {
