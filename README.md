@@ -74,6 +74,6 @@ the verdict, with no vars or views. Start at `rules/promises.stet` and `rules/gu
 `state.stet` holds the journey, `words/` has the wording, and `views/` and `map/` draw it.
 
 It uses Stet's look, icons, dialog, extra/zoomable for the map and extra/data_table for the queue
-times. It leaves out toasts, since the notice of a new route has to stay until the next report, and
-tabs, since the map, the stops and the deadlines are meant to be read together. The icon set has no
-staircase, so that one is drawn by hand.
+times. It leaves out toasts, since the notice of a new route has to stay until the next report; tabs,
+since the map, the stops and the deadlines are meant to be read together; and extra/undo, since the
+saved reports are a history already. The icon set has no staircase, so that one is drawn by hand.

@@ -77,3 +77,10 @@ test "on a phone nothing overflows, and a report brings the verdict and the map 
   expect marker.width > 10.0
   expect frame.x < marker.x < frame.x + frame.width and frame.y < marker.y < frame.y + frame.height
 }
+
+test "an unlikely connection shows what the shortest queues would leave" {
+  tab = open_tab("/")
+  tab.type("Minutes between flights", "58")
+  expect tab.texts(css(".outlook dt")) == ["Usual queues", "Shortest queues"]
+  expect tab.texts(css(".outlook dd")) == ["9 min late", "5 min spare"]
+}

@@ -27,3 +27,9 @@ test "a missed connection is drawn only as far as the desk" {
   tab.type("Minutes between flights", "30")
   expect tab.attribute(css(".ahead.missed"), "points") == "925,482 925,405 835,405"
 }
+
+test "a stop's number is on the corner of its sign" {
+  tab = open_tab("/")
+  expect tab.attribute(css("[data-link=main_security]"), "transform") == "translate(310 327)"
+  expect tab.attribute(css(".stop-number", text: "6"), "transform") == "translate(325 311)"
+}

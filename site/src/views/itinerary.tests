@@ -1,4 +1,5 @@
 import test_tabs { css, open_tab }
+import ../helpers { report, set_off }
 
 with test_tabs
 
@@ -50,4 +51,11 @@ test "a hopeless connection lists the way to the desk" {
   tab.type("Minutes between flights", "30")
   expect tab.texts(css(".itinerary .name")) == ["Leave the plane", "Transfer desk 1"]
   expect tab.count(css(".skipped")) == 0
+}
+
+test "stops keep their numbers, and one that's behind her isn't called skipped" {
+  tab = set_off(answers: ["Valmont"])
+  report(tab, ["14:05", "14:20"])
+  expect tab.texts(css(".itinerary li:not(.passed) .marker")) == ["3"]
+  expect tab.texts(css(".skipped")) == ["You skip passport control and baggage reclaim."]
 }
