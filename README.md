@@ -59,8 +59,9 @@ These hold for any advice that the guide gives, whatever the answers, the place 
 
 - That there's always advice, and that no route has a needless stop. Both are tried for every
   combination of answers, and the first from every place in the airport.
-- Which bags must be collected, whom each counter will serve, and working out where you are from your
-  reports.
+- What feeds the proved rules: which bags must be collected, whom each counter will serve, how long
+  stairs, lifts and the shuttle take, and working out where you are from your reports.
+- Dividing a route into stops.
 - The minute at which to head for the desk, and the verdicts that the sliders forecast. Generated
   journeys check that each forecast is the verdict that the report then brings.
 - All that's drawn and worded: the directions, the size of each margin, the times, the map and the

@@ -28,3 +28,8 @@ span { font-size: 0.73rem; font-weight: 400; opacity: 0.8 }
 @media (forced-colors: active) {
   label:has(:checked) { border: 3px solid Highlight }
 }
+
+/* Four tiles don't fit across a small phone, and three would leave one by itself. */
+@media (max-width: 26rem) {
+  .tiles:has(> :nth-child(4)) { grid-template-columns: 1fr 1fr }
+}

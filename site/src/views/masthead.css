@@ -41,3 +41,9 @@ dd { margin: 0.15rem 0 0; color: var(--sign); font: 700 1.25rem/1.4 ui-monospace
 }
 
 @keyframes turn { from { transform: rotateX(90deg) } }
+
+@media (max-width: 26rem) {
+  .board { flex: 1; justify-content: space-between; column-gap: 0.4rem }
+  .title { width: 100% }
+  .board dt { letter-spacing: 0.03em }
+}

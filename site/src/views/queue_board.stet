@@ -53,7 +53,7 @@ view QueueBoard(on.close) {
         <h2>"Queue times, in minutes"</h2>
         <button class="end" on.click={on.close()}>"Close"</button>
       </div>
-      <data_table.Table table={@board} label="Queue times" cards={false}/>
+      <data_table.Table table={@board} label="Queue times"/>
       <p class="small-print muted">
         "Bag drop closes {bag_drop_closes} minutes before departure, and the gate {gate_closes}. "
         "A brisk walk is {Pace.brisk.meters_a_minute} m a minute, a steady one "
