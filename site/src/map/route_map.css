@@ -10,15 +10,15 @@ polyline { fill: none; stroke-linecap: round; stroke-linejoin: round }
 .behind { stroke: #dbe3f0; stroke-width: 4 }
 .ahead { stroke: var(--tone, var(--sign)); stroke-width: 8 }
 
-/* Dots drift along the route, to show which way it runs. */
-.current { stroke: var(--night); stroke-width: 3.5; stroke-dasharray: 0 16; animation: drift 0.9s linear infinite }
+/* Dots drift along a new route to show which way it runs, and then rest to spare the battery. */
+.current { stroke: var(--night); stroke-width: 3.5; stroke-dasharray: 0 16; animation: drift 0.9s linear 6 }
 @keyframes drift { to { stroke-dashoffset: -16 } }
 
 .stop-number circle { fill: #fff; stroke: var(--night); stroke-width: 2 }
 .stop-number text { fill: var(--night); font-size: 13px; font-weight: 700; text-anchor: middle }
 
 .you circle { fill: #2f9bff; stroke: #fff; stroke-width: 3 }
-.you .ripple { stroke: none; animation: ripple 1.8s ease-out infinite }
+.you .ripple { stroke: none; animation: ripple 1.8s ease-out 3 }
 @keyframes ripple { to { transform: scale(3.2); opacity: 0 } }
 
 .legend { display: flex; flex-wrap: wrap; align-content: center; gap: 0 0.8rem; min-height: 3.1rem; margin: 0; padding: 0.3rem 9rem 0.3rem 1rem; border-top: 1px solid #26324a; color: #b4c0d4; font-size: 0.78rem; list-style: none }

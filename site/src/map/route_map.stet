@@ -31,7 +31,7 @@ pub view RouteMap() {
         <Terminal/>
         <polyline class="behind" points={polyline(@behind)}/>
         <polyline class="ahead" class.missed={state.is_missed} points={polyline(@ahead)}/>
-        <polyline class="current" points={polyline(@ahead)}/>
+        <polyline class="current" key={polyline(@ahead)} points={polyline(@ahead)}/>
         <Signs route={@behind + @ahead}/>
         for i, stage in state.stages_ahead key i {
           (x, y) = end_of(stage)
@@ -40,7 +40,7 @@ pub view RouteMap() {
             <text y="4.5">"{state.progress.reports.size + i + 1}"</text>
           </g>
         }
-        <You at={position(state.standing.place)}/>
+        <You key={state.standing.place} at={position(state.standing.place)}/>
       </svg>
     </Zoomable>
     <ul class="legend">
