@@ -34,6 +34,7 @@ pub type Queues = shortest | usual | longest
 pub fn Stop.minutes(self, queues: Queues) -> u8 {
   claim @shortest <= result <= @longest
   claim if queues == :longest { result == @longest }
+  claim if queues == :usual { result == @usual }
   claim if queues == :shortest { result == @shortest }
 
   match queues {

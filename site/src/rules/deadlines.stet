@@ -22,10 +22,33 @@ fn Ride.minutes(self, queues: Queues) -> u8 {
   }
 }
 
-// A walk is rounded up, so that rounding never makes a connection look easier than it is.
+// The shortest, usual and longest times that the airport lists for a leg on which she has to wait.
+pub spec fn listed_times(leg: Leg) -> (u8, u8, u8)? {
+  match leg.link.way {
+    :queue(stop) => (stop.shortest, stop.usual, stop.longest)
+    :lift => (Ride.lift.shortest, Ride.lift.usual, Ride.lift.longest)
+    :shuttle => (Ride.shuttle.shortest, Ride.shuttle.usual, Ride.shuttle.longest)
+    :walk(_) | :stairs | :exit_doors => none
+  }
+}
+
+// Every other claim about time calls this, so its own claims leave it no freedom.
 pub fn minutes(leg: Leg, pace: Pace, queues: Queues) -> u16 {
-  claim if leg.link.way is :walk(meters) { result * pace.meters_a_minute >= meters }
-  claim if leg.link.way is :queue(stop) and queues == :longest { result == stop.longest }
+  claim if listed_times(leg) is some((shortest, usual, longest)) {
+    result == match queues {
+      :shortest => shortest
+      :usual => usual
+      :longest => longest
+    }
+  }
+
+  // A walk is rounded up, so that rounding never makes a connection look easier than it is.
+  claim if leg.link.way is :walk(meters) {
+    (result - 1) * pace.meters_a_minute < meters <= result * pace.meters_a_minute
+  }
+
+  claim if leg.link.way == :stairs { result == 1 + Int(pace == :slow) }
+  claim if leg.link.way == :exit_doors { result == 1 }
 
   match leg.link.way {
     :walk(meters) => meters.ceil_div(pace.meters_a_minute)

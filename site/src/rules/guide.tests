@@ -16,6 +16,17 @@ test "the gate's deadline is checked to the minute" {
   expect verdicts(Trip { inbound: :inverlay }, [28, 27, 24, 23, 21, 20]) == each_boundary
 }
 
+test "the shuttle and the lift each count with their own three times" {
+  // Getting off takes 9, 5 or 2 minutes, and the shuttle 6, 4 or 3. The walk takes 3 + 2 + 1 + 3,
+  // the stairs 1, and the gate closes 15 early.
+  trip = Trip { inbound: :nordhavn, onward: :marakai }
+  expect verdicts(trip, [40, 39, 34, 33, 30, 29]) == each_boundary
+
+  // The lift takes 5, 3 or 2 in place of the stairs.
+  step_free = Trip { ..trip, walking: Walking { avoids_stairs: true } }
+  expect verdicts(step_free, [44, 43, 36, 35, 31, 30]) == each_boundary
+}
+
 test "bag drop's deadline is checked to the minute, when the gate alone would allow more" {
   guide = Guide(Trip { bags: :tagged_here })
   standing = Standing { place: :bag_counters, has_pass: true, bag: :in_hand }

@@ -1,6 +1,6 @@
 // The brief's rules, in the passenger's terms, proved of the advice that she's given.
 // That she is always given some is tested, in guide.tests.
-import ./deadlines { longest_covers_any_day, meets_deadlines, minutes }
+import ./deadlines { listed_times, longest_covers_any_day, meets_deadlines, minutes }
 import ./guide { Guide }
 import ./routes { routes_are_walkable }
 import ./trip { Standing }
@@ -25,7 +25,8 @@ pub proof fn she_can_follow_it(adviser: Guide, standing: Standing, left: Int) {
   routes_are_walkable(adviser.trip, standing, advice.legs, goal)
 }
 
-// Someone who's told that it's comfortable is never late, unless a leg takes longer than is listed.
+// Someone who's told that it's comfortable is never late, if she keeps her pace and no wait is
+// longer than the airport lists.
 pub proof fn comfortable_is_safe(adviser: Guide, standing: Standing, left: Int, taken: [u16]) {
   require standing.place != adviser.trip.onward.plane
 
@@ -35,7 +36,11 @@ pub proof fn comfortable_is_safe(adviser: Guide, standing: Standing, left: Int, 
 
   require advice.verdict == :comfortable and taken.size == advice.legs.size
   require every i, leg in advice.legs {
-    taken[i] <= minutes(leg, adviser.trip.walking.pace, :longest)
+    if listed_times(leg) is some((_, _, longest)) {
+      taken[i] <= longest
+    } else {
+      taken[i] <= minutes(leg, adviser.trip.walking.pace, :usual)
+    }
   }
 
   claim meets_deadlines(advice.legs, taken, left)
