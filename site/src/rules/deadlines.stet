@@ -64,6 +64,16 @@ pub proof fn listed_times_are_in_order(leg: Leg, pace: Pace) {
   claim minutes(leg, pace, :shortest) <= minutes(leg, pace, :usual) <= minutes(leg, pace, :longest)
 }
 
+pub spec fn duration(legs: [Leg], pace: Pace, queues: Queues) -> Int {
+  legs.map(leg => minutes(leg, pace, queues)).sum(it => Int(it))
+}
+
+pub fn total_minutes(legs: [Leg], pace: Pace, queues: Queues) -> Int {
+  claim result == duration(legs, pace, queues)
+
+  legs.map(leg => minutes(leg, pace, queues)).sum(it => Int(it))
+}
+
 // The rule itself. If each leg takes the minutes that `taken` gives for it, she is through bag drop
 // and the gate before each closes.
 pub spec fn meets_deadlines(legs: [Leg], taken: [u16], left: Int) -> Bool {

@@ -1,6 +1,7 @@
 import ../airport/stops { Queues }
 import ./guide { Guide, Verdict }
-import ./stages { stages_of, total_minutes }
+import ./deadlines { total_minutes }
+import ./stages { stages_of }
 
 fn verdict(journey: Journey, guide: Guide) -> Verdict {
   if journey.has_boarded() {

@@ -1,10 +1,10 @@
 // A route as the passenger meets it, one stop at a time, and the times that it leads her to expect.
 import ../airport/links { Leg }
-import ../airport/stops { Queues, Stop }
-import ./deadlines { closes, minutes, works }
+import ../airport/stops { Stop }
+import ./deadlines { closes }
 import ./guide { Guide, Needs }
 import ./routes { after }
-import ./trip { Pace, Standing }
+import ./trip { Standing }
 
 // The way to a stop, and then the stop itself. The last stage to a transfer desk has no stop.
 pub data Stage { approach: List<Leg>, queue: Leg? }
@@ -33,25 +33,6 @@ pub fn after_all(start: Standing, legs: [Leg]) -> Standing {
   var standing = start
   for leg in legs { standing = after(standing, leg) }
   standing
-}
-
-pub fn total_minutes(legs: [Leg], pace: Pace, queues: Queues) -> Int {
-  legs.map(leg => minutes(leg, pace, queues)).sum(it => Int(it))
-}
-
-// The minutes to spare at the closest deadline, or none if the route has no deadline.
-pub fn margin(legs: [Leg], pace: Pace, queues: Queues, left: Int) -> Int? {
-  claim ((result else 0) >= 0) == works(legs, pace, queues, left)
-
-  var least: Int? = none
-  for at, leg in legs {
-    invariant ((least else 0) >= 0) == works(legs[..at], pace, queues, left)
-
-    spare = left - total_minutes(legs[..at + 1], pace, queues) - (closes(leg) else continue)
-    least = min(least else spare, spare)
-  }
-
-  least
 }
 
 // What she'll need to have left as she comes out of a stage, which may have a deadline of its own.

@@ -1,8 +1,8 @@
 // For each deadline ahead, a bar of walking and waiting for each length of queue.
 import ../airport/links { Leg }
 import ../airport/stops { Queues }
-import ../rules/deadlines { closes, minutes }
-import ../rules/stages { total_minutes }
+import ../rules/deadlines { minutes, total_minutes }
+import ../rules/margins { Deadline, Forecast, deadline_at }
 import ../state
 import ../words/verdicts
 import ./queue_board { QueueBoardButton }
@@ -19,11 +19,10 @@ pub view DeadlineChart(legs: List<Leg>) {
       </small>
     </header>
     for i, leg in legs key leg.link {
-      early = closes(leg) else continue
-      <Deadline
+      deadline = deadline_at(legs, i, state.progress.departure()) else continue
+      <Forecasts
         name={if leg.is_for(:board) { leg.start().label } else { "Bag drop" }}
-        legs={copy legs[..i + 1]}
-        closing={state.progress.departure() - early}
+        deadline={deadline}
         span={@span}
       />
     }
@@ -31,27 +30,29 @@ pub view DeadlineChart(legs: List<Leg>) {
   </section>
 }
 
-view Deadline(name: Str, legs: List<Leg>, closing: Int, span: Int) {
+view Forecasts(name: Str, deadline: Deadline, span: Int) {
   live now = state.progress.now()
 
   <div class="deadline">
-    <h3>"{name} closes at {state.progress.time(closing)}"</h3>
+    <h3>"{name} closes at {state.progress.time(deadline.closes_at)}"</h3>
     for queues in Queues.all {
-      done = @now + total_minutes(legs, state.pace, queues)
-      spare = closing - done
+      Forecast { done_at, spare } = deadline.forecast(state.pace, queues, @now)
       <div class="forecast {if spare < 0 { "missed" } else { "comfortable" }}">
         <p>
-          "{verdicts.queues(queues)}: {state.progress.time(done)} "
+          "{verdicts.queues(queues)}: {state.progress.time(done_at)} "
           <b>"{spare.abs()} min {verdicts.spare_or_late(spare)}"</b>
         </p>
         <div class="bar" aria-hidden="true">
-          for i, leg in legs key i {
+          for i, leg in deadline.legs key i {
             <span
               class.waiting={leg.link.way is :queue(_) | :lift | :shuttle}
               style.width="{percent(minutes(leg, state.pace, queues), span)}%"
             ></span>
           }
-          <div class="closed" style.left="{percent(max(closing - @now, 0), span)}%"></div>
+          <div
+            class="closed"
+            style.left="{percent(max(deadline.closes_at - @now, 0), span)}%"
+          ></div>
         </div>
       </div>
     }

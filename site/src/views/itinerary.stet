@@ -2,7 +2,8 @@
 import icons { Icon }
 import locale
 import ../rules/journey { Report }
-import ../rules/stages { Stage, total_minutes }
+import ../rules/deadlines { total_minutes }
+import ../rules/stages { Stage }
 import ../state
 import ../words/stop_names
 

@@ -1,7 +1,7 @@
 // The answer to the page's question, and the margin behind it.
 import ../airport/stops { Queues }
 import ../rules/guide { Advice }
-import ../rules/stages { margin }
+import ../rules/margins { margin }
 import ../state
 import ../words/verdicts
 

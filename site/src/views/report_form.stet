@@ -3,7 +3,8 @@ import icons { Icon }
 import ../rules/clock
 import ../rules/guide { Needs, Verdict }
 import ../rules/journey { Minute }
-import ../rules/stages { Stage, total_minutes }
+import ../rules/deadlines { total_minutes }
+import ../rules/stages { Stage }
 import ../state
 import ../words/directions
 import ../words/verdicts

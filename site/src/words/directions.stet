@@ -1,7 +1,7 @@
 // Turns legs into instructions.
 import ../airport/links { Leg, Link }
 import ../airport/stops { Purpose, Stop }
-import ../rules/stages { total_minutes }
+import ../rules/deadlines { total_minutes }
 import ../rules/trip { Pace }
 
 pub data Direction { link: Link, text: Text, duration: Text }
