@@ -1,6 +1,7 @@
 // Chooses a route for a passenger, and says how her connection stands.
 import ../airport/links { Leg }
 import ../airport/stops { Queues }
+import ./dead_ends { finds_a_way }
 import ./deadlines { lead, lead_decides, works }
 import ./routes { ends_by_boarding, is_route }
 import ./search { BestRoutes, Route, Search }
@@ -51,9 +52,8 @@ pub fn Guide.new(trip: Trip) -> Guide {
   }
 }
 
-fn stranded() -> never { panic("the only dead end is a departing plane") }
-
 fn Guide.route(self, standing: Standing, queues: Queues) -> Route {
+  require not standing.is_aboard() or standing.place == @trip.onward.plane
   spec pace = @trip.walking.pace
   claim is_route(@trip, standing, result.legs, :flight)
   claim result.lead == lead(result.legs, pace, queues)
@@ -61,19 +61,25 @@ fn Guide.route(self, standing: Standing, queues: Queues) -> Route {
     if is_route(@trip, standing, legs, :flight) { result.lead <= lead(legs, pace, queues) }
   }
 
-  found = match queues {
-    :longest => @longest.from(standing)
-    :usual => @usual.from(standing)
-    :shortest => @shortest.from(standing)
+  claim never panics
+
+  best = match queues {
+    :longest => @longest
+    :usual => @usual
+    :shortest => @shortest
   }
 
-  found else stranded()
+  proof if standing.is_aboard() { best.arrives(standing) } else { finds_a_way(best, standing) }
+  best.from(standing) else never
 }
 
 pub fn Guide.way_to_desk(self, standing: Standing) -> List<Leg> {
+  require not standing.is_aboard()
   claim is_route(@trip, standing, result, :transfer_desk)
+  claim never panics
 
-  (@to_desk.from(standing) else stranded()).legs
+  proof finds_a_way(@to_desk, standing)
+  (@to_desk.from(standing) else never).legs
 }
 
 pub fn Guide.needs(self, standing: Standing) -> Needs {
@@ -99,8 +105,13 @@ spec fn no_route_works(trip: Trip, standing: Standing, queues: Queues, left: Int
 
 // `left` is the minutes until her onward flight departs.
 pub fn Guide.advise(self, standing: Standing, left: Int) -> Advice {
-  require standing.place != @trip.onward.plane
+  require not standing.is_aboard()
   spec pace = @trip.walking.pace
+
+  // There's always advice.
+  claim never panics
+  claim terminates
+
   claim is_route(@trip, standing, result.flight_legs, :flight)
   claim if result.verdict == :missed {
     is_route(@trip, standing, result.legs, :transfer_desk)

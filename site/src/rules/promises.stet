@@ -1,5 +1,4 @@
 // The brief's rules, in the passenger's terms, proved of the advice that she's given.
-// That she is always given some is tested, in guide.tests.
 import ./deadlines { listed_times, longest_covers_any_day, meets_deadlines, minutes }
 import ./guide { Guide }
 import ./routes { routes_are_walkable }
@@ -7,9 +6,7 @@ import ./trip { Standing }
 
 // These hold whether she's sent to her flight or to a desk.
 pub proof fn she_can_follow_it(adviser: Guide, standing: Standing, left: Int) {
-  require standing.place != adviser.trip.onward.plane
-
-  require adviser.advise(standing, left) returns _
+  require not standing.is_aboard()
 
   spec advice = adviser.advise(standing, left)
 
@@ -28,9 +25,7 @@ pub proof fn she_can_follow_it(adviser: Guide, standing: Standing, left: Int) {
 // Someone who's told that it's comfortable is never late, if she keeps her pace and no wait is
 // longer than the airport lists.
 pub proof fn comfortable_is_safe(adviser: Guide, standing: Standing, left: Int, taken: [u16]) {
-  require standing.place != adviser.trip.onward.plane
-
-  require adviser.advise(standing, left) returns _
+  require not standing.is_aboard()
 
   spec advice = adviser.advise(standing, left)
 

@@ -104,8 +104,21 @@ proof fn BestRoutes.beats(self, start: Standing, legs: [Leg]) {
   if legs.first() is some(leg) { @beats(after(start, leg), legs[1..]) }
 }
 
+pub spec fn BestRoutes.has_route(self, start: Standing) -> Bool { @found.has(start) }
+
+pub proof fn BestRoutes.arrives(self, start: Standing) {
+  require @search.goal.is_reached(@search.trip, start)
+  claim @has_route(start)
+}
+
+pub proof fn BestRoutes.extends(self, start: Standing, leg: Leg) {
+  require Move { standing: start, leg }.is_allowed(@search.trip)
+  claim if @has_route(after(start, leg)) { @has_route(start) }
+}
+
 pub fn BestRoutes.from(self, start: Standing) -> Route? {
   spec pace = @search.trip.walking.pace
+  claim (result is not none) == @has_route(start)
   claim if result is some(best) {
     is_route(@search.trip, start, best.legs, @search.goal)
       and best.lead == lead(best.legs, pace, @search.queues)

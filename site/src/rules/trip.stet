@@ -36,6 +36,12 @@ pub type Bag = on_belt | in_hand | settled
 // Where she is and what she holds, which is all that decides where she may go next.
 pub data Standing { place: Place, has_pass: Bool, bag: Bag }
 
+pub fn Standing.is_aboard(self) -> Bool {
+  claim result == any flight: Onward { flight.plane == @place }
+
+  Onward.all.any(flight => flight.plane == @place)
+}
+
 pub fn Trip.on_landing(self) -> Standing {
   bag: Bag = if @must_collect_bag() { :on_belt } else { :settled }
   Standing { place: @inbound.plane, has_pass: @has_pass, bag }
