@@ -42,6 +42,8 @@ pub type Guide {
 
 pub fn Guide.new(trip: Trip) -> Guide {
   claim result.trip == trip
+  claim never panics
+  claim terminates
 
   Guide {
     trip,

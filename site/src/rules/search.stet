@@ -39,8 +39,24 @@ spec fn Search.is_no_help(self, found: Map<Standing, Route>, move: Move) -> Bool
   known.lead <= lead([move.leg] + rest.legs, @trip.walking.pace, @queues)
 }
 
+// Nothing can overflow, since a lead only grows when a standing gets its first route, and then by
+// at most one leg's minutes and one deadline.
+spec fn is_bounded(found: Map<Standing, Route>) -> Bool {
+  every _, route in found {
+    0 <= route.minutes <= route.lead <= found.size * most_per_leg
+  }
+}
+
+const most_per_leg = Int(u16.max_value()) + u8.max_value()
+
+// The search ends, since each improvement makes this smaller. A Map has fewer than 2^32 entries.
+spec fn room_to_improve(found: Map<Standing, Route>) -> (Int, Int, Int) {
+  known = found.values()
+  ((1 << 32) - found.size, known.sum(route => route.lead), known.sum(route => route.minutes))
+}
+
 fn Search.empty_routes(self) -> Map<Standing, Route> {
-  claim @is_sound(result) and @has_goals(result)
+  claim @is_sound(result) and @has_goals(result) and is_bounded(result)
 
   var found = Map<Standing, Route>()
   standings = all_standings()
@@ -78,13 +94,27 @@ fn Search.improvement(self, found: Map<Standing, Route>, move: Move) -> Route? {
 
 pub fn Search.run(self) -> BestRoutes {
   claim result.search == self
+  claim never panics
+  claim terminates
 
   allowed = allowed_moves(@trip)
   var found = @empty_routes()
   loop {
+    spec room = room_to_improve(found)
+
+    invariant @is_sound(found) and @has_goals(found) and is_bounded(found)
+    decreases (room.0, room.1, room.2)
+
+    spec room_before = room_to_improve(found)
     var has_improved = false
     for at, move in allowed {
-      invariant @is_sound(found) and @has_goals(found)
+      invariant @is_sound(found) and @has_goals(found) and is_bounded(found)
+      invariant if has_improved {
+        room_to_improve(found) < room_before
+      } else {
+        room_to_improve(found) == room_before
+      }
+
       invariant has_improved or every tried in allowed[..at] { @is_no_help(found, tried) }
 
       found[move.standing] = @improvement(found, move) else continue
