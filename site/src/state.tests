@@ -27,6 +27,23 @@ test "two tabs follow one journey" {
   expect first.texts(css(".passed time")) == ["09:06", "09:18"]
 }
 
+// This is how the first release saved two reports.
+const first_release = `{"progress":{"answers":{"trip":{"inbound":"san_telmo",`
+  + `"onward":"port_ellery","bags":"tagged_through","has_pass":true,`
+  + `"walking":{"pace":"steady","avoids_stairs":false}},"lands_at":840,"layover":70},"delay":0,`
+  + `"reports":[{"stage":{"approach":[],"queue":{"link":"leave_e7","is_backward":false}},`
+  + `"at":5,"was_closed":false},{"stage":{"approach":[{"link":"pier_e","is_backward":false},`
+  + `{"link":"gallery","is_backward":false},{"link":"gallery_stairs","is_backward":false}],`
+  + `"queue":{"link":"arrivals_passport","is_backward":false}},"at":19,"was_closed":false}]},`
+  + `"is_underway":true}`
+
+test "a journey that the first release saved is still read" {
+  tab = open_tab("/")
+  tab.store(:local, "journey", first_release)
+  tab.reload()
+  expect tab.is_visible("Stop 3 of 7") and tab.is_visible("As of 14:19")
+}
+
 test "a saved journey that can't be read gives way to the questions" {
   tab = helpers.set_off()
   tab.store(:local, "journey", `{"progress":{"answers":{"layover":-5}},"is_underway":true}`)

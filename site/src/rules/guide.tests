@@ -1,7 +1,8 @@
 import ../airport/flights { Inbound, Onward }
 import ../airport/stops { Purpose }
 import ./moves { all_standings }
-import ./stages { after_all, stages_of }
+import ./routes { after_all }
+import ./stages { stages_of }
 import ./trip { BagTag, Pace, Walking }
 
 fn verdicts(trip: Trip, layovers: [Int]) -> List<Verdict> {

@@ -4,7 +4,8 @@ import ../airport/flights { Onward }
 import ../airport/links { Leg }
 import ./clock { ClockTime }
 import ./deadlines { closes }
-import ./stages { Stage, after_all }
+import ./routes { after_all }
+import ./stages { Stage }
 import ./trip { Standing, Trip, Walking }
 
 pub const shortest_layover = 20

@@ -1,7 +1,7 @@
 // The brief's rules, in the passenger's terms, proved of the advice that she's given.
 import ./deadlines { listed_times, longest_covers_any_day, meets_deadlines, minutes }
 import ./guide { Guide }
-import ./routes { routes_are_walkable }
+import ./routes { paths_are_walkable, routes_are_paths }
 import ./trip { Standing }
 
 // These hold whether she's sent to her flight or to a desk.
@@ -19,7 +19,8 @@ pub proof fn she_can_follow_it(adviser: Guide, standing: Standing, left: Int) {
   }
 
   goal = if advice.verdict == :missed { routes.Goal.transfer_desk } else { routes.Goal.flight }
-  routes_are_walkable(adviser.trip, standing, advice.legs, goal)
+  routes_are_paths(adviser.trip, standing, advice.legs, goal)
+  paths_are_walkable(adviser.trip, standing, advice.legs)
 }
 
 // Someone who's told that it's comfortable is never late, if she keeps her pace and no wait is

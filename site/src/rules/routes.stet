@@ -51,13 +51,54 @@ pub spec fn is_route(trip: Trip, start: Standing, legs: [Leg], goal: Goal) -> Bo
   may_take(trip, start, first) and is_route(trip, after(start, first), legs[1..], goal)
 }
 
-// What a route is like for the person who follows it, said without `may_take`.
-pub proof fn routes_are_walkable(trip: Trip, start: Standing, legs: [Leg], goal: Goal) {
-  require is_route(trip, start, legs, goal)
+// A path is any run of legs that she may take, wherever it ends.
+pub spec fn is_path(trip: Trip, start: Standing, legs: [Leg]) -> Bool {
+  first = legs.first() else return true
+  may_take(trip, start, first) and is_path(trip, after(start, first), legs[1..])
+}
+
+pub spec fn end_of(start: Standing, legs: [Leg]) -> Standing {
+  first = legs.first() else return start
+  end_of(after(start, first), legs[1..])
+}
+
+pub fn after_all(start: Standing, legs: [Leg]) -> Standing {
+  claim result == end_of(start, legs)
+
+  var standing = start
+  for at, leg in legs {
+    invariant end_of(standing, legs[at..]) == end_of(start, legs)
+
+    standing = after(standing, leg)
+  }
+
+  standing
+}
+
+pub proof fn routes_are_paths(trip: Trip, start: Standing, legs: [Leg], goal: Goal) {
+  claim is_route(trip, start, legs, goal)
+    == (is_path(trip, start, legs) and goal.is_reached(trip, end_of(start, legs)))
+
+  if legs.first() is some(first) { routes_are_paths(trip, after(start, first), legs[1..], goal) }
+}
+
+pub proof fn paths_join(trip: Trip, start: Standing, front: [Leg], back: [Leg]) {
+  spec middle = end_of(start, front)
+  claim end_of(start, front + back) == end_of(middle, back)
+  claim is_path(trip, start, front + back)
+    == (is_path(trip, start, front) and is_path(trip, middle, back))
+
+  if front.first() is some(first) { paths_join(trip, after(start, first), front[1..], back) }
+}
+
+// What a path is like for the person who follows it, said without `may_take`.
+pub proof fn paths_are_walkable(trip: Trip, start: Standing, legs: [Leg]) {
+  require is_path(trip, start, legs)
 
   // It begins where she is, and has no gaps.
   claim if legs.size > 0 { legs[0].start() == start.place }
   claim every i in 1..legs.size { legs[i].start() == legs[i - 1].end() }
+  claim end_of(start, legs).place == (legs.last()?.end() else start.place)
 
   // It never goes backward through a checkpoint, or through any other wall between zones.
   claim every leg in legs {
@@ -75,9 +116,7 @@ pub proof fn routes_are_walkable(trip: Trip, start: Standing, legs: [Leg], goal:
     }
   }
 
-  if legs.first() is some(first) {
-    routes_are_walkable(trip, after(start, first), legs[1..], goal)
-  }
+  if legs.first() is some(first) { paths_are_walkable(trip, after(start, first), legs[1..]) }
 }
 
 // A route to her flight leaves out no stop that she needs.

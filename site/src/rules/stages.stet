@@ -1,23 +1,39 @@
 // A route as the passenger meets it, one stop at a time, and the times that it leads her to expect.
+import json { Json }
 import ../airport/links { Leg }
 import ../airport/stops { Stop }
 import ./deadlines { closes }
 import ./guide { Guide, Needs }
-import ./routes { after }
+import ./routes { after_all }
 import ./trip { Standing }
 
 // The way to a stop, and then the stop itself. The last stage to a transfer desk has no stop.
-pub data Stage { approach: List<Leg>, queue: Leg? }
+pub type Stage { pub readonly approach: List<Leg>, pub readonly queue: Leg? }
+  // She's asked the time at every stop, so none can be passed on the way to another.
+  claim every leg in @approach { leg.stop() is none }
+  claim if @queue is some(queue) { queue.stop() is not none } else { not @approach.is_empty() }
+
+pub Stage is Json
 
 pub fn Stage.stop(self) -> Stop? { (try @queue).stop() }
 
+pub spec fn Stage.all_legs(self) -> [Leg] {
+  if @queue is some(queue) { @approach + [queue] } else { @approach }
+}
+
 pub fn Stage.legs(self) -> List<Leg> {
+  claim result == @all_legs()
+
   if @queue is some(queue) { @approach + [queue] } else { @approach }
 }
 
 pub fn stages_of(legs: [Leg]) -> List<Stage> {
+  claim result.flat_map(stage => stage.all_legs()) == legs
+
   var stages = List<Stage>(), approach = List<Leg>()
-  for leg in legs {
+  for at, leg in legs {
+    invariant stages.flat_map(stage => stage.all_legs()) + approach == legs[..at]
+
     if leg.stop() is none {
       approach.push(leg)
     } else {
@@ -27,12 +43,6 @@ pub fn stages_of(legs: [Leg]) -> List<Stage> {
 
   if not approach.is_empty() { stages.push(Stage { approach, queue: none }) }
   stages
-}
-
-pub fn after_all(start: Standing, legs: [Leg]) -> Standing {
-  var standing = start
-  for leg in legs { standing = after(standing, leg) }
-  standing
 }
 
 // What she'll need to have left as she comes out of a stage, which may have a deadline of its own.

@@ -2,7 +2,8 @@
 import icons { Icon }
 import widgets/dialog
 import ../airport/links { Leg }
-import ../rules/stages { Stage, after_all }
+import ../rules/routes { after_all }
+import ../rules/stages { Stage }
 import ../state
 import ../words/directions
 import ../words/stop_names
