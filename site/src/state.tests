@@ -44,6 +44,13 @@ test "a journey that the first release saved is still read" {
   expect tab.is_visible("Stop 3 of 7") and tab.is_visible("As of 14:19")
 }
 
+test "a saved journey that has a gap isn't believed" {
+  tab = open_tab("/")
+  tab.store(:local, "journey", first_release.replace("arrivals_passport", "board_b14"))
+  tab.reload()
+  expect tab.is_visible("Guide me through")
+}
+
 test "a saved journey that can't be read gives way to the questions" {
   tab = helpers.set_off()
   tab.store(:local, "journey", `{"progress":{"answers":{"layover":-5}},"is_underway":true}`)

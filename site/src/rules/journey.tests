@@ -56,6 +56,20 @@ test "time can't run backward, and undoing a report forgets it" {
   expect journey == after_reports([5])
 }
 
+test "a stage that's out of date is refused" {
+  var journey = after_reports([5])
+  by_stairs = next_stage(journey, Guide(Trip {})) else panic("no stage")
+  journey.set_walking(Walking { avoids_stairs: true })
+  expect not journey.report(by_stairs, 19)
+  journey.set_walking(Walking {})
+  expect journey.report(by_stairs, 19)
+
+  // She's now beyond it, and after two undos she hasn't reached it.
+  expect not journey.report(by_stairs, 19)
+  for _ in 0..2 { journey.undo() }
+  expect not journey.report(by_stairs, 19)
+}
+
 test "a comfortable connection stays so, through any listed queues, until she boards" (
   answers: Answers,
   day: [Queues; 12],

@@ -33,6 +33,7 @@ pub fn may_take(trip: Trip, standing: Standing, leg: Leg) -> Bool {
 
   match leg.link.way {
     :stairs => not trip.walking.avoids_stairs
+    :queue(:gate) if leg.end() != trip.onward.plane => false
     :queue(stop) => admits(stop, trip, standing)
     :walk(_) | :lift | :shuttle | :exit_doors => true
   }
@@ -55,6 +56,20 @@ pub spec fn is_route(trip: Trip, start: Standing, legs: [Leg], goal: Goal) -> Bo
 pub spec fn is_path(trip: Trip, start: Standing, legs: [Leg]) -> Bool {
   first = legs.first() else return true
   may_take(trip, start, first) and is_path(trip, after(start, first), legs[1..])
+}
+
+pub fn may_take_all(trip: Trip, start: Standing, legs: [Leg]) -> Bool {
+  claim result == is_path(trip, start, legs)
+
+  var standing = start
+  for at, leg in legs {
+    invariant is_path(trip, standing, legs[at..]) == is_path(trip, start, legs)
+
+    if not may_take(trip, standing, leg) { return false }
+    standing = after(standing, leg)
+  }
+
+  true
 }
 
 pub spec fn end_of(start: Standing, legs: [Leg]) -> Standing {
@@ -89,6 +104,14 @@ pub proof fn paths_join(trip: Trip, start: Standing, front: [Leg], back: [Leg]) 
     == (is_path(trip, start, front) and is_path(trip, middle, back))
 
   if front.first() is some(first) { paths_join(trip, after(start, first), front[1..], back) }
+}
+
+// Of how she walks, only the stairs decide where she may go.
+pub proof fn stairs_only_add_paths(trip: Trip, start: Standing, legs: [Leg]) {
+  require is_path(trip, start, legs)
+  claim is_path(trip.with_stairs(), start, legs)
+
+  if legs.first() is some(first) { stairs_only_add_paths(trip, after(start, first), legs[1..]) }
 }
 
 // What a path is like for the person who follows it, said without `may_take`.

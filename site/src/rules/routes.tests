@@ -30,3 +30,9 @@ test "bag drop wants a boarding pass" {
   expect may_take(Trip {}, standing, Leg { link: :bag_drop })
   expect not may_take(Trip {}, Standing { ..standing, has_pass: false }, Leg { link: :bag_drop })
 }
+
+test "a gate only takes those who are on its flight" {
+  standing = Standing { place: :gate_a6, has_pass: true, bag: :settled }
+  expect may_take(Trip { onward: :kirkholm }, standing, Leg { link: :board_a6 })
+  expect not may_take(Trip { onward: :port_ellery }, standing, Leg { link: :board_a6 })
+}

@@ -20,6 +20,8 @@ pub data Trip {
   walking: Walking = Walking {},
 }
 
+pub fn Trip.with_stairs(self) -> Trip { Trip { ..self, walking: Walking { avoids_stairs: false } } }
+
 // A bag clears customs where it enters the country, so it has to be collected here if it's going
 // from abroad onto a domestic flight, whatever its tag says.
 pub fn Trip.must_collect_bag(self) -> Bool {
