@@ -1,7 +1,7 @@
 // What the page knows, and the advice that follows from it.
 import json { Json }
 import storage
-import ./rules/guide { Advice, Guide }
+import ./rules/guide { Guide }
 import ./rules/journey { Answers, Delay, Journey, Minute }
 import ./rules/stages { Stage, stages_of }
 import ./rules/trip { Walking }
@@ -18,14 +18,7 @@ pub live trip = @progress.answers.trip
 pub live pace = @trip.walking.pace
 pub live standing = @progress.standing()
 pub live planner = Guide(@trip)
-
-// There's nothing to advise once she has boarded.
-pub live advice: Advice? = if @progress.has_boarded() {
-  none
-} else {
-  @planner.advise(@standing, @progress.left())
-}
-
+pub live advice = @progress.advice(@planner)
 pub live is_missed = @advice?.verdict == :missed
 pub live legs_ahead = @advice?.legs else []
 pub live stages_ahead = stages_of(@legs_ahead)
@@ -36,8 +29,7 @@ pub live stages_expected = stages_before_last_report(@progress, @planner)
 fn stages_before_last_report(take earlier: Journey, adviser: Guide) -> List<Stage> {
   if earlier.reports.is_empty() { return [] }
   earlier.undo()
-  if earlier.has_boarded() { return [] }
-  planned = stages_of(adviser.advise(earlier.standing(), earlier.left()).legs)
+  planned = stages_of(earlier.advice(adviser)?.legs else [])
   planned[min(1, planned.size)..]
 }
 
@@ -57,7 +49,7 @@ pub fn report(stage: Stage, at: Minute) {
 
 pub fn undo() { @saved.change(it => it.progress.undo()) }
 
-pub fn set_delay(delay: Delay) { @saved.change(it => it.progress.delay = delay) }
+pub fn set_delay(delay: Delay) { @saved.change(it => it.progress.set_delay(delay)) }
 
 pub fn set_walking(walking: Walking) { @saved.change(it => it.progress.set_walking(walking)) }
 

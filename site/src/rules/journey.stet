@@ -4,8 +4,10 @@ import ../airport/flights { Onward }
 import ../airport/links { Leg }
 import ./clock { ClockTime }
 import ./deadlines { closes }
+import ./guide { Advice, Guide }
 import ./routes {
-  after, after_all, end_of, is_path, may_take, may_take_all, paths_join, stairs_only_add_paths,
+  after, after_all, end_of, is_path, may_take, may_take_all, paths_are_walkable, paths_join,
+  stairs_only_add_paths,
 }
 import ./stages { Stage }
 import ./trip { Standing, Trip, Walking }
@@ -27,6 +29,14 @@ pub data Report { stage: Stage, at: Minute, was_closed: Bool }
 // If the stop had closed, she got as far as its queue and no farther.
 pub spec fn Report.passed(self) -> [Leg] {
   if @was_closed { @stage.approach } else { @stage.all_legs() }
+}
+
+spec fn Report.keeps_rules(self, walking: Walking, departure: Int) -> Bool {
+  every leg in @passed() {
+    (not walking.avoids_stairs or leg.link.way != :stairs)
+      and (not leg.is_for(:drop_bag) or @at <= departure - 35)
+      and (not leg.is_for(:board) or @at <= departure - 15)
+  }
 }
 
 pub spec fn way_of(reports: [Report]) -> [Leg] { reports.flat_map(report => report.passed()) }
@@ -68,13 +78,23 @@ fn is_one_path(trip: Trip, reports: [Report]) -> Bool {
 
 pub type Journey {
   pub readonly answers: Answers,
-  pub delay: Delay = 0,
+  pub readonly delay: Delay = 0,
   pub readonly reports: List<Report> = [],
 }
   claim every i in 1..@reports.size { @reports[i - 1].at <= @reports[i].at }
   // Her reports join up into one path from her plane. She may have used stairs before she gave them
   // up.
   claim is_one_path(@answers.trip.with_stairs(), @reports)
+  // No change rewrites a report, and a new one keeps the rules as they stand when it's made.
+  claim every method {
+    every i, report in @reports {
+      if i < old @reports.size {
+        report == (old @reports)[i]
+      } else {
+        report.keeps_rules(old @answers.trip.walking, old @answers.layover + old @delay)
+      }
+    }
+  }
 
 pub Journey is Json
 
@@ -85,7 +105,11 @@ pub fn Journey.departure(self) -> Int { @answers.layover + @delay }
 // The time of her latest report, which is the only clock that the advice goes by.
 pub fn Journey.now(self) -> Minute { @reports.last()?.at else 0 }
 
-pub fn Journey.left(self) -> Int { @departure() - @now() }
+pub fn Journey.left(self) -> Int {
+  claim result == @answers.layover + @delay - (@reports.last()?.at else 0)
+
+  @departure() - @now()
+}
 
 pub fn Journey.time(self, minute: Int) -> Text { clock.show(@answers.lands_at, minute) }
 
@@ -104,6 +128,17 @@ pub fn Journey.standing(self) -> Standing {
 }
 
 pub fn Journey.has_boarded(self) -> Bool { @standing().is_aboard() }
+
+// The advice as of her latest report. There's none once she has boarded, and always some till then.
+pub fn Journey.advice(self, adviser: Guide) -> Advice? {
+  require adviser.trip == @answers.trip
+  claim (result is none) == @end().is_aboard()
+  claim if result is some(advice) { advice == adviser.advise(@end(), @left()) }
+  claim never panics
+  claim terminates
+
+  if @has_boarded() { none } else { adviser.advise(@standing(), @left()) }
+}
 
 // Records that she finished a stage. Returns false if that's earlier than her last report, or if
 // she can't take that stage from where she is.
@@ -129,6 +164,7 @@ pub fn Journey.report(edit self, take stage: Stage, at: Minute) -> Bool {
       paths_join(trip, @end(), report.stage.approach, [queue])
     }
 
+    paths_are_walkable(trip, @end(), report.passed())
     stairs_only_add_paths(trip, @end(), report.passed())
     paths_join(trip.with_stairs(), trip.on_landing(), way_of(@reports), report.passed())
   }
@@ -147,5 +183,16 @@ pub fn Journey.undo(edit self) {
   proof paths_join(trip.with_stairs(), trip.on_landing(), way_of(@reports), last.passed())
 }
 
+pub fn Journey.set_delay(edit self, delay: Delay) {
+  claim @delay == delay and @answers == old @answers and @reports == old @reports
+
+  @delay = delay
+}
+
 // This is the one answer that can change on the way. The others would rewrite where she has been.
-pub fn Journey.set_walking(edit self, walking: Walking) { @answers.trip.walking = walking }
+pub fn Journey.set_walking(edit self, walking: Walking) {
+  claim @answers == Answers { ..old @answers, trip: Trip { ..old @answers.trip, walking } }
+  claim @delay == old @delay and @reports == old @reports
+
+  @answers.trip.walking = walking
+}

@@ -44,7 +44,7 @@ test "she boards in the minute that the gate closes, and not in the next" {
 
 test "a delay opens bag drop again" {
   var journey = after_reports([5, 19, 26, 29, 36])
-  journey.delay = 5
+  journey.set_delay(5)
   expect next_stage(journey, Guide(Trip {}))?.stop() == :bag_recheck
 }
 

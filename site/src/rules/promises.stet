@@ -1,7 +1,13 @@
 // The brief's rules, in the passenger's terms, proved of the advice that she's given.
+import ../airport/links { Leg }
+import ../airport/stops { Purpose }
 import ./deadlines { listed_times, longest_covers_any_day, meets_deadlines, minutes }
 import ./guide { Guide }
-import ./routes { paths_are_walkable, routes_are_paths }
+import ./journey { Journey, way_of }
+import ./routes {
+  Goal, end_of, is_path, paths_are_walkable, paths_join, routes_are_paths, routes_skip_nothing,
+  stairs_only_add_paths,
+}
 import ./trip { Standing }
 
 // These hold whether she's sent to her flight or to a desk.
@@ -18,7 +24,7 @@ pub proof fn she_can_follow_it(adviser: Guide, standing: Standing, left: Int) {
     if adviser.trip.walking.avoids_stairs { leg.link.way != :stairs }
   }
 
-  goal = if advice.verdict == :missed { routes.Goal.transfer_desk } else { routes.Goal.flight }
+  goal = if advice.verdict == :missed { Goal.transfer_desk } else { Goal.flight }
   routes_are_paths(adviser.trip, standing, advice.legs, goal)
   paths_are_walkable(adviser.trip, standing, advice.legs)
 }
@@ -43,4 +49,91 @@ pub proof fn comfortable_is_safe(adviser: Guide, standing: Standing, left: Int, 
 
   // The route works with the longest queues, and shorter ones only make her earlier.
   longest_covers_any_day(advice.legs, adviser.trip.walking.pace, taken, left)
+}
+
+// All that she has reported, and then the way that she's now sent. The promises about it hold of
+// any Journey, and so after any run of reports, undos, delays and changes of walking.
+spec fn whole_way(progress: Journey, adviser: Guide) -> [Leg] {
+  require adviser.trip == progress.answers.trip
+
+  behind = way_of(progress.reports)
+  if progress.end().is_aboard() { return behind }
+  behind + adviser.advise(progress.end(), progress.left()).legs
+}
+
+spec fn is_sent_to_desk(progress: Journey, adviser: Guide) -> Bool {
+  not progress.end().is_aboard()
+    and adviser.advise(progress.end(), progress.left()).verdict == :missed
+}
+
+proof fn whole_way_is_a_route(progress: Journey, adviser: Guide) {
+  require adviser.trip == progress.answers.trip
+
+  spec trip = progress.answers.trip
+  spec way = whole_way(progress, adviser)
+  spec goal = if is_sent_to_desk(progress, adviser) { Goal.transfer_desk } else { Goal.flight }
+  claim is_path(trip.with_stairs(), trip.on_landing(), way)
+  claim goal.is_reached(trip, end_of(trip.on_landing(), way))
+
+  behind = way_of(progress.reports)
+  if progress.end().is_aboard() {
+    paths_are_walkable(trip.with_stairs(), trip.on_landing(), behind)
+  } else {
+    ahead = adviser.advise(progress.end(), progress.left()).legs
+    routes_are_paths(trip, progress.end(), ahead, goal)
+    stairs_only_add_paths(trip, progress.end(), ahead)
+    paths_join(trip.with_stairs(), trip.on_landing(), behind, ahead)
+  }
+}
+
+pub proof fn whole_way_is_walkable(progress: Journey, adviser: Guide) {
+  require adviser.trip == progress.answers.trip
+
+  spec trip = progress.answers.trip
+  spec way = whole_way(progress, adviser)
+
+  // It runs from her plane, without a gap, to her own next plane or else to a desk.
+  claim way.first()?.start() == trip.inbound.plane
+  claim every i in 1..way.size { way[i].start() == way[i - 1].end() }
+  claim way.last() is some(last)
+    and if is_sent_to_desk(progress, adviser) {
+      last.end().is_transfer_desk()
+    } else {
+      last.end() == trip.onward.plane
+    }
+
+  // It never goes backward through a checkpoint.
+  claim every leg in way {
+    if leg.start().zone != leg.end().zone { not leg.is_backward }
+  }
+
+  whole_way_is_a_route(progress, adviser)
+  paths_are_walkable(trip.with_stairs(), trip.on_landing(), way)
+}
+
+// Unless she's sent to a desk, it has every stop that her answers call for.
+pub proof fn whole_way_skips_nothing(progress: Journey, adviser: Guide) {
+  require adviser.trip == progress.answers.trip and not is_sent_to_desk(progress, adviser)
+
+  spec trip = progress.answers.trip
+  spec way = whole_way(progress, adviser)
+  spec from = trip.inbound.plane.zone
+  spec to = trip.onward.plane.zone
+  spec enters_country = from.is_abroad and not to.is_abroad
+  claim if from.is_abroad != to.is_abroad { stops_for(way, :passport) }
+  claim if not from.is_screened { stops_for(way, :security) }
+  claim if not trip.has_pass { stops_for(way, :get_pass) }
+  claim if trip.bags == :tagged_here or (trip.bags == :tagged_through and enters_country) {
+    every purpose in [Purpose.collect_bag, :customs, :drop_bag, :security] {
+      stops_for(way, purpose)
+    }
+  }
+
+  whole_way_is_a_route(progress, adviser)
+  routes_are_paths(trip.with_stairs(), trip.on_landing(), way, :flight)
+  routes_skip_nothing(trip.with_stairs(), trip.on_landing(), way)
+}
+
+spec fn stops_for(way: [Leg], purpose: Purpose) -> Bool {
+  any leg in way { leg.is_for(purpose) }
 }

@@ -123,6 +123,11 @@ pub proof fn paths_are_walkable(trip: Trip, start: Standing, legs: [Leg]) {
   claim every i in 1..legs.size { legs[i].start() == legs[i - 1].end() }
   claim end_of(start, legs).place == (legs.last()?.end() else start.place)
 
+  // It doesn't put her on the wrong plane.
+  claim if not start.is_aboard() and end_of(start, legs).is_aboard() {
+    end_of(start, legs).place == trip.onward.plane
+  }
+
   // It never goes backward through a checkpoint, or through any other wall between zones.
   claim every leg in legs {
     if leg.link.way is :queue(_) | :exit_doors { not leg.is_backward }
@@ -149,7 +154,7 @@ pub proof fn routes_skip_nothing(trip: Trip, start: Standing, legs: [Leg]) {
     any leg in legs { leg.is_for(:passport) }
   }
 
-  claim if not start.place.zone.is_screened {
+  claim if not start.place.zone.is_screened or start.bag != :settled {
     any leg in legs { leg.is_for(:security) }
   }
 
@@ -159,6 +164,10 @@ pub proof fn routes_skip_nothing(trip: Trip, start: Standing, legs: [Leg]) {
 
   claim if start.bag == :on_belt {
     any leg in legs { leg.is_for(:collect_bag) }
+  }
+
+  claim if start.bag == :on_belt or start.place.zone == :baggage_hall {
+    any leg in legs { leg.is_for(:customs) }
   }
 
   claim if start.bag != :settled {
