@@ -104,6 +104,22 @@ pub spec fn lead(legs: [Leg], pace: Pace, queues: Queues) -> Int {
   Int(minutes(first, pace, queues)) + max(Int(closes(first) else 0), lead(legs[1..], pace, queues))
 }
 
+pub proof fn lead_covers_deadlines(legs: [Leg], pace: Pace, queues: Queues) {
+  claim lead(legs, pace, queues) >= 0
+  claim every leg in legs { lead(legs, pace, queues) >= (closes(leg) else 0) }
+
+  if legs.size > 0 { lead_covers_deadlines(legs[1..], pace, queues) }
+}
+
+pub proof fn leads_are_in_order(legs: [Leg], pace: Pace) {
+  claim lead(legs, pace, :shortest) <= lead(legs, pace, :usual) <= lead(legs, pace, :longest)
+
+  if legs.size > 0 {
+    listed_times_are_in_order(legs[0], pace)
+    leads_are_in_order(legs[1..], pace)
+  }
+}
+
 // One number is enough to check both deadlines, and it's exact to the minute.
 pub proof fn lead_decides(legs: [Leg], pace: Pace, queues: Queues, left: Int) {
   require legs.size > 0 and legs[legs.size - 1].is_for(:board)

@@ -2,8 +2,8 @@
 import ../airport/links { Leg }
 import ../airport/stops { Queues }
 import ./dead_ends { finds_a_way }
-import ./deadlines { lead, lead_decides, works }
-import ./routes { ends_by_boarding, is_route }
+import ./deadlines { lead, lead_covers_deadlines, lead_decides, leads_are_in_order, works }
+import ./routes { ends_by_boarding, is_route, routes_skip_nothing }
 import ./search { BestRoutes, Route, Search }
 import ./trip { Standing, Trip }
 
@@ -12,6 +12,14 @@ pub type Verdict = comfortable | tight | unlikely | missed
 
 // The minutes before departure that she needs, for each length of queue.
 pub data Needs { longest: Int, usual: Int, shortest: Int }
+
+pub spec fn Needs.under(self, queues: Queues) -> Int {
+  match queues {
+    :longest => @longest
+    :usual => @usual
+    :shortest => @shortest
+  }
+}
 
 pub fn Needs.verdict(self, left: Int) -> Verdict {
   if left >= @longest { return :comfortable }
@@ -54,15 +62,26 @@ pub fn Guide.new(trip: Trip) -> Guide {
   }
 }
 
+// The lead of the best route to her flight.
+pub spec fn Guide.need(self, standing: Standing, queues: Queues) -> Int {
+  match queues {
+    :longest => @longest.lead_from(standing)
+    :usual => @usual.lead_from(standing)
+    :shortest => @shortest.lead_from(standing)
+  }
+}
+
 fn Guide.route(self, standing: Standing, queues: Queues) -> Route {
   require not standing.is_aboard() or standing.place == @trip.onward.plane
   spec pace = @trip.walking.pace
   claim is_route(@trip, standing, result.legs, :flight)
-  claim result.lead == lead(result.legs, pace, queues)
+  claim result.lead == lead(result.legs, pace, queues) and result.lead == @need(standing, queues)
   claim every legs: List<Leg> {
     if is_route(@trip, standing, legs, :flight) { result.lead <= lead(legs, pace, queues) }
   }
 
+  claim if standing.is_aboard() { result.lead == 0 } else { result.lead >= 15 }
+  claim if not standing.is_aboard() and standing.bag != :settled { result.lead >= 35 }
   claim never panics
 
   best = match queues {
@@ -72,7 +91,15 @@ fn Guide.route(self, standing: Standing, queues: Queues) -> Route {
   }
 
   proof if standing.is_aboard() { best.arrives(standing) } else { finds_a_way(best, standing) }
-  best.from(standing) else never
+  found = best.from(standing) else never
+  proof lead_covers_deadlines(found.legs, pace, queues)
+  proof if standing.is_aboard() {
+    prove is_route(@trip, standing, [], :flight)
+  } else {
+    routes_skip_nothing(@trip, standing, found.legs)
+  }
+
+  found
 }
 
 pub fn Guide.way_to_desk(self, standing: Standing) -> List<Leg> {
@@ -85,6 +112,21 @@ pub fn Guide.way_to_desk(self, standing: Standing) -> List<Leg> {
 }
 
 pub fn Guide.needs(self, standing: Standing) -> Needs {
+  require not standing.is_aboard() or standing.place == @trip.onward.plane
+  claim every queues: Queues {
+    needed = result.under(queues)
+    needed == @need(standing, queues)
+      and if standing.is_aboard() {
+        needed == 0
+      } else {
+        needed >= if standing.bag == :settled { 15 } else { 35 }
+      }
+  }
+
+  claim result.shortest <= result.usual <= result.longest
+
+  proof leads_are_in_order(@route(standing, :longest).legs, @trip.walking.pace)
+  proof leads_are_in_order(@route(standing, :usual).legs, @trip.walking.pace)
   Needs {
     longest: @route(standing, :longest).lead,
     usual: @route(standing, :usual).lead,
@@ -120,6 +162,8 @@ pub fn Guide.advise(self, standing: Standing, left: Int) -> Advice {
   } else {
     result.legs == result.flight_legs
   }
+
+  claim result.verdict == @needs(standing).verdict(left)
 
   // The verdict is never too hopeful.
   claim if result.verdict == :comfortable { works(result.legs, pace, :longest, left) }

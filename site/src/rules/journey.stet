@@ -154,6 +154,11 @@ pub fn Journey.report(edit self, take stage: Stage, at: Minute) -> Bool {
     identical(self, old self)
   }
 
+  claim if result {
+    @end()
+      == end_of(old @end(), if was_closed { (old stage).approach } else { (old stage).all_legs() })
+  }
+
   if at < @now() or not may_take_all(@answers.trip, @standing(), stage.legs()) { return false }
   is_late =
     stage.queue is some(queue) and closes(queue) is some(early) and at > @departure() - early

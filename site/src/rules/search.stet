@@ -136,6 +136,8 @@ proof fn BestRoutes.beats(self, start: Standing, legs: [Leg]) {
 
 pub spec fn BestRoutes.has_route(self, start: Standing) -> Bool { @found.has(start) }
 
+pub spec fn BestRoutes.lead_from(self, start: Standing) -> Int { @found.get(start)?.lead else 0 }
+
 pub proof fn BestRoutes.arrives(self, start: Standing) {
   require @search.goal.is_reached(@search.trip, start)
   claim @has_route(start)
@@ -148,7 +150,7 @@ pub proof fn BestRoutes.extends(self, start: Standing, leg: Leg) {
 
 pub fn BestRoutes.from(self, start: Standing) -> Route? {
   spec pace = @search.trip.walking.pace
-  claim (result is not none) == @has_route(start)
+  claim (result is not none) == @has_route(start) and (result?.lead else 0) == @lead_from(start)
   claim if result is some(best) {
     is_route(@search.trip, start, best.legs, @search.goal)
       and best.lead == lead(best.legs, pace, @search.queues)

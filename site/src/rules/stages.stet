@@ -1,11 +1,11 @@
 // A route as the passenger meets it, one stop at a time, and the times that it leads her to expect.
 import json { Json }
 import ../airport/links { Leg }
-import ../airport/stops { Stop }
+import ../airport/stops { Queues, Stop }
 import ./deadlines { closes }
 import ./guide { Guide, Needs }
-import ./routes { after_all }
-import ./trip { Standing }
+import ./routes { after, after_all, end_of, paths_join }
+import ./trip { Standing, Trip }
 
 // The way to a stop, and then the stop itself. The last stage to a transfer desk has no stop.
 pub type Stage { pub readonly approach: List<Leg>, pub readonly queue: Leg? }
@@ -45,10 +45,27 @@ pub fn stages_of(legs: [Leg]) -> List<Stage> {
   stages
 }
 
+pub fn Stage.leads_to(self, start: Standing) -> Standing {
+  claim result == end_of(start, @all_legs())
+
+  in_queue = after_all(start, @approach)
+  queue = @queue else return in_queue
+
+  // Where a path ends is the same on any trip.
+  proof paths_join(Trip {}, start, @approach, [queue])
+  after(in_queue, queue)
+}
+
 // What she'll need to have left as she comes out of a stage, which may have a deadline of its own.
 pub fn Stage.needs_after(self, guide: Guide, start: Standing) -> Needs {
+  require @leads_to(start).place == guide.trip.onward.plane or not @leads_to(start).is_aboard()
+  spec closing = if @queue is some(queue) { closes(queue) else 0 } else { 0 }
+  spec beyond = guide.needs(@leads_to(start))
+  claim every queues: Queues { result.under(queues) == max(closing, beyond.under(queues)) }
+  claim never panics
+
   own = Int(if @queue is some(queue) { closes(queue) else 0 } else { 0 })
-  rest = guide.needs(after_all(start, @legs()))
+  rest = guide.needs(@leads_to(start))
   Needs {
     longest: max(own, rest.longest),
     usual: max(own, rest.usual),

@@ -2,7 +2,7 @@
 import icons { Icon }
 import widgets/dialog
 import ../airport/links { Leg }
-import ../rules/routes { after_all }
+import ../rules/fallback { Fallback }
 import ../rules/stages { Stage }
 import ../state
 import ../words/directions
@@ -35,7 +35,9 @@ pub view Guidance() {
     }
   </div>
   if state.stages_ahead.first() is some(stage) {
-    if not state.is_missed { <Fallback stage={stage}/> }
+    if not state.is_missed {
+      <WhenToGiveUp plan={Fallback(state.progress, state.planner, stage)}/>
+    }
     <ReportForm key={@reported} stage={stage}/>
   }
   <div class="row">
@@ -83,24 +85,16 @@ view NextStop(stage: Stage) {
   </section>
 }
 
-// The last minute at which finishing this stop could still get her aboard, and where to go after
-// it.
-view Fallback(stage: Stage) {
-  live last_chance =
-    state.progress.departure() - stage.needs_after(state.planner, state.standing).shortest
-  live in_queue = after_all(state.standing, stage.approach)
-  live way = state.planner.way_to_desk(@in_queue)
-  live desk = after_all(@in_queue, @way).place
-
+view WhenToGiveUp(plan: Fallback) {
   <section class="fallback panel">
-    <h2>"Not done by {state.progress.time(@last_chance)}? Rebook at {@desk.label}."</h2>
+    <h2>"Not done by {state.progress.time(plan.last_chance)}? Rebook at {plan.desk.label}."</h2>
     <p class="muted">
       "If you finish this stop any later, even the shortest queues won't save you."
     </p>
-    if not @way.is_empty() {
+    if not plan.way.is_empty() {
       <details>
         <summary>"The way there from this stop"</summary>
-        <Directions legs={@way}/>
+        <Directions legs={plan.way}/>
       </details>
     }
   </section>

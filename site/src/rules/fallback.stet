@@ -1,0 +1,31 @@
+// When to give up on a stop, and where to go instead. forecasts.stet proves that the minute is
+// exact.
+import ../airport/links { Leg }
+import ../airport/places { Place }
+import ./guide { Guide }
+import ./journey { Journey }
+import ./routes { after_all, end_of, is_path, routes_are_paths }
+import ./stages { Stage }
+
+// `last_chance` is the last minute at which finishing the stop could still get her aboard.
+pub data Fallback { last_chance: Int, way: List<Leg>, desk: Place }
+
+pub fn Fallback.new(progress: Journey, adviser: Guide, stage: Stage) -> Fallback {
+  claim result.last_chance
+    == progress.departure() - stage.needs_after(adviser, progress.end()).shortest
+
+  // She can follow the way from the stop's queue, and it ends at the desk that's named.
+  spec start = end_of(progress.end(), stage.approach)
+  claim is_path(adviser.trip, start, result.way)
+  claim result.desk == end_of(start, result.way).place and result.desk.is_transfer_desk()
+
+  standing = progress.standing()
+  in_queue = after_all(standing, stage.approach)
+  way = adviser.way_to_desk(in_queue)
+  proof routes_are_paths(adviser.trip, in_queue, way, :transfer_desk)
+  Fallback {
+    last_chance: progress.departure() - stage.needs_after(adviser, standing).shortest,
+    desk: after_all(in_queue, way).place,
+    way,
+  }
+}
