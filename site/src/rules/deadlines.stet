@@ -120,6 +120,16 @@ pub proof fn leads_are_in_order(legs: [Leg], pace: Pace) {
   }
 }
 
+// A route's lead covers the time of its first part, and then whatever is still needed.
+pub proof fn lead_splits(front: [Leg], back: [Leg], pace: Pace, queues: Queues) {
+  require front.size > 0
+
+  spec still_needed = max(Int(closes(front[front.size - 1]) else 0), lead(back, pace, queues))
+  claim lead(front + back, pace, queues) >= duration(front, pace, queues) + still_needed
+
+  if front.size > 1 { lead_splits(front[1..], back, pace, queues) }
+}
+
 // One number is enough to check both deadlines, and it's exact to the minute.
 pub proof fn lead_decides(legs: [Leg], pace: Pace, queues: Queues, left: Int) {
   require legs.size > 0 and legs[legs.size - 1].is_for(:board)

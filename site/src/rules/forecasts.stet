@@ -1,10 +1,15 @@
 // What she's told before a report, proved against the advice that the report then brings.
 // The page never runs this file. Each promise makes the calls that the page would, and is proved to
 // return true for any journey and any minute.
+import ../airport/links { Leg }
+import ../airport/stops { Queues }
+import ./deadlines { closes, duration, lead_decides, lead_splits, total_minutes, works }
 import ./fallback { Fallback }
-import ./guide { Guide, Verdict }
+import ./guide { Guide, Verdict, queues_to_plan_for }
 import ./journey { Journey, Minute }
-import ./routes { end_of, is_path, paths_are_walkable, paths_join, routes_are_paths }
+import ./routes {
+  end_of, ends_by_boarding, is_path, is_route, paths_are_walkable, paths_join, routes_are_paths,
+}
 import ./stages { Stage, stages_of }
 import ./trip { Standing, Trip }
 
@@ -32,8 +37,32 @@ pub fn last_chance_is_exact(progress: Journey, adviser: Guide, at: Minute) -> Bo
   is_missed == (at > Fallback(progress, adviser, stage).last_chance)
 }
 
+// If a stage takes no longer than the verdict allowed for, the verdict gets no worse. So a
+// comfortable connection stays so through any listed queues, however often it's planned again.
+pub fn keeping_up_does_no_harm(progress: Journey, adviser: Guide, at: Minute) -> Bool {
+  require adviser.trip == progress.answers.trip and at >= progress.now()
+  claim result
+
+  advice = progress.advice(adviser) else return true
+  if advice.verdict == :missed { return true }
+  stage = next_stage(progress, adviser) else return false
+  queues = queues_to_plan_for(advice.verdict)
+  if at - progress.now() > total_minutes(stage.legs(), adviser.trip.walking.pace, queues) {
+    return true
+  }
+
+  proof leaves_enough(adviser, progress.end(), advice.legs, stage, queues, progress.left())
+  proof how_a_stage_ends(adviser.trip, progress.end(), stage)
+  verdict_after(progress, adviser, stage, at) is some(next) and Int(next) <= Int(advice.verdict)
+}
+
 fn next_stage(progress: Journey, adviser: Guide) -> Stage? {
   require adviser.trip == progress.answers.trip
+  claim if not progress.end().is_aboard() {
+    sent = adviser.advise(progress.end(), progress.left()).legs
+    if result is some(stage) { stage.all_legs().is_prefix_of(sent) } else { sent.is_empty() }
+  }
+
   claim if result is some(stage) {
     is_path(adviser.trip, progress.end(), stage.all_legs()) and not progress.end().is_aboard()
   } else {
@@ -78,4 +107,33 @@ proof fn how_a_stage_ends(trip: Trip, start: Standing, stage: Stage) {
 
   if stage.queue is some(queue) { paths_join(trip, start, stage.approach, [queue]) }
   paths_are_walkable(trip, start, stage.approach)
+}
+
+proof fn leaves_enough(
+  adviser: Guide,
+  start: Standing,
+  legs: [Leg],
+  stage: Stage,
+  queues: Queues,
+  left: Int,
+) {
+  spec pace = adviser.trip.walking.pace
+  spec front = stage.all_legs()
+
+  require not start.is_aboard() and is_route(adviser.trip, start, legs, :flight)
+  require works(legs, pace, queues, left) and front.is_prefix_of(legs)
+
+  spec left_after = left - duration(front, pace, queues)
+  claim left_after >= adviser.need(end_of(start, front), queues)
+  claim if stage.queue is some(queue) { left_after >= (closes(queue) else 0) }
+
+  back = legs[front.size..]
+  prove legs == front + back
+  ends_by_boarding(adviser.trip, start, legs)
+  lead_decides(legs, pace, queues, left)
+  lead_splits(front, back, pace, queues)
+  routes_are_paths(adviser.trip, start, legs, :flight)
+  paths_join(adviser.trip, start, front, back)
+  routes_are_paths(adviser.trip, end_of(start, front), back, :flight)
+  adviser.needs_no_more_than(end_of(start, front), back, queues)
 }

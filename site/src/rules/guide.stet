@@ -102,6 +102,15 @@ fn Guide.route(self, standing: Standing, queues: Queues) -> Route {
   found
 }
 
+pub proof fn Guide.needs_no_more_than(self, standing: Standing, legs: [Leg], queues: Queues) {
+  require is_route(@trip, standing, legs, :flight)
+  claim @need(standing, queues) <= lead(legs, @trip.walking.pace, queues)
+
+  @longest.beats(standing, legs)
+  @usual.beats(standing, legs)
+  @shortest.beats(standing, legs)
+}
+
 pub fn Guide.way_to_desk(self, standing: Standing) -> List<Leg> {
   require not standing.is_aboard()
   claim is_route(@trip, standing, result, :transfer_desk)
@@ -135,7 +144,7 @@ pub fn Guide.needs(self, standing: Standing) -> Needs {
 }
 
 // The route is the best one for the longest queues that she can afford.
-table queues_to_plan_for(verdict: Verdict) -> Queues {
+pub table queues_to_plan_for(verdict: Verdict) -> Queues {
   :comfortable         => :longest
   :tight               => :usual
   :unlikely or :missed => :shortest
@@ -174,6 +183,14 @@ pub fn Guide.advise(self, standing: Standing, left: Int) -> Advice {
   claim if result.verdict != :comfortable { no_route_works(@trip, standing, :longest, left) }
   claim if result.verdict is :unlikely | :missed { no_route_works(@trip, standing, :usual, left) }
   claim if result.verdict == :missed { no_route_works(@trip, standing, :shortest, left) }
+
+  // With the queues that it's planned for, no other route has more margin.
+  spec planned = queues_to_plan_for(result.verdict)
+  claim every less: Int {
+    works(result.flight_legs, pace, planned, less) or no_route_works(@trip, standing, planned, less)
+  } by {
+    leads_decide(@trip, standing, planned, less)
+  }
 
   proof leads_decide(@trip, standing, :longest, left)   // This settles "comfortable".
   proof leads_decide(@trip, standing, :usual, left)     // This settles "tight".

@@ -126,7 +126,7 @@ pub fn Search.run(self) -> BestRoutes {
 }
 
 // If no single move helps, then by induction no whole route does.
-proof fn BestRoutes.beats(self, start: Standing, legs: [Leg]) {
+pub proof fn BestRoutes.beats(self, start: Standing, legs: [Leg]) {
   require is_route(@search.trip, start, legs, @search.goal)
   claim @found.get(start) is some(best)
     and best.lead <= lead(legs, @search.trip.walking.pace, @search.queues)
