@@ -1,0 +1,216 @@
+// Whole journeys, checked after each event against a plain model. The model reads the airport's
+// tables, and calls none of the rules. It searches forward in time, where the guide works back.
+import json
+import ../airport/flights { Inbound, Onward }
+import ../airport/links { Link }
+import ../airport/stops { Queues }
+import ./fallback { Fallback }
+import ./guide { Verdict }
+import ./journey { Answers }
+import ./stages { stages_of }
+import ./trip { BagTag, Pace, Trip, Walking }
+
+// `stops` has where she was after each report, and when, beginning with her landing.
+data Model { trip: Trip, departure: Int, stops: List<(Standing, Int)> }
+
+fn Model.new(answers: Answers) -> Model {
+  trip = answers.trip
+  enters_country = trip.inbound != :inverlay and trip.onward is :kirkholm | :port_ellery
+  collects = trip.bags == :tagged_here or (trip.bags == :tagged_through and enters_country)
+  landed = Standing {
+    place: trip.inbound.plane,
+    has_pass: trip.has_pass,
+    bag: if collects { :on_belt } else { :settled },
+  }
+
+  Model { trip, departure: answers.layover, stops: [(landed, 0)] }
+}
+
+fn Model.latest(self) -> (Standing, Int) { @stops[@stops.size - 1] }
+
+// Where a leg leaves her, or none if she isn't allowed to take it.
+fn Model.step(self, her: Standing, leg: Leg) -> Standing? {
+  link = leg.link
+  (from, to) = if leg.is_backward { (link.to, link.from) } else { (link.from, link.to) }
+  if from != her.place or (leg.is_backward and link.way is :queue(_) | :exit_doors) { return none }
+  if link.way == :stairs and @trip.walking.avoids_stairs { return none }
+  moved = Standing { ..her, place: to }
+  :queue(stop) = link.way else return moved
+  (is_served, served) = match stop {
+    :plane_door | :arrivals_passport | :transfer_passport => (true, moved)
+    :exit_passport | :transfer_security | :main_security | :west_security =>
+      (her.has_pass and her.bag != :in_hand, moved)
+    :reclaim => (her.bag == :on_belt, Standing { ..moved, bag: :in_hand })
+    :customs => (her.bag != :on_belt, moved)
+    :kiosk | :transfer_desk => (not her.has_pass, Standing { ..moved, has_pass: true })
+    :bag_drop => (her.bag == :in_hand and her.has_pass, Standing { ..moved, bag: :settled })
+    :bag_recheck =>
+      (her.bag == :in_hand and @trip.bags == :tagged_through, Standing { ..moved, bag: :settled })
+    :gate => (her.has_pass and her.bag == :settled and to == @trip.onward.plane, moved)
+  }
+
+  if is_served { served } else { none }
+}
+
+fn Model.minutes(self, link: Link, queues: Queues) -> Int {
+  speed = [95, 70, 40][Int(@trip.walking.pace)]
+  match link.way {
+    :walk(meters) => (meters + speed - 1) / speed
+    :stairs => [1, 1, 2][Int(@trip.walking.pace)]
+    :exit_doors => 1
+    :lift => [2, 3, 5][Int(queues)]
+    :shuttle => [3, 4, 6][Int(queues)]
+    :queue(stop) => [stop.shortest, stop.usual, stop.longest][Int(queues)]
+  }
+}
+
+fn Model.is_closed(self, link: Link, at: Int) -> Bool {
+  match link.way {
+    :queue(:bag_drop) | :queue(:bag_recheck) => at > @departure - 35
+    :queue(:gate) => at > @departure - 15
+    else => false
+  }
+}
+
+fn Model.can_board(self, start: Standing, now: Int, queues: Queues) -> Bool {
+  var earliest = Map<Standing, Int>(), waiting = Deque<(Standing, Int)>()
+  waiting.push_back((start, now))
+  while waiting.pop_front() is some((her, at)) {
+    if her.place == @trip.onward.plane { return true }
+    if earliest.get(her) is some(known) and known <= at { continue }
+    earliest[her] = at
+    for link in Link.all {
+      next = @step(her, Leg { link, is_backward: link.from != her.place }) else continue
+      done_at = at + @minutes(link, queues)
+      if not @is_closed(link, done_at) { waiting.push_back((next, done_at)) }
+    }
+  }
+
+  false
+}
+
+fn Model.verdict(self) -> Verdict {
+  (her, now) = @latest()
+  if @can_board(her, now, :longest) { return :comfortable }
+  if @can_board(her, now, :usual) { return :tight }
+  if @can_board(her, now, :shortest) { :unlikely } else { :missed }
+}
+
+// Where she is if she says at this minute that she has taken these legs.
+fn Model.follow(self, legs: [Leg], at: Int) -> Standing {
+  var her = @latest().0
+  for leg in legs {
+    next = @step(her, leg) else panic("she was sent by {leg.link.name}, which she can't take")
+    if not @is_closed(leg.link, at) { her = next }
+  }
+
+  her
+}
+
+fn expect_same_advice(model: Model, progress: Journey, adviser: Guide) {
+  (her, now) = model.latest()
+  expect (progress.standing(), progress.now()) == (her, now)
+  expect (progress.advice(adviser) is none) == (her.place == model.trip.onward.plane)
+  advice = progress.advice(adviser) else return
+  expect advice.verdict == model.verdict()
+  if advice.verdict == :missed {
+    expect model.follow(advice.legs, now).place.is_transfer_desk()
+    return
+  }
+
+  expect model.follow(advice.legs, now).place == model.trip.onward.plane
+  stage = stages_of(advice.legs)[0]
+  last_chance = Fallback(progress, adviser, stage).last_chance
+  for at in [last_chance, last_chance + 1] {
+    expect model.can_board(model.follow(stage.legs(), at), at, :shortest) == (at == last_chance)
+  }
+}
+
+test "for every set of answers, the verdict changes at the same minutes as the model's" {
+  set_time_limit(3m)
+  walking = Walking { pace: each(Pace.all), avoids_stairs: each(false, true) }
+  adviser = Guide(Trip { onward: each(Onward.all), bags: each(BagTag.all), walking })
+  for inbound in Inbound.all {
+    for has_pass in [false, true] {
+      trip = Trip { ..adviser.trip, inbound, has_pass }
+      needs = adviser.needs(trip.on_landing())
+      for least in [needs.shortest, needs.usual, needs.longest] {
+        for departure in [least - 1, least] {
+          model = Model { ..Model(Answers { trip }), departure }
+          expect adviser.advise(trip.on_landing(), departure).verdict == model.verdict()
+        }
+      }
+    }
+  }
+}
+
+// These are small, so that most journeys stay near a deadline. The proofs cover any size.
+type Wait = Int where 0 <= it <= 25
+type ShortDelay = Int where 0 <= it <= 60
+type Event = report(Wait) | undo | delay(ShortDelay) | walk(Walking)
+
+fn play(answers: Answers, events: [Event]) -> Journey {
+  var progress = Journey(answers), adviser = Guide(answers.trip), model = Model(answers)
+  expect_same_advice(model, progress, adviser)
+  for event in events {
+    match event {
+      :report(wait) => {
+        stage = stages_of(progress.advice(adviser)?.legs else []).first() else continue
+        at = model.latest().1 + wait
+        model.stops.push((model.follow(stage.legs(), at), at))
+        expect progress.report(stage, at)
+      }
+      :undo => {
+        progress.undo()
+        if model.stops.size > 1 { _ = model.stops.pop() }
+      }
+      :delay(delay) => {
+        progress.set_delay(delay)
+        model.departure = answers.layover + delay
+      }
+      :walk(walking) => {
+        progress.set_walking(walking)
+        adviser = Guide(progress.answers.trip)
+        model.trip.walking = walking
+      }
+    }
+
+    expect_same_advice(model, progress, adviser)
+    expect json.try_decode<Journey>(json.encode(progress)) == progress
+  }
+
+  progress
+}
+
+// A report follows each event, so that she gets somewhere.
+test "any mix of reports, undos, delays and changes of walking agrees with the model" (
+  answers: Answers,
+  turns: [(Event, Wait); 8],
+) {
+  set_time_limit(3m)
+  _ = play(answers, turns.flat_map(((event, wait)) => [event, :report(wait)]))
+}
+
+test "a shut bag drop, a delay, an undo and giving up stairs still end with her aboard" {
+  to_desk: List<Event> = [:report(5), :report(14), :report(7), :report(3), :report(7), :report(2)]
+  rescued: List<Event> = [:delay(20), :report(4), :report(9), :undo]
+  by_lift: List<Event> = [
+    :walk(Walking { pace: :slow, avoids_stairs: true }),
+    :report(12),
+    :report(11),
+  ]
+  progress = play(Answers {}, to_desk + rescued + by_lift)
+  expect progress.has_boarded() and progress.now() == 65
+  expect progress.reports.count(report => report.was_closed) == 1
+  changes = progress.legs_taken().filter(leg => leg.start().floor != leg.end().floor)
+  expect changes.map(leg => leg.link) == [:gallery_stairs, :hall_lift]
+}
+
+test "taking a delay back doesn't undo a bag drop that it allowed" {
+  to_recheck: List<Event> = [:report(5), :report(14), :report(7), :report(3)]
+  late: List<Event> = [:delay(5), :report(9), :delay(0)]
+  expect play(Answers {}, to_recheck + late).standing().bag == :settled
+
+  // If she makes that report again, it's judged by the deadline as it now stands.
+  expect play(Answers {}, to_recheck + late + [:undo, :report(9)]).standing().bag == :in_hand
+}
