@@ -30,6 +30,10 @@ pub fn since_landing(lands_at: ClockTime, time: ClockTime) -> Int {
   (time - lands_at + half_day).floor_mod(minutes_a_day) - half_day
 }
 
+test "every minute of the day reads back as it's shown" {
+  for time in 0..minutes_a_day { expect parse(show(0, time)) == time }
+}
+
 expect show(14 * 60 + 5, 70) == "15:15"
 expect show(23 * 60 + 30, 35) == "00:05"
 expect show(5, -10) == "23:55"

@@ -1,5 +1,4 @@
-// When to give up on a stop, and where to go instead. forecasts.stet proves that the minute is
-// exact.
+// When to give up on a stop, and where to go instead. forecasts.stet proves the minute exact.
 import ../airport/links { Leg }
 import ../airport/places { Place }
 import ./guide { Guide }

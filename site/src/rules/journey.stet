@@ -1,6 +1,5 @@
 // A passenger's answers, and what she has reported since she landed.
 import json { Json }
-import ../airport/flights { Onward }
 import ../airport/links { Leg }
 import ./clock { ClockTime }
 import ./deadlines { closes }
@@ -82,8 +81,7 @@ pub type Journey {
   pub readonly reports: List<Report> = [],
 }
   claim every i in 1..@reports.size { @reports[i - 1].at <= @reports[i].at }
-  // Her reports join up into one path from her plane. She may have used stairs before she gave them
-  // up.
+  // Her reports make one path from her plane. It may have stairs from before she gave them up.
   claim is_one_path(@answers.trip.with_stairs(), @reports)
   // No change rewrites a report, and a new one keeps the rules as they stand when it's made.
   claim every method {
@@ -98,7 +96,11 @@ pub type Journey {
 
 pub Journey is Json
 
-pub fn Journey.new(answers: Answers) -> Journey { Journey { answers } }
+pub fn Journey.new(answers: Answers) -> Journey {
+  claim result.answers == answers and result.delay == 0 and result.reports.is_empty()
+
+  Journey { answers }
+}
 
 pub fn Journey.departure(self) -> Int { @answers.layover + @delay }
 
@@ -106,7 +108,7 @@ pub fn Journey.departure(self) -> Int { @answers.layover + @delay }
 pub fn Journey.now(self) -> Minute { @reports.last()?.at else 0 }
 
 pub fn Journey.left(self) -> Int {
-  claim result == @answers.layover + @delay - (@reports.last()?.at else 0)
+  claim @now() == (@reports.last()?.at else 0) and @now() + result == @answers.layover + @delay
 
   @departure() - @now()
 }

@@ -45,6 +45,11 @@ pub fn Standing.is_aboard(self) -> Bool {
 }
 
 pub fn Trip.on_landing(self) -> Standing {
+  spec enters_country = @inbound.plane.zone.is_abroad and not @onward.plane.zone.is_abroad
+  spec collects = @bags == :tagged_here or (@bags == :tagged_through and enters_country)
+  claim result.place == @inbound.plane and result.has_pass == @has_pass and not result.is_aboard()
+  claim if collects { result.bag == :on_belt } else { result.bag == :settled }
+
   bag: Bag = if @must_collect_bag() { :on_belt } else { :settled }
   Standing { place: @inbound.plane, has_pass: @has_pass, bag }
 }
