@@ -27,6 +27,28 @@ test "two tabs follow one journey" {
   expect first.texts(css(".passed time")) == ["09:06", "09:18"]
 }
 
+test "a report is dropped if another tab has just changed the journey" {
+  tab = helpers.set_off()
+  helpers.report(tab, ["14:05"])
+
+  // Each change is made, taken back, and then saved again without this tab's hearing of it.
+  before = tab.stored(:local, "journey") else panic("nothing was saved")
+  change = each(
+    "I'm through passport control",
+    "Undo last report",
+    "I can't use stairs",
+    "Add to the delay",
+  )
+  tab.click(change)
+  changed = tab.stored(:local, "journey") else panic("nothing was saved")
+  tab.store(:local, "journey", before)
+  tab.reload()
+  tab.store(:local, "journey", changed, is_heard: false)
+  expect changed != before and tab.is_visible("Take the stairs down to the Passport Hall")
+  helpers.report(tab, ["14:20"])
+  expect tab.stored(:local, "journey") == changed
+}
+
 // This is how the first release saved two reports.
 const first_release = `{"progress":{"answers":{"trip":{"inbound":"san_telmo",`
   + `"onward":"port_ellery","bags":"tagged_through","has_pass":true,`
@@ -46,7 +68,8 @@ test "a journey that the first release saved is still read" {
 
 test "a saved journey that has a gap isn't believed" {
   tab = open_tab("/")
-  tab.store(:local, "journey", first_release.replace("arrivals_passport", "board_b14"))
+  (link, elsewhere) = each(("arrivals_passport", "board_b14"), ("pier_e", "pier_a"))
+  tab.store(:local, "journey", first_release.replace(link, elsewhere))
   tab.reload()
   expect tab.is_visible("Guide me through")
 }

@@ -1,4 +1,4 @@
-import test_tabs { css }
+import test_tabs { css, wait }
 import ../helpers { report, set_off }
 
 with test_tabs
@@ -26,6 +26,38 @@ test "she is led from stop to stop, and boards" {
   expect tab.is_visible("Yes, it's comfortable.")
   report(tab, ["14:47"])
   expect tab.is_visible("You reached Gate B14 at 14:47, 8 minutes before it closed.")
+}
+
+test "the longest way through the airport has the right instructions at every stop" {
+  tab = set_off(answers: ["Inverlay", "Marakai", "Only Halcyon", "Not yet"])
+  for _ in 0..6 { tab.click("Add to the delay") }
+  var told = List<Text>()
+  for _ in 0..8 {
+    told.push((tab.texts(css(".next-stop .direction")) + tab.texts(css(".report .go"))).join(". "))
+    tab.click(css(".report .go"))
+    wait(1s)
+  }
+
+  // After bag drop it's comfortable, and with the longest queues West security saves 4 minutes.
+  expect told == [
+    "Take your hand luggage and get off. I'm off the plane",
+    "Walk 350 m to Clock Court. Take the stairs down to the exit corridor. "
+      + "Walk 180 m to the domestic exit. Go through the one-way doors to the Baggage Hall. "
+      + "Walk 70 m to the baggage belts. Collect your bags from the belt. I have my bags",
+    "Walk 70 m to the west end of the Baggage Hall. Go out through customs. I'm through customs",
+    "Take the stairs up to the Departures Hall. Walk 40 m to the check-in kiosks. "
+      + "Print your boarding pass. I have my boarding pass",
+    "Walk 40 m to the bag drop counters. Check in your bags. I've been served at bag drop",
+    "Walk 100 m to the West Hall. Scan your boarding pass and go through security. "
+      + "I'm through security",
+    "Walk 480 m to Clock Court. Show your passport and boarding pass. I'm through passport control",
+    "Walk 210 m to Skylight Hall. Take the stairs down to the shuttle platform. "
+      + "Ride the shuttle to Satellite D. Walk 200 m to Gate D4. "
+      + "Show your boarding pass and board. I'm at the gate",
+  ]
+
+  // The usual times add up to 5 + 18 + 3 + 4 + 5 + 11 + 12 + 11, and the gate closes after 85.
+  expect tab.is_visible("You reached Gate D4 at 15:09, 16 minutes before it closed.")
 }
 
 test "she is told when to give up, and that minute is exact" {
