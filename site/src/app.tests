@@ -1,4 +1,5 @@
 import test_tabs { css, open_tab, wait }
+import ./helpers
 
 with test_tabs
 
@@ -83,4 +84,34 @@ test "an unlikely connection shows what the shortest queues would leave" {
   tab.type("Minutes between flights", "58")
   expect tab.texts(css(".outlook dt")) == ["Usual queues", "Shortest queues"]
   expect tab.texts(css(".outlook dd")) == ["9 min late", "5 min spare"]
+}
+
+// The gate closes at 15:05. She has 6 + 2 minutes of walking, and then 4, 10 or 22 at security.
+// After that come 2 on the stairs, 3, 4 or 6 for the shuttle, and 5 of walking.
+test "every figure follows her last report, her pace and the delay, all at once" {
+  tab = helpers.set_off(answers: ["Marakai"])
+  helpers.report(tab, ["14:06"])
+  for change in ["Slowly", "Add to the delay", "Add to the delay"] { tab.click(change) }
+  expect tab.texts(css(".next-stop .duration")) == ["8 min", "4–22 min"]
+  expect tab.texts(css(".itinerary time")) == ["14:06", "14:24", "14:35"]
+  expect tab.texts(css(".outlook dd")) == ["30 min spare", "16 min spare"]
+  expect tab.texts(css(".forecast p")) == [
+    "Shortest queues: 14:28 37 min spare",
+    "Usual queues: 14:35 30 min spare",
+    "Longest queues: 14:49 16 min spare",
+  ]
+  expect tab.texts(css(".fallback h2")) == ["Not done by 14:55? Rebook at Transfer desk 1."]
+  expect tab.texts(css(".thresholds li"))
+    == ["Comfortable if done by 14:52", "Tight if done by 14:54", "Unlikely if done by 14:55"]
+  expect (tab.count(css(".track .comfortable")), tab.count(css(".track .tight"))) == (47, 2)
+  expect tab.value(helpers.time_field) == "14:24"
+  for (time, outcome) in [
+    ("14:52", "Comfortable."),
+    ("14:53", "Tight."),
+    ("14:55", "Unlikely."),
+    ("14:56", "Missed."),
+  ] {
+    tab.type(helpers.time_field, time)
+    expect tab.texts(css("#preview b")) == [outcome]
+  }
 }

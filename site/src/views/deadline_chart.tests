@@ -33,3 +33,12 @@ test "a missed connection still shows which deadline it misses" {
   margins = tab.texts(css(".forecast b"))
   expect (margins[0], margins[3]) == ("3 min late", "5 min spare")
 }
+
+test "a bar is only colored as missed once it's past the closing minute" {
+  tab = open_tab("/")
+  tab.click("Inverlay")
+  tab.type("Minutes between flights", "24")
+  expect tab.texts(css(".forecast.missed b")) == ["4 min late"]
+  tab.type("Minutes between flights", "23")
+  expect tab.texts(css(".forecast.missed b")) == ["1 min late", "5 min late"]
+}

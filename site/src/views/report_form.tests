@@ -63,3 +63,26 @@ test "it stays comfortable until just the minute that's named" {
   report(tab, ["14:18"])
   expect tab.is_visible("Probably, but it's tight.")
 }
+
+test "two stops can be reported in the same minute" {
+  tab = set_off()
+  report(tab, ["14:05", "14:05"])
+  expect tab.texts(css(".passed time")) == ["14:05", "14:05"]
+}
+
+test "a report has to be less than twelve hours after landing" {
+  tab = set_off()
+  tab.type(time_field, "02:00")
+  expect tab.is_disabled("I'm off the plane")
+  report(tab, ["01:59"])
+  expect tab.is_visible("As of 01:59") and tab.is_visible("No. You'll need to rebook.")
+}
+
+test "at the gate, she's told whether a time is in time before she reports it" {
+  tab = set_off(answers: ["Inverlay"])
+  report(tab, ["14:05"])
+  for (time, outcome) in [("14:55", "In time."), ("14:56", "Missed.")] {
+    tab.type(time_field, time)
+    expect tab.texts(css("#preview b")) == [outcome]
+  }
+}
