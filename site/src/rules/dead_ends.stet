@@ -13,6 +13,7 @@ pub proof fn finds_a_way(best: BestRoutes, start: Standing) {
   require not start.is_aboard()
   claim best.has_route(start)
 
+  // If she isn't indoors, she's on the plane that brought her, and its door leads in.
   if is_indoors(start.place) {
     finds_a_way_indoors(best, start)
   } else {
@@ -26,12 +27,7 @@ proof fn finds_a_way_indoors(best: BestRoutes, start: Standing) {
   require is_indoors(start.place)
   claim best.has_route(start)
 
-  if best.search.goal == :flight {
-    runs_errands(best, start)
-  } else {
-    walks_to_desk(best, start)
-    best.arrives(Standing { ..start, place: desk_of(start.place.zone) })
-  }
+  if best.search.goal == :flight { runs_errands(best, start) } else { walks_to_desk(best, start) }
 }
 
 spec fn is_indoors(place: Place) -> Bool {
@@ -81,8 +77,6 @@ proof fn signposts_are_right(place: Place) {
   claim leg.start() == place and is_indoors(leg.end()) and leg.end().zone == place.zone
   claim leg.link.way is :walk(_) | :lift
   claim signposts[Int(leg.end())].distance < signposts[Int(place)].distance
-
-  cases place
 }
 
 // The way to a zone's desk can be walked in both directions.
@@ -96,7 +90,7 @@ proof fn walks_to_desk(best: BestRoutes, start: Standing) {
     leg = signposts[Int(start.place)].leg
     signposts_are_right(start.place)
     walks_to_desk(best, after(start, leg))
-    best.extends(start, leg)
+    best.extends(start, leg)  // This is toward the desk, and the next is away from it.
     best.extends(after(start, leg), Leg { ..leg, is_backward: not leg.is_backward })
   }
 }
@@ -132,9 +126,9 @@ proof fn goes_by(best: BestRoutes, start: Standing, link: Link) {
 
   claim best.has_route(start)
 
-  best.extends(there, Leg { link })
-  walks_to_desk(best, there)
-  walks_to_desk(best, start)
+  walks_to_desk(best, start)         // She walks to the desk,
+  walks_to_desk(best, there)         // and from there to the link,
+  best.extends(there, Leg { link })  // and takes it.
 }
 
 proof fn runs_errands(best: BestRoutes, start: Standing) {
@@ -150,7 +144,7 @@ proof fn runs_errands(best: BestRoutes, start: Standing) {
   if start.has_pass and is_ready {
     link = gate_of(best.search.trip.onward)
     best.arrives(after(start, Leg { link }))
-    goes_by(best, start, link)
+    goes_by(best, start, link)  // Boarding is her last errand.
   } else {
     link = if start.has_pass { errand(zone, start.bag).0 } else { counter_of(zone) }
     runs_errands(best, after(start, Leg { link }))

@@ -114,10 +114,7 @@ pub proof fn lead_covers_deadlines(legs: [Leg], pace: Pace, queues: Queues) {
 pub proof fn leads_are_in_order(legs: [Leg], pace: Pace) {
   claim lead(legs, pace, :shortest) <= lead(legs, pace, :usual) <= lead(legs, pace, :longest)
 
-  if legs.size > 0 {
-    listed_times_are_in_order(legs[0], pace)
-    leads_are_in_order(legs[1..], pace)
-  }
+  if legs.size > 0 { leads_are_in_order(legs[1..], pace) }
 }
 
 // A route's lead covers the time of its first part, and then whatever is still needed.

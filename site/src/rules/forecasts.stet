@@ -91,7 +91,6 @@ fn verdict_after(progress: Journey, adviser: Guide, stage: Stage, at: Minute) ->
   var later = copy progress
   if not later.report(stage, at) { return none }
   proof how_a_stage_ends(adviser.trip, progress.end(), stage)
-  prove later.left() == progress.departure() - at
   later.advice(adviser)?.verdict else :comfortable
 }
 
@@ -128,12 +127,10 @@ proof fn leaves_enough(
   claim if stage.queue is some(queue) { left_after >= (closes(queue) else 0) }
 
   back = legs[front.size..]
-  prove legs == front + back
   ends_by_boarding(adviser.trip, start, legs)
   lead_decides(legs, pace, queues, left)
   lead_splits(front, back, pace, queues)
   routes_are_paths(adviser.trip, start, legs, :flight)
   paths_join(adviser.trip, start, front, back)
-  routes_are_paths(adviser.trip, end_of(start, front), back, :flight)
   adviser.needs_no_more_than(end_of(start, front), back, queues)
 }

@@ -93,12 +93,7 @@ fn Guide.route(self, standing: Standing, queues: Queues) -> Route {
   proof if standing.is_aboard() { best.arrives(standing) } else { finds_a_way(best, standing) }
   found = best.from(standing) else never
   proof lead_covers_deadlines(found.legs, pace, queues)
-  proof if standing.is_aboard() {
-    prove is_route(@trip, standing, [], :flight)
-  } else {
-    routes_skip_nothing(@trip, standing, found.legs)
-  }
-
+  proof if not standing.is_aboard() { routes_skip_nothing(@trip, standing, found.legs) }
   found
 }
 

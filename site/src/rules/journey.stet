@@ -186,7 +186,6 @@ pub fn Journey.undo(edit self) {
 
   last = @reports.pop() else return
   spec trip = @answers.trip
-  prove way_of(old @reports) == way_of(@reports) + last.passed()
   proof paths_join(trip.with_stairs(), trip.on_landing(), way_of(@reports), last.passed())
 }
 

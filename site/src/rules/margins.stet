@@ -42,11 +42,6 @@ pub fn margin(legs: [Leg], pace: Pace, queues: Queues, left: Int) -> Int? {
 
   var least: Int? = none
   for at in 0..legs.size {
-    invariant (least is none) == every leg in legs[..at] { closes(leg) is none }
-    invariant every lost: Int {
-      works(legs[..at], pace, queues, left - lost) == (lost <= (least else lost))
-    }
-
     deadline = deadline_at(legs, at, left) else continue
     spare = deadline.forecast(pace, queues, 0).spare
     least = min(least else spare, spare)

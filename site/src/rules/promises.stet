@@ -1,4 +1,4 @@
-// The brief's rules, in the passenger's terms, proved of the advice that she's given.
+// The brief's rules, in the passenger's terms, proved of each piece of advice and of her whole way.
 import ../airport/links { Leg }
 import ../airport/stops { Purpose }
 import ./deadlines { listed_times, longest_covers_any_day, meets_deadlines, minutes }
