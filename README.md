@@ -38,41 +38,91 @@ one has been tried only in Chromium.
   works with the usual ones, **unlikely** if it needs shorter ones, and otherwise **missed**.
 - You get the route with the most margin under the longest queues that you can afford. So a
   comfortable route may be slower on a usual day, because it's safer on a bad one.
-- A report can't be earlier than the one before it, or twelve hours or more after landing.
+- A report can't be earlier than the one before it, or twelve hours or more after landing. It's
+  dropped if another tab has just changed the journey.
+- A saved journey whose reports don't join up isn't believed, and the page starts from the questions.
 
 ## What's proved
 
-These hold for any advice that the guide gives, whatever the answers, the place and the time left.
+**Each piece of advice,** whatever the answers, the place and the time left:
 
+- There's always advice until you've boarded. The search ends, and the airport has no dead ends.
 - The route starts where you are and has no gaps. It never goes backward through a checkpoint. If you
   can't use stairs it has none, and changes floor only by lift. That goes for a route to a desk too.
 - A route to your flight has passport control if it crosses the border, security if you're unscreened,
-  a stop for a boarding pass if you lack one, and reclaim and bag drop if your bag is on the belt.
+  a stop for a boarding pass if you lack one, and reclaim, customs, bag drop and security if your bag
+  is on the belt.
+- Each queue, lift and shuttle counts at exactly its listed time, and each corridor is rounded up to
+  the next minute.
 - A comfortable route meets both deadlines with any mixture of times up to the longest listed. A tight
   one meets them with the usual times, and an unlikely one with the shortest.
-- No route would earn a better verdict. So the verdict is "missed" only when no route that you're
-  allowed to take is in time at your pace, even with the shortest queues.
-- A margin is negative exactly when a deadline is missed.
-- A report is marked too late exactly when bag drop or the gate had closed, and reports stay in order.
+- No route would earn a better verdict, or have more margin with the queues that it's planned for. So
+  the verdict is "missed" only when no route that you're allowed to take is in time at your pace, even
+  with the shortest queues.
+- The margin is exact: you can lose that many minutes, and not one more. So are the chart's closing
+  time, finishing time and margin for each deadline.
+
+**Your next report,** at any minute, if your walking and the delay stay as they are:
+
+- A report of the stop that you were sent to is taken, unless it's earlier than your last. It brings
+  the verdict that was forecast for that minute.
+- The minute at which to head for the desk is exact. Report the stop by then and your connection isn't
+  missed, and any later and it is. The way that's shown leads from that queue to the desk that's named.
+- If a stop takes no longer than your verdict allowed for, the verdict gets no worse. So a comfortable
+  connection stays comfortable through any listed queues.
+- A report is marked too late exactly when bag drop or the gate had closed.
+
+**Your whole way,** which is all that you've reported and then the route ahead, after any mixture of
+reports, undos, delays and changes of walking:
+
+- It runs from your plane to your own next plane, or to a desk if that's missed. It has no gaps, and
+  never goes backward through a checkpoint.
+- Unless it ends at a desk, it has every stop that your answers call for, including those for a bag
+  that's tagged only this far or is entering the country.
+- No report takes you by stairs while you can't use them, or through bag drop or the gate after it has
+  closed. That goes by your walking and the delay as they stood when you made it.
+- Reports stay in order, and none is ever rewritten. An undo removes just the last one.
+
+### Where the proofs stop
+
+- They take the airport's tables as given: its distances, zones, floors and listed times, and the
+  three walking speeds.
+- They take `admits` in `rules/routes.stet` as the definition of whom each counter serves. If it
+  refused too many people, a verdict could be too gloomy, and only the tests would notice.
+- They end at the values that `rules/` returns, and suppose that memory doesn't run out. No claim
+  covers what `state.stet` and the views pass in, or what they draw.
+
+## What's checked as the page runs
+
+- A saved journey is tested as it's read, to see that its reports are in order and make one allowed
+  path. It doesn't record your walking or the delay at each report, so one that was edited by hand
+  could have stairs or a late bag drop behind you.
+- Each report is tested against where you are and how you walk, and refused if you couldn't have taken
+  that way. The proofs about your whole way rest on that test, and show that the advised stop passes.
+- Each time that advice is worked out, the search is checked to be the one for your current answers.
 
 ## What's only tested
 
-- That there's always advice, and that no route has a needless stop. Both are tried for every
-  combination of answers, and the first from every place in the airport.
-- What feeds the proved rules: which bags must be collected, whom each counter will serve, how long
-  stairs, lifts and the shuttle take, and working out where you are from your reports.
-- Dividing a route into stops.
-- The minute at which to head for the desk, and the verdicts that the sliders forecast. Generated
-  journeys check that each forecast is the verdict that the report then brings.
-- All that's drawn and worded: the directions, the size of each margin, the times, the map and the
-  chart. Page tests compare those with answers worked out by hand.
-- Reading a typed time, saving, and using two tabs at once.
+- Whom each counter serves. A plain model has its own copy of the rules and its own search. It's
+  compared with the guide on both sides of each verdict's boundary for every set of answers, and
+  after each event of generated journeys that have reports, undos, delays and changes of walking.
+- That no route from your plane has a needless stop, for every set of answers.
+- That by the time you're told to leave a queue for the desk, no other queue could save you, and that
+  the way to a desk has no queue but the plane's door. Both are tried from every place in the airport.
+- All that's drawn and worded: the directions, the figures and their colors, the sliders, the map and
+  the chart. Page tests compare those with answers worked out by hand.
+- Reading and showing a time of day, saving, and using two tabs at once.
 
 ## The code
 
 Under site/src, `airport/` has the building as tables, and `rules/` has the routes, the deadlines and
-the verdict, with no vars or views. Start at `rules/promises.stet` and `rules/guide.stet`.
-`state.stet` holds the journey, `words/` has the wording, and `views/` and `map/` draw it.
+the verdict, with no vars or views. Start at `rules/promises.stet`, `rules/forecasts.stet` and
+`rules/guide.stet`. `state.stet` holds the journey, `words/` has the wording, and `views/` and `map/`
+draw it.
+
+Saved journeys are tested against the airport, so after you change its tables or `admits`, `stet check`
+asks you to confirm with `stet accept` that the old ones still pass. A new zone or gate also needs a
+row in the tables of `rules/dead_ends.stet`.
 
 It uses Stet's look, icons, dialog, extra/zoomable for the map and extra/data_table for the queue
 times. It leaves out toasts, since the notice of a new route has to stay until the next report; tabs,
