@@ -1,4 +1,4 @@
-import test_tabs { css, open_tab, wait }
+import test_tabs { BrowserTab, css, open_tab, wait }
 import ./helpers
 
 with test_tabs
@@ -27,26 +27,39 @@ test "two tabs follow one journey" {
   expect first.texts(css(".passed time")) == ["09:06", "09:18"]
 }
 
+// Presses a control as another tab would, without this one's hearing of it. Returns what was saved.
+fn press_unheard(tab: BrowserTab, control: Str) -> Text {
+  before = tab.stored(:local, "journey") else panic("nothing was saved")
+  tab.click(control)
+  changed = tab.stored(:local, "journey") else panic("nothing was saved")
+  expect changed != before
+  tab.store(:local, "journey", before)
+  tab.reload()
+  tab.store(:local, "journey", changed, is_heard: false)
+  changed
+}
+
 test "a report is dropped if another tab has just changed the journey" {
   tab = helpers.set_off()
   helpers.report(tab, ["14:05"])
-
-  // Each change is made, taken back, and then saved again without this tab's hearing of it.
-  before = tab.stored(:local, "journey") else panic("nothing was saved")
   change = each(
     "I'm through passport control",
     "Undo last report",
     "I can't use stairs",
     "Add to the delay",
   )
-  tab.click(change)
-  changed = tab.stored(:local, "journey") else panic("nothing was saved")
-  tab.store(:local, "journey", before)
-  tab.reload()
-  tab.store(:local, "journey", changed, is_heard: false)
-  expect changed != before and tab.is_visible("Take the stairs down to the Passport Hall")
+  changed = press_unheard(tab, change)
+  expect tab.is_visible("Take the stairs down to the Passport Hall")
   helpers.report(tab, ["14:20"])
   expect tab.stored(:local, "journey") == changed
+}
+
+test "a tab that's behind doesn't put her back on the stairs" {
+  tab = helpers.set_off()
+  helpers.report(tab, ["14:05"])
+  _ = press_unheard(tab, "I can't use stairs")
+  tab.click("Slowly")
+  expect tab.is_visible("Take the lift down to the Passport Hall")
 }
 
 // This is how the first release saved two reports.
