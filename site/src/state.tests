@@ -62,6 +62,49 @@ test "a tab that's behind doesn't put her back on the stairs" {
   expect tab.is_visible("Take the lift down to the Passport Hall")
 }
 
+// What the other tab saved is kept, and this one now shows just that.
+fn expect_caught_up(tab: BrowserTab, changed: Str) {
+  wait(1s)
+  expect tab.stored(:local, "journey") == changed
+  shown = tab.screen()
+  tab.reload()
+  expect shown == tab.screen()
+}
+
+test "no answer in a tab that's behind overwrites what another has saved" {
+  set_time_limit(2m)
+  tab = open_tab("/")
+  tab.click("Valmont")
+  changed = press_unheard(tab, each("I can't use stairs", "Only Halcyon", "Guide me through"))
+  tab.click(each("Nordhavn", "Marakai", "No bags", "Not yet", "Slowly", "Guide me through"))
+  expect_caught_up(tab, changed)
+}
+
+test "no change on the way, in a tab that's behind, overwrites what another has saved" {
+  set_time_limit(2m)
+  tab = helpers.set_off()
+  helpers.report(tab, ["14:05"])
+  tab.click("Add to the delay")
+  controls = [
+    "I'm through passport control",
+    "Undo last report",
+    "Add to the delay",
+    "Shorten the delay",
+    "Slowly",
+    "I can't use stairs",
+  ]
+  changed = press_unheard(tab, each(controls))
+  tab.click(each(controls))
+  expect_caught_up(tab, changed)
+}
+
+test "starting over in a tab that's behind doesn't forget a report that it never showed" {
+  tab = helpers.set_off()
+  changed = press_unheard(tab, "I'm off the plane")
+  tab.click("Start over")
+  expect_caught_up(tab, changed)
+}
+
 // This is how the first release saved two reports.
 const first_release = `{"progress":{"answers":{"trip":{"inbound":"san_telmo",`
   + `"onward":"port_ellery","bags":"tagged_through","has_pass":true,`
