@@ -38,8 +38,8 @@ one has been tried only in Chromium.
   works with the usual ones, **unlikely** if it needs shorter ones, and otherwise **missed**.
 - You get the route with the most margin under the longest queues that you can afford. So a
   comfortable route may be slower on a usual day, because it's safer on a bad one.
-- A report can't be earlier than the one before it, or twelve hours or more after landing. It's
-  dropped if another tab has just changed the journey.
+- A report can't be earlier than the one before it, or twelve hours or more after landing.
+- A change is dropped if another tab has saved one that this tab hasn't shown yet. It then catches up.
 - A saved journey whose reports don't join up isn't believed, and the page starts from the questions.
 
 ## What's proved

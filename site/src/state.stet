@@ -33,25 +33,31 @@ fn stages_before_last_report(take earlier: Journey, adviser: Guide) -> List<Stag
   planned[min(1, planned.size)..]
 }
 
+// She chose the change by what's on show, so it's dropped if another tab has moved on.
+fn save(change: pure fn(edit Saved)) {
+  shown = copy @saved.value
+  @saved.change(it => if it == shown { change(edit it) })
+}
+
 pub fn answer(change: pure fn(edit Answers)) {
   var answers = copy @progress.answers
   change(edit answers)
-  @saved.change(it => if not it.is_underway { it.progress = Journey(answers) })
+  save(it => if not it.is_underway { it.progress = Journey(answers) })
 }
 
-pub fn set_off() { @saved.change(it => it.is_underway = true) }
+pub fn set_off() { save(it => it.is_underway = true) }
 
-// The stage was worked out from the journey on show, so it's dropped if another tab has moved on.
 pub fn report(stage: Stage, at: Minute) {
-  shown = copy @progress
-  @saved.change(it => if it.progress == shown { _ = it.progress.report(stage, at) })
+  save(it => { _ = it.progress.report(stage, at) })
 }
 
-pub fn undo() { @saved.change(it => it.progress.undo()) }
+pub fn undo() { save(it => it.progress.undo()) }
 
-pub fn set_delay(delay: Delay) { @saved.change(it => it.progress.set_delay(delay)) }
+pub fn set_delay(delay: Delay) { save(it => it.progress.set_delay(delay)) }
 
-pub fn set_walking(walking: Walking) { @saved.change(it => it.progress.set_walking(walking)) }
+pub fn set_walking(walking: Walking) { save(it => it.progress.set_walking(walking)) }
 
 // Her answers are kept, since she'll usually want to change only one.
-pub fn start_over() { @saved.set(Saved { progress: Journey(@progress.answers) }) }
+pub fn start_over() {
+  save(it => it = Saved { progress: Journey(it.progress.answers) })
+}

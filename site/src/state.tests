@@ -80,6 +80,15 @@ test "no answer in a tab that's behind overwrites what another has saved" {
   expect_caught_up(tab, changed)
 }
 
+test "a landing time that was dropped doesn't stay in its field" {
+  tab = open_tab("/")
+  tab.click("Valmont")
+  changed = press_unheard(tab, "Slowly")
+  tab.type("Landed at", "9:00")
+  expect tab.value("Landed at") == "14:00"
+  expect_caught_up(tab, changed)
+}
+
 test "no change on the way, in a tab that's behind, overwrites what another has saved" {
   set_time_limit(2m)
   tab = helpers.set_off()

@@ -108,18 +108,23 @@ view Schedule() {
 
   live is_landing_valid = clock.parse(@landing) is not none
 
-  // Another tab may change the time.
-  task follow_landing {
-    restart on state.progress.answers.lands_at
-
+  // Another tab may change the time, or save first so that hers is dropped.
+  fn show_saved_landing() {
     if clock.parse(@landing) != state.progress.answers.lands_at {
       @landing = state.progress.time(0)
     }
   }
 
+  task follow_landing {
+    restart on state.progress.answers.lands_at
+
+    show_saved_landing()
+  }
+
   fn save_landing() {
     lands_at = clock.parse(@landing) else return
     state.answer(it => it.lands_at = lands_at)
+    show_saved_landing()
   }
 
   <div class="schedule">
