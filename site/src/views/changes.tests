@@ -46,3 +46,12 @@ test "she is told when a report changes her route" {
   expect tab.is_visible("Yes, it's comfortable.")
   expect tab.texts(css(".outlook dd")) == ["3 min spare", "0 min spare"]
 }
+
+test "she is told when a delay changes her route" {
+  tab = set_off(answers: ["Kirkholm"])
+  report(tab, ["14:05", "14:19", "14:26", "14:29", "14:34"])
+  expect tab.texts(css(".next-stop h2")) == ["Main security"]
+  tab.click("Add to the delay")
+  expect tab.texts(css(".next-stop h2")) == ["West security"]
+  expect tab.texts(css(".rerouted")) == ["New route: use West security instead of Main security."]
+}
