@@ -1,4 +1,4 @@
-import test_tabs { css }
+import test_tabs { BrowserTab, css, wait }
 import ../helpers { report, set_off, time_field }
 
 with test_tabs
@@ -54,4 +54,54 @@ test "she is told when a delay changes her route" {
   tab.click("Add to the delay")
   expect tab.texts(css(".next-stop h2")) == ["West security"]
   expect tab.texts(css(".rerouted")) == ["New route: use West security instead of Main security."]
+}
+
+type Step = report_done | undo | lengthen | shorten | hurry | avoid_stairs | reload
+
+fn perform(tab: BrowserTab, step: Step) {
+  match step {
+    :report_done => tab.click(css(".report .go"))
+    :undo => tab.click("Undo last report")
+    :lengthen => tab.click("Add to the delay")
+    :shorten => if not tab.is_disabled("Shorten the delay") { tab.click("Shorten the delay") }
+    :hurry => tab.click("Briskly")
+    :avoid_stairs => tab.click("I can't use stairs")
+    :reload => tab.reload()
+  }
+
+  wait(1s)
+}
+
+fn stops_ahead(tab: BrowserTab) -> List<Text> { tab.texts(css(".itinerary li:not(.passed) .name")) }
+
+// The stops that the notice says to use, and those that it says they replace.
+fn announced(tab: BrowserTab) -> List<List<Text>> {
+  notice = tab.texts(css(".rerouted")).first() else return []
+  names = notice.replace("New route: use ", "").replace(".", "").replace(", and ", ", ")
+  sides = names.replace(" and ", ", ").split_text(" instead of ").list()
+  sides.map(side => side.split_text(", ").list().map(name => "{name}"))
+}
+
+// She starts at bag drop, near the minutes at which the route to Kirkholm changes.
+test "the notice names the stops that were really swapped on screen, and stays till they change" (
+  steps: [Step; 6],
+) {
+  set_time_limit(3m)
+  tab = set_off(answers: ["Kirkholm"])
+  report(tab, ["14:05", "14:19", "14:26", "14:29", each("14:32", "14:34", "14:39")])
+  for step in steps {
+    if stops_ahead(tab).is_empty() { break }
+    (listed, ahead, notice) = (tab.texts(css(".itinerary .name")), stops_ahead(tab), announced(tab))
+    perform(tab, step)
+    (expected, now) = (listed[tab.count(css(".passed"))..], stops_ahead(tab))
+    added = now.filter(name => not expected.has(name))
+    dropped = expected.filter(name => not now.has(name))
+    if now == ahead {
+      expect announced(tab) == notice
+    } else if added.is_empty() or dropped.is_empty() or tab.count(css(".outlook.missed")) == 1 {
+      expect announced(tab).is_empty()
+    } else {
+      expect announced(tab) == [added, dropped]
+    }
+  }
 }
