@@ -38,6 +38,8 @@ one has been tried only in Chromium.
   works with the usual ones, **unlikely** if it needs shorter ones, and otherwise **missed**.
 - You get the route with the most margin under the longest queues that you can afford. So a
   comfortable route may be slower on a usual day, because it's safer on a bad one.
+- If a report, an undo, a delay or a change of walking swaps one of your stops for another, a notice
+  names both. It stays until the stops ahead of you next change.
 - A report can't be earlier than the one before it, or twelve hours or more after landing.
 - A change is dropped if another tab has saved one that this tab hasn't shown yet. It then catches up.
 - A saved journey whose reports don't join up isn't believed, and the page starts from the questions.

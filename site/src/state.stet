@@ -5,8 +5,15 @@ import ./rules/guide { Guide }
 import ./rules/journey { Answers, Delay, Journey, Minute }
 import ./rules/stages { Stage, stages_of }
 import ./rules/trip { Walking }
+import ./words/stop_names
 
-data Saved { progress: Journey, is_underway: Bool = false }
+data Saved {
+  progress: Journey,
+  is_underway: Bool = false,
+  // The stops that would be ahead of her, by the list that she had before they last changed.
+  stops_expected: List<Text> = [],
+}
+
 Saved is Json
 
 // A phone may drop the page while she's in a queue, so the journey is kept in the browser.
@@ -22,42 +29,47 @@ pub live advice = @progress.advice(@planner)
 pub live is_missed = @advice?.verdict == :missed
 pub live legs_ahead = @advice?.legs else []
 pub live stages_ahead = stages_of(@legs_ahead)
-
-// The stages that would have come next, as things stood before her last report.
-pub live stages_expected = stages_before_last_report(@progress, @planner)
-
-fn stages_before_last_report(take earlier: Journey, adviser: Guide) -> List<Stage> {
-  if earlier.reports.is_empty() { return [] }
-  earlier.undo()
-  planned = stages_of(earlier.advice(adviser)?.legs else [])
-  planned[min(1, planned.size)..]
-}
+pub live stops_ahead = @stages_ahead.map(stop_names.name)
+pub live stops_expected = @saved.value.stops_expected
 
 // She chose the change by what's on show, so it's dropped if another tab has moved on.
-fn save(change: pure fn(edit Saved)) {
+fn save(changed: Saved) {
   shown = copy @saved.value
-  @saved.change(it => if it == shown { change(edit it) })
+  @saved.change(it => if it == shown { it = copy changed })
 }
 
 pub fn answer(change: pure fn(edit Answers)) {
   var answers = copy @progress.answers
   change(edit answers)
-  save(it => if not it.is_underway { it.progress = Journey(answers) })
+  if not @is_underway { save(Saved { progress: Journey(answers) }) }
 }
 
-pub fn set_off() { save(it => it.is_underway = true) }
+pub fn set_off() { save(Saved { ..@saved.value, is_underway: true }) }
+
+// What she was told before can't be worked out later, since the delay or her walking may differ.
+fn revise(change: pure fn(edit Journey)) {
+  var revised = copy @saved.value
+  change(edit revised.progress)
+  new_trip = revised.progress.answers.trip
+  adviser = if new_trip == @trip { @planner } else { Guide(new_trip) }
+  stages = stages_of(revised.progress.advice(adviser)?.legs else [])
+  if stages.map(stop_names.name) != @stops_ahead {
+    listed = @progress.reports.map(it => stop_names.name(it.stage)) + @stops_ahead
+    revised.stops_expected = listed[revised.progress.reports.size..]
+  }
+
+  save(revised)
+}
 
 pub fn report(stage: Stage, at: Minute) {
-  save(it => { _ = it.progress.report(stage, at) })
+  revise(it => { _ = it.report(stage, at) })
 }
 
-pub fn undo() { save(it => it.progress.undo()) }
+pub fn undo() { revise(it => it.undo()) }
 
-pub fn set_delay(delay: Delay) { save(it => it.progress.set_delay(delay)) }
+pub fn set_delay(delay: Delay) { revise(it => it.set_delay(delay)) }
 
-pub fn set_walking(walking: Walking) { save(it => it.progress.set_walking(walking)) }
+pub fn set_walking(walking: Walking) { revise(it => it.set_walking(walking)) }
 
 // Her answers are kept, since she'll usually want to change only one.
-pub fn start_over() {
-  save(it => it = Saved { progress: Journey(it.progress.answers) })
-}
+pub fn start_over() { save(Saved { progress: Journey(@progress.answers) }) }

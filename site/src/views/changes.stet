@@ -3,7 +3,6 @@ import icons { Icon }
 import locale
 import ../rules/journey { Delay }
 import ../state
-import ../words/stop_names
 import ./walking { WalkingQuestion }
 
 const delay_step = 5
@@ -46,12 +45,10 @@ pub view Changes() {
   </section>
 }
 
-// She may have read ahead, so she's told if her last report swapped one queue for another.
+// She may have read ahead or set off, so she's told whenever one stop is swapped for another.
 pub view Rerouted() {
-  live before = state.stages_expected.map(stop_names.name)
-  live now = state.stages_ahead.map(stop_names.name)
-  live added = @now.filter(name => not @before.has(name))
-  live dropped = @before.filter(name => not @now.has(name))
+  live added = state.stops_ahead.filter(name => not state.stops_expected.has(name))
+  live dropped = state.stops_expected.filter(name => not state.stops_ahead.has(name))
 
   if not state.is_missed and not @added.is_empty() and not @dropped.is_empty() {
     <p class="rerouted" role="status">

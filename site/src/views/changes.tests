@@ -56,12 +56,22 @@ test "she is told when a delay changes her route" {
   expect tab.texts(css(".rerouted")) == ["New route: use West security instead of Main security."]
 }
 
+test "an undo that leaves her route as it was leaves the notice too" {
+  tab = set_off(answers: ["Kirkholm"])
+  report(tab, ["14:05", "14:19", "14:26", "14:29", "14:39"])
+  for step in [Step.lengthen, Step.avoid_stairs, Step.undo] {
+    perform(tab, step)
+    expect tab.texts(css(".rerouted"))
+      == ["New route: use Bag re-check, Main security, and Gate A6 instead of Transfer desk 5."]
+  }
+}
+
 type Step = report_done | undo | lengthen | shorten | hurry | avoid_stairs | reload
 
 fn perform(tab: BrowserTab, step: Step) {
   match step {
     :report_done => tab.click(css(".report .go"))
-    :undo => tab.click("Undo last report")
+    :undo => if tab.count(css(".passed")) > 0 { tab.click("Undo last report") }
     :lengthen => tab.click("Add to the delay")
     :shorten => if not tab.is_disabled("Shorten the delay") { tab.click("Shorten the delay") }
     :hurry => tab.click("Briskly")
@@ -82,13 +92,16 @@ fn announced(tab: BrowserTab) -> List<List<Text>> {
   sides.map(side => side.split_text(", ").list().map(name => "{name}"))
 }
 
-// She starts at bag drop, near the minutes at which the route to Kirkholm changes.
+// Over these minutes at bag drop, the route to Kirkholm goes by each security hall and to a desk.
+type DropMinute = Int where 31 <= it <= 39
+
 test "the notice names the stops that were really swapped on screen, and stays till they change" (
+  dropped_at: DropMinute,
   steps: [Step; 6],
 ) {
   set_time_limit(3m)
   tab = set_off(answers: ["Kirkholm"])
-  report(tab, ["14:05", "14:19", "14:26", "14:29", each("14:32", "14:34", "14:39")])
+  report(tab, ["14:05", "14:19", "14:26", "14:29", "14:{dropped_at}"])
   for step in steps {
     if stops_ahead(tab).is_empty() { break }
     (listed, ahead, notice) = (tab.texts(css(".itinerary .name")), stops_ahead(tab), announced(tab))
