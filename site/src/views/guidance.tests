@@ -118,3 +118,10 @@ test "starting over asks first, and keeps her answers" {
   tab.click("Forget them")
   expect tab.is_checked("Valmont") and tab.is_visible("As of 14:00")
 }
+
+test "starting over asks first at the desk too, where a delay could still rescue her" {
+  tab = set_off()
+  report(tab, ["14:05", "14:19", "14:26", "14:29", "14:36", "14:38"])
+  tab.click("Start over")
+  expect tab.is_visible("Start over?")
+}
