@@ -125,3 +125,28 @@ test "starting over asks first at the desk too, where a delay could still rescue
   tab.click("Start over")
   expect tab.is_visible("Start over?")
 }
+
+test "until she has boarded, starting over asks just when there's something to forget" {
+  set_time_limit(2m)
+  tab = set_off(answers: ["Valmont"])
+  times: List<Str> = each(
+    [],
+    ["14:05"],
+    ["14:05", "14:20"],
+    ["14:50"],
+    ["14:50", "14:54"],
+    ["14:05", "14:20", "15:05", "15:15"],
+  )
+  is_delayed = each(false, true)
+  report(tab, times)
+  if is_delayed { tab.click("Add to the delay") }
+  before = tab.stored(:local, "journey")
+  tab.click("Start over")
+  if times.is_empty() and not is_delayed {
+    expect tab.is_visible("Guide me through")
+  } else {
+    expect tab.is_visible("Start over?")
+    tab.click("Cancel")
+    expect tab.stored(:local, "journey") == before
+  }
+}
