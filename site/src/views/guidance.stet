@@ -3,6 +3,7 @@ import icons { Icon }
 import widgets/dialog
 import ../airport/links { Leg }
 import ../rules/fallback { Fallback }
+import ../rules/journey { Journey }
 import ../rules/stages { Stage }
 import ../state
 import ../words/directions
@@ -54,8 +55,9 @@ pub view Guidance() {
 action start_over() {
   skip if running
 
-  is_midway = not state.progress.reports.is_empty() and not state.stages_ahead.is_empty()
-  detail = "The times that you've reported will be forgotten. Your answers are kept."
+  is_midway = state.progress != Journey(state.progress.answers) and not state.progress.has_boarded()
+  detail =
+    "The times that you've reported, and any delay, will be forgotten. Your answers are kept."
   if is_midway
       and not await dialog.confirm(
         "Start over?",
