@@ -139,3 +139,42 @@ test "a double click on a report doesn't change how she walks" {
   press_twice(tab, css(".report .go"))
   expect tab.is_checked("Slowly")
 }
+
+// Each is the reports so far, a time to type, and a control whose press rearranges the others.
+const rearrangements: List<(List<Text>, Text?, Text)> = [
+  ([], "14:05", "I'm off the plane"),
+  (["14:05"], "14:29", "I'm through passport control"),
+  (["14:05", "14:29"], "14:31", "I'm at the desk"),
+  (["14:05", "14:19", "14:26", "14:29"], none, "Undo last report"),
+  (["14:05", "14:29"], none, "Add to the delay"),
+  ([], none, "Start over"),
+]
+
+fn expect_same_as_one_press(tab: BrowserTab, control: Str, time: Text?) {
+  (width, height, across) = each((1366, 768, 0.15), (1366, 768, 0.9), (390, 800, 0.5))
+  tab.resize(width, height)
+  before = tab.stored(:local, "journey")
+  var outcomes = List<(Text?, List<Text>)>()
+  for is_double in [false, true] {
+    tab.store(:local, "journey", before)
+    tab.reload()
+    if time is some(typed) { tab.type(helpers.time_field, typed) }
+    if is_double { press_twice(tab, control, across: across) } else { tab.click(control) }
+    outcomes.push((tab.stored(:local, "journey"), tab.texts(css("#preview, dialog"))))
+  }
+
+  expect outcomes[0].0 != before and outcomes[1] == outcomes[0]
+}
+
+test "wherever a double click lands on the way, it does what one click does" {
+  set_time_limit(3m)
+  (reported, time, control) = each(rearrangements)
+  tab = helpers.set_off()
+  for at in reported { helpers.report(tab, [at]) }
+  expect_same_as_one_press(tab, control, time)
+}
+
+test "a double click on Guide me through does what one click does" {
+  set_time_limit(3m)
+  expect_same_as_one_press(open_tab("/"), "Guide me through", none)
+}
