@@ -9,6 +9,7 @@ main {
 }
 
 .controls, .results { display: grid; grid-template-columns: minmax(0, 1fr); gap: 1rem }
+.settling { pointer-events: none }
 .details { display: grid; grid-template-columns: repeat(auto-fit, minmax(min(21rem, 100%), 1fr)); gap: 1rem }
 
 @media (max-width: 60rem) {

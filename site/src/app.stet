@@ -11,7 +11,7 @@ import ./views/questions { Questions }
 view Page() {
   <Masthead/>
   <main class.underway={state.is_underway}>
-    <div class="controls">
+    <div class="controls" class.settling={state.is_settling}>
       if state.is_underway { <Guidance/> } else { <Questions/> }
     </div>
     <div class="results">

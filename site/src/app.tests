@@ -68,9 +68,8 @@ test "on a phone nothing overflows, and a report brings the verdict and the map 
   tab = open_tab("/")
   tab.resize(340, 640)
   expect not tab.overflows_horizontally(css("html"))
-  tab.click("Guide me through")
-  tab.click("I'm off the plane")
-  wait(1s)
+  helpers.press(tab, "Guide me through")
+  helpers.press(tab, "I'm off the plane")
   expect not tab.overflows_horizontally(css("html"))
   expect 0.0 <= tab.bounding_box(css(".outlook")).y < 200.0
 

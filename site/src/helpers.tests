@@ -3,17 +3,22 @@ import test_tabs { BrowserTab, css, open_tab, wait }
 
 pub const time_field = "When you've done that, what's the time?"
 
+// Clicks a control, and gives the others time to settle.
+pub fn press(tab: BrowserTab, control: Str) {
+  tab.click(control)
+  wait(1s)
+}
+
 pub fn set_off(answers: [Str] = []) -> BrowserTab {
   tab = open_tab("/")
   for answer in answers { tab.click(answer) }
-  tab.click("Guide me through")
+  press(tab, "Guide me through")
   tab
 }
 
 pub fn report(tab: BrowserTab, times: [Str]) {
   for time in times {
     tab.type(time_field, time)
-    tab.click(css(".report .go"))
-    wait(1s)
+    press(tab, css(".report .go"))
   }
 }

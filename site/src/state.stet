@@ -32,10 +32,27 @@ pub live stages_ahead = stages_of(@legs_ahead)
 pub live stops_ahead = @stages_ahead.map(stop_names.name)
 pub live stops_expected = @saved.value.stops_expected
 
+// The controls are rearranged whenever this changes.
+live scene: (Int, List<Text>)? = if @is_underway {
+  (@progress.reports.size, @stops_ahead)
+} else {
+  none
+}
+
+// The second half of a double click would then land on another control, so for a moment none can.
+pub live is_settling = settle.running
+
+action settle() {
+  restart if running
+
+  await sleep(500ms)
+}
+
 // She chose the change by what's on show, so it's dropped if another tab has moved on.
 fn save(changed: Saved) {
-  shown = copy @saved.value
+  (shown, scene_before) = (copy @saved.value, copy @scene)
   @saved.change(it => if it == shown { it = copy changed })
+  if @scene != scene_before { settle() }
 }
 
 pub fn answer(change: pure fn(edit Answers)) {

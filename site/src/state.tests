@@ -17,7 +17,7 @@ test "two tabs follow one journey" {
   first.type("Landed at", "0900")
   wait(1s)
   expect second.value("Landed at") == "09:00"
-  first.click("Guide me through")
+  helpers.press(first, "Guide me through")
   second.type(helpers.time_field, "09:03")
   helpers.report(first, ["09:06"])
 

@@ -1,5 +1,5 @@
 import test_tabs { css, wait }
-import ../helpers { report, set_off }
+import ../helpers { press, report, set_off }
 
 with test_tabs
 
@@ -30,7 +30,7 @@ test "she is led from stop to stop, and boards" {
 
 test "the longest way through the airport has the right instructions at every stop" {
   tab = set_off(answers: ["Inverlay", "Marakai", "Only Halcyon", "Not yet"])
-  for _ in 0..6 { tab.click("Add to the delay") }
+  for _ in 0..6 { press(tab, "Add to the delay") }
   var told = List<Text>()
   for _ in 0..8 {
     told.push((tab.texts(css(".next-stop .direction")) + tab.texts(css(".report .go"))).join(". "))
@@ -73,7 +73,7 @@ test "she is told when to give up, and that minute is exact" {
   expect tab.is_visible("It's unlikely, but not over.")
 
   // Once she's through, Desk 1 is behind a one-way checkpoint.
-  tab.click("Undo last report")
+  press(tab, "Undo last report")
   report(tab, ["14:29"])
   expect tab.is_visible("No. You'll need to rebook.") and tab.count(css(".fallback")) == 0
   expect tab.texts(css(".next-stop .direction")) == ["Walk 120 m to Transfer desk 4"]
@@ -94,7 +94,7 @@ test "the gate takes her at 14:55, and not at 14:56" {
   tab = set_off(answers: ["Inverlay"])
   report(tab, ["14:05", "14:55"])
   expect tab.is_visible("You reached Gate B14 at 14:55, in the very minute that it closed.")
-  tab.click("Undo last report")
+  press(tab, "Undo last report")
   report(tab, ["14:56"])
   expect tab.texts(css(".next-stop .direction")) == ["Walk 570 m to Transfer desk 3"]
 }
@@ -139,7 +139,7 @@ test "until she has boarded, starting over asks just when there's something to f
   )
   is_delayed = each(false, true)
   report(tab, times)
-  if is_delayed { tab.click("Add to the delay") }
+  if is_delayed { press(tab, "Add to the delay") }
   before = tab.stored(:local, "journey")
   tab.click("Start over")
   if times.is_empty() and not is_delayed {

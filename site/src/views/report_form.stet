@@ -13,14 +13,6 @@ import ./time_slider { Thresholds, TimeSlider }
 // The slider runs this far past her last chance, so that she can see what lies beyond it.
 const overrun_minutes = 8
 
-// The next stop's form appears at once with a time filled in, so a double click would report both.
-action send(stage: Stage, at: Minute) {
-  skip if running
-
-  state.report(stage, at)
-  await sleep(500ms)
-}
-
 pub view ReportForm(stage: Stage) {
   live now = state.progress.now()
   live departure = state.progress.departure()
@@ -39,7 +31,7 @@ pub view ReportForm(stage: Stage) {
   <form
     class="report panel"
     aria-label="Report the time"
-    on.submit={send(stage, @minute else return)}
+    on.submit={state.report(stage, @minute else return)}
   >
     <ClockField
       text={@text}

@@ -1,5 +1,5 @@
 import test_tabs { css, open_tab }
-import ../helpers { report, set_off, time_field }
+import ../helpers { press, report, set_off, time_field }
 
 with test_tabs
 
@@ -35,17 +35,17 @@ test "a time that's half typed, or before her last report, isn't taken" {
   }
 }
 
-test "a double click reports one stop" {
+test "pressing Enter twice reports one stop" {
   tab = set_off()
-  tab.click(css(".report .go"))
-  tab.click(css(".report .go"))
+  tab.press_in(each(time_field, "I'm off the plane"), "enter")
+  tab.press("enter")
   expect tab.is_visible("Stop 2 of 7")
 }
 
 test "reports run on past midnight" {
   tab = open_tab("/")
   tab.type("Landed at", "23:50")
-  tab.click("Guide me through")
+  press(tab, "Guide me through")
   report(tab, ["23:55", "00:09"])
   expect tab.is_visible("As of 00:09")
   expect tab.texts(css(".outlook dd"))[0] == "3 min spare"
@@ -59,7 +59,7 @@ test "it stays comfortable until just the minute that's named" {
     == ["Comfortable if done by 14:17", "Tight if done by 14:29", "Unlikely if done by 14:35"]
   report(tab, ["14:17"])
   expect tab.is_visible("Yes, it's comfortable.")
-  tab.click("Undo last report")
+  press(tab, "Undo last report")
   report(tab, ["14:18"])
   expect tab.is_visible("Probably, but it's tight.")
 }
