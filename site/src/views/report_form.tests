@@ -86,3 +86,9 @@ test "at the gate, she's told whether a time is in time before she reports it" {
     expect tab.texts(css("#preview b")) == [outcome]
   }
 }
+
+test "just short of twelve hours, the time that's filled in can be reported" {
+  tab = set_off()
+  report(tab, ["01:58"])
+  expect not tab.is_disabled("I'm at the desk")
+}
