@@ -92,3 +92,13 @@ test "just short of twelve hours, the time that's filled in can be reported" {
   report(tab, ["01:58"])
   expect not tab.is_disabled("I'm at the desk")
 }
+
+test "at either limit, any time that the form fills in or steps to can be reported" {
+  tab = set_off()
+  report(tab, [each("14:00", "01:54", "01:55", "01:56", "01:59")])
+  nudge = each("A minute earlier", "A minute later")
+  for _ in 0..16 {
+    expect not tab.is_disabled(css(".report .go"))
+    tab.click(nudge)
+  }
+}
