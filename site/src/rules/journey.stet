@@ -20,6 +20,7 @@ pub type Delay = Int where 0 <= it <= longest_delay
 
 // Minutes since landing, as far as a clock can tell them from a time before it.
 pub type Minute = Int where 0 <= it < 720
+pub const last_minute: Minute = 719
 
 pub data Answers { trip: Trip = Trip {}, lands_at: ClockTime = 14 * 60, layover: Layover = 70 }
 

@@ -2,7 +2,7 @@
 import icons { Icon }
 import ../rules/clock
 import ../rules/guide { Needs, Verdict }
-import ../rules/journey { Minute }
+import ../rules/journey { Minute, last_minute }
 import ../rules/deadlines { total_minutes }
 import ../rules/stages { Stage }
 import ../state
@@ -21,12 +21,13 @@ pub view ReportForm(stage: Stage) {
 
   // Until she touches it, the field follows the time that the usual queue would give.
   var typed: Text? = none
-  live text = @typed else state.progress.time(@expected)
+  live offered = min(@expected, last_minute)
+  live text = @typed else state.progress.time(@offered)
   live entered =
     clock.parse(@text).map(time => clock.since_landing(state.progress.answers.lands_at, time))
   live minute: Minute? = if @entered is some(at) and at >= @now { Minute.of(at) } else { none }
 
-  fn choose(at: Int) { @typed = state.progress.time(max(at, @now)) }
+  fn choose(at: Int) { @typed = state.progress.time(at.clamp(@now, last_minute)) }
 
   <form
     class="report panel"
@@ -37,7 +38,7 @@ pub view ReportForm(stage: Stage) {
       text={@text}
       is_valid={@minute is not none}
       on.enter={@typed = value}
-      on.nudge={choose((@minute else @expected) + value)}
+      on.nudge={choose((@minute else @offered) + value)}
     />
     <p id="preview" aria-live="polite">
       if @minute is some(at) {
@@ -45,7 +46,7 @@ pub view ReportForm(stage: Stage) {
         "{against_usual(at - @expected)} "
         if not state.is_missed { <b class={verdict.name}>"{outcome(stage, verdict)}."</b> }
       } else if @entered is none {
-        <b class="missed">"Use the 24-hour clock, as in {state.progress.time(@expected)}."</b>
+        <b class="missed">"Use the 24-hour clock, as in {state.progress.time(@offered)}."</b>
       } else {
         <b class="missed">"It can't be earlier than {state.progress.time(@now)}."</b>
       }
@@ -54,7 +55,7 @@ pub view ReportForm(stage: Stage) {
       <Outcomes
         needs={@needs}
         expected={@expected}
-        chosen={@minute else @expected}
+        chosen={@minute else @offered}
         on.slide={choose(value)}
       />
     }
