@@ -5,10 +5,10 @@ import ./deadlines { listed_times, longest_covers_any_day, meets_deadlines, minu
 import ./guide { Guide }
 import ./journey { Journey, way_of }
 import ./routes {
-  Goal, end_of, is_path, paths_are_walkable, paths_join, routes_are_paths, routes_skip_nothing,
-  stairs_only_add_paths,
+  Goal, after, end_of, is_path, paths_are_walkable, paths_join, routes_are_paths,
+  routes_skip_nothing, stairs_only_add_paths,
 }
-import ./trip { Standing }
+import ./trip { Standing, Trip }
 
 // These hold whether she's sent to her flight or to a desk.
 pub proof fn she_can_follow_it(adviser: Guide, standing: Standing, left: Int) {
@@ -132,6 +132,45 @@ pub proof fn whole_way_skips_nothing(progress: Journey, adviser: Guide) {
   whole_way_is_a_route(progress, adviser)
   routes_are_paths(trip.with_stairs(), trip.on_landing(), way, :flight)
   routes_skip_nothing(trip.with_stairs(), trip.on_landing(), way)
+}
+
+// She's never sent to a counter that would turn her away, or made to leave her bag astray.
+pub proof fn whole_way_is_in_order(progress: Journey, adviser: Guide, at: Size) {
+  require adviser.trip == progress.answers.trip and at < whole_way(progress, adviser).size
+
+  spec trip = progress.answers.trip
+  spec way = whole_way(progress, adviser)
+  spec leg = way[at]
+  spec has_pass = trip.has_pass or stops_for(way[..at], :get_pass)
+  spec has_collected = stops_for(way[..at], :collect_bag)
+  spec has_suitcase = has_collected and not stops_for(way[..at], :drop_bag)
+  spec is_bag_on_belt = trip.on_landing().bag == :on_belt and not has_collected
+  claim if leg.is_for(:security) or leg.stop() == :exit_passport or leg.is_for(:board) {
+    has_pass and not has_suitcase
+  }
+
+  claim if leg.is_for(:collect_bag) { is_bag_on_belt }
+  claim if leg.is_for(:customs) or leg.is_for(:board) { not is_bag_on_belt }
+  claim if leg.stop() == :bag_drop { has_suitcase and has_pass }
+  claim if leg.stop() == :bag_recheck { has_suitcase and trip.bags == :tagged_through }
+
+  whole_way_is_a_route(progress, adviser)
+  paths_join(trip.with_stairs(), trip.on_landing(), way[..at], way[at..])
+  stops_decide_what_she_holds(trip.with_stairs(), trip.on_landing(), way[..at])
+}
+
+proof fn stops_decide_what_she_holds(trip: Trip, start: Standing, way: [Leg]) {
+  require is_path(trip, start, way)
+
+  spec end = end_of(start, way)
+  claim end.has_pass == (start.has_pass or stops_for(way, :get_pass))
+  claim (end.bag == :on_belt) == (start.bag == :on_belt and not stops_for(way, :collect_bag))
+  claim (end.bag == :settled) == (start.bag == :settled or stops_for(way, :drop_bag))
+  claim if stops_for(way, :collect_bag) { start.bag == :on_belt }
+
+  if way.first() is some(first) {
+    stops_decide_what_she_holds(trip, after(start, first), way[1..])
+  }
 }
 
 spec fn stops_for(way: [Leg], purpose: Purpose) -> Bool {
