@@ -54,6 +54,19 @@ test "each answer changes the margin" {
   expect tab.texts(css(".outlook dd")) == ["23 min spare", "11 min spare"]
 }
 
+test "the gate on the departures board is the one that she's led to" {
+  tab = open_tab("/")
+  tab.click("Inverlay")
+  for (city, gate) in [
+    ("Kirkholm", "A6"), ("Port Ellery", "B14"), ("Valmont", "C15"), ("Marakai", "D4"),
+  ] {
+    tab.click(city)
+    expect tab.texts(css(".board dd")).last() == gate
+    expect tab.texts(css(".itinerary .name")).last() == "Gate {gate}"
+    expect tab.texts(css(".lit[data-link^=board] text")) == [gate]
+  }
+}
+
 test "a late landing departs after midnight, and clearing the time changes nothing" {
   tab = open_tab("/")
   tab.type("Landed at", "23:30")

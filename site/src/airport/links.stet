@@ -105,6 +105,12 @@ pub proof fn has_no_back_doors(leg: Leg) {
   claim (from.floor != to.floor) == (leg.link.way is :stairs | :lift)
 }
 
+// A place that she's sent to for rebooking has a transfer desk's counter, and no other place does.
+claim every place: Place {
+  place.is_transfer_desk()
+    == any link: Link { link.way == :queue(:transfer_desk) and link.from == place }
+}
+
 // Every staircase has a lift beside it.
 claim every stairs: Link {
   if stairs.way == :stairs {
