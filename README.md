@@ -20,6 +20,19 @@ one has been tried only in Chromium.
     stet prove --thorough
     stet test --thorough --scripts
 
+## Questions for the owner
+
+- **Should she be able to say which queue she used?** She can report only the stop that's advised. If a
+  delay swaps that stop while she's in its queue, and she stays there, the page puts her beyond the wrong
+  checkpoint, and its verdict may be too hopeful. For now she has to report first, and then add the delay.
+- **Should a delay go in by the minute?** It goes in fives, so rounding one up moves both deadlines as
+  much as four minutes too far.
+- **Are the counters' rules right?** The brief gives none, so those under "The rules" are made up.
+- **Does a save that was edited by hand matter?** One with stairs or a late bag drop behind her is
+  believed. Saving her walking and the delay with each report would catch only a careless edit.
+- **Should her last report outlast a browser that's killed?** That can lose a minute of saves. Stet's
+  `:unsent` storage wouldn't, but journeys that are saved already would have to be moved to it.
+
 ## Where the brief was open
 
 - **The seventy minutes** run from landing to departure, so the gate closes after 55. A slider sets
@@ -32,6 +45,9 @@ one has been tried only in Chromium.
 - A route never goes backward through a one-way checkpoint, or uses stairs for someone who can't.
 - Bag drop closes 35 minutes before departure, and the gate 15. You have to have been served by then,
   and the closing minute itself is in time. A delay moves both, and doesn't alter past reports.
+- Security, exit passport control and the gate want a boarding pass and no suitcase. Customs and the
+  gate won't pass you while your bag is on the belt. Bag drop wants a boarding pass, and the re-check
+  belt a bag that's tagged through. A kiosk or any transfer desk gives you a pass.
 - Each queue, lift and shuttle has a shortest, a usual and a longest listed time. Each corridor is
   rounded up to a whole minute at your pace.
 - A connection is **comfortable** only if it works with the longest queues. It's **tight** if it
@@ -67,7 +83,7 @@ one has been tried only in Chromium.
 - The margin is exact: you can lose that many minutes, and not one more. So are the chart's closing
   time, finishing time and margin for each deadline.
 
-**Your next report,** at any minute, if your walking and the delay stay as they are:
+**Your next report,** at any minute of the twelve hours, if your walking and the delay stay as they are:
 
 - A report of the stop that you were sent to is taken, unless it's earlier than your last. It brings
   the verdict that was forecast for that minute.
@@ -84,6 +100,9 @@ reports, undos, delays and changes of walking:
   never goes backward through a checkpoint.
 - Unless it ends at a desk, it has every stop that your answers call for, including those for a bag
   that's tagged only this far or is entering the country.
+- Its stops are in a workable order. You have a boarding pass by security, exit passport control, bag
+  drop and the gate, and no suitcase at any of them but bag drop. Your bag isn't left on the belt at
+  customs or the gate, and goes on the re-check belt only if it's tagged through.
 - No report takes you by stairs while you can't use them, or through bag drop or the gate after it has
   closed. That goes by your walking and the delay as they stood when you made it.
 - Reports stay in order, and none is ever rewritten. An undo removes just the last one.
@@ -92,8 +111,8 @@ reports, undos, delays and changes of walking:
 
 - They take the airport's tables as given: its distances, zones, floors and listed times, and the
   three walking speeds.
-- They take `admits` in `rules/routes.stet` as the definition of whom each counter serves. If it
-  refused too many people, a verdict could be too gloomy, and only the tests would notice.
+- They don't say that a counter serves everyone it should. If `admits` in `rules/routes.stet` refused
+  too many people, a verdict could be too gloomy, and only the tests would notice.
 - They end at the values that `rules/` returns, and suppose that memory doesn't run out. No claim
   covers what `state.stet` and the views pass in, or what they draw.
 
@@ -108,15 +127,18 @@ reports, undos, delays and changes of walking:
 
 ## What's only tested
 
-- Whom each counter serves. A plain model has its own copy of the rules and its own search. It's
-  compared with the guide on both sides of each verdict's boundary for every set of answers, and
+- That no counter refuses too many. A plain model has its own copy of the rules and its own search.
+  It's compared with the guide on both sides of each verdict's boundary for every set of answers, and
   after each event of generated journeys that have reports, undos, delays and changes of walking.
 - That no route from your plane has a needless stop, for every set of answers.
 - That by the time you're told to leave a queue for the desk, no other queue could save you, and that
   the way to a desk has no queue but the plane's door. Both are tried from every place in the airport.
 - All that's drawn and worded: the directions, the figures and their colors, the sliders, the map and
   the chart. Page tests compare those with answers worked out by hand.
-- Reading and showing a time of day, saving, and using two tabs at once.
+- The listed queue times and the gates' names, which tests read back in full. The distances are only
+  tested where a page test's route happens to use them.
+- Reading and showing a time of day, saving, the notice of a new route, double clicks, and using two
+  tabs at once.
 
 ## The code
 
@@ -130,6 +152,6 @@ asks you to confirm with `stet accept` that the old ones still pass. A new zone 
 row in the tables of `rules/dead_ends.stet`.
 
 It uses Stet's look, icons, dialog, extra/zoomable for the map and extra/data_table for the queue
-times. It leaves out toasts, since the notice of a new route has to stay until the next report; tabs,
+times. It leaves out toasts, since the notice of a new route has to stay until her stops change; tabs,
 since the map, the stops and the deadlines are meant to be read together; and extra/undo, since the
 saved reports are a history already. The icon set has no staircase, so that one is drawn by hand.
