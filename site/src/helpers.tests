@@ -2,6 +2,10 @@
 import test_tabs { BrowserTab, css, open_tab, wait }
 
 pub const time_field = "When you've done that, what's the time?"
+pub const delay_field = "Delay in minutes"
+
+// With the page's first answers, these reports bring her through Customs.
+pub const first_four: List<Str> = ["14:05", "14:19", "14:26", "14:29"]
 
 // Clicks a control, and gives the others time to settle.
 pub fn press(tab: BrowserTab, control: Str) {
@@ -21,4 +25,9 @@ pub fn report(tab: BrowserTab, times: [Str]) {
     tab.type(time_field, time)
     press(tab, css(".report .go"))
   }
+}
+
+pub fn enter_delay(tab: BrowserTab, typed: Str) {
+  tab.type(delay_field, typed)
+  press(tab, "Set the delay")
 }

@@ -1,5 +1,5 @@
 import test_tabs { BrowserTab, css, wait }
-import ../helpers { report, set_off, time_field }
+import ../helpers { enter_delay, first_four, report, set_off, time_field }
 
 with test_tabs
 
@@ -12,6 +12,21 @@ test "a delay moves both deadlines, and can be taken back" {
   expect tab.texts(css(".deadline h3")) == ["Bag drop closes at 14:45", "Gate B14 closes at 15:05"]
   tab.click("Shorten the delay")
   expect tab.texts(css(".outlook dd")) == ["8 min spare", "29 min late"]
+}
+
+// Gate B14 is 7 minutes from Main security, so she's there at 14:59.
+test "a delay of three minutes isn't enough where she needs four" {
+  tab = set_off()
+  report(tab, first_four + ["14:32"])
+  enter_delay(tab, "3")
+  report(tab, ["14:52"])
+  expect tab.texts(css(".board dd")) == ["14:00", "15:13", "B14"]
+  expect tab.texts(css(".deadline h3")) == ["Gate B14 closes at 14:58"]
+  expect tab.is_visible("No. You'll need to rebook.")
+  expect tab.texts(css(".outlook dd")) == ["1 min late", "1 min late"]
+  enter_delay(tab, "4")
+  expect tab.is_visible("Yes, it's comfortable.")
+  expect tab.texts(css(".outlook dd")) == ["0 min spare", "0 min spare"]
 }
 
 test "a delay that she hears of at the desk rescues her, from there" {
