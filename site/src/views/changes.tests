@@ -1,5 +1,5 @@
 import test_tabs { BrowserTab, css, wait }
-import ../helpers { enter_delay, first_four, report, set_off, time_field }
+import ../helpers { enter_delay, first_four, press, report, set_off, time_field }
 
 with test_tabs
 
@@ -27,6 +27,42 @@ test "a delay of three minutes isn't enough where she needs four" {
   enter_delay(tab, "4")
   expect tab.is_visible("Yes, it's comfortable.")
   expect tab.texts(css(".outlook dd")) == ["0 min spare", "0 min spare"]
+}
+
+fn after_two_o_clock(minutes: Int) -> Text { "{14 + minutes / 60}:{(minutes % 60).zero_pad(2)}" }
+
+fn expect_delay(tab: BrowserTab, delay: Int) {
+  departure = 70 + delay
+  expect tab.texts(css(".board dd"))[1] == after_two_o_clock(departure)
+  expect tab.texts(css(".deadline h3")) == [
+    "Bag drop closes at {after_two_o_clock(departure - 35)}",
+    "Gate B14 closes at {after_two_o_clock(departure - 15)}",
+  ]
+}
+
+test "every delay that could be announced moves both deadlines by just that much" {
+  set_time_limit(3m)
+  tab = set_off()
+  for delay in reverse 0..=180 {
+    enter_delay(tab, "{delay}")
+    expect_delay(tab, delay)
+  }
+}
+
+test "from any delay near a limit, the buttons move it by five or else to the limit" {
+  set_time_limit(2m)
+  tab = set_off()
+  for delay in [0, 1, 4, 5, 6, 174, 175, 176, 179, 180] {
+    for (button, stepped) in [
+      ("Shorten the delay", max(delay - 5, 0)),
+      ("Add to the delay", min(delay + 5, 180)),
+    ] {
+      enter_delay(tab, "{delay}")
+      expect tab.is_disabled(button) == (stepped == delay)
+      if stepped != delay { press(tab, button) }
+      expect_delay(tab, stepped)
+    }
+  }
 }
 
 test "a delay that she hears of at the desk rescues her, from there" {
