@@ -25,8 +25,6 @@ one has been tried only in Chromium.
 - **Should she be able to say which queue she used?** She can report only the stop that's advised. If a
   delay swaps that stop while she's in its queue, and she stays there, the page puts her beyond the wrong
   checkpoint, and its verdict may be too hopeful. For now she has to report first, and then add the delay.
-- **Should a delay go in by the minute?** It goes in fives, so rounding one up moves both deadlines as
-  much as four minutes too far.
 - **Are the counters' rules right?** The brief gives none, so those under "The rules" are made up.
 - **Does a save that was edited by hand matter?** One with stairs or a late bag drop behind her is
   believed. Saving her walking and the delay with each report would catch only a careless edit.
@@ -45,6 +43,8 @@ one has been tried only in Chromium.
 - A route never goes backward through a one-way checkpoint, or uses stairs for someone who can't.
 - Bag drop closes 35 minutes before departure, and the gate 15. You have to have been served by then,
   and the closing minute itself is in time. A delay moves both, and doesn't alter past reports.
+- A delay is any whole number of minutes from 0 to 180. One that you type replaces the last when you
+  press Enter or **Set**, and anything else is refused. −5 and +5 stop at 0 and 180.
 - Security, exit passport control and the gate want a boarding pass and no suitcase. Customs and the
   gate won't pass you while your bag is on the belt. Bag drop wants a boarding pass, and the re-check
   belt a bag that's tagged through. A kiosk or any transfer desk gives you a pass.

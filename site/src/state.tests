@@ -89,6 +89,14 @@ test "a landing time that was dropped doesn't stay in its field" {
   expect_caught_up(tab, changed)
 }
 
+test "a delay that was dropped doesn't stay in its field" {
+  tab = helpers.set_off()
+  changed = press_unheard(tab, "Add to the delay")
+  helpers.enter_delay(tab, "3")
+  expect tab.value(helpers.delay_field) == "5"
+  expect_caught_up(tab, changed)
+}
+
 test "no change on the way, in a tab that's behind, overwrites what another has saved" {
   set_time_limit(2m)
   tab = helpers.set_off()

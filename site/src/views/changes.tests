@@ -1,5 +1,5 @@
 import test_tabs { BrowserTab, css, wait }
-import ../helpers { enter_delay, first_four, press, report, set_off, time_field }
+import ../helpers { delay_field, enter_delay, first_four, press, report, set_off, time_field }
 
 with test_tabs
 
@@ -63,6 +63,46 @@ test "from any delay near a limit, the buttons move it by five or else to the li
       expect_delay(tab, stepped)
     }
   }
+}
+
+test "a typed delay counts when she confirms it, and not before" {
+  tab = set_off()
+  for so_far in ["1", "12", " 120 "] {
+    tab.type(delay_field, so_far)
+    expect_delay(tab, 0)
+  }
+
+  tab.focus("Slowly")
+  expect_delay(tab, 0)
+
+  // A second press changes nothing.
+  tab.press_in(each(delay_field, "Set the delay"), "enter")
+  tab.press("enter")
+  expect_delay(tab, 120)
+  expect tab.texts(css(".delay")) == ["Your next flight is 120 min late"]
+  expect tab.value(delay_field) == "120" and tab.count(css("#refusal")) == 0
+}
+
+test "anything but a whole number from 0 to 180 is refused, and the delay stays" {
+  tab = set_off()
+  enter_delay(tab, "3")
+  for typed in ["181", "-1", "2.5", "2,5", "1e2", "1 5", "", "18446744073709551619", "soon"] {
+    tab.type(delay_field, typed)
+    expect tab.count(css("#refusal")) == 0
+    tab.press("enter")
+    expect tab.texts(css("#refusal")) == ["Type a whole number of minutes from 0 to 180."]
+    expect tab.value(delay_field) == typed
+    expect_delay(tab, 3)
+  }
+
+  press(tab, "Add to the delay")
+  expect_delay(tab, 8)
+  expect tab.value(delay_field) == "8" and tab.count(css("#refusal")) == 0
+  for _ in 0..2 { press(tab, "Shorten the delay") }
+  expect_delay(tab, 0)
+  enter_delay(tab, "178")
+  press(tab, "Add to the delay")
+  expect_delay(tab, 180)
 }
 
 test "a delay that she hears of at the desk rescues her, from there" {
