@@ -1,5 +1,5 @@
 import test_tabs { css, wait }
-import ../helpers { press, report, set_off }
+import ../helpers { first_four, press, report, set_off }
 
 with test_tabs
 
@@ -149,4 +149,17 @@ test "until she has boarded, starting over asks just when there's something to f
     tab.click("Cancel")
     expect tab.stored(:local, "journey") == before
   }
+}
+
+// Gate A6 closes at 15:00. It's 9 minutes from Main security, and 5 from West security.
+test "she keeps her place at Main security when a delay sends her to West security" {
+  tab = set_off(answers: ["Kirkholm"])
+  report(tab, first_four + ["14:34"])
+  press(tab, "Add to the delay")
+  tab.click(css("[aria-label='Main security']"))
+  report(tab, ["14:54"])
+  expect tab.is_visible("No. You'll need to rebook.")
+  expect tab.texts(css(".outlook dd")) == ["3 min late", "3 min late"]
+  expect tab.texts(css(".next-stop h2")) == ["Transfer desk 3"]
+  expect tab.texts(css(".passed.comfortable .name")).last() == "Main security"
 }
