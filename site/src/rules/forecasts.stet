@@ -13,6 +13,18 @@ import ./routes {
 import ./stages { Stage, stages_of }
 import ./trip { Standing, Trip }
 
+// Whichever queue she really used, and however she got there, she can make a report that puts her
+// just where she is. So no verdict has to be worked out from somewhere that she has never been.
+pub fn she_can_say_where_she_is(progress: Journey, adviser: Guide, used: Stage) -> Bool {
+  require adviser.trip == progress.answers.trip and not progress.has_boarded()
+  proved require used.queue is not none and is_path(adviser.trip, progress.end(), used.all_legs())
+  claim result
+
+  stage = next_stage(progress, adviser) else return false
+  stage.queue == used.queue
+    and stage.leads_to(progress.standing()) == used.leads_to(progress.standing())
+}
+
 // Her report of the stage that she was sent on is taken, and brings the verdict that was forecast.
 pub fn forecast_comes_true(progress: Journey, adviser: Guide, at: Minute) -> Bool {
   require adviser.trip == progress.answers.trip and at >= progress.now()
