@@ -15,6 +15,12 @@ pub type Stage { pub readonly approach: List<Leg>, pub readonly queue: Leg? }
 
 pub Stage is Json
 
+pub fn Stage.new(approach: [Leg], queue: Leg) -> Stage {
+  proved require queue.stop() is not none and every leg in approach { leg.stop() is none }
+
+  Stage { approach, queue }
+}
+
 pub fn Stage.stop(self) -> Stop? { (try @queue).stop() }
 
 pub spec fn Stage.all_legs(self) -> [Leg] {
