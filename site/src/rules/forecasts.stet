@@ -3,6 +3,7 @@
 // return true for any journey and any minute.
 import ../airport/links { Leg }
 import ../airport/stops { Queues }
+import ./choices { Target, choices_for }
 import ./deadlines { closes, duration, lead_decides, lead_splits, total_minutes, works }
 import ./fallback { Fallback }
 import ./guide { Guide, Verdict, queues_to_plan_for }
@@ -10,40 +11,64 @@ import ./journey { Journey, Minute }
 import ./routes {
   end_of, ends_by_boarding, is_path, is_route, paths_are_walkable, paths_join, routes_are_paths,
 }
-import ./stages { Stage, stages_of }
+import ./stages { Stage, first_stage }
 import ./trip { Standing, Trip }
 
 // Whichever queue she really used, and however she got there, she can make a report that puts her
 // just where she is. So no verdict has to be worked out from somewhere that she has never been.
-pub fn she_can_say_where_she_is(progress: Journey, adviser: Guide, used: Stage) -> Bool {
+pub fn she_can_say_where_she_is(
+  progress: Journey,
+  adviser: Guide,
+  chosen: Target,
+  used: Stage,
+) -> Bool {
   require adviser.trip == progress.answers.trip and not progress.has_boarded()
   proved require used.queue is not none and is_path(adviser.trip, progress.end(), used.all_legs())
   claim result
 
-  stage = next_stage(progress, adviser) else return false
-  stage.queue == used.queue
+  choices = choices_for(progress, adviser) else return false
+  target = Target.queue(used.queue?.link else return false)
+  stage = choices.stage(target) else return false
+  choices.offered(chosen).has(target)
+    and stage.queue == used.queue
     and stage.leads_to(progress.standing()) == used.leads_to(progress.standing())
 }
 
-// Her report of the stage that she was sent on is taken, and brings the verdict that was forecast.
-pub fn forecast_comes_true(progress: Journey, adviser: Guide, at: Minute) -> Bool {
+// Until she chooses, her report is of the stop that she was sent to, and leaves her just beyond it.
+pub fn advice_needs_no_choosing(progress: Journey, adviser: Guide) -> Bool {
+  require adviser.trip == progress.answers.trip
+  claim result
+
+  sent = next_stage(progress, adviser) else return true
+
+  // Only the way to a desk can end without a queue.
+  spec flight_legs = adviser.advise(progress.end(), progress.left()).flight_legs
+  proof ends_by_boarding(adviser.trip, progress.end(), flight_legs)
+  choices = choices_for(progress, adviser) else return false
+  stage = choices.stage(choices.advised) else return false
+  stage.queue == sent.queue
+    and stage.leads_to(progress.standing()) == sent.leads_to(progress.standing())
+}
+
+// Whatever she chooses, her report of it is taken, and brings the verdict that was forecast.
+pub fn forecast_comes_true(progress: Journey, adviser: Guide, chosen: Target, at: Minute) -> Bool {
   require adviser.trip == progress.answers.trip and at >= progress.now()
   claim result
   claim never panics
 
-  stage = next_stage(progress, adviser) else return true
+  stage = choices_for(progress, adviser)?.stage(chosen) else return true
   proof how_a_stage_ends(adviser.trip, progress.end(), stage)
   forecast = stage.needs_after(adviser, progress.standing()).verdict(progress.departure() - at)
   verdict_after(progress, adviser, stage, at) == forecast
 }
 
 // She has missed her flight if she finishes after the minute that's named, and not otherwise.
-pub fn last_chance_is_exact(progress: Journey, adviser: Guide, at: Minute) -> Bool {
+pub fn last_chance_is_exact(progress: Journey, adviser: Guide, chosen: Target, at: Minute) -> Bool {
   require adviser.trip == progress.answers.trip and at >= progress.now()
   claim result
   claim never panics
 
-  stage = next_stage(progress, adviser) else return true
+  stage = choices_for(progress, adviser)?.stage(chosen) else return true
   proof how_a_stage_ends(adviser.trip, progress.end(), stage)
   is_missed = verdict_after(progress, adviser, stage, at) == :missed
   is_missed == (at > Fallback(progress, adviser, stage).last_chance)
@@ -65,7 +90,9 @@ pub fn keeping_up_does_no_harm(progress: Journey, adviser: Guide, at: Minute) ->
 
   proof leaves_enough(adviser, progress.end(), advice.legs, stage, queues, progress.left())
   proof how_a_stage_ends(adviser.trip, progress.end(), stage)
-  verdict_after(progress, adviser, stage, at) is some(next) and Int(next) <= Int(advice.verdict)
+  choices = choices_for(progress, adviser) else return false
+  reported = choices.stage(choices.advised) else return false
+  verdict_after(progress, adviser, reported, at) is some(next) and Int(next) <= Int(advice.verdict)
 }
 
 fn next_stage(progress: Journey, adviser: Guide) -> Stage? {
@@ -82,11 +109,10 @@ fn next_stage(progress: Journey, adviser: Guide) -> Stage? {
   }
 
   legs = (try progress.advice(adviser)).legs
-  stage = try stages_of(legs).first()
+  stage = try first_stage(legs)
   proof {
     routes_are_paths(adviser.trip, progress.end(), legs, :flight)
     routes_are_paths(adviser.trip, progress.end(), legs, :transfer_desk)
-    prove stage.all_legs().is_prefix_of(legs)
     paths_join(adviser.trip, progress.end(), stage.all_legs(), legs[stage.all_legs().size..])
   }
 

@@ -4,6 +4,7 @@ import json
 import ../airport/flights { Inbound, Onward }
 import ../airport/links { Link }
 import ../airport/stops { Queues }
+import ./choices { Target, choices_for }
 import ./fallback { Fallback }
 import ./guide { Verdict }
 import ./journey { Answers }
@@ -107,10 +108,52 @@ fn Model.follow(self, legs: [Leg], at: Int) -> Standing {
   her
 }
 
+// Each queue that she could join next, with the fewest minutes that it usually takes to get there.
+fn Model.next_queues(self) -> Map<Link, Int> {
+  var queues = Map<Link, Int>(), quickest = Map<Standing, Int>(), waiting = Deque<(Standing, Int)>()
+  waiting.push_back((@latest().0, 0))
+  while waiting.pop_front() is some((her, taken)) {
+    if quickest.get(her) is some(known) and known <= taken { continue }
+    quickest[her] = taken
+    for link in Link.all {
+      next = @step(her, Leg { link, is_backward: link.from != her.place }) else continue
+      if link.way is :queue(_) {
+        queues[link] = taken
+      } else {
+        waiting.push_back((next, taken + @minutes(link, :usual)))
+      }
+    }
+  }
+
+  queues
+}
+
+fn expect_same_choices(model: Model, progress: Journey, adviser: Guide) {
+  queues = model.next_queues()
+  expect (choices_for(progress, adviser) is none) == queues.is_empty()
+  choices = choices_for(progress, adviser) else return
+  offered = choices.offered(choices.advised)
+
+  // The desk is offered too if it's missed, except on the plane, where the door comes first.
+  expect offered.size == queues.size + Int(model.verdict() == :missed and model.stops.size > 1)
+  expect offered[0] == choices.advised
+  for link, quickest in queues {
+    expect offered.has(:queue(link))
+    stage = choices.stage(:queue(link)) else panic("there's no way to {link.name}")
+    expect stage.queue?.link == link
+    expect stage.approach.sum(leg => model.minutes(leg.link, :usual)) == quickest
+    last_chance = Fallback(progress, adviser, stage).last_chance
+    for at in [last_chance, last_chance + 1] {
+      expect model.can_board(model.follow(stage.legs(), at), at, :shortest) == (at == last_chance)
+    }
+  }
+}
+
 fn expect_same_advice(model: Model, progress: Journey, adviser: Guide) {
   (her, now) = model.latest()
   expect (progress.standing(), progress.now()) == (her, now)
   expect (progress.advice(adviser) is none) == (her.place == model.trip.onward.plane)
+  expect_same_choices(model, progress, adviser)
   advice = progress.advice(adviser) else return
   expect advice.verdict == model.verdict()
   if advice.verdict == :missed {
@@ -147,7 +190,7 @@ test "for every set of answers, the verdict changes at the same minutes as the m
 // These are small, so that most journeys stay near a deadline. The proofs cover any size.
 type Wait = Int where 0 <= it <= 25
 type ShortDelay = Int where 0 <= it <= 60
-type Event = report(Wait) | undo | delay(ShortDelay) | walk(Walking)
+type Event = report(Wait) | choose(u8, Wait) | undo | delay(ShortDelay) | walk(Walking)
 
 fn play(answers: Answers, events: [Event]) -> Journey {
   var progress = Journey(answers), adviser = Guide(answers.trip), model = Model(answers)
@@ -159,6 +202,15 @@ fn play(answers: Answers, events: [Event]) -> Journey {
         at = model.latest().1 + wait
         model.stops.push((model.follow(stage.legs(), at), at))
         expect progress.report(stage, at)
+      }
+      :choose(which, wait) => {
+        choices = choices_for(progress, adviser) else continue
+        links = model.next_queues().keys()
+        stage = choices.stage(:queue(links[which % links.size])) else panic("it isn't offered")
+        at = model.latest().1 + wait
+        forecast = stage.needs_after(adviser, progress.standing()).verdict(model.departure - at)
+        model.stops.push((model.follow(stage.legs(), at), at))
+        expect progress.report(stage, at) and model.verdict() == forecast
       }
       :undo => {
         progress.undo()
@@ -183,7 +235,7 @@ fn play(answers: Answers, events: [Event]) -> Journey {
 }
 
 // A report follows each event, so that she gets somewhere.
-test "any mix of reports, undos, delays and changes of walking agrees with the model" (
+test "any mix of reports, choices, undos, delays and changes of walking agrees with the model" (
   answers: Answers,
   turns: [(Event, Wait); 8],
 ) {

@@ -35,10 +35,12 @@ pub fn Stage.legs(self) -> List<Leg> {
 
 pub fn stages_of(legs: [Leg]) -> List<Stage> {
   claim result.flat_map(stage => stage.all_legs()) == legs
+  claim every i in 0..result.size - 1 { result[i].queue is not none }
 
   var stages = List<Stage>(), approach = List<Leg>()
   for at, leg in legs {
     invariant stages.flat_map(stage => stage.all_legs()) + approach == legs[..at]
+    invariant every stage in stages { stage.queue is not none }
 
     if leg.stop() is none {
       approach.push(leg)
@@ -49,6 +51,13 @@ pub fn stages_of(legs: [Leg]) -> List<Stage> {
 
   if not approach.is_empty() { stages.push(Stage { approach, queue: none }) }
   stages
+}
+
+pub fn first_stage(legs: [Leg]) -> Stage? {
+  claim if result is some(stage) { stage.all_legs().is_prefix_of(legs) } else { legs.is_empty() }
+  claim if result is some(stage) and stage.queue is none { stage.approach == legs }
+
+  stages_of(legs).first()
 }
 
 pub fn Stage.leads_to(self, start: Standing) -> Standing {

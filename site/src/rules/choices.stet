@@ -1,0 +1,77 @@
+// What she can report next, which needn't be the stop that she was sent to.
+import ../airport/links { Link }
+import ./approaches { Approaches }
+import ./deadlines { total_minutes }
+import ./guide { Guide }
+import ./journey { Journey }
+import ./routes { is_path, paths_join, routes_are_paths }
+import ./stages { Stage, first_stage }
+
+// She chooses where she went and not how, so her choice outlasts a change of walking. `desk` is for
+// rebooking, and the counter there that gives a boarding pass is a queue.
+pub type Target = queue(Link) | desk
+
+pub type Choices { pub readonly advised: Target, pub readonly ways: Approaches, to_desk: Stage? }
+  claim if @to_desk is some(stage) { is_path(@ways.trip, @ways.start, stage.all_legs()) }
+
+// There are none once she has boarded.
+pub fn choices_for(progress: Journey, adviser: Guide) -> Choices? {
+  require adviser.trip == progress.answers.trip
+  claim (result is none) == progress.end().is_aboard()
+  claim if result is some(found) {
+    found.ways.trip == progress.answers.trip and found.ways.start == progress.end()
+  }
+
+  claim never panics
+
+  sent = first_stage((try progress.advice(adviser)).legs)
+  standing = progress.standing()
+  desk_legs = adviser.way_to_desk(standing)
+  proof routes_are_paths(adviser.trip, standing, desk_legs, :transfer_desk)
+  to_desk = first_stage(desk_legs)
+  proof if to_desk is some(stage) {
+    paths_join(adviser.trip, standing, stage.all_legs(), desk_legs[stage.all_legs().size..])
+  }
+
+  Choices {
+    advised: if sent?.queue is some(queue) { :queue(queue.link) } else { :desk },
+    ways: Approaches(adviser.trip, standing),
+    to_desk,
+  }
+}
+
+// What a report of this target would record. At the desk, there's no way to it left to report.
+pub fn Choices.stage(self, target: Target) -> Stage? {
+  claim if result is some(stage) { is_path(@ways.trip, @ways.start, stage.all_legs()) }
+
+  match target {
+    :queue(link) => @ways.stage_to(link)
+    :desk => @to_desk
+  }
+}
+
+// The advised target comes first, and then the queues that she'd be through soonest.
+pub fn Choices.offered(self, chosen: Target) -> List<Target> {
+  claim every link: Link {
+    result.has(:queue(link)) == (@ways.stage_to(link) is not none)
+  }
+
+  claim result.has(:desk) == (@advised == :desk or chosen == :desk)
+
+  var targets = List<Target>()
+  for at, link in Link.all {
+    invariant not targets.has(:desk)
+    invariant every seen: Link {
+      targets.has(:queue(seen)) == (Int(seen) < at and @ways.stage_to(seen) is not none)
+    }
+
+    if @ways.stage_to(link) is not none { targets.push(:queue(link)) }
+  }
+
+  if @advised == :desk or chosen == :desk { targets.push(:desk) }
+  targets.sorted_by(target => (target != @advised, target == :desk, @usual_minutes(target)))
+}
+
+fn Choices.usual_minutes(self, target: Target) -> Int {
+  total_minutes(@stage(target)?.legs() else [], @ways.trip.walking.pace, :usual)
+}
