@@ -1,6 +1,7 @@
 // What the page knows, and the advice that follows from it.
 import json { Json }
 import storage
+import ./rules/choices { choices_for }
 import ./rules/guide { Guide }
 import ./rules/journey { Answers, Delay, Journey, Minute }
 import ./rules/stages { Stage, stages_of }
@@ -26,6 +27,7 @@ pub live pace = @trip.walking.pace
 pub live standing = @progress.standing()
 pub live planner = Guide(@trip)
 pub live advice = @progress.advice(@planner)
+pub live options = choices_for(@progress, @planner)
 pub live is_missed = @advice?.verdict == :missed
 pub live legs_ahead = @advice?.legs else []
 pub live stages_ahead = stages_of(@legs_ahead)
@@ -64,29 +66,35 @@ pub fn answer(change: pure fn(edit Answers)) {
 pub fn set_off() { save(Saved { ..@saved.value, is_underway: true }) }
 
 // What she was told before can't be worked out later, since the delay or her walking may differ.
-fn revise(change: pure fn(edit Journey)) {
+fn revise(expected: List<Text>, change: pure fn(edit Journey)) {
   var revised = copy @saved.value
   change(edit revised.progress)
   new_trip = revised.progress.answers.trip
   adviser = if new_trip == @trip { @planner } else { Guide(new_trip) }
   stages = stages_of(revised.progress.advice(adviser)?.legs else [])
-  if stages.map(stop_names.name) != @stops_ahead {
-    listed = @progress.reports.map(it => stop_names.name(it.stage)) + @stops_ahead
-    revised.stops_expected = listed[revised.progress.reports.size..]
-  }
-
+  if stages.map(stop_names.name) != @stops_ahead { revised.stops_expected = expected }
   save(revised)
 }
 
 pub fn report(stage: Stage, at: Minute) {
-  revise(it => { _ = it.report(stage, at) })
+  // A queue that does the advised stop's job takes its place. After any other, that's still due.
+  done = match @stages_ahead.first() {
+    some(advised) if advised.stop()?.purpose == stage.stop()?.purpose => advised
+    else => stage
+  }
+
+  expected = @stops_ahead.filter(name => name != stop_names.name(done))
+  revise(expected, it => { _ = it.report(stage, at) })
 }
 
-pub fn undo() { revise(it => it.undo()) }
+pub fn undo() {
+  last = @progress.reports.last() else return
+  revise([stop_names.name(last.stage)] + @stops_ahead, it => it.undo())
+}
 
-pub fn set_delay(delay: Delay) { revise(it => it.set_delay(delay)) }
+pub fn set_delay(delay: Delay) { revise(@stops_ahead, it => it.set_delay(delay)) }
 
-pub fn set_walking(walking: Walking) { revise(it => it.set_walking(walking)) }
+pub fn set_walking(walking: Walking) { revise(@stops_ahead, it => it.set_walking(walking)) }
 
 // Her answers are kept, since she'll usually want to change only one.
 pub fn start_over() { save(Saved { progress: Journey(@progress.answers) }) }

@@ -8,6 +8,7 @@ pub view Question(title: Str, children: view()) {
   </fieldset>
 }
 
+// Pressing the tile that's chosen already counts too, since it may only have been chosen for her.
 pub view Choice(
   group: HtmlName,
   label: Str,
@@ -25,6 +26,8 @@ pub view Choice(
       aria-description={hint}
       checked={is_chosen}
       on.change={on.choose()}
+      on.click={if is_chosen { on.choose() }}
+      on.keydown.space={if is_chosen { on.choose() }}
     />
     <strong>
       if icon is some(drawing) { <Icon name={drawing}/> }

@@ -2,6 +2,7 @@
 import icons { Icon }
 import widgets/dialog
 import ../airport/links { Leg }
+import ../rules/choices { Choices, Target }
 import ../rules/fallback { Fallback }
 import ../rules/journey { Journey }
 import ../rules/stages { Stage }
@@ -11,6 +12,7 @@ import ../words/stop_names
 import ./changes { Changes, Rerouted }
 import ./endings { AtDesk, Boarded }
 import ./pictogram { Pictogram }
+import ./queue_choice { QueueChoice }
 import ./report_form { ReportForm }
 
 pub view Guidance() {
@@ -35,11 +37,8 @@ pub view Guidance() {
       <Boarded/>
     }
   </div>
-  if state.stages_ahead.first() is some(stage) {
-    if not state.is_missed {
-      <WhenToGiveUp plan={Fallback(state.progress, state.planner, stage)}/>
-    }
-    <ReportForm key={@reported} stage={stage}/>
+  if state.options is some(options) {
+    <NextReport key={state.progress.reports} options={options}/>
   }
   <div class="row">
     <button class="ghost" disabled={@reported == 0} on.click={state.undo()}>
@@ -85,6 +84,20 @@ view NextStop(stage: Stage) {
     <h2><span class="arrow"><Icon name={icons.arrow_right}/></span>{stop_names.name(stage)}</h2>
     <Directions legs={stage.legs()}/>
   </section>
+}
+
+view NextReport(options: Choices) {
+  // Until she chooses, the report follows the advice.
+  var chosen: Target? = none
+  live target = @chosen else options.advised
+
+  <QueueChoice options={options} chosen={@target} on.choose={@chosen = value}/>
+  if options.stage(@target) is some(stage) {
+    if not state.is_missed {
+      <WhenToGiveUp plan={Fallback(state.progress, state.planner, stage)}/>
+    }
+    <ReportForm stage={stage}/>
+  }
 }
 
 view WhenToGiveUp(plan: Fallback) {

@@ -156,7 +156,7 @@ test "she keeps her place at Main security when a delay sends her to West securi
   tab = set_off(answers: ["Kirkholm"])
   report(tab, first_four + ["14:34"])
   press(tab, "Add to the delay")
-  tab.click(css("[aria-label='Main security']"))
+  tab.click("Main security")
   report(tab, ["14:54"])
   expect tab.is_visible("No. You'll need to rebook.")
   expect tab.texts(css(".outlook dd")) == ["3 min late", "3 min late"]

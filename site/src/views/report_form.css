@@ -1,5 +1,5 @@
 form { display: grid; grid-template-columns: minmax(0, 1fr); gap: 0.4rem; max-width: none }
-label { font-size: 1rem; font-weight: 700 }
+label { font-size: 1rem }
 .clock { display: grid; grid-template-columns: 3.5rem minmax(0, 1fr) 3.5rem; gap: 0.5rem; margin-top: 0.2rem }
 .clock > * { width: 100%; height: 3.25rem }
 

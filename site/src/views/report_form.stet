@@ -7,6 +7,7 @@ import ../rules/deadlines { total_minutes }
 import ../rules/stages { Stage }
 import ../state
 import ../words/directions
+import ../words/stop_names
 import ../words/verdicts
 import ./time_slider { Thresholds, TimeSlider }
 
@@ -34,6 +35,7 @@ pub view ReportForm(stage: Stage) {
     aria-label="Report the time"
     on.submit={state.report(stage, @minute else return)}
   >
+    <h2>"Reporting: {stop_names.name(stage)}"</h2>
     <ClockField
       text={@text}
       is_valid={@minute is not none}

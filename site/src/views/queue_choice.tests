@@ -1,0 +1,208 @@
+import test_tabs { BrowserTab, css, open_tab }
+import ../helpers { enter_delay, first_four, press, report, set_off, time_field }
+
+with test_tabs
+
+fn offered(tab: BrowserTab) -> List<Text> { tab.texts(css(".queue-choice strong")) }
+
+fn expect_form_for(tab: BrowserTab, queue: Str) {
+  expect tab.is_checked(queue) and tab.texts(css(".report h2")) == ["Reporting: {queue}"]
+}
+
+// Main security is 2 minutes away and 9 from Gate A6. West security is 6 away and 5 from the gate.
+fn before_security() -> BrowserTab {
+  tab = set_off(answers: ["Kirkholm"])
+  report(tab, first_four + ["14:34"])
+  tab
+}
+
+test "choosing changes the whole form, and no route or verdict until she reports" {
+  tab = before_security()
+  enter_delay(tab, "5")
+  expect offered(tab) == ["West security", "Main security"]
+  expect_form_for(tab, "West security")
+  expect tab.value(time_field) == "14:49"
+
+  advice = css(".next-stop, .outlook, .itinerary, .deadlines")
+  before = (tab.texts(advice), tab.attribute(css(".ahead"), "points"))
+  tab.click("Main security")
+  expect (tab.texts(advice), tab.attribute(css(".ahead"), "points")) == before
+  expect_form_for(tab, "Main security")
+  expect (tab.value(time_field), tab.value("Slide to the time")) == ("14:43", "43")
+  expect tab.texts(css("#preview")) == ["That's the usual time. Comfortable."]
+  expect tab.texts(css(".thresholds li")) == ["Comfortable if done by 14:51"]
+  expect tab.texts(css(".fallback h2")) == ["Not done by 14:51? Rebook at Transfer desk 5."]
+
+  report(tab, ["14:51"])
+  expect tab.is_visible("Yes, it's comfortable.")
+  expect tab.texts(css(".outlook dd")) == ["0 min spare", "0 min spare"]
+  expect tab.texts(css(".lit[data-link$=security] text")) == ["Main security"]
+  expect tab.texts(css(".next-stop .direction"))[0] == "Walk 570 m to Gate A6"
+  expect tab.count(css(".rerouted")) == 0
+}
+
+test "once she has chosen, a delay or a change of walking leaves her choice" {
+  tab = before_security()
+  for queue in ["West security", "Main security"] { tab.click(queue) }
+  enter_delay(tab, "1")
+  expect tab.is_visible("Probably, but it's tight.")
+  expect tab.texts(css(".next-stop h2")) == ["Main security"]
+  enter_delay(tab, "2")
+  expect tab.is_visible("Yes, it's comfortable.")
+  expect tab.texts(css(".next-stop h2")) == ["West security"]
+  expect tab.texts(css(".outlook dd")) == ["3 min spare", "0 min spare"]
+  expect_form_for(tab, "Main security")
+
+  // Her way there is now 2 minutes of walking and 3 in the lift.
+  for change in ["Slowly", "I can't use stairs"] { press(tab, change) }
+  expect_form_for(tab, "Main security")
+  expect tab.value(time_field) == "14:46"
+  press(tab, "I'm through security")
+  expect tab.count(css(".lit[data-link=hall_lift]")) == 1
+  expect tab.count(css(".lit[data-link=hall_stairs]")) == 0
+}
+
+test "pressing the advised queue makes it her own choice" {
+  tab = before_security()
+  if each(false, true) {
+    tab.click("Main security")
+  } else {
+    tab.press_in("Main security", "space")
+  }
+
+  enter_delay(tab, "5")
+  expect_form_for(tab, "Main security")
+}
+
+test "a time that she has typed stays when she chooses another queue" {
+  tab = before_security()
+  tab.type(time_field, "14:48")
+  expect tab.texts(css("#preview")) == ["That's 5 min slower than usual. Missed."]
+  tab.click("West security")
+  expect tab.texts(css("#preview")) == ["That's 1 min quicker than usual. Comfortable."]
+}
+
+test "a report, an undo or starting over clears her choice" {
+  set_time_limit(2m)
+  tab = before_security()
+  tab.click("West security")
+  report(tab, ["14:45"])
+  press(tab, "Undo last report")
+  expect_form_for(tab, "Main security")
+
+  tab.click("West security")
+  press(tab, "Undo last report")
+  expect_form_for(tab, "Bag re-check")
+
+  tab.click("Bag drop")
+  for button in ["Start over", "Forget them", "Guide me through"] { press(tab, button) }
+  report(tab, first_four)
+  expect_form_for(tab, "Bag re-check")
+}
+
+test "her choice is cleared if another tab has swapped her last report for another" {
+  tab = before_security()
+  report(tab, ["14:43"])
+  by_main = tab.stored(:local, "journey")
+  for control in ["Undo last report", "West security", "I'm through security", "Customs"] {
+    press(tab, control)
+  }
+
+  tab.store(:local, "journey", by_main)
+  expect_form_for(tab, "Gate A6")
+}
+
+test "a wrong turn through Transfer security is put right from beyond it" {
+  tab = open_tab("/")
+  tab.type("Minutes between flights", "120")
+  press(tab, "Guide me through")
+  expect tab.count(css(".queue-choice")) == 0
+  report(tab, ["14:05"])
+  expect offered(tab) == ["Arrivals passport control", "Transfer security"]
+  tab.click("Transfer security")
+  expect tab.texts(css(".report .go")) == ["I'm through security"]
+  report(tab, ["14:20"])
+  expect tab.is_visible("Yes, it's comfortable.")
+  expect tab.texts(css(".outlook dd"))[1] == "7 min spare"
+  expect tab.texts(css(".next-stop h2")) == ["Transfer passport control"]
+  expect tab.count(css(".queue-choice")) == 0
+  expect tab.texts(css(".itinerary li:not(.passed) .name")).has("Baggage reclaim")
+  expect tab.texts(css(".rerouted"))
+    == ["New route: use Transfer passport control instead of Arrivals passport control."]
+}
+
+test "a stop that she makes early isn't named as one that was swapped" {
+  tab = set_off(answers: ["Not yet"])
+  report(tab, first_four)
+  expect offered(tab) == ["Bag re-check", "Check-in kiosk", "Transfer desk 5"]
+  expect tab.texts(css(".queue-choice label > span")) == ["Advised", "For a boarding pass"]
+  tab.click("Check-in kiosk")
+  report(tab, ["14:32"])
+  expect tab.texts(css(".rerouted")) == ["New route: use Bag drop instead of Bag re-check."]
+}
+
+test "with her suitcase she can choose Bag drop, by the lift, until its closing minute" {
+  set_time_limit(2m)
+  tab = set_off()
+  report(tab, first_four)
+  press(tab, "I can't use stairs")
+  expect offered(tab) == ["Bag re-check", "Bag drop"]
+  tab.click("Bag drop")
+  report(tab, ["14:35"])
+  expect tab.is_visible("Probably, but it's tight.")
+  expect tab.count(css(".lit[data-link=hall_lift]")) == 1
+  expect tab.count(css(".lit[data-link=hall_stairs]")) == 0
+
+  for control in ["Undo last report", "Bag drop"] { press(tab, control) }
+  report(tab, ["14:36"])
+  expect tab.is_visible("No. You'll need to rebook.")
+  expect tab.texts(css(".passed.missed .name")) == ["Bag drop"]
+  press(tab, "I'm at the desk")
+  expect tab.has_text(css("blockquote"), "I have my bags with me.")
+
+  for _ in 0..2 { press(tab, "Undo last report") }
+  enter_delay(tab, "2")
+  tab.click("Bag drop")
+  report(tab, ["14:37"])
+  expect tab.texts(css(".passed.comfortable .name")).last() == "Bag drop"
+}
+
+fn two_minutes_late() -> BrowserTab {
+  tab = set_off()
+  report(tab, first_four + ["14:32", "14:50"])
+  expect tab.is_visible("No. You'll need to rebook.")
+  expect tab.texts(css(".outlook dd")) == ["2 min late", "2 min late"]
+  tab
+}
+
+test "after it's called missed, she can still run for her own gate, even from the desk" {
+  tab = two_minutes_late()
+  if each(false, true) {
+    report(tab, ["14:51"])
+    expect tab.is_visible("Rebook here, at Transfer desk 3.") and tab.count(css(".report")) == 0
+  }
+
+  expect offered(tab) == ["Rebooking desk", "Gate B14", "Exit passport control", "Customs"]
+  expect tab.is_checked("Rebooking desk")
+  tab.click("Gate B14")
+  report(tab, ["14:55"])
+  expect tab.is_visible("You made it.") and tab.count(css(".queue-choice")) == 0
+
+  for control in ["Undo last report", "Gate B14"] { press(tab, control) }
+  report(tab, ["14:56"])
+  expect tab.texts(css(".passed.missed .name")) == ["Gate B14"]
+  expect tab.texts(css(".next-stop h2")) == ["Transfer desk 3"]
+}
+
+test "if she has chosen the desk, a delay that rescues her doesn't turn that into the gate" {
+  tab = two_minutes_late()
+  for target in ["Gate B14", "Rebooking desk"] { tab.click(target) }
+  enter_delay(tab, "10")
+  expect offered(tab) == ["Gate B14", "Exit passport control", "Customs", "Rebooking desk"]
+  expect tab.is_checked("Rebooking desk") and tab.is_visible("Reporting: Transfer desk 3")
+
+  // She's there at 14:52, which is 9 minutes from a gate that closes at 15:05.
+  press(tab, "I'm at the desk")
+  expect tab.texts(css(".outlook dd")) == ["4 min spare", "4 min spare"]
+  expect offered(tab) == ["Gate B14", "Exit passport control", "Customs"]
+}
