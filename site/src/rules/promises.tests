@@ -142,10 +142,14 @@ fn expect_same_choices(model: Model, progress: Journey, adviser: Guide) {
     stage = choices.stage(:queue(link)) else panic("there's no way to {link.name}")
     expect stage.queue?.link == link
     expect stage.approach.sum(leg => model.minutes(leg.link, :usual)) == quickest
-    last_chance = Fallback(progress, adviser, stage).last_chance
+    Fallback { last_chance, other_stop, .. } = Fallback(progress, adviser, stage)
     for at in [last_chance, last_chance + 1] {
       expect model.can_board(model.follow(stage.legs(), at), at, :shortest) == (at == last_chance)
     }
+
+    in_queue = model.follow(stage.approach, last_chance)
+    expect model.can_board(in_queue, last_chance + 1, :shortest) == (other_stop is not none)
+    expect other_stop?.queue != stage.queue
   }
 }
 

@@ -93,23 +93,33 @@ view NextReport(options: Choices) {
 
   <QueueChoice options={options} chosen={@target} on.choose={@chosen = value}/>
   if options.stage(@target) is some(stage) {
-    if not state.is_missed {
-      <WhenToGiveUp plan={Fallback(state.progress, state.planner, stage)}/>
+    plan = Fallback(state.progress, state.planner, stage)
+    if stage.queue is not none and plan.last_chance >= state.progress.now() {
+      <WhenToGiveUp plan={plan}/>
     }
     <ReportForm stage={stage}/>
   }
 }
 
 view WhenToGiveUp(plan: Fallback) {
+  live way = plan.other_stop?.legs() else plan.way
+
   <section class="fallback panel">
-    <h2>"Not done by {state.progress.time(plan.last_chance)}? Rebook at {plan.desk.label}."</h2>
+    <h2>
+      "Not done by {state.progress.time(plan.last_chance)}? "
+      if plan.other_stop is some(other) {
+        "Try {stop_names.name(other)} instead."
+      } else {
+        "Rebook at {plan.desk.label}."
+      }
+    </h2>
     <p class="muted">
       "If you finish this stop any later, even the shortest queues won't save you."
     </p>
-    if not plan.way.is_empty() {
+    if not @way.is_empty() {
       <details>
         <summary>"The way there from this stop"</summary>
-        <Directions legs={plan.way}/>
+        <Directions legs={@way}/>
       </details>
     }
   </section>

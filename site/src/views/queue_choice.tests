@@ -206,3 +206,38 @@ test "if she has chosen the desk, a delay that rescues her doesn't turn that int
   expect tab.texts(css(".outlook dd")) == ["4 min spare", "4 min spare"]
   expect offered(tab) == ["Gate B14", "Exit passport control", "Customs"]
 }
+
+test "when it's missed, a queue still has its forecast, or says that no time there could help" {
+  tab = two_minutes_late()
+  expect tab.count(css(".fallback, .hopeless, .report .slider, #preview b")) == 0
+
+  tab.click("Gate B14")
+  expect tab.texts(css(".fallback h2")) == ["Not done by 14:55? Rebook at Transfer desk 3."]
+  expect tab.value(time_field) == "14:57" and tab.texts(css("#preview b")) == ["Missed."]
+  tab.type("Slide to the time", "55")
+  expect tab.texts(css("#preview")) == ["That's 2 min quicker than usual. In time."]
+  expect tab.count(css(".hopeless")) == 0
+
+  tab.click("Customs")
+  expect tab.texts(css(".hopeless")) == ["No time at this stop could save your flight."]
+  expect tab.count(css(".fallback, .thresholds li")) == 0
+  press(tab, "I'm through customs")
+  expect tab.texts(css(".next-stop h2")) == ["Transfer desk 5"]
+}
+
+// Beyond Exit passport control she needs at least 2 minutes to come back in, and 10 to walk to B14.
+test "a detour is hopeless from just the minute after its last chance, and isn't a cause to rebook" {
+  tab = set_off()
+  report(tab, first_four + ["14:32", "14:43"])
+  tab.click("Exit passport control")
+  expect tab.count(css(".hopeless")) == 0
+  expect tab.texts(css(".fallback h2")) == ["Not done by 14:43? Try Gate B14 instead."]
+  tab.click("The way there from this stop")
+  expect tab.texts(css(".fallback .direction"))[0] == "Walk 630 m to Gate B14"
+
+  press(tab, "Undo last report")
+  report(tab, ["14:44"])
+  tab.click("Exit passport control")
+  expect (tab.count(css(".hopeless")), tab.count(css(".fallback"))) == (1, 0)
+  expect tab.is_visible("Yes, it's comfortable.")
+}

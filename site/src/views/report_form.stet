@@ -20,6 +20,9 @@ pub view ReportForm(stage: Stage) {
   live needs = stage.needs_after(state.planner, state.standing)
   live expected = @now + total_minutes(stage.legs(), state.pace, :usual)
 
+  // Any queue has a forecast, even once it's missed, since she may have run.
+  live is_queue = stage.queue is not none
+
   // Until she touches it, the field follows the time that the usual queue would give.
   var typed: Text? = none
   live offered = min(@expected, last_minute)
@@ -36,6 +39,9 @@ pub view ReportForm(stage: Stage) {
     on.submit={state.report(stage, @minute else return)}
   >
     <h2>"Reporting: {stop_names.name(stage)}"</h2>
+    if @is_queue and @needs.verdict(@departure - @now) == :missed {
+      <b class="hopeless missed" role="status">"No time at this stop could save your flight."</b>
+    }
     <ClockField
       text={@text}
       is_valid={@minute is not none}
@@ -46,14 +52,14 @@ pub view ReportForm(stage: Stage) {
       if @minute is some(at) {
         verdict = @needs.verdict(@departure - at)
         "{against_usual(at - @expected)} "
-        if not state.is_missed { <b class={verdict.name}>"{outcome(stage, verdict)}."</b> }
+        if @is_queue { <b class={verdict.name}>"{outcome(stage, verdict)}."</b> }
       } else if @entered is none {
         <b class="missed">"Use the 24-hour clock, as in {state.progress.time(@offered)}."</b>
       } else {
         <b class="missed">"It can't be earlier than {state.progress.time(@now)}."</b>
       }
     </p>
-    if not state.is_missed {
+    if @is_queue {
       <Outcomes
         needs={@needs}
         expected={@expected}
