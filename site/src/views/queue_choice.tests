@@ -139,6 +139,7 @@ test "a stop that she makes early isn't named as one that was swapped" {
   tab.click("Check-in kiosk")
   report(tab, ["14:32"])
   expect tab.texts(css(".rerouted")) == ["New route: use Bag drop instead of Bag re-check."]
+  expect tab.texts(css(".reason"))[0] == "Your bags are tagged already, so just hand them back."
 }
 
 test "with her suitcase she can choose Bag drop, by the lift, until its closing minute" {

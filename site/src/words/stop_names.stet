@@ -26,7 +26,8 @@ pub fn reason(stage: Stage, trip: Trip) -> Text {
     :collect_bag => "Bags entering the country clear customs here, even if tagged all the way."
     :customs => "It's the only way out of the Baggage Hall."
     :get_pass => "You need a boarding pass for {trip.onward.city}."
-    :drop_bag if stop == :bag_recheck => "Your bags are tagged already, so just hand them back."
+    :drop_bag if trip.bags == :tagged_through =>
+      "Your bags are tagged already, so just hand them back."
     :drop_bag => "Your bags need a tag for {trip.onward.city}."
     :board => "Your flight to {trip.onward.city} boards here."
   }
