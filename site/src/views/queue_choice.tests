@@ -1,5 +1,5 @@
 import test_tabs { BrowserTab, css, open_tab }
-import ../helpers { enter_delay, first_four, press, report, set_off, time_field }
+import ../helpers { delay_field, enter_delay, first_four, press, report, set_off, time_field }
 
 with test_tabs
 
@@ -241,4 +241,61 @@ test "a detour is hopeless from just the minute after its last chance, and isn't
   tab.click("Exit passport control")
   expect (tab.count(css(".hopeless")), tab.count(css(".fallback"))) == (1, 0)
   expect tab.is_visible("Yes, it's comfortable.")
+}
+
+// Between them, these reach every zone, with and without her pass and her bag.
+const places_to_choose_from: List<(List<Str>, List<Str>)> = [
+  ([], ["14:05"]),
+  (["Not yet"], ["14:05"]),
+  (["Not yet"], ["14:05", "14:19"]),
+  (["Not yet"], first_four),
+  (["I can't use stairs"], first_four),
+  (["Nordhavn", "Marakai"], ["14:05"]),
+  (["Inverlay", "Valmont"], ["14:05"]),
+]
+
+test "each queue on offer is taken on both sides of each threshold, and brings what was forecast" {
+  set_time_limit(3m)
+  (answers, reported) = each(places_to_choose_from)
+  tab = set_off(answers: answers)
+  report(tab, reported)
+  expect offered(tab).size > 1
+  for queue in offered(tab) {
+    tab.click(queue)
+    limits = tab.texts(css(".thresholds li")).map(limit => "{limit[limit.size - 5..]}")
+    for (time, is_later) in limits.flat_map(it => [(it, false), (it, true)]) + [("01:59", false)] {
+      tab.click(queue)
+      tab.type(time_field, time)
+      if is_later { tab.click("A minute later") }
+      forecast = tab.attribute(css("#preview b"), "class") else panic("nothing was forecast")
+      press(tab, css(".report .go"))
+      expect tab.texts(css(".passed .name"))[reported.size..] == [queue]
+      expect tab.count(css(":is(.outlook, .ending.comfortable).{forecast}")) == 1
+      press(tab, "Undo last report")
+    }
+  }
+}
+
+test "on a small phone both controls fit, are big enough for a finger, and work by keyboard" {
+  set_time_limit(2m)
+  tab = before_security()
+  tab.resize(340, 640)
+  expect not tab.overflows_horizontally(css("html")) and not tab.overflows_horizontally(time_field)
+  tile = css(".queue-choice label:last-child")
+  for control in [tile, delay_field, "Set the delay", "Add to the delay"] {
+    box = tab.bounding_box(control)
+    expect box.width >= 44.0 and box.height >= 44.0
+  }
+
+  tab.press("tab")
+  expect tab.is_focused("Main security")
+  if each(false, true) { tab.press("space") } else { tab.click(css("label:has(:focus)")) }
+  tab.type(delay_field, "2")
+  tab.press("enter")
+  expect offered(tab) == ["West security", "Main security"]
+  expect_form_for(tab, "Main security")
+
+  tab.press_in("Main security", "left")
+  expect tab.is_focused("West security")
+  expect_form_for(tab, "West security")
 }
