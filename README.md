@@ -8,8 +8,8 @@ advice as you report each one passed.
    pass and how easily you walk. The route and the verdict follow each answer.
 2. Press **Guide me through**. Each stop has directions, your margin, and the minute at which to
    give up and head for a transfer desk.
-3. Report the time at each stop, by typing it or with the slider. You can undo a report, add a delay
-   or change how you walk. A reload keeps your place.
+3. Report the time at each stop, by typing it or with the slider. If you used another queue, choose it
+   first. You can undo a report, enter a delay or change how you walk. A reload keeps your place.
 
 To see it change its mind, fly from San Telmo to Kirkholm and accept the usual time at each stop.
 
@@ -19,17 +19,6 @@ one has been tried only in Chromium.
     stet run --watch                # serves the page, and needs Node 22.15 or later
     stet prove --thorough
     stet test --thorough --scripts
-
-## Questions for the owner
-
-- **Should she be able to say which queue she used?** She can report only the stop that's advised. If a
-  delay swaps that stop while she's in its queue, and she stays there, the page puts her beyond the wrong
-  checkpoint, and its verdict may be too hopeful. For now she has to report first, and then add the delay.
-- **Are the counters' rules right?** The brief gives none, so those under "The rules" are made up.
-- **Does a save that was edited by hand matter?** One with stairs or a late bag drop behind her is
-  believed. Saving her walking and the delay with each report would catch only a careless edit.
-- **Should her last report outlast a browser that's killed?** That can lose a minute of saves. Stet's
-  `:unsent` storage wouldn't, but journeys that are saved already would have to be moved to it.
 
 ## Where the brief was open
 
@@ -54,14 +43,32 @@ one has been tried only in Chromium.
   works with the usual ones, **unlikely** if it needs shorter ones, and otherwise **missed**.
 - You get the route with the most margin under the longest queues that you can afford. So a
   comfortable route may be slower on a usual day, because it's safer on a bad one.
+- You can report any queue that you could reach from your last report without passing another, by a way
+  that you're allowed, and whose counter would serve you. Of the gates, only your own counts. That holds
+  after the connection is called missed, even at the desk. With nothing else to choose, no choice is shown.
+- You're taken to have gone there by the quickest way that you're allowed, with the usual times.
+- The form follows the advice until you choose, and pressing the advised stop counts as choosing it.
+  Choosing changes no route or verdict. Your choice outlasts a delay or a change of walking, and a report,
+  an undo, starting over or a reload clears it.
+- The rebooking desk is offered while you're sent there. If you've chosen it, it stays even if a delay then
+  rescues you, so that "I'm at the desk" doesn't turn into "I'm at the gate".
+- The form, its forecast and the minute to give up are for the queue that's chosen. If no time there could
+  save the flight, the form says so. If another stop could still save it after that minute, you're told to
+  try that one, and not to rebook.
 - If a report, an undo, a delay or a change of walking swaps one of your stops for another, a notice
-  names both. It stays until the stops ahead of you next change.
+  names both. It stays until the stops ahead of you next change. Reporting another queue that does the
+  advised one's job isn't announced as a swap.
 - A report can't be earlier than the one before it, or twelve hours or more after landing.
 - Starting over forgets your reports and any delay, so it asks first, unless you've boarded.
 - When a press changes the stops ahead, the controls move. So they ignore the pointer for half a second,
   and a double click counts once.
 - A change is dropped if another tab has saved one that this tab hasn't shown yet. It then catches up.
 - A saved journey whose reports don't join up isn't believed, and the page starts from the questions.
+
+## Limits
+
+- A browser that's killed may lose its last minute of saves, and so your latest report.
+- A save that was edited by hand is believed, so long as its reports join up.
 
 ## What's proved
 
@@ -83,18 +90,27 @@ one has been tried only in Chromium.
 - The margin is exact: you can lose that many minutes, and not one more. So are the chart's closing
   time, finishing time and margin for each deadline.
 
+**The queues that you can choose,** wherever you are until you've boarded:
+
+- Every queue that you could reach without passing another, and be served at, is offered. No other is.
+- The way that's recorded is one that you're allowed, and none is quicker with the usual times. It leaves
+  you just where any other way through that queue would, with the same pass and bag.
+- The stop that's marked as advised is the one that you were sent to.
+
 **Your next report,** at any minute of the twelve hours, if your walking and the delay stay as they are:
 
-- A report of the stop that you were sent to is taken, unless it's earlier than your last. It brings
-  the verdict that was forecast for that minute.
-- The minute at which to head for the desk is exact. Report the stop by then and your connection isn't
-  missed, and any later and it is. The way that's shown leads from that queue to the desk that's named.
-- If a stop takes no longer than your verdict allowed for, the verdict gets no worse. So a comfortable
-  connection stays comfortable through any listed queues.
+- A report of any stop that's offered is taken, unless it's earlier than your last. It brings the
+  verdict that was forecast for that minute.
+- The minute at which to give up on it is exact. Report the stop by then and your connection isn't
+  missed, and any later and it is.
+- You're told to rebook after that minute just when no route from that queue could save the flight. The
+  way to rebook leads from that queue to the desk that's named.
+- If the advised stop takes no longer than your verdict allowed for, the verdict gets no worse. So a
+  comfortable connection stays comfortable through any listed queues, if you follow the advice.
 - A report is marked too late exactly when bag drop or the gate had closed.
 
 **Your whole way,** which is all that you've reported and then the route ahead, after any mixture of
-reports, undos, delays and changes of walking:
+reports of any queues, undos, delays and changes of walking:
 
 - It runs from your plane to your own next plane, or to a desk if that's missed. It has no gaps, and
   never goes backward through a checkpoint.
@@ -122,17 +138,21 @@ reports, undos, delays and changes of walking:
   path. It doesn't record your walking or the delay at each report, so one that was edited by hand
   could have stairs or a late bag drop behind you.
 - Each report is tested against where you are and how you walk, and refused if you couldn't have taken
-  that way. The proofs about your whole way rest on that test, and show that the advised stop passes.
+  that way. The proofs about your whole way rest on that test, and show that each offered stop passes.
 - Each time that advice is worked out, the search is checked to be the one for your current answers.
 
 ## What's only tested
 
 - That no counter refuses too many. A plain model has its own copy of the rules and its own search.
   It's compared with the guide on both sides of each verdict's boundary for every set of answers, and
-  after each event of generated journeys that have reports, undos, delays and changes of walking.
+  after each event of generated journeys that have reports, choices, undos, delays and changes of
+  walking. After each event, it also finds the queues to offer and the quickest way to each.
+- That the way recorded for the advised stop is the one in your directions, from every place.
 - That no route from your plane has a needless stop, for every set of answers.
-- That by the time you're told to leave a queue for the desk, no other queue could save you, and that
-  the way to a desk has no queue but the plane's door. Both are tried from every place in the airport.
+- That by the time you're told to give up on the advised queue, no other could save you, and that the
+  way to a desk has no queue but the plane's door. Both are tried from every place in the airport.
+- When your choice is kept and cleared, and which stop you're told to try in place of a detour.
+- Reading a typed delay. Each from 0 to 180 is typed, and both closing times are read back.
 - All that's drawn and worded: the directions, the figures and their colors, the sliders, the map and
   the chart. Page tests compare those with answers worked out by hand.
 - The listed queue times and the gates' names, which tests read back in full. The distances are only
@@ -144,8 +164,8 @@ reports, undos, delays and changes of walking:
 
 Under site/src, `airport/` has the building as tables, and `rules/` has the routes, the deadlines and
 the verdict, with no vars or views. Start at `rules/promises.stet`, `rules/forecasts.stet` and
-`rules/guide.stet`. `state.stet` holds the journey, `words/` has the wording, and `views/` and `map/`
-draw it.
+`rules/guide.stet`. `rules/choices.stet` has what can be reported next. `state.stet` holds the journey,
+`words/` has the wording, and `views/` and `map/` draw it.
 
 Saved journeys are tested against the airport, so after you change its tables or `admits`, `stet check`
 asks you to confirm with `stet accept` that the old ones still pass. A new zone or gate also needs a
