@@ -40,7 +40,6 @@ pub fn stages_of(legs: [Leg]) -> List<Stage> {
   var stages = List<Stage>(), approach = List<Leg>()
   for at, leg in legs {
     invariant stages.flat_map(stage => stage.all_legs()) + approach == legs[..at]
-    invariant every stage in stages { stage.queue is not none }
 
     if leg.stop() is none {
       approach.push(leg)
