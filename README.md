@@ -52,18 +52,44 @@ one has been tried only in Chromium.
   an undo, starting over or a reload clears it.
 - The rebooking desk is offered while you're sent there. If you've chosen it, it stays even if a delay then
   rescues you, so that "I'm at the desk" doesn't turn into "I'm at the gate".
-- The form, its forecast and the minute to give up are for the queue that's chosen. If no time there could
-  save the flight, the form says so. If another stop could still save it after that minute, you're told to
-  try that one, and not to rebook.
-- If a report, an undo, a delay or a change of walking swaps one of your stops for another, a notice
+- The form, its forecast and the minute to give up are for the queue that's chosen, and name it. If no time
+  there could save the flight, the form says so. If another stop could still save it after that minute,
+  you're told to try that one, and not to rebook.
+- If a report, an undo or any change that you enter swaps one of your stops for another, a notice
   names both. It stays until the stops ahead of you next change. Reporting another queue that does the
   advised one's job isn't announced as a swap.
 - A report can't be earlier than the one before it, or twelve hours or more after landing.
-- Starting over forgets your reports and any delay, so it asks first, unless you've boarded.
+- Starting over forgets your reports and any delay, wait or closure, so it asks first, unless you've boarded.
 - When a press changes the stops ahead, the controls move. So they ignore the pointer for half a second,
   and a double click counts once.
 - A change is dropped if another tab has saved one that this tab hasn't shown yet. It then catches up.
 - A saved journey whose reports don't join up isn't believed, and the page starts from the questions.
+
+### What you find on the way
+
+- You can enter a **posted wait** for any queue but the plane's door, a gate or a transfer desk. It's a whole
+  number from 0 to 120, is confirmed or refused as a delay is, and replaces that queue's last.
+- A wait above the listed usual time raises the queue's three times by the excess. One below it lowers only
+  the usual time, and no further than the listed shortest. Directions and stops give the times that now
+  count, and say where they come from. The table of listed times doesn't change.
+- You can mark any of those queues, any one lift or the shuttle as **shut**. Nothing shut is used by a route,
+  offered as a choice or recorded in a new report. Earlier reports stay as they are.
+- A choice that's no longer possible is cleared, and doesn't come back when the way is opened again.
+- No wait or closure makes a connection comfortable that wouldn't be without it.
+- If no route to your flight is left, you're told that there's no open way to your gate, shown no margins, and
+  sent to the nearest desk. A way to a desk passes no queue but the plane's door.
+- If you need a desk and none can be reached, you're told to stay where you are and ask staff, and so you
+  are by the minute to give up. "Ask staff here" then takes the rebooking desk's place among the choices.
+- Waits and closures are listed together, and each can be removed. A shut queue keeps its wait. They outlast
+  reports, undos and a reload.
+
+### Saying where you are
+
+- You can report a time at any place that you could reach from your last report by an open way that you're
+  allowed, without passing a queue. That includes where you already are, and the foot of a shut queue.
+- It's a report like any other, so it can be undone, and clears your choice of queue. It changes nothing that
+  you hold, is never too late, and doesn't count in the numbering of your stops.
+- The next queue counts in full from that minute, so the page tells you to do this before you join one.
 
 ## Limits
 
