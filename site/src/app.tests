@@ -112,7 +112,8 @@ test "every figure follows her last report, her pace and the delay, all at once"
     "Usual queues: 14:35 30 min spare",
     "Longest queues: 14:49 16 min spare",
   ]
-  expect tab.texts(css(".fallback h2")) == ["Not done by 14:55? Rebook at Transfer desk 1."]
+  expect tab.texts(css(".fallback h2"))
+    == ["Transfer security: not done by 14:55? Rebook at Transfer desk 1."]
   expect tab.texts(css(".thresholds li"))
     == ["Comfortable if done by 14:52", "Tight if done by 14:54", "Unlikely if done by 14:55"]
   expect (tab.count(css(".track .comfortable")), tab.count(css(".track .tight"))) == (47, 2)

@@ -95,18 +95,18 @@ view NextReport(options: Choices) {
   if options.stage(@target) is some(stage) {
     plan = Fallback(state.progress, state.planner, stage)
     if stage.queue is not none and plan.last_chance >= state.progress.now() {
-      <WhenToGiveUp plan={plan}/>
+      <WhenToGiveUp queue={stop_names.name(stage)} plan={plan}/>
     }
     <ReportForm stage={stage}/>
   }
 }
 
-view WhenToGiveUp(plan: Fallback) {
+view WhenToGiveUp(queue: Str, plan: Fallback) {
   live way = plan.other_stop?.legs() else plan.way
 
   <section class="fallback panel">
     <h2>
-      "Not done by {state.progress.time(plan.last_chance)}? "
+      "{queue}: not done by {state.progress.time(plan.last_chance)}? "
       if plan.other_stop is some(other) {
         "Try {stop_names.name(other)} instead."
       } else {

@@ -65,7 +65,8 @@ test "she is told when to give up, and that minute is exact" {
   report(tab, ["14:05"])
 
   // After passports she needs at least 1 + 2 + 1 + 1 + 1 + 1 minutes, and bag drop closes at 14:35.
-  expect tab.texts(css(".fallback h2")) == ["Not done by 14:28? Rebook at Transfer desk 1."]
+  expect tab.texts(css(".fallback h2"))
+    == ["Arrivals passport control: not done by 14:28? Rebook at Transfer desk 1."]
   tab.click("The way there from this stop")
   expect tab.texts(css(".fallback .direction"))
     == ["Take the stairs up to the Arrivals Gallery", "Walk 70 m to Transfer desk 1"]

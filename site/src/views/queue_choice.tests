@@ -31,7 +31,8 @@ test "choosing changes the whole form, and no route or verdict until she reports
   expect (tab.value(time_field), tab.value("Slide to the time")) == ("14:43", "43")
   expect tab.texts(css("#preview")) == ["That's the usual time. Comfortable."]
   expect tab.texts(css(".thresholds li")) == ["Comfortable if done by 14:51"]
-  expect tab.texts(css(".fallback h2")) == ["Not done by 14:51? Rebook at Transfer desk 5."]
+  expect tab.texts(css(".fallback h2"))
+    == ["Main security: not done by 14:51? Rebook at Transfer desk 5."]
 
   report(tab, ["14:51"])
   expect tab.is_visible("Yes, it's comfortable.")
@@ -213,7 +214,8 @@ test "when it's missed, a queue still has its forecast, or says that no time the
   expect tab.count(css(".fallback, .hopeless, .report .slider, #preview b")) == 0
 
   tab.click("Gate B14")
-  expect tab.texts(css(".fallback h2")) == ["Not done by 14:55? Rebook at Transfer desk 3."]
+  expect tab.texts(css(".fallback h2"))
+    == ["Gate B14: not done by 14:55? Rebook at Transfer desk 3."]
   expect tab.value(time_field) == "14:57" and tab.texts(css("#preview b")) == ["Missed."]
   tab.type("Slide to the time", "55")
   expect tab.texts(css("#preview")) == ["That's 2 min quicker than usual. In time."]
@@ -232,7 +234,8 @@ test "a detour is hopeless from just the minute after its last chance, and isn't
   report(tab, first_four + ["14:32", "14:43"])
   tab.click("Exit passport control")
   expect tab.count(css(".hopeless")) == 0
-  expect tab.texts(css(".fallback h2")) == ["Not done by 14:43? Try Gate B14 instead."]
+  expect tab.texts(css(".fallback h2"))
+    == ["Exit passport control: not done by 14:43? Try Gate B14 instead."]
   tab.click("The way there from this stop")
   expect tab.texts(css(".fallback .direction"))[0] == "Walk 630 m to Gate B14"
 
