@@ -23,7 +23,6 @@ live saved = storage.slot("journey", Saved { progress: Journey(Answers {}) })
 pub live progress = @saved.value.progress
 pub live is_underway = @saved.value.is_underway
 pub live trip = @progress.answers.trip
-pub live pace = @trip.walking.pace
 pub live standing = @progress.standing()
 pub live planner = Guide(@trip)
 pub live advice = @progress.advice(@planner)

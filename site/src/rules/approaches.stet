@@ -21,7 +21,7 @@ pub type Approaches { pub readonly trip: Trip, pub readonly start: Standing, fou
 spec fn is_valid(trip: Trip, start: Standing, end: Standing, way: Approach) -> Bool {
   is_path(trip, start, way.legs)
     and end_of(start, way.legs) == end
-    and way.minutes == duration(way.legs, trip.walking.pace, :usual)
+    and way.minutes == duration(way.legs, trip, :usual)
     and every leg in way.legs { leg.stop() is none }
 }
 
@@ -33,7 +33,7 @@ spec fn is_no_help(trip: Trip, found: Found, move: Move) -> Bool {
   if move.leg.stop() is not none { return true }
   so_far = found.get(move.standing) else return true
   known = found.get(after(move.standing, move.leg)) else return false
-  known.minutes <= so_far.minutes + minutes(move.leg, trip.walking.pace, :usual)
+  known.minutes <= so_far.minutes + minutes(move.leg, trip, :usual)
 }
 
 // Nothing can overflow, since a standing's first way is only one leg longer than another's.
@@ -57,7 +57,7 @@ fn improvement(trip: Trip, start: Standing, found: Found, move: Move) -> Approac
 
   if move.leg.stop() is not none { return none }
   so_far = try found.get(move.standing)
-  total = so_far.minutes + minutes(move.leg, trip.walking.pace, :usual)
+  total = so_far.minutes + minutes(move.leg, trip, :usual)
   if found.get(after(move.standing, move.leg)) is some(known) and known.minutes <= total {
     return none
   }
@@ -109,14 +109,13 @@ proof fn Approaches.beats(self, from: Standing, legs: [Leg]) {
   spec end = end_of(from, legs)
   claim end == Standing { ..from, place: end.place }
   claim @found.get(end) is some(best)
-    and best.minutes <= @found[from].minutes + duration(legs, @trip.walking.pace, :usual)
+    and best.minutes <= @found[from].minutes + duration(legs, @trip, :usual)
 
   if legs.first() is some(leg) { @beats(after(from, leg), legs[1..]) }
 }
 
 // Her way to this queue and through it, or none if it can't be her next.
 pub fn Approaches.stage_to(self, link: Link) -> Stage? {
-  spec pace = @trip.walking.pace
   claim if result is some(stage) {
     stage.queue == Leg { link } and is_path(@trip, @start, stage.all_legs())
   }
@@ -127,7 +126,7 @@ pub fn Approaches.stage_to(self, link: Link) -> Stage? {
       result is some(stage)
         and stage.queue == other.queue
         and end_of(@start, stage.all_legs()) == end_of(@start, other.all_legs())
-        and duration(stage.approach, pace, :usual) <= duration(other.approach, pace, :usual)
+        and duration(stage.approach, @trip, :usual) <= duration(other.approach, @trip, :usual)
     }
   } by {
     paths_join(@trip, @start, other.approach, [other.queue else never])

@@ -73,5 +73,5 @@ pub fn Choices.offered(self, chosen: Target) -> List<Target> {
 }
 
 fn Choices.usual_minutes(self, target: Target) -> Int {
-  total_minutes(@stage(target)?.legs() else [], @ways.trip.walking.pace, :usual)
+  total_minutes(@stage(target)?.legs() else [], @ways.trip, :usual)
 }

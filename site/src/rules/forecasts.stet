@@ -84,7 +84,7 @@ pub fn keeping_up_does_no_harm(progress: Journey, adviser: Guide, at: Minute) ->
   if advice.verdict == :missed { return true }
   stage = next_stage(progress, adviser) else return false
   queues = queues_to_plan_for(advice.verdict)
-  if at - progress.now() > total_minutes(stage.legs(), adviser.trip.walking.pace, queues) {
+  if at - progress.now() > total_minutes(stage.legs(), adviser.trip, queues) {
     return true
   }
 
@@ -154,20 +154,19 @@ proof fn leaves_enough(
   queues: Queues,
   left: Int,
 ) {
-  spec pace = adviser.trip.walking.pace
   spec front = stage.all_legs()
 
   require not start.is_aboard() and is_route(adviser.trip, start, legs, :flight)
-  require works(legs, pace, queues, left) and front.is_prefix_of(legs)
+  require works(legs, adviser.trip, queues, left) and front.is_prefix_of(legs)
 
-  spec left_after = left - duration(front, pace, queues)
+  spec left_after = left - duration(front, adviser.trip, queues)
   claim left_after >= adviser.need(end_of(start, front), queues)
   claim if stage.queue is some(queue) { left_after >= (closes(queue) else 0) }
 
   back = legs[front.size..]
   ends_by_boarding(adviser.trip, start, legs)
-  lead_decides(legs, pace, queues, left)
-  lead_splits(front, back, pace, queues)
+  lead_decides(legs, adviser.trip, queues, left)
+  lead_splits(front, back, adviser.trip, queues)
   routes_are_paths(adviser.trip, start, legs, :flight)
   paths_join(adviser.trip, start, front, back)
   adviser.needs_no_more_than(end_of(start, front), back, queues)

@@ -73,11 +73,10 @@ pub spec fn Guide.need(self, standing: Standing, queues: Queues) -> Int {
 
 fn Guide.route(self, standing: Standing, queues: Queues) -> Route {
   require not standing.is_aboard() or standing.place == @trip.onward.plane
-  spec pace = @trip.walking.pace
   claim is_route(@trip, standing, result.legs, :flight)
-  claim result.lead == lead(result.legs, pace, queues) and result.lead == @need(standing, queues)
+  claim result.lead == lead(result.legs, @trip, queues) and result.lead == @need(standing, queues)
   claim every legs: List<Leg> {
-    if is_route(@trip, standing, legs, :flight) { result.lead <= lead(legs, pace, queues) }
+    if is_route(@trip, standing, legs, :flight) { result.lead <= lead(legs, @trip, queues) }
   }
 
   claim if standing.is_aboard() { result.lead == 0 } else { result.lead >= 15 }
@@ -92,14 +91,14 @@ fn Guide.route(self, standing: Standing, queues: Queues) -> Route {
 
   proof if standing.is_aboard() { best.arrives(standing) } else { finds_a_way(best, standing) }
   found = best.from(standing) else never
-  proof lead_covers_deadlines(found.legs, pace, queues)
+  proof lead_covers_deadlines(found.legs, @trip, queues)
   proof if not standing.is_aboard() { routes_skip_nothing(@trip, standing, found.legs) }
   found
 }
 
 pub proof fn Guide.needs_no_more_than(self, standing: Standing, legs: [Leg], queues: Queues) {
   require is_route(@trip, standing, legs, :flight)
-  claim @need(standing, queues) <= lead(legs, @trip.walking.pace, queues)
+  claim @need(standing, queues) <= lead(legs, @trip, queues)
 
   @longest.beats(standing, legs)
   @usual.beats(standing, legs)
@@ -129,8 +128,8 @@ pub fn Guide.needs(self, standing: Standing) -> Needs {
 
   claim result.shortest <= result.usual <= result.longest
 
-  proof leads_are_in_order(@route(standing, :longest).legs, @trip.walking.pace)
-  proof leads_are_in_order(@route(standing, :usual).legs, @trip.walking.pace)
+  proof leads_are_in_order(@route(standing, :longest).legs, @trip)
+  proof leads_are_in_order(@route(standing, :usual).legs, @trip)
   Needs {
     longest: @route(standing, :longest).lead,
     usual: @route(standing, :usual).lead,
@@ -147,14 +146,13 @@ pub table queues_to_plan_for(verdict: Verdict) -> Queues {
 
 spec fn no_route_works(trip: Trip, standing: Standing, queues: Queues, left: Int) -> Bool {
   every legs: List<Leg> {
-    if is_route(trip, standing, legs, :flight) { not works(legs, trip.walking.pace, queues, left) }
+    if is_route(trip, standing, legs, :flight) { not works(legs, trip, queues, left) }
   }
 }
 
 // `left` is the minutes until her onward flight departs.
 pub fn Guide.advise(self, standing: Standing, left: Int) -> Advice {
   require not standing.is_aboard()
-  spec pace = @trip.walking.pace
 
   // There's always advice.
   claim never panics
@@ -170,9 +168,9 @@ pub fn Guide.advise(self, standing: Standing, left: Int) -> Advice {
   claim result.verdict == @needs(standing).verdict(left)
 
   // The verdict is never too hopeful.
-  claim if result.verdict == :comfortable { works(result.legs, pace, :longest, left) }
-  claim if result.verdict == :tight { works(result.legs, pace, :usual, left) }
-  claim if result.verdict == :unlikely { works(result.legs, pace, :shortest, left) }
+  claim if result.verdict == :comfortable { works(result.legs, @trip, :longest, left) }
+  claim if result.verdict == :tight { works(result.legs, @trip, :usual, left) }
+  claim if result.verdict == :unlikely { works(result.legs, @trip, :shortest, left) }
 
   // Nor is it too gloomy. Above all, she isn't told to give up on a flight that she could catch.
   claim if result.verdict != :comfortable { no_route_works(@trip, standing, :longest, left) }
@@ -182,7 +180,8 @@ pub fn Guide.advise(self, standing: Standing, left: Int) -> Advice {
   // With the queues that it's planned for, no other route has more margin.
   spec planned = queues_to_plan_for(result.verdict)
   claim every less: Int {
-    works(result.flight_legs, pace, planned, less) or no_route_works(@trip, standing, planned, less)
+    works(result.flight_legs, @trip, planned, less)
+      or no_route_works(@trip, standing, planned, less)
   } by {
     leads_decide(@trip, standing, planned, less)
   }
@@ -199,13 +198,12 @@ pub fn Guide.advise(self, standing: Standing, left: Int) -> Advice {
 proof fn leads_decide(trip: Trip, standing: Standing, queues: Queues, left: Int) {
   require standing.place != trip.onward.plane
 
-  spec pace = trip.walking.pace
   claim every legs: List<Leg> {
     if is_route(trip, standing, legs, :flight) {
-      works(legs, pace, queues, left) == (lead(legs, pace, queues) <= left)
+      works(legs, trip, queues, left) == (lead(legs, trip, queues) <= left)
     }
   } by {
     ends_by_boarding(trip, standing, legs)
-    lead_decides(legs, pace, queues, left)
+    lead_decides(legs, trip, queues, left)
   }
 }

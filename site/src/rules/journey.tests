@@ -79,7 +79,7 @@ test "a comfortable connection stays so, through any listed queues, until she bo
   var journey = Journey(Answers { ..answers, layover: least })
   for queues in day {
     stage = next_stage(journey, guide) else break
-    took = total_minutes(stage.legs(), answers.trip.walking.pace, queues)
+    took = total_minutes(stage.legs(), answers.trip, queues)
     expect journey.report(stage, journey.now() + took)
     expect verdict(journey, guide) == :comfortable
   }

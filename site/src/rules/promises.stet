@@ -41,14 +41,14 @@ pub proof fn comfortable_is_safe(adviser: Guide, standing: Standing, left: Int, 
     if listed_times(leg) is some((_, _, longest)) {
       taken[i] <= longest
     } else {
-      taken[i] <= minutes(leg, adviser.trip.walking.pace, :usual)
+      taken[i] <= minutes(leg, adviser.trip, :usual)
     }
   }
 
   claim meets_deadlines(advice.legs, taken, left)
 
   // The route works with the longest queues, and shorter ones only make her earlier.
-  longest_covers_any_day(advice.legs, adviser.trip.walking.pace, taken, left)
+  longest_covers_any_day(advice.legs, adviser.trip, taken, left)
 }
 
 // All that she has reported, and then the way that she's now sent. The promises about it hold of

@@ -19,8 +19,7 @@ pub type BestRoutes { pub readonly search: Search, found: Map<Standing, Route> }
   }
 
 spec fn Search.is_valid(self, start: Standing, route: Route) -> Bool {
-  is_route(@trip, start, route.legs, @goal)
-    and route.lead == lead(route.legs, @trip.walking.pace, @queues)
+  is_route(@trip, start, route.legs, @goal) and route.lead == lead(route.legs, @trip, @queues)
 }
 
 spec fn Search.is_sound(self, found: Map<Standing, Route>) -> Bool {
@@ -36,7 +35,7 @@ spec fn Search.has_goals(self, found: Map<Standing, Route>) -> Bool {
 spec fn Search.is_no_help(self, found: Map<Standing, Route>, move: Move) -> Bool {
   rest = found.get(after(move.standing, move.leg)) else return true
   known = found.get(move.standing) else return false
-  known.lead <= lead([move.leg] + rest.legs, @trip.walking.pace, @queues)
+  known.lead <= lead([move.leg] + rest.legs, @trip, @queues)
 }
 
 // Nothing can overflow, since a lead only grows when a standing gets its first route, and then by
@@ -83,8 +82,8 @@ fn Search.improvement(self, found: Map<Standing, Route>, move: Move) -> Route? {
   }
 
   rest = try found.get(after(move.standing, move.leg))
-  new_lead = lead_before(move.leg, rest.lead, @trip.walking.pace, @queues)
-  total = rest.minutes + minutes(move.leg, @trip.walking.pace, @queues)
+  new_lead = lead_before(move.leg, rest.lead, @trip, @queues)
+  total = rest.minutes + minutes(move.leg, @trip, @queues)
   if found.get(move.standing) is some(known) and (known.lead, known.minutes) <= (new_lead, total) {
     return none
   }
@@ -128,8 +127,7 @@ pub fn Search.run(self) -> BestRoutes {
 // If no single move helps, then by induction no whole route does.
 pub proof fn BestRoutes.beats(self, start: Standing, legs: [Leg]) {
   require is_route(@search.trip, start, legs, @search.goal)
-  claim @found.get(start) is some(best)
-    and best.lead <= lead(legs, @search.trip.walking.pace, @search.queues)
+  claim @found.get(start) is some(best) and best.lead <= lead(legs, @search.trip, @search.queues)
 
   if legs.first() is some(leg) { @beats(after(start, leg), legs[1..]) }
 }
@@ -149,17 +147,16 @@ pub proof fn BestRoutes.extends(self, start: Standing, leg: Leg) {
 }
 
 pub fn BestRoutes.from(self, start: Standing) -> Route? {
-  spec pace = @search.trip.walking.pace
   claim (result is not none) == @has_route(start) and (result?.lead else 0) == @lead_from(start)
   claim if result is some(best) {
     is_route(@search.trip, start, best.legs, @search.goal)
-      and best.lead == lead(best.legs, pace, @search.queues)
+      and best.lead == lead(best.legs, @search.trip, @search.queues)
   }
 
   // If there's any route then one is found, and no other could be begun later.
   claim every legs: List<Leg> {
     if is_route(@search.trip, start, legs, @search.goal) {
-      result is some(best) and best.lead <= lead(legs, pace, @search.queues)
+      result is some(best) and best.lead <= lead(legs, @search.trip, @search.queues)
     }
   } by {
     @beats(start, legs)

@@ -9,7 +9,7 @@ import ./queue_board { QueueBoardButton }
 
 pub view DeadlineChart(legs: List<Leg>) {
   // Every bar has the same scale, and starts at her last report.
-  live span = max(total_minutes(legs, state.pace, :longest), max(state.progress.left(), 1))
+  live span = max(total_minutes(legs, state.trip, :longest), max(state.progress.left(), 1))
 
   <section class="deadlines panel">
     <header>
@@ -36,7 +36,7 @@ view Forecasts(name: Str, deadline: Deadline, span: Int) {
   <div class="deadline">
     <h3>"{name} closes at {state.progress.time(deadline.closes_at)}"</h3>
     for queues in Queues.all {
-      Forecast { done_at, spare } = deadline.forecast(state.pace, queues, @now)
+      Forecast { done_at, spare } = deadline.forecast(state.trip, queues, @now)
       <div class="forecast {if spare < 0 { "missed" } else { "comfortable" }}">
         <p>
           "{verdicts.queues(queues)}: {state.progress.time(done_at)} "
@@ -46,7 +46,7 @@ view Forecasts(name: Str, deadline: Deadline, span: Int) {
           for i, leg in deadline.legs key i {
             <span
               class.waiting={leg.link.way is :queue(_) | :lift | :shuttle}
-              style.width="{percent(minutes(leg, state.pace, queues), span)}%"
+              style.width="{percent(minutes(leg, state.trip, queues), span)}%"
             ></span>
           }
           <div

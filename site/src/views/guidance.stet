@@ -127,7 +127,7 @@ view WhenToGiveUp(queue: Str, plan: Fallback) {
 
 view Directions(legs: List<Leg>) {
   <ol>
-    for i, direction in directions.along(legs, state.pace) key i {
+    for i, direction in directions.along(legs, state.trip) key i {
       <li>
         <Pictogram link={direction.link}/>
         <span class="direction">{direction.text}</span>

@@ -26,7 +26,7 @@ pub view Itinerary() {
         <Ahead
           stage={stage}
           number={@reports.size + i + 1}
-          done_by={state.progress.now() + total_minutes(so_far, state.pace, :usual)}
+          done_by={state.progress.now() + total_minutes(so_far, state.trip, :usual)}
         />
       }
     </ol>

@@ -18,7 +18,7 @@ pub view ReportForm(stage: Stage) {
   live now = state.progress.now()
   live departure = state.progress.departure()
   live needs = stage.needs_after(state.planner, state.standing)
-  live expected = @now + total_minutes(stage.legs(), state.pace, :usual)
+  live expected = @now + total_minutes(stage.legs(), state.trip, :usual)
 
   // Any queue has a forecast, even once it's missed, since she may have run.
   live is_queue = stage.queue is not none

@@ -2,7 +2,7 @@
 import ../airport/links { Leg, Link }
 import ../airport/stops { Purpose, Stop }
 import ../rules/deadlines { total_minutes }
-import ../rules/trip { Pace }
+import ../rules/trip { Trip }
 
 pub data Direction { link: Link, text: Text, duration: Text }
 
@@ -60,16 +60,16 @@ fn instruction(stretch: [Leg]) -> Text {
   }
 }
 
-fn duration(stretch: [Leg], pace: Pace) -> Text {
-  (least, most) = (total_minutes(stretch, pace, :shortest), total_minutes(stretch, pace, :longest))
+fn duration(stretch: [Leg], trip: Trip) -> Text {
+  (least, most) = (total_minutes(stretch, trip, :shortest), total_minutes(stretch, trip, :longest))
   if most == 0 { return "" }
   if least == most { "{most} min" } else { "{least}–{most} min" }
 }
 
-pub fn along(legs: [Leg], pace: Pace) -> List<Direction> {
+pub fn along(legs: [Leg], trip: Trip) -> List<Direction> {
   stretches(legs).map(stretch => Direction {
     link: stretch[0].link,
     text: instruction(stretch),
-    duration: duration(stretch, pace),
+    duration: duration(stretch, trip),
   })
 }
