@@ -2,6 +2,7 @@
 // and `left` is always the number of them until the onward flight departs.
 import ../airport/links { Leg }
 import ../airport/stops { Queues }
+import ./conditions { minutes_with_wait }
 import ./trip { Trip, Walking }
 
 // These count back from departure. The closing minute itself is still in time.
@@ -35,10 +36,12 @@ pub spec fn listed_times(leg: Leg) -> (u8, u8, u8)? {
 // Every other claim about time calls this, so its own claims leave it no freedom.
 pub fn minutes(leg: Leg, trip: Trip, queues: Queues) -> u16 {
   claim if listed_times(leg) is some((shortest, usual, longest)) {
+    wait = trip.conditions.wait_at(leg.link) else usual
+    excess = if wait > usual { wait - usual } else { 0 }
     result == match queues {
-      :shortest => shortest
-      :usual => usual
-      :longest => longest
+      :shortest => shortest + excess
+      :usual => if wait < usual { max(wait, shortest) } else { usual + excess }
+      :longest => longest + excess
     }
   }
 
@@ -57,7 +60,10 @@ pub fn minutes(leg: Leg, trip: Trip, queues: Queues) -> u16 {
     :lift => Ride.lift.minutes(queues)
     :shuttle => Ride.shuttle.minutes(queues)
     :exit_doors => 1
-    :queue(stop) => stop.minutes(queues)
+    :queue(stop) => match trip.conditions.wait_at(leg.link) {
+      some(wait) => minutes_with_wait(stop, wait, queues)
+      none => stop.minutes(queues)
+    }
   }
 }
 

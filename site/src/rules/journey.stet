@@ -2,11 +2,12 @@
 import json { Json }
 import ../airport/links { Leg }
 import ./clock { ClockTime }
+import ./conditions { Conditions }
 import ./deadlines { closes }
 import ./guide { Advice, Guide }
 import ./routes {
   after, after_all, end_of, is_path, may_take, may_take_all, paths_are_walkable, paths_join,
-  stairs_only_add_paths,
+  hindrances_add_no_paths,
 }
 import ./stages { Stage }
 import ./trip { Standing, Trip, Walking }
@@ -83,7 +84,7 @@ pub type Journey {
 }
   claim every i in 1..@reports.size { @reports[i - 1].at <= @reports[i].at }
   // Her reports make one path from her plane. It may have stairs from before she gave them up.
-  claim is_one_path(@answers.trip.with_stairs(), @reports)
+  claim is_one_path(@answers.trip.unhindered(), @reports)
   // No change rewrites a report, and a new one keeps the rules as they stand when it's made.
   claim every method {
     every i, report in @reports {
@@ -97,10 +98,12 @@ pub type Journey {
 
 pub Journey is Json
 
+// What she found on an earlier journey isn't carried over.
 pub fn Journey.new(answers: Answers) -> Journey {
-  claim result.answers == answers and result.delay == 0 and result.reports.is_empty()
+  claim result.answers == Answers { ..answers, trip: answers.trip.as_listed() }
+  claim result.delay == 0 and result.reports.is_empty()
 
-  Journey { answers }
+  Journey { answers: Answers { ..answers, trip: answers.trip.as_listed() } }
 }
 
 pub fn Journey.departure(self) -> Int { @answers.layover + @delay }
@@ -173,8 +176,8 @@ pub fn Journey.report(edit self, take stage: Stage, at: Minute) -> Bool {
     }
 
     paths_are_walkable(trip, @end(), report.passed())
-    stairs_only_add_paths(trip, @end(), report.passed())
-    paths_join(trip.with_stairs(), trip.on_landing(), way_of(@reports), report.passed())
+    hindrances_add_no_paths(trip, @end(), report.passed())
+    paths_join(trip.unhindered(), trip.on_landing(), way_of(@reports), report.passed())
   }
 
   @reports.push(report)
@@ -187,7 +190,7 @@ pub fn Journey.undo(edit self) {
 
   last = @reports.pop() else return
   spec trip = @answers.trip
-  proof paths_join(trip.with_stairs(), trip.on_landing(), way_of(@reports), last.passed())
+  proof paths_join(trip.unhindered(), trip.on_landing(), way_of(@reports), last.passed())
 }
 
 pub fn Journey.set_delay(edit self, delay: Delay) {
@@ -202,4 +205,12 @@ pub fn Journey.set_walking(edit self, walking: Walking) {
   claim @delay == old @delay and @reports == old @reports
 
   @answers.trip.walking = walking
+}
+
+pub fn Journey.set_conditions(edit self, found: Conditions) {
+  claim @answers
+    == Answers { ..old @answers, trip: Trip { ..old @answers.trip, conditions: found } }
+  claim @delay == old @delay and @reports == old @reports
+
+  @answers.trip.conditions = found
 }

@@ -74,12 +74,12 @@ test "a comfortable connection stays so, through any listed queues, until she bo
   answers: Answers,
   day: [Queues; 12],
 ) {
-  guide = Guide(answers.trip)
+  guide = Guide(answers.trip.as_listed())
   least = guide.needs(answers.trip.on_landing()).longest
   var journey = Journey(Answers { ..answers, layover: least })
   for queues in day {
     stage = next_stage(journey, guide) else break
-    took = total_minutes(stage.legs(), answers.trip, queues)
+    took = total_minutes(stage.legs(), guide.trip, queues)
     expect journey.report(stage, journey.now() + took)
     expect verdict(journey, guide) == :comfortable
   }
@@ -91,7 +91,7 @@ test "each report gives the verdict that was promised for it, and ends aboard or
   answers: Answers,
   waits: [u8; 12],
 ) {
-  guide = Guide(answers.trip)
+  guide = Guide(answers.trip.as_listed())
   var journey = Journey(answers)
   for wait in waits {
     stage = next_stage(journey, guide) else break

@@ -6,7 +6,7 @@ import ./guide { Guide }
 import ./journey { Journey, way_of }
 import ./routes {
   Goal, after, end_of, is_path, paths_are_walkable, paths_join, routes_are_paths,
-  routes_skip_nothing, stairs_only_add_paths,
+  routes_skip_nothing, hindrances_add_no_paths,
 }
 import ./trip { Standing, Trip }
 
@@ -30,7 +30,7 @@ pub proof fn she_can_follow_it(adviser: Guide, standing: Standing, left: Int) {
 }
 
 // Someone who's told that it's comfortable is never late, if she keeps her pace and no wait is
-// longer than the airport lists.
+// longer than the airport lists, plus however much a posted wait is over the usual one.
 pub proof fn comfortable_is_safe(adviser: Guide, standing: Standing, left: Int, taken: [u16]) {
   require not standing.is_aboard()
 
@@ -38,8 +38,10 @@ pub proof fn comfortable_is_safe(adviser: Guide, standing: Standing, left: Int, 
 
   require advice.verdict == :comfortable and taken.size == advice.legs.size
   require every i, leg in advice.legs {
-    if listed_times(leg) is some((_, _, longest)) {
+    if listed_times(leg) is some((_, usual, longest)) {
       taken[i] <= longest
+        or (adviser.trip.conditions.wait_at(leg.link) is some(wait)
+          and taken[i] <= longest + wait - usual)
     } else {
       taken[i] <= minutes(leg, adviser.trip, :usual)
     }
@@ -72,17 +74,17 @@ proof fn whole_way_is_a_route(progress: Journey, adviser: Guide) {
   spec trip = progress.answers.trip
   spec way = whole_way(progress, adviser)
   spec goal = if is_sent_to_desk(progress, adviser) { Goal.transfer_desk } else { Goal.flight }
-  claim is_path(trip.with_stairs(), trip.on_landing(), way)
+  claim is_path(trip.unhindered(), trip.on_landing(), way)
   claim goal.is_reached(trip, end_of(trip.on_landing(), way))
 
   behind = way_of(progress.reports)
   if progress.end().is_aboard() {
-    paths_are_walkable(trip.with_stairs(), trip.on_landing(), behind)
+    paths_are_walkable(trip.unhindered(), trip.on_landing(), behind)
   } else {
     ahead = adviser.advise(progress.end(), progress.left()).legs
     routes_are_paths(trip, progress.end(), ahead, goal)
-    stairs_only_add_paths(trip, progress.end(), ahead)
-    paths_join(trip.with_stairs(), trip.on_landing(), behind, ahead)
+    hindrances_add_no_paths(trip, progress.end(), ahead)
+    paths_join(trip.unhindered(), trip.on_landing(), behind, ahead)
   }
 }
 
@@ -108,7 +110,7 @@ pub proof fn whole_way_is_walkable(progress: Journey, adviser: Guide) {
   }
 
   whole_way_is_a_route(progress, adviser)
-  paths_are_walkable(trip.with_stairs(), trip.on_landing(), way)
+  paths_are_walkable(trip.unhindered(), trip.on_landing(), way)
 }
 
 // Unless she's sent to a desk, it has every stop that her answers call for.
@@ -130,8 +132,8 @@ pub proof fn whole_way_skips_nothing(progress: Journey, adviser: Guide) {
   }
 
   whole_way_is_a_route(progress, adviser)
-  routes_are_paths(trip.with_stairs(), trip.on_landing(), way, :flight)
-  routes_skip_nothing(trip.with_stairs(), trip.on_landing(), way)
+  routes_are_paths(trip.unhindered(), trip.on_landing(), way, :flight)
+  routes_skip_nothing(trip.unhindered(), trip.on_landing(), way)
 }
 
 // She's never sent to a counter that would turn her away, or made to leave her bag astray.
@@ -155,8 +157,8 @@ pub proof fn whole_way_is_in_order(progress: Journey, adviser: Guide, at: Size) 
   claim if leg.stop() == :bag_recheck { has_suitcase and trip.bags == :tagged_through }
 
   whole_way_is_a_route(progress, adviser)
-  paths_join(trip.with_stairs(), trip.on_landing(), way[..at], way[at..])
-  stops_decide_what_she_holds(trip.with_stairs(), trip.on_landing(), way[..at])
+  paths_join(trip.unhindered(), trip.on_landing(), way[..at], way[at..])
+  stops_decide_what_she_holds(trip.unhindered(), trip.on_landing(), way[..at])
 }
 
 proof fn stops_decide_what_she_holds(trip: Trip, start: Standing, way: [Leg]) {

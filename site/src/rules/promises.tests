@@ -5,6 +5,7 @@ import ../airport/flights { Inbound, Onward }
 import ../airport/links { Link }
 import ../airport/stops { Queues }
 import ./choices { Target, choices_for }
+import ./conditions { WaitMinutes }
 import ./fallback { Fallback }
 import ./guide { Verdict }
 import ./journey { Answers }
@@ -12,7 +13,12 @@ import ./stages { stages_of }
 import ./trip { BagTag, Pace, Trip, Walking }
 
 // `stops` has where she was after each report, and when, beginning with her landing.
-data Model { trip: Trip, departure: Int, stops: List<(Standing, Int)> }
+data Model {
+  trip: Trip,
+  departure: Int,
+  stops: List<(Standing, Int)>,
+  waits: Map<Link, Int> = Map(),
+}
 
 fn Model.new(answers: Answers) -> Model {
   trip = answers.trip
@@ -61,7 +67,16 @@ fn Model.minutes(self, link: Link, queues: Queues) -> Int {
     :exit_doors => 1
     :lift => [2, 3, 5][Int(queues)]
     :shuttle => [3, 4, 6][Int(queues)]
-    :queue(stop) => [stop.shortest, stop.usual, stop.longest][Int(queues)]
+    :queue(stop) => {
+      var times = [Int(stop.shortest), Int(stop.usual), Int(stop.longest)]
+      wait = @waits.get(link) else times[1]
+      if wait > stop.usual {
+        for edit time in times { time += wait - stop.usual }
+      }
+
+      if wait < stop.usual { times[1] = max(wait, times[0]) }
+      times[Int(queues)]
+    }
   }
 }
 
@@ -194,10 +209,22 @@ test "for every set of answers, the verdict changes at the same minutes as the m
 // These are small, so that most journeys stay near a deadline. The proofs cover any size.
 type Wait = Int where 0 <= it <= 25
 type ShortDelay = Int where 0 <= it <= 60
-type Event = report(Wait) | choose(u8, Wait) | undo | delay(ShortDelay) | walk(Walking)
+
+type Event =
+  | report(Wait)
+  | choose(u8, Wait)
+  | undo
+  | delay(ShortDelay)
+  | walk(Walking)
+  | post(u8, WaitMinutes?)
+
+const signed_queues: List<Link> = [
+  :arrivals_passport, :transfer_passport, :exit_passport, :transfer_security, :main_security,
+  :west_security, :reclaim, :customs, :kiosk, :bag_drop, :bag_recheck,
+]
 
 fn play(answers: Answers, events: [Event]) -> Journey {
-  var progress = Journey(answers), adviser = Guide(answers.trip), model = Model(answers)
+  var progress = Journey(answers), adviser = Guide(answers.trip.as_listed()), model = Model(answers)
   expect_same_advice(model, progress, adviser)
   for event in events {
     match event {
@@ -229,6 +256,18 @@ fn play(answers: Answers, events: [Event]) -> Journey {
         adviser = Guide(progress.answers.trip)
         model.trip.walking = walking
       }
+      :post(which, wait) => {
+        link = signed_queues[which % signed_queues.size]
+        var found = copy adviser.trip.conditions
+        found.set_wait(link, wait)
+        progress.set_conditions(found)
+        adviser = Guide(progress.answers.trip)
+        if wait is some(posted) {
+          model.waits[link] = posted
+        } else {
+          _ = model.waits.swap_remove(link)
+        }
+      }
     }
 
     expect_same_advice(model, progress, adviser)
@@ -239,7 +278,7 @@ fn play(answers: Answers, events: [Event]) -> Journey {
 }
 
 // A report follows each event, so that she gets somewhere.
-test "any mix of reports, choices, undos, delays and changes of walking agrees with the model" (
+test "any mix of reports, choices, undos and changes on the way agrees with the model" (
   answers: Answers,
   turns: [(Event, Wait); 8],
 ) {

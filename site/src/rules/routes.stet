@@ -107,11 +107,13 @@ pub proof fn paths_join(trip: Trip, start: Standing, front: [Leg], back: [Leg]) 
 }
 
 // Of how she walks, only the stairs decide where she may go.
-pub proof fn stairs_only_add_paths(trip: Trip, start: Standing, legs: [Leg]) {
+pub proof fn hindrances_add_no_paths(trip: Trip, start: Standing, legs: [Leg]) {
   require is_path(trip, start, legs)
-  claim is_path(trip.with_stairs(), start, legs)
+  claim is_path(trip.unhindered(), start, legs)
 
-  if legs.first() is some(first) { stairs_only_add_paths(trip, after(start, first), legs[1..]) }
+  if legs.first() is some(first) {
+    hindrances_add_no_paths(trip, after(start, first), legs[1..])
+  }
 }
 
 // What a path is like for the person who follows it, said without `may_take`.

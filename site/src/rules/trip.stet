@@ -1,6 +1,7 @@
 // What the passenger tells us, and what follows from it for her bags.
 import ../airport/flights { Inbound, Onward }
 import ../airport/places { Place }
+import ./conditions { Conditions }
 
 pub type BagTag = no_bags | tagged_through | tagged_here
 
@@ -18,9 +19,13 @@ pub data Trip {
   bags: BagTag = :tagged_through,
   has_pass: Bool = true,
   walking: Walking = Walking {},
+  conditions: Conditions = Conditions(),
 }
 
-pub fn Trip.with_stairs(self) -> Trip { Trip { ..self, walking: Walking { avoids_stairs: false } } }
+pub fn Trip.as_listed(self) -> Trip { Trip { ..self, conditions: Conditions() } }
+
+// This allows any way that she could ever have taken, whatever has changed since.
+pub fn Trip.unhindered(self) -> Trip { Trip { ..@as_listed(), walking: Walking { avoids_stairs: false } } }
 
 // A bag clears customs where it enters the country, so it has to be collected here if it's going
 // from abroad onto a domestic flight, whatever its tag says.

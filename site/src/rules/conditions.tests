@@ -1,0 +1,25 @@
+fn at_main_security(wait: WaitMinutes) -> List<u16> {
+  Queues.all.map(queues => minutes_with_wait(:main_security, wait, queues))
+}
+
+test "a wait above the usual time raises all three times by the excess" {
+  expect at_main_security(7) == [3, 7, 20]
+  expect at_main_security(8) == [4, 8, 21]
+  expect at_main_security(25) == [21, 25, 38]
+  expect at_main_security(120) == [116, 120, 133]
+}
+
+test "a wait below the usual time lowers only that, and no further than the shortest" {
+  expect at_main_security(6) == [3, 6, 20]
+  expect at_main_security(each(3, 2, 0)) == [3, 3, 20]
+}
+
+test "a wait replaces its queue's last, and no other" {
+  var found = Conditions()
+  found.set_wait(:main_security, 25)
+  found.set_wait(:west_security, 10)
+  found.set_wait(:main_security, 0)
+  expect found.wait_at(:main_security) == 0 and found.wait_at(:west_security) == 10
+  for link in [Link.main_security, :west_security] { found.set_wait(link, none) }
+  expect found == Conditions()
+}
