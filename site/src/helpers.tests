@@ -3,6 +3,8 @@ import test_tabs { BrowserTab, css, open_tab, wait }
 
 pub const time_field = "When you've done that, what's the time?"
 pub const delay_field = "Delay in minutes"
+pub const way_field = "A posted wait, or a way that's shut"
+pub const wait_field = "Wait in minutes"
 
 // With the page's first answers, these reports bring her through Customs.
 pub const first_four: List<Str> = ["14:05", "14:19", "14:26", "14:29"]
@@ -31,3 +33,18 @@ pub fn enter_delay(tab: BrowserTab, typed: Str) {
   tab.type(delay_field, typed)
   press(tab, "Set the delay")
 }
+
+pub fn enter_wait(tab: BrowserTab, queue: Str, typed: Str) {
+  tab.type(way_field, queue)
+  tab.type(wait_field, typed)
+  press(tab, "Set the wait")
+}
+
+// The verdict, her next stop and her margins, as in "tight, Customs, 3 min spare, 9 min late".
+pub fn advice(tab: BrowserTab) -> Text {
+  classes = tab.attribute(css(".outlook"), "class") else panic("there's no verdict")
+  shown = tab.texts(css("#instruction h2")) + tab.texts(css(".outlook dd"))
+  "{classes.replace("outlook panel ", "")}, {shown.join(", ")}"
+}
+
+pub fn findings(tab: BrowserTab) -> List<Text> { tab.texts(css(".findings > ul span")) }

@@ -1,7 +1,9 @@
 // What the page knows, and the advice that follows from it.
 import json { Json }
 import storage
+import ./airport/links { Link }
 import ./rules/choices { choices_for }
+import ./rules/conditions { Conditions, WaitMinutes }
 import ./rules/guide { Guide }
 import ./rules/journey { Answers, Delay, Journey, Minute }
 import ./rules/stages { Stage, stages_of }
@@ -34,8 +36,8 @@ pub live stops_ahead = @stages_ahead.map(stop_names.name)
 pub live stops_expected = @saved.value.stops_expected
 
 // The controls are rearranged whenever this changes.
-live scene: (Int, List<Text>)? = if @is_underway {
-  (@progress.reports.size, @stops_ahead)
+live scene: (Int, List<Text>, Conditions)? = if @is_underway {
+  (@progress.reports.size, @stops_ahead, @trip.conditions)
 } else {
   none
 }
@@ -94,6 +96,12 @@ pub fn undo() {
 pub fn set_delay(delay: Delay) { revise(@stops_ahead, it => it.set_delay(delay)) }
 
 pub fn set_walking(walking: Walking) { revise(@stops_ahead, it => it.set_walking(walking)) }
+
+pub fn set_wait(link: Link, wait: WaitMinutes?) {
+  var found = copy @trip.conditions
+  found.set_wait(link, wait)
+  revise(@stops_ahead, it => it.set_conditions(found))
+}
 
 // Her answers are kept, since she'll usually want to change only one.
 pub fn start_over() { save(Saved { progress: Journey(@progress.answers) }) }

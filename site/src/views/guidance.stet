@@ -11,6 +11,7 @@ import ../words/directions
 import ../words/stop_names
 import ./changes { Changes, Rerouted }
 import ./endings { AtDesk, Boarded }
+import ./findings { Findings }
 import ./pictogram { Pictogram }
 import ./queue_choice { QueueChoice }
 import ./report_form { ReportForm }
@@ -48,15 +49,17 @@ pub view Guidance() {
       <Icon name={icons.rotate_ccw}/>"Start over"
     </button>
   </div>
-  if state.advice is not none { <Changes/> }
+  if state.advice is not none {
+    <Findings/>
+    <Changes/>
+  }
 }
 
 action start_over() {
   skip if running
 
   is_midway = state.progress != Journey(state.progress.answers) and not state.progress.has_boarded()
-  detail =
-    "The times that you've reported, and any delay, will be forgotten. Your answers are kept."
+  detail = "Your reports, and any delay, wait or closure, will be forgotten. Your answers are kept."
   if is_midway
       and not await dialog.confirm(
         "Start over?",
@@ -132,6 +135,7 @@ view Directions(legs: List<Leg>) {
         <Pictogram link={direction.link}/>
         <span class="direction">{direction.text}</span>
         <span class="duration">{direction.duration}</span>
+        if direction.note is some(note) { <small class="posted">{note}</small> }
       </li>
     }
   </ol>

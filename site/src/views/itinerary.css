@@ -31,6 +31,7 @@ li:not(:last-child)::before {
 }
 
 li small { display: block; color: var(--muted-foreground); font-size: 0.8rem }
+li .posted { color: inherit }
 .when { text-align: right; font-variant-numeric: tabular-nums }
 time { font-weight: 700 }
 .skipped { margin: 1rem 0 0; padding: 0.6rem 0.8rem; border-radius: 10px; background: var(--ground); font-size: 0.88rem }

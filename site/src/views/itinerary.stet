@@ -5,7 +5,9 @@ import ../rules/journey { Report }
 import ../rules/deadlines { total_minutes }
 import ../rules/stages { Stage }
 import ../state
+import ../words/directions
 import ../words/stop_names
+import ../words/ways
 
 pub view Itinerary() {
   live reports = state.progress.reports
@@ -57,11 +59,14 @@ view Ahead(stage: Stage, number: Int, done_by: Int) {
     <div>
       <b class="name">{stop_names.name(stage)}</b>
       <small class="reason">{stop_names.reason(stage, state.trip)}</small>
+      if stage.queue is some(queue) and ways.wait_note(queue, state.trip) is some(note) {
+        <small class="posted">{note}</small>
+      }
     </div>
     <div class="when">
       <time>{state.progress.time(done_by)}</time>
-      if stage.stop() is some(stop) and stop.longest > 0 {
-        <small>"{stop.shortest}–{stop.longest} min"</small>
+      if stage.queue is some(queue) and stage.stop() != :gate {
+        <small>{directions.duration([queue], state.trip)}</small>
       }
     </div>
   </li>

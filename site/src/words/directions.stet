@@ -3,8 +3,9 @@ import ../airport/links { Leg, Link }
 import ../airport/stops { Purpose, Stop }
 import ../rules/deadlines { total_minutes }
 import ../rules/trip { Trip }
+import ./ways
 
-pub data Direction { link: Link, text: Text, duration: Text }
+pub data Direction { link: Link, text: Text, duration: Text, note: Text? }
 
 table task_at(stop: Stop) -> Str {
   :plane_door                              => "Take your hand luggage and get off"
@@ -60,7 +61,7 @@ fn instruction(stretch: [Leg]) -> Text {
   }
 }
 
-fn duration(stretch: [Leg], trip: Trip) -> Text {
+pub fn duration(stretch: [Leg], trip: Trip) -> Text {
   (least, most) = (total_minutes(stretch, trip, :shortest), total_minutes(stretch, trip, :longest))
   if most == 0 { return "" }
   if least == most { "{most} min" } else { "{least}–{most} min" }
@@ -71,5 +72,6 @@ pub fn along(legs: [Leg], trip: Trip) -> List<Direction> {
     link: stretch[0].link,
     text: instruction(stretch),
     duration: duration(stretch, trip),
+    note: ways.wait_note(stretch[0], trip),
   })
 }

@@ -1,0 +1,101 @@
+import test_tabs { css }
+import ../helpers {
+  advice, enter_wait, findings, first_four, press, report, set_off, time_field, wait_field,
+  way_field,
+}
+
+with test_tabs
+
+test "a long wait at Main security sends her to West security, and every figure follows" {
+  tab = set_off(answers: ["Kirkholm"])
+  report(tab, first_four + ["14:34"])
+  expect advice(tab) == "tight, Main security, 3 min spare, 10 min late"
+  figures = css(".outlook, .duration, .when, .deadlines, .fallback h2, .report")
+  before = tab.texts(figures)
+  enter_wait(tab, "Main security", "7")
+  expect tab.texts(figures) == before
+
+  enter_wait(tab, "Main security", "25")
+  expect findings(tab) == ["Main security: 25 min wait"]
+  expect tab.texts(css(".rerouted")) == ["New route: use West security instead of Main security."]
+  expect advice(tab) == "tight, West security, 1 min spare, 2 min late"
+  tab.click(css(".queue-choice label", text: "Main security"))
+  expect tab.value(time_field) == "15:01"
+  expect tab.texts(css(".fallback h2"))
+    == ["Main security: not done by 14:46? Rebook at Transfer desk 5."]
+}
+
+// Main security is 2 minutes away and 7 from Gate B14. West security is 6 away and 11 from the
+// gate.
+test "as the waits grow, the verdict changes at just the right minute" {
+  tab = set_off()
+  report(tab, first_four + ["14:32"])
+  for (queue, wait, expected) in [
+    ("Main security", "0", "tight, Main security, 11 min spare, 6 min late"),
+    ("Main security", "14", "tight, Main security, 0 min spare, 13 min late"),
+    ("Main security", "15", "unlikely, Main security, 1 min late, 3 min spare"),
+    ("Main security", "25", "unlikely, West security, 3 min late, 0 min spare"),
+    ("West security", "10", "missed, Transfer desk 5, 4 min late, 1 min late"),
+  ] {
+    enter_wait(tab, queue, wait)
+    expect advice(tab) == expected
+  }
+
+  for queue in ["Main security", "West security"] { press(tab, "Remove the wait: {queue}") }
+  expect advice(tab) == "tight, Main security, 7 min spare, 6 min late"
+  expect findings(tab).is_empty() and tab.value(wait_field) == ""
+}
+
+test "directions, stops and the chart have the times that count, and the table the listed ones" {
+  tab = set_off()
+  report(tab, first_four + ["14:32"])
+  expect tab.count(css(".posted")) == 0
+  enter_wait(tab, "Main security", "0")
+  note = "From your posted wait of 0 min: shortest 3, usual 3, longest 20."
+  expect tab.texts(css(".next-stop .posted, .itinerary .posted")) == [note, note]
+
+  helpers.enter_delay(tab, "15")
+  enter_wait(tab, "West security", "120")
+  enter_wait(tab, "Main security", "25")
+  raised = "From your posted wait of 25 min: shortest 21, usual 25, longest 38."
+  expect tab.texts(css(".next-stop .posted, .itinerary .posted")) == [raised, raised]
+  expect tab.texts(css(".next-stop .duration")).last() == "21–38 min"
+  expect tab.texts(css(".when small")) == ["21–38 min"]
+  expect tab.texts(css(".when time")) == ["14:59", "15:06"]
+  expect tab.texts(css(".forecast b")) == ["8 min spare", "4 min spare", "9 min late"]
+  tab.click("See all the listed queue times")
+  expect tab.texts(css("dialog tbody :is(th, td)"))[4..8] == ["Main security", "3", "7", "20"]
+}
+
+test "a wait counts when she confirms it, and anything but 0 to 120 is refused" {
+  tab = set_off()
+  tab.type(way_field, "Main security")
+  tab.type(wait_field, " 25 ")
+  tab.focus("Slowly")
+  expect findings(tab).is_empty()
+  tab.press_in(wait_field, "enter")
+  for typed in ["121", "-1", "2.5", "1e2", "", "18446744073709551619", "long"] {
+    tab.type(wait_field, typed)
+    expect tab.count(css("#wait-refusal")) == 0
+    tab.press("enter")
+    expect tab.texts(css("#wait-refusal")) == ["Type a whole number of minutes from 0 to 120."]
+    expect findings(tab) == ["Main security: 25 min wait"]
+  }
+
+  // What she typed for one queue isn't left there for another.
+  tab.type(way_field, "Customs")
+  expect tab.value(wait_field) == "" and tab.count(css("#wait-refusal")) == 0
+}
+
+test "a wait outlasts a report, an undo and a reload, and starting over asks before clearing it" {
+  tab = set_off()
+  enter_wait(tab, "Customs", "4")
+  report(tab, ["14:05"])
+  press(tab, "Undo last report")
+  tab.reload()
+  expect findings(tab) == ["Customs: 4 min wait"]
+  expect advice(tab) == "tight, Leave the plane, 1 min spare, 36 min late"
+  for button in ["Start over", "Forget them", "Guide me through"] { press(tab, button) }
+  expect findings(tab).is_empty()
+  expect advice(tab) == "tight, Leave the plane, 3 min spare, 34 min late"
+}
