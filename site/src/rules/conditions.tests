@@ -23,3 +23,26 @@ test "a wait replaces its queue's last, and no other" {
   for link in [Link.main_security, :west_security] { found.set_wait(link, none) }
   expect found == Conditions()
 }
+
+test "a shut queue keeps its wait, and shutting it twice takes one opening" {
+  var found = Conditions()
+  found.set_wait(:customs, 5)
+  for _ in 0..2 { found.set_shut(:customs, true) }
+  expect found.is_shut(:customs) and not found.is_shut(:reclaim)
+  found.set_shut(:customs, false)
+  expect not found.is_shut(:customs) and found.wait_at(:customs) == 5
+}
+
+test "a save can't hold a wait or a closure that she couldn't have entered" {
+  expect json.try_decode<Conditions>(
+    `{"waits":[{"link":"kiosk","minutes":120}],"shut":["shuttle"]}`
+  ) is not none
+  expect json.try_decode<Conditions>(
+    each(
+      `{"waits":[{"link":"kiosk","minutes":121}]}`,
+      `{"waits":[{"link":"shuttle","minutes":5}]}`,
+      `{"shut":["tunnel"]}`,
+      `{"shut":["leave_e7"]}`,
+    )
+  ) is none
+}

@@ -84,9 +84,7 @@ pub fn keeping_up_does_no_harm(progress: Journey, adviser: Guide, at: Minute) ->
   if advice.verdict == :missed { return true }
   stage = next_stage(progress, adviser) else return false
   queues = queues_to_plan_for(advice.verdict)
-  if at - progress.now() > total_minutes(stage.legs(), adviser.trip, queues) {
-    return true
-  }
+  if at - progress.now() > total_minutes(stage.legs(), adviser.trip, queues) { return true }
 
   proof leaves_enough(adviser, progress.end(), advice.legs, stage, queues, progress.left())
   proof how_a_stage_ends(adviser.trip, progress.end(), stage)

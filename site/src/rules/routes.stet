@@ -12,6 +12,11 @@ pub fn Goal.is_reached(self, trip: Trip, standing: Standing) -> Bool {
   }
 }
 
+// Someone who needs help isn't made to queue for it, except to get off the plane.
+pub fn Goal.allows(self, leg: Leg) -> Bool {
+  self == :flight or leg.stop() is none | some(:plane_door)
+}
+
 // Whether the staff at a stop would serve her.
 fn admits(stop: Stop, trip: Trip, standing: Standing) -> Bool {
   match stop {
@@ -30,6 +35,7 @@ fn admits(stop: Stop, trip: Trip, standing: Standing) -> Bool {
 
 pub fn may_take(trip: Trip, standing: Standing, leg: Leg) -> Bool {
   if leg.start() != standing.place or leg.is_wrong_way() { return false }
+  if trip.conditions.is_shut(leg.link) { return false }
 
   match leg.link.way {
     :stairs => not trip.walking.avoids_stairs
@@ -49,7 +55,9 @@ pub fn after(standing: Standing, leg: Leg) -> Standing {
 
 pub spec fn is_route(trip: Trip, start: Standing, legs: [Leg], goal: Goal) -> Bool {
   first = legs.first() else return goal.is_reached(trip, start)
-  may_take(trip, start, first) and is_route(trip, after(start, first), legs[1..], goal)
+  may_take(trip, start, first)
+    and goal.allows(first)
+    and is_route(trip, after(start, first), legs[1..], goal)
 }
 
 // A path is any run of legs that she may take, wherever it ends.
@@ -92,7 +100,9 @@ pub fn after_all(start: Standing, legs: [Leg]) -> Standing {
 
 pub proof fn routes_are_paths(trip: Trip, start: Standing, legs: [Leg], goal: Goal) {
   claim is_route(trip, start, legs, goal)
-    == (is_path(trip, start, legs) and goal.is_reached(trip, end_of(start, legs)))
+    == (is_path(trip, start, legs)
+      and goal.is_reached(trip, end_of(start, legs))
+      and every leg in legs { goal.allows(leg) })
 
   if legs.first() is some(first) { routes_are_paths(trip, after(start, first), legs[1..], goal) }
 }
@@ -106,7 +116,7 @@ pub proof fn paths_join(trip: Trip, start: Standing, front: [Leg], back: [Leg]) 
   if front.first() is some(first) { paths_join(trip, after(start, first), front[1..], back) }
 }
 
-// Of how she walks, only the stairs decide where she may go.
+// Avoiding stairs and finding a way shut can only take paths away.
 pub proof fn hindrances_add_no_paths(trip: Trip, start: Standing, legs: [Leg]) {
   require is_path(trip, start, legs)
   claim is_path(trip.unhindered(), start, legs)
@@ -138,6 +148,9 @@ pub proof fn paths_are_walkable(trip: Trip, start: Standing, legs: [Leg]) {
   claim every leg in legs {
     if leg.link.from.zone != leg.link.to.zone { not leg.is_backward }
   }
+
+  // It uses nothing that's shut.
+  claim every leg in legs { not trip.conditions.is_shut(leg.link) }
 
   // If she can't use stairs, it has none, and only changes floor by lift.
   claim if trip.walking.avoids_stairs {

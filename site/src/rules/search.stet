@@ -33,6 +33,7 @@ spec fn Search.has_goals(self, found: Map<Standing, Route>) -> Bool {
 }
 
 spec fn Search.is_no_help(self, found: Map<Standing, Route>, move: Move) -> Bool {
+  if not @goal.allows(move.leg) { return true }
   rest = found.get(after(move.standing, move.leg)) else return true
   known = found.get(move.standing) else return false
   known.lead <= lead([move.leg] + rest.legs, @trip, @queues)
@@ -81,6 +82,7 @@ fn Search.improvement(self, found: Map<Standing, Route>, move: Move) -> Route? {
     @is_no_help(found, move)
   }
 
+  if not @goal.allows(move.leg) { return none }
   rest = try found.get(after(move.standing, move.leg))
   new_lead = lead_before(move.leg, rest.lead, @trip, @queues)
   total = rest.minutes + minutes(move.leg, @trip, @queues)
@@ -142,7 +144,7 @@ pub proof fn BestRoutes.arrives(self, start: Standing) {
 }
 
 pub proof fn BestRoutes.extends(self, start: Standing, leg: Leg) {
-  require Move { standing: start, leg }.is_allowed(@search.trip)
+  require Move { standing: start, leg }.is_allowed(@search.trip) and @search.goal.allows(leg)
   claim if @has_route(after(start, leg)) { @has_route(start) }
 }
 

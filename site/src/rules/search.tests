@@ -1,3 +1,4 @@
+import ../airport/links { Link }
 import ../airport/stops { Stop }
 import ./trip { Walking }
 
@@ -53,4 +54,21 @@ test "a step-free route takes the lifts" {
   route = best(Trip { walking: Walking { avoids_stairs: true } }, :usual)
   changes = route.legs.filter(leg => leg.start().floor != leg.end().floor)
   expect changes.map(leg => leg.link) == [:gallery_lift, :hall_lift]
+}
+
+fn with_shut(take trip: Trip, link: Link) -> Trip {
+  trip.conditions.set_shut(link, true)
+  trip
+}
+
+test "a route goes round what's shut, even through the country and out again" {
+  expect stops(with_shut(Trip { onward: :valmont }, :transfer_security))
+    == [:plane_door, :arrivals_passport, :customs, :main_security, :exit_passport, :gate]
+}
+
+test "a way to a desk doesn't go through security, even if there's no other" {
+  trip = with_shut(Trip { walking: Walking { avoids_stairs: true } }, :hall_lift)
+  upstairs = Standing { place: :departures_hall, has_pass: true, bag: :settled }
+  expect Search { trip, goal: :flight, queues: :usual }.run().from(upstairs) is not none
+  expect Search { trip, goal: :transfer_desk, queues: :usual }.run().from(upstairs) is none
 }

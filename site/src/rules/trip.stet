@@ -25,7 +25,9 @@ pub data Trip {
 pub fn Trip.as_listed(self) -> Trip { Trip { ..self, conditions: Conditions() } }
 
 // This allows any way that she could ever have taken, whatever has changed since.
-pub fn Trip.unhindered(self) -> Trip { Trip { ..@as_listed(), walking: Walking { avoids_stairs: false } } }
+pub fn Trip.unhindered(self) -> Trip {
+  Trip { ..@as_listed(), walking: Walking { avoids_stairs: false } }
+}
 
 // A bag clears customs where it enters the country, so it has to be collected here if it's going
 // from abroad onto a domestic flight, whatever its tag says.
