@@ -19,7 +19,7 @@ view Page() {
       <RouteMap/>
       <div class="details">
         <Itinerary/>
-        if state.advice is some(advice) { <DeadlineChart legs={advice.flight_legs}/> }
+        if state.advice is some(advice) { <DeadlineChart legs={advice.flight_legs else []}/> }
       </div>
     </div>
   </main>

@@ -30,6 +30,8 @@ pub live planner = Guide(@trip)
 pub live advice = @progress.advice(@planner)
 pub live options = choices_for(@progress, @planner)
 pub live is_missed = @advice?.verdict == :missed
+pub live has_no_open_way = @advice is some(advice) and advice.flight_legs is none
+pub live is_stranded = @advice is some(advice) and advice.goal is none
 pub live legs_ahead = @advice?.legs else []
 pub live stages_ahead = stages_of(@legs_ahead)
 pub live stops_ahead = @stages_ahead.map(stop_names.name)

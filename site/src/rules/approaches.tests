@@ -48,7 +48,7 @@ test "from anywhere, the quickest way to the advised stop is the one in her dire
   adviser = Guide(Trip { onward: each(Onward.all), walking })
   for start in all_standings() {
     if start.is_aboard() { continue }
-    (ways, needs) = (Approaches(adviser.trip, start), adviser.needs(start))
+    (ways, needs) = (Approaches(adviser.trip, start), adviser.needs(start) else panic("no way"))
     for left in [needs.shortest, needs.usual, needs.longest] {
       advised = stages_of(adviser.advise(start, left).legs)[0]
       expect advised.queue is some(queue) and ways.stage_to(queue.link) == advised

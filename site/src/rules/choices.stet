@@ -8,10 +8,11 @@ import ./routes { is_path, paths_join, routes_are_paths }
 import ./stages { Stage, first_stage }
 
 // She chooses where she went and not how, so her choice outlasts a change of walking. `desk` is for
-// rebooking, and the counter there that gives a boarding pass is a queue.
-pub type Target = queue(Link) | desk
+// rebooking, and the counter there that gives a boarding pass is a queue. `staff` is for staying
+// where she is, when she needs a desk and can't reach one.
+pub type Target = queue(Link) | desk | staff
 
-pub type Choices { pub readonly advised: Target, pub readonly ways: Approaches, to_desk: Stage? }
+pub type Choices { pub readonly advised: Target, pub readonly ways: Approaches, can_reach_desk: Bool, to_desk: Stage? }
   claim if @to_desk is some(stage) { is_path(@ways.trip, @ways.start, stage.all_legs()) }
 
 // There are none once she has boarded.
@@ -24,9 +25,10 @@ pub fn choices_for(progress: Journey, adviser: Guide) -> Choices? {
 
   claim never panics
 
-  sent = first_stage((try progress.advice(adviser)).legs)
+  advice = try progress.advice(adviser)
   standing = progress.standing()
-  desk_legs = adviser.way_to_desk(standing)
+  way_to_desk = adviser.way_to_desk(standing)
+  desk_legs = way_to_desk else []
   proof routes_are_paths(adviser.trip, standing, desk_legs, :transfer_desk)
   to_desk = first_stage(desk_legs)
   proof if to_desk is some(stage) {
@@ -34,8 +36,12 @@ pub fn choices_for(progress: Journey, adviser: Guide) -> Choices? {
   }
 
   Choices {
-    advised: if sent?.queue is some(queue) { :queue(queue.link) } else { :desk },
+    advised: match first_stage(advice.legs)?.queue {
+      some(queue) => :queue(queue.link)
+      none => if advice.goal is none { :staff } else { :desk }
+    },
     ways: Approaches(adviser.trip, standing),
+    can_reach_desk: way_to_desk is not none,
     to_desk,
   }
 }
@@ -47,6 +53,15 @@ pub fn Choices.stage(self, target: Target) -> Stage? {
   match target {
     :queue(link) => @ways.stage_to(link)
     :desk => @to_desk
+    :staff => none
+  }
+}
+
+pub fn Choices.is_possible(self, target: Target) -> Bool {
+  match target {
+    :queue(_) => @stage(target) is not none
+    :desk => @can_reach_desk
+    :staff => @advised == :staff
   }
 }
 
@@ -57,10 +72,11 @@ pub fn Choices.offered(self, chosen: Target) -> List<Target> {
   }
 
   claim result.has(:desk) == (@advised == :desk or chosen == :desk)
+  claim result.has(:staff) == (@advised == :staff)
 
   var targets = List<Target>()
   for at, link in Link.all {
-    invariant not targets.has(:desk)
+    invariant not targets.has(:desk) and not targets.has(:staff)
     invariant every seen: Link {
       targets.has(:queue(seen)) == (Int(seen) < at and @ways.stage_to(seen) is not none)
     }
@@ -69,6 +85,7 @@ pub fn Choices.offered(self, chosen: Target) -> List<Target> {
   }
 
   if @advised == :desk or chosen == :desk { targets.push(:desk) }
+  if @advised == :staff { targets.push(:staff) }
   targets.sorted_by(target => (target != @advised, target == :desk, @usual_minutes(target)))
 }
 

@@ -47,6 +47,10 @@ pub fn Conditions.set_wait(edit self, link: Link, wait: WaitMinutes?) {
 
 pub fn Conditions.is_shut(self, link: Link) -> Bool { @shut.any(shut => shut == link) }
 
+pub spec fn Conditions.is_all_open(self) -> Bool {
+  every link: Link { not @is_shut(link) }
+}
+
 // A shut queue keeps its wait.
 pub fn Conditions.set_shut(edit self, link: Link, is_shut: Bool) {
   require can_shut(link)

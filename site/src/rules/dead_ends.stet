@@ -1,4 +1,4 @@
-// The proof that a search never leaves her stranded. The page doesn't run any of this.
+// The proof that with nothing shut, a search never leaves her stranded. The page doesn't run this.
 // It shows one way that always works, however slow. She can walk anywhere within a zone by way of
 // its desk, and a few errands take her from zone to zone.
 import ../airport/flights { Inbound, Onward }
@@ -10,7 +10,7 @@ import ./trip { Bag, Standing, Trip, Walking }
 
 // Until she has boarded, a route is found, wherever she is and whatever she holds.
 pub proof fn finds_a_way(best: BestRoutes, start: Standing) {
-  require not start.is_aboard()
+  require not start.is_aboard() and is_all_open(best)
   claim best.has_route(start)
 
   // If she isn't indoors, she's on the plane that brought her, and its door leads in.
@@ -24,11 +24,13 @@ pub proof fn finds_a_way(best: BestRoutes, start: Standing) {
 }
 
 proof fn finds_a_way_indoors(best: BestRoutes, start: Standing) {
-  require is_indoors(start.place)
+  require is_indoors(start.place) and is_all_open(best)
   claim best.has_route(start)
 
   if best.search.goal == :flight { runs_errands(best, start) } else { walks_to_desk(best, start) }
 }
+
+spec fn is_all_open(best: BestRoutes) -> Bool { best.search.trip.conditions.is_all_open() }
 
 spec fn is_indoors(place: Place) -> Bool {
   (every flight: Inbound { flight.plane != place })
@@ -81,7 +83,7 @@ proof fn signposts_are_right(place: Place) {
 
 // The way to a zone's desk can be walked in both directions.
 proof fn walks_to_desk(best: BestRoutes, start: Standing) {
-  require is_indoors(start.place)
+  require is_indoors(start.place) and is_all_open(best)
   decreases signposts[Int(start.place)].distance
   claim best.has_route(start)
     == best.has_route(Standing { ..start, place: desk_of(start.place.zone) })
@@ -121,6 +123,7 @@ proof fn goes_by(best: BestRoutes, start: Standing, link: Link) {
   spec there = Standing { ..start, place: link.from }
 
   require is_indoors(start.place) and is_indoors(link.from) and link.from.zone == start.place.zone
+  require best.search.goal == :flight and is_all_open(best)
   require may_take(best.search.trip, there, Leg { link })
   require best.has_route(after(start, Leg { link }))
 
@@ -132,7 +135,7 @@ proof fn goes_by(best: BestRoutes, start: Standing, link: Link) {
 }
 
 proof fn runs_errands(best: BestRoutes, start: Standing) {
-  require is_indoors(start.place) and best.search.goal == :flight
+  require is_indoors(start.place) and best.search.goal == :flight and is_all_open(best)
 
   spec zone = start.place.zone
   spec is_ready = zone == best.search.trip.onward.plane.zone and start.bag == :settled

@@ -19,8 +19,8 @@ test "each stop has its own last chance and its own desk, and a delay moves the 
     (48, 55, Place.domestic_desk),
   ] {
     stage = stages_of(progress.advice(adviser)?.legs else [])[0]
-    plan = Fallback(progress, adviser, stage)
-    expect (plan.last_chance, plan.desk) == (last_chance + delay, desk)
+    plan = Fallback(progress, adviser, stage) else panic("no way")
+    expect plan.last_chance == last_chance + delay and plan.desk == desk
     expect progress.report(stage, done_at)
   }
 }

@@ -6,7 +6,7 @@ import ../airport/stops { Queues }
 import ./choices { Target, choices_for }
 import ./deadlines { closes, duration, lead_decides, lead_splits, total_minutes, works }
 import ./fallback { Fallback }
-import ./guide { Guide, Verdict, queues_to_plan_for }
+import ./guide { Guide, Verdict, queues_to_plan_for, verdict_for }
 import ./journey { Journey, Minute }
 import ./routes {
   end_of, ends_by_boarding, is_path, is_route, paths_are_walkable, paths_join, routes_are_paths,
@@ -43,7 +43,7 @@ pub fn advice_needs_no_choosing(progress: Journey, adviser: Guide) -> Bool {
 
   // Only the way to a desk can end without a queue.
   spec flight_legs = adviser.advise(progress.end(), progress.left()).flight_legs
-  proof ends_by_boarding(adviser.trip, progress.end(), flight_legs)
+  proof if flight_legs is some(legs) { ends_by_boarding(adviser.trip, progress.end(), legs) }
   choices = choices_for(progress, adviser) else return false
   stage = choices.stage(choices.advised) else return false
   stage.queue == sent.queue
@@ -58,7 +58,7 @@ pub fn forecast_comes_true(progress: Journey, adviser: Guide, chosen: Target, at
 
   stage = choices_for(progress, adviser)?.stage(chosen) else return true
   proof how_a_stage_ends(adviser.trip, progress.end(), stage)
-  forecast = stage.needs_after(adviser, progress.standing()).verdict(progress.departure() - at)
+  forecast = verdict_for(stage.needs_after(adviser, progress.standing()), progress.departure() - at)
   verdict_after(progress, adviser, stage, at) == forecast
 }
 
@@ -71,7 +71,8 @@ pub fn last_chance_is_exact(progress: Journey, adviser: Guide, chosen: Target, a
   stage = choices_for(progress, adviser)?.stage(chosen) else return true
   proof how_a_stage_ends(adviser.trip, progress.end(), stage)
   is_missed = verdict_after(progress, adviser, stage, at) == :missed
-  is_missed == (at > Fallback(progress, adviser, stage).last_chance)
+  plan = Fallback(progress, adviser, stage) else return is_missed
+  is_missed == (at > plan.last_chance)
 }
 
 // If a stage takes no longer than the verdict allowed for, the verdict gets no worse. So a
@@ -103,7 +104,7 @@ fn next_stage(progress: Journey, adviser: Guide) -> Stage? {
   claim if result is some(stage) {
     is_path(adviser.trip, progress.end(), stage.all_legs()) and not progress.end().is_aboard()
   } else {
-    progress.end().is_aboard() or progress.end().place.is_transfer_desk()
+    progress.end().is_aboard() or progress.end().place.is_transfer_desk() or adviser.advise(progress.end(), progress.left()).goal is none
   }
 
   legs = (try progress.advice(adviser)).legs
@@ -122,7 +123,7 @@ fn verdict_after(progress: Journey, adviser: Guide, stage: Stage, at: Minute) ->
   require adviser.trip == progress.answers.trip and at >= progress.now()
   proved require is_path(adviser.trip, progress.end(), stage.all_legs())
     and not progress.end().is_aboard()
-  claim result == stage.needs_after(adviser, progress.end()).verdict(progress.departure() - at)
+  claim result == verdict_for(stage.needs_after(adviser, progress.end()), progress.departure() - at)
 
   var later = copy progress
   if not later.report(stage, at) { return none }

@@ -3,7 +3,7 @@ import ../airport/links { Leg }
 import ../airport/stops { Queues }
 import ./dead_ends { finds_a_way }
 import ./deadlines { lead, lead_covers_deadlines, lead_decides, leads_are_in_order, works }
-import ./routes { ends_by_boarding, is_route, routes_skip_nothing }
+import ./routes { Goal, ends_by_boarding, has_no_route, is_route, routes_skip_nothing }
 import ./search { BestRoutes, Route, Search }
 import ./trip { Standing, Trip }
 
@@ -27,12 +27,16 @@ pub fn Needs.verdict(self, left: Int) -> Verdict {
   if left >= @shortest { :unlikely } else { :missed }
 }
 
+// Where no way to her gate is open, there are no needs, and no amount of time would do.
+pub fn verdict_for(needs: Needs?, left: Int) -> Verdict { needs?.verdict(left) else :missed }
+
 pub data Advice {
   verdict: Verdict,
-  // The way that she's sent, which leads to a transfer desk if the connection is missed.
+  // She's sent to a transfer desk if it's missed, and stays where she is if she can't reach one.
+  goal: Goal?,
   legs: List<Leg>,
-  // The best way to her flight, even if it's too slow, to show how it meets each deadline.
-  flight_legs: List<Leg>,
+  // The best open way to her flight, even if it's too slow, to show how it meets each deadline.
+  flight_legs: List<Leg>?,
 }
 
 // Searching is the slow part, and doesn't depend on the time, so it's done once for a trip.
@@ -71,16 +75,49 @@ pub spec fn Guide.need(self, standing: Standing, queues: Queues) -> Int {
   }
 }
 
-fn Guide.route(self, standing: Standing, queues: Queues) -> Route {
+pub spec fn Guide.has_way(self, standing: Standing) -> Bool { @usual.has_route(standing) }
+
+// Whether there's a way to her gate doesn't depend on how long the queues are.
+proof fn Guide.searches_agree(self, standing: Standing) {
+  claim @longest.has_route(standing) == @has_way(standing)
+  claim @shortest.has_route(standing) == @has_way(standing)
+
+  @longest.shares_routes(@usual, standing)
+  @usual.shares_routes(@shortest, standing)
+  @shortest.shares_routes(@longest, standing)
+}
+
+// The airport has no dead ends of its own.
+pub proof fn Guide.only_closures_strand(self, standing: Standing, left: Int) {
+  require not standing.is_aboard() and @trip.conditions.is_all_open()
+
+  spec advice = @advise(standing, left)
+  claim advice.flight_legs is not none and advice.goal is not none
+
+  finds_a_way(@usual, standing)
+  finds_a_way(@to_desk, standing)
+}
+
+fn Guide.route(self, standing: Standing, queues: Queues) -> Route? {
   require not standing.is_aboard() or standing.place == @trip.onward.plane
-  claim is_route(@trip, standing, result.legs, :flight)
-  claim result.lead == lead(result.legs, @trip, queues) and result.lead == @need(standing, queues)
-  claim every legs: List<Leg> {
-    if is_route(@trip, standing, legs, :flight) { result.lead <= lead(legs, @trip, queues) }
+  claim (result is not none) == @has_way(standing)
+  claim if result is some(found) {
+    is_route(@trip, standing, found.legs, :flight)
+      and found.lead == lead(found.legs, @trip, queues)
+      and found.lead == @need(standing, queues)
   }
 
-  claim if standing.is_aboard() { result.lead == 0 } else { result.lead >= 15 }
-  claim if not standing.is_aboard() and standing.bag != :settled { result.lead >= 35 }
+  claim every legs: List<Leg> {
+    if is_route(@trip, standing, legs, :flight) {
+      result is some(found) and found.lead <= lead(legs, @trip, queues)
+    }
+  }
+
+  claim if standing.is_aboard() { result?.lead == 0 }
+  claim if not standing.is_aboard() and result is some(found) {
+    found.lead >= if standing.bag == :settled { 15 } else { 35 }
+  }
+
   claim never panics
 
   best = match queues {
@@ -89,8 +126,9 @@ fn Guide.route(self, standing: Standing, queues: Queues) -> Route {
     :shortest => @shortest
   }
 
-  proof if standing.is_aboard() { best.arrives(standing) } else { finds_a_way(best, standing) }
-  found = best.from(standing) else never
+  proof @searches_agree(standing)
+  proof if standing.is_aboard() { best.arrives(standing) }
+  found = try best.from(standing)
   proof lead_covers_deadlines(found.legs, @trip, queues)
   proof if not standing.is_aboard() { routes_skip_nothing(@trip, standing, found.legs) }
   found
@@ -98,43 +136,49 @@ fn Guide.route(self, standing: Standing, queues: Queues) -> Route {
 
 pub proof fn Guide.needs_no_more_than(self, standing: Standing, legs: [Leg], queues: Queues) {
   require is_route(@trip, standing, legs, :flight)
-  claim @need(standing, queues) <= lead(legs, @trip, queues)
+  claim @has_way(standing) and @need(standing, queues) <= lead(legs, @trip, queues)
 
   @longest.beats(standing, legs)
   @usual.beats(standing, legs)
   @shortest.beats(standing, legs)
 }
 
-pub fn Guide.way_to_desk(self, standing: Standing) -> List<Leg> {
+pub fn Guide.way_to_desk(self, standing: Standing) -> List<Leg>? {
   require not standing.is_aboard()
-  claim is_route(@trip, standing, result, :transfer_desk)
+  claim if result is some(legs) {
+    is_route(@trip, standing, legs, :transfer_desk)
+  } else {
+    has_no_route(@trip, standing, :transfer_desk)
+  }
+
   claim never panics
 
-  proof finds_a_way(@to_desk, standing)
-  (@to_desk.from(standing) else never).legs
+  @to_desk.from(standing)?.legs
 }
 
-pub fn Guide.needs(self, standing: Standing) -> Needs {
+pub fn Guide.needs(self, standing: Standing) -> Needs? {
   require not standing.is_aboard() or standing.place == @trip.onward.plane
+  claim (result is not none) == @has_way(standing)
+  claim if standing.is_aboard() { result is not none }
   claim every queues: Queues {
-    needed = result.under(queues)
-    needed == @need(standing, queues)
-      and if standing.is_aboard() {
-        needed == 0
-      } else {
-        needed >= if standing.bag == :settled { 15 } else { 35 }
-      }
+    if result?.under(queues) is some(needed) {
+      needed == @need(standing, queues)
+        and if standing.is_aboard() {
+          needed == 0
+        } else {
+          needed >= if standing.bag == :settled { 15 } else { 35 }
+        }
+    }
   }
 
-  claim result.shortest <= result.usual <= result.longest
+  claim if result is some(needs) { needs.shortest <= needs.usual <= needs.longest }
 
-  proof leads_are_in_order(@route(standing, :longest).legs, @trip)
-  proof leads_are_in_order(@route(standing, :usual).legs, @trip)
-  Needs {
-    longest: @route(standing, :longest).lead,
-    usual: @route(standing, :usual).lead,
-    shortest: @route(standing, :shortest).lead,
-  }
+  longest = try @route(standing, :longest)
+  usual = try @route(standing, :usual)
+  shortest = try @route(standing, :shortest)
+  proof leads_are_in_order(longest.legs, @trip)
+  proof leads_are_in_order(usual.legs, @trip)
+  Needs { longest: longest.lead, usual: usual.lead, shortest: shortest.lead }
 }
 
 // The route is the best one for the longest queues that she can afford.
@@ -158,14 +202,23 @@ pub fn Guide.advise(self, standing: Standing, left: Int) -> Advice {
   claim never panics
   claim terminates
 
-  claim is_route(@trip, standing, result.flight_legs, :flight)
-  claim if result.verdict == :missed {
-    is_route(@trip, standing, result.legs, :transfer_desk)
+  // She's told that there's no way, to her gate or to a desk, only when there's none.
+  claim if result.flight_legs is some(legs) {
+    is_route(@trip, standing, legs, :flight)
   } else {
-    result.legs == result.flight_legs
+    has_no_route(@trip, standing, :flight)
   }
 
-  claim result.verdict == @needs(standing).verdict(left)
+  claim if result.goal is some(goal) {
+    is_route(@trip, standing, result.legs, goal)
+  } else {
+    result.legs.is_empty() and has_no_route(@trip, standing, :transfer_desk)
+  }
+
+  claim (result.goal == :flight) == (result.verdict != :missed)
+  claim if result.verdict != :missed { result.flight_legs == result.legs }
+  claim result.verdict == verdict_for(@needs(standing), left)
+  claim (result.flight_legs is none) == (@needs(standing) is none)
 
   // The verdict is never too hopeful.
   claim if result.verdict == :comfortable { works(result.legs, @trip, :longest, left) }
@@ -180,7 +233,7 @@ pub fn Guide.advise(self, standing: Standing, left: Int) -> Advice {
   // With the queues that it's planned for, no other route has more margin.
   spec planned = queues_to_plan_for(result.verdict)
   claim every less: Int {
-    works(result.flight_legs, @trip, planned, less)
+    (result.flight_legs is some(legs) and works(legs, @trip, planned, less))
       or no_route_works(@trip, standing, planned, less)
   } by {
     leads_decide(@trip, standing, planned, less)
@@ -189,10 +242,16 @@ pub fn Guide.advise(self, standing: Standing, left: Int) -> Advice {
   proof leads_decide(@trip, standing, :longest, left)   // This settles "comfortable".
   proof leads_decide(@trip, standing, :usual, left)     // This settles "tight".
   proof leads_decide(@trip, standing, :shortest, left)  // This settles "missed".
-  verdict = @needs(standing).verdict(left)
-  flight_legs = @route(standing, queues_to_plan_for(verdict)).legs
-  legs = if verdict == :missed { @way_to_desk(standing) } else { flight_legs }
-  Advice { verdict, legs, flight_legs }
+  verdict = verdict_for(@needs(standing), left)
+  flight_legs = @route(standing, queues_to_plan_for(verdict))?.legs
+  if verdict != :missed {
+    return Advice { verdict, goal: :flight, legs: flight_legs else never, flight_legs }
+  }
+
+  match @way_to_desk(standing) {
+    some(legs) => Advice { verdict, goal: :transfer_desk, legs, flight_legs }
+    none => Advice { verdict, goal: none, legs: [], flight_legs }
+  }
 }
 
 proof fn leads_decide(trip: Trip, standing: Standing, queues: Queues, left: Int) {

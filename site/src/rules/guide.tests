@@ -64,18 +64,20 @@ fn expect_no_needless_stops(trip: Trip, legs: [Leg]) {
 fn expect_no_dead_ends(guide: Guide) {
   for standing in all_standings() {
     if Onward.all.any(flight => flight.plane == standing.place) { continue }
-    needs = guide.needs(standing)
+    needs = guide.needs(standing) else panic("no way to her gate")
     expect 15 <= needs.shortest <= needs.usual <= needs.longest
-    expect guide.way_to_desk(standing).all(leg => leg.stop() is none | some(:plane_door))
+    to_desk = guide.way_to_desk(standing) else panic("no way to a desk")
+    expect to_desk.all(leg => leg.stop() is none | some(:plane_door))
     for queues in Queues.all { expect_no_better_queue(guide, standing, queues) }
   }
 }
 
 // By the time that she's told to leave a queue for the desk, no other queue could save her.
 fn expect_no_better_queue(guide: Guide, standing: Standing, queues: Queues) {
-  stage = stages_of(guide.route(standing, queues).legs)[0]
+  stage = stages_of(guide.route(standing, queues)?.legs else panic("no way"))[0]
   in_queue = after_all(standing, stage.approach)
-  expect guide.needs(in_queue).shortest >= stage.needs_after(guide, standing).shortest
+  beyond = stage.needs_after(guide, standing) else panic("no way")
+  expect guide.needs(in_queue) is some(needs) and needs.shortest >= beyond.shortest
 }
 
 test "every trip has just the stops it needs, and from anywhere a way to its gate and to a desk" {
@@ -91,7 +93,10 @@ test "every trip has just the stops it needs, and from anywhere a way to its gat
     for has_pass in [false, true] {
       trip = Trip { ..guide.trip, inbound, has_pass }
       for queues in Queues.all {
-        expect_no_needless_stops(trip, guide.route(trip.on_landing(), queues).legs)
+        expect_no_needless_stops(
+          trip,
+          guide.route(trip.on_landing(), queues)?.legs else panic("no way"),
+        )
       }
     }
   }

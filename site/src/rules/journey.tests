@@ -1,5 +1,5 @@
 import ../airport/stops { Queues }
-import ./guide { Guide, Verdict }
+import ./guide { Guide, Verdict, verdict_for }
 import ./deadlines { total_minutes }
 import ./stages { stages_of }
 
@@ -75,7 +75,7 @@ test "a comfortable connection stays so, through any listed queues, until she bo
   day: [Queues; 12],
 ) {
   guide = Guide(answers.trip.as_listed())
-  least = guide.needs(answers.trip.on_landing()).longest
+  least = guide.needs(answers.trip.on_landing())?.longest else panic("no way")
   var journey = Journey(Answers { ..answers, layover: least })
   for queues in day {
     stage = next_stage(journey, guide) else break
@@ -96,7 +96,7 @@ test "each report gives the verdict that was promised for it, and ends aboard or
   for wait in waits {
     stage = next_stage(journey, guide) else break
     at = journey.now() + wait % 20
-    promised = stage.needs_after(guide, journey.standing()).verdict(journey.departure() - at)
+    promised = verdict_for(stage.needs_after(guide, journey.standing()), journey.departure() - at)
     expect journey.report(stage, at)
     expect verdict(journey, guide) == promised
   }

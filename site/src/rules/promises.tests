@@ -4,12 +4,14 @@ import json
 import ../airport/flights { Inbound, Onward }
 import ../airport/links { Link }
 import ../airport/stops { Queues }
+import ./approaches { Approaches }
 import ./choices { Target, choices_for }
 import ./conditions { WaitMinutes }
 import ./fallback { Fallback }
-import ./guide { Verdict }
+import ./guide { Verdict, verdict_for }
 import ./journey { Answers }
-import ./stages { stages_of }
+import ./moves { all_standings }
+import ./stages { Stage, stages_of }
 import ./trip { BagTag, Pace, Trip, Walking }
 
 // `stops` has where she was after each report, and when, beginning with her landing.
@@ -18,6 +20,7 @@ data Model {
   departure: Int,
   stops: List<(Standing, Int)>,
   waits: Map<Link, Int> = Map(),
+  shut: Set<Link> = Set(),
 }
 
 fn Model.new(answers: Answers) -> Model {
@@ -41,6 +44,7 @@ fn Model.step(self, her: Standing, leg: Leg) -> Standing? {
   (from, to) = if leg.is_backward { (link.to, link.from) } else { (link.from, link.to) }
   if from != her.place or (leg.is_backward and link.way is :queue(_) | :exit_doors) { return none }
   if link.way == :stairs and @trip.walking.avoids_stairs { return none }
+  if @shut.has(link) { return none }
   moved = Standing { ..her, place: to }
   :queue(stop) = link.way else return moved
   (is_served, served) = match stop {
@@ -105,6 +109,10 @@ fn Model.can_board(self, start: Standing, now: Int, queues: Queues) -> Bool {
   false
 }
 
+fn Model.has_open_way(self, start: Standing) -> Bool {
+  Model { ..self, departure: 100_000 }.can_board(start, 0, :usual)
+}
+
 fn Model.verdict(self) -> Verdict {
   (her, now) = @latest()
   if @can_board(her, now, :longest) { return :comfortable }
@@ -123,48 +131,71 @@ fn Model.follow(self, legs: [Leg], at: Int) -> Standing {
   her
 }
 
-// Each queue that she could join next, with the fewest minutes that it usually takes to get there.
-fn Model.next_queues(self) -> Map<Link, Int> {
-  var queues = Map<Link, Int>(), quickest = Map<Standing, Int>(), waiting = Deque<(Standing, Int)>()
-  waiting.push_back((@latest().0, 0))
+// Wherever she could get without queueing, with the fewest minutes that it usually takes.
+fn Model.within_reach(self, start: Standing) -> Map<Standing, Int> {
+  var quickest = Map<Standing, Int>(), waiting = Deque<(Standing, Int)>()
+  waiting.push_back((start, 0))
   while waiting.pop_front() is some((her, taken)) {
     if quickest.get(her) is some(known) and known <= taken { continue }
     quickest[her] = taken
     for link in Link.all {
       next = @step(her, Leg { link, is_backward: link.from != her.place }) else continue
-      if link.way is :queue(_) {
-        queues[link] = taken
-      } else {
-        waiting.push_back((next, taken + @minutes(link, :usual)))
-      }
+      if link.way is not :queue(_) { waiting.push_back((next, taken + @minutes(link, :usual))) }
+    }
+  }
+
+  quickest
+}
+
+// Each queue that she could join next, with the fewest minutes that it usually takes to get there.
+fn Model.next_queues(self) -> Map<Link, Int> {
+  var queues = Map<Link, Int>()
+  for her, taken in @within_reach(@latest().0) {
+    for link in Link.all {
+      if link.way is :queue(_) and @step(her, Leg { link }) is not none { queues[link] = taken }
     }
   }
 
   queues
 }
 
+fn Model.can_reach_desk(self, start: Standing) -> Bool {
+  door = Link.all.first_where(link => link.way == :queue(:plane_door) and link.from == start.place)
+  indoors = Standing { ..start, place: door?.to else start.place }
+  @within_reach(indoors).any((her, _) => her.place.is_transfer_desk())
+}
+
+fn expect_same_fallback(model: Model, progress: Journey, adviser: Guide, stage: Stage) {
+  plan = Fallback(progress, adviser, stage)
+  expect (plan is not none) == model.has_open_way(model.follow(stage.legs(), model.departure - 35))
+  Fallback { last_chance, other_stop, desk, .. } = plan else return
+  for at in [last_chance, last_chance + 1] {
+    expect model.can_board(model.follow(stage.legs(), at), at, :shortest) == (at == last_chance)
+  }
+
+  in_queue = model.follow(stage.approach, last_chance)
+  expect model.can_board(in_queue, last_chance + 1, :shortest) == (other_stop is not none)
+  expect other_stop?.queue != stage.queue
+  expect (desk is not none) == model.can_reach_desk(in_queue)
+}
+
 fn expect_same_choices(model: Model, progress: Journey, adviser: Guide) {
-  queues = model.next_queues()
-  expect (choices_for(progress, adviser) is none) == queues.is_empty()
+  (her, queues) = (model.latest().0, model.next_queues())
+  expect (choices_for(progress, adviser) is none) == (her.place == model.trip.onward.plane)
   choices = choices_for(progress, adviser) else return
   offered = choices.offered(choices.advised)
 
-  // The desk is offered too if it's missed, except on the plane, where the door comes first.
-  expect offered.size == queues.size + Int(model.verdict() == :missed and model.stops.size > 1)
+  // Help is offered too if it's missed, except on the plane, where the door comes first.
+  needs_help = model.verdict() == :missed and her.place != model.trip.inbound.plane
+  expect offered.size == queues.size + Int(needs_help)
+  expect offered.has(:desk) == (needs_help and model.can_reach_desk(her))
   expect offered[0] == choices.advised
   for link, quickest in queues {
     expect offered.has(:queue(link))
     stage = choices.stage(:queue(link)) else panic("there's no way to {link.name}")
     expect stage.queue?.link == link
     expect stage.approach.sum(leg => model.minutes(leg.link, :usual)) == quickest
-    Fallback { last_chance, other_stop, .. } = Fallback(progress, adviser, stage)
-    for at in [last_chance, last_chance + 1] {
-      expect model.can_board(model.follow(stage.legs(), at), at, :shortest) == (at == last_chance)
-    }
-
-    in_queue = model.follow(stage.approach, last_chance)
-    expect model.can_board(in_queue, last_chance + 1, :shortest) == (other_stop is not none)
-    expect other_stop?.queue != stage.queue
+    expect_same_fallback(model, progress, adviser, stage)
   }
 }
 
@@ -175,16 +206,14 @@ fn expect_same_advice(model: Model, progress: Journey, adviser: Guide) {
   expect_same_choices(model, progress, adviser)
   advice = progress.advice(adviser) else return
   expect advice.verdict == model.verdict()
-  if advice.verdict == :missed {
-    expect model.follow(advice.legs, now).place.is_transfer_desk()
-    return
-  }
-
-  expect model.follow(advice.legs, now).place == model.trip.onward.plane
-  stage = stages_of(advice.legs)[0]
-  last_chance = Fallback(progress, adviser, stage).last_chance
-  for at in [last_chance, last_chance + 1] {
-    expect model.can_board(model.follow(stage.legs(), at), at, :shortest) == (at == last_chance)
+  expect (advice.flight_legs is not none) == model.has_open_way(her)
+  if advice.verdict != :missed {
+    expect model.follow(advice.legs, now).place == model.trip.onward.plane
+    expect_same_fallback(model, progress, adviser, stages_of(advice.legs)[0])
+  } else if model.can_reach_desk(her) {
+    expect advice.goal == :transfer_desk and model.follow(advice.legs, now).place.is_transfer_desk()
+  } else {
+    expect advice.goal is none and advice.legs.is_empty()
   }
 }
 
@@ -195,7 +224,7 @@ test "for every set of answers, the verdict changes at the same minutes as the m
   for inbound in Inbound.all {
     for has_pass in [false, true] {
       trip = Trip { ..adviser.trip, inbound, has_pass }
-      needs = adviser.needs(trip.on_landing())
+      needs = adviser.needs(trip.on_landing()) else panic("no way")
       for least in [needs.shortest, needs.usual, needs.longest] {
         for departure in [least - 1, least] {
           model = Model { ..Model(Answers { trip }), departure }
@@ -217,11 +246,15 @@ type Event =
   | delay(ShortDelay)
   | walk(Walking)
   | post(u8, WaitMinutes?)
+  | shut_or_open(u8)
 
 const signed_queues: List<Link> = [
   :arrivals_passport, :transfer_passport, :exit_passport, :transfer_security, :main_security,
   :west_security, :reclaim, :customs, :kiosk, :bag_drop, :bag_recheck,
 ]
+
+const rides: List<Link> = [:gallery_lift, :shuttle_lift, :exit_lift, :hall_lift, :shuttle]
+const closable = signed_queues + rides
 
 fn play(answers: Answers, events: [Event]) -> Journey {
   var progress = Journey(answers), adviser = Guide(answers.trip.as_listed()), model = Model(answers)
@@ -237,9 +270,11 @@ fn play(answers: Answers, events: [Event]) -> Journey {
       :choose(which, wait) => {
         choices = choices_for(progress, adviser) else continue
         links = model.next_queues().keys()
+        if links.is_empty() { continue }
         stage = choices.stage(:queue(links[which % links.size])) else panic("it isn't offered")
         at = model.latest().1 + wait
-        forecast = stage.needs_after(adviser, progress.standing()).verdict(model.departure - at)
+        forecast =
+          verdict_for(stage.needs_after(adviser, progress.standing()), model.departure - at)
         model.stops.push((model.follow(stage.legs(), at), at))
         expect progress.report(stage, at) and model.verdict() == forecast
       }
@@ -255,6 +290,19 @@ fn play(answers: Answers, events: [Event]) -> Journey {
         progress.set_walking(walking)
         adviser = Guide(progress.answers.trip)
         model.trip.walking = walking
+      }
+      :shut_or_open(which) => {
+        link = closable[which % closable.size]
+        if model.shut.has(link) {
+          _ = model.shut.swap_remove(link)
+        } else {
+          _ = model.shut.add(link)
+        }
+
+        var found = copy adviser.trip.conditions
+        found.set_shut(link, model.shut.has(link))
+        progress.set_conditions(found)
+        adviser = Guide(progress.answers.trip)
       }
       :post(which, wait) => {
         link = signed_queues[which % signed_queues.size]
@@ -284,6 +332,36 @@ test "any mix of reports, choices, undos and changes on the way agrees with the 
 ) {
   set_time_limit(3m)
   _ = play(answers, turns.flat_map(((event, wait)) => [event, :report(wait)]))
+}
+
+test "from anywhere, with a few ways shut, she's sent by the way that a report would record" (
+  answers: Answers,
+  closures: [u8; 4],
+) {
+  set_time_limit(3m)
+  var trip = answers.trip.as_listed()
+  for which in closures {
+    trip.conditions.set_shut(closable[which % closable.size], true)
+  }
+
+  adviser = Guide(trip)
+  for start in all_standings() {
+    if start.is_aboard() { continue }
+    (ways, needs) = (Approaches(trip, start), adviser.needs(start) else continue)
+    for left in [needs.shortest, needs.usual, needs.longest] {
+      advised = stages_of(adviser.advise(start, left).legs)[0]
+      expect advised.queue is some(queue) and ways.stage_to(queue.link) == advised
+    }
+  }
+}
+
+test "whichever way shuts at whichever stop, with or without stairs, it agrees with the model" {
+  set_time_limit(3m)
+  walking = Walking { avoids_stairs: each(false, true) }
+  trip = Trip { inbound: each(Inbound.all), onward: :marakai, bags: :tagged_here, walking }
+  which = u8(each(0..closable.size))
+  turn: List<Event> = [:shut_or_open(which), :shut_or_open(which), :report(10)]
+  expect play(Answers { trip, layover: 180 }, List.filled(9, turn).flat_map(it => it)).has_boarded()
 }
 
 test "a shut bag drop, a delay, an undo and giving up stairs still end with her aboard" {

@@ -60,6 +60,10 @@ pub spec fn is_route(trip: Trip, start: Standing, legs: [Leg], goal: Goal) -> Bo
     and is_route(trip, after(start, first), legs[1..], goal)
 }
 
+pub spec fn has_no_route(trip: Trip, start: Standing, goal: Goal) -> Bool {
+  every legs: List<Leg> { not is_route(trip, start, legs, goal) }
+}
+
 // A path is any run of legs that she may take, wherever it ends.
 pub spec fn is_path(trip: Trip, start: Standing, legs: [Leg]) -> Bool {
   first = legs.first() else return true

@@ -148,6 +148,13 @@ pub proof fn BestRoutes.extends(self, start: Standing, leg: Leg) {
   claim if @has_route(after(start, leg)) { @has_route(start) }
 }
 
+pub proof fn BestRoutes.shares_routes(self, other: BestRoutes, start: Standing) {
+  require @search.trip == other.search.trip and @search.goal == other.search.goal
+  claim if @has_route(start) { other.has_route(start) }
+
+  if @found.get(start) is some(route) { other.beats(start, route.legs) }
+}
+
 pub fn BestRoutes.from(self, start: Standing) -> Route? {
   claim (result is not none) == @has_route(start) and (result?.lead else 0) == @lead_from(start)
   claim if result is some(best) {

@@ -71,15 +71,19 @@ pub fn Stage.leads_to(self, start: Standing) -> Standing {
 }
 
 // What she'll need to have left as she comes out of a stage, which may have a deadline of its own.
-pub fn Stage.needs_after(self, guide: Guide, start: Standing) -> Needs {
+pub fn Stage.needs_after(self, guide: Guide, start: Standing) -> Needs? {
   require @leads_to(start).place == guide.trip.onward.plane or not @leads_to(start).is_aboard()
   spec closing = if @queue is some(queue) { closes(queue) else 0 } else { 0 }
   spec beyond = guide.needs(@leads_to(start))
-  claim every queues: Queues { result.under(queues) == max(closing, beyond.under(queues)) }
+  claim (result is none) == (beyond is none)
+  claim if result is some(needs) and beyond is some(later) {
+    every queues: Queues { needs.under(queues) == max(closing, later.under(queues)) }
+  }
+
   claim never panics
 
   own = Int(if @queue is some(queue) { closes(queue) else 0 } else { 0 })
-  rest = guide.needs(@leads_to(start))
+  rest = try guide.needs(@leads_to(start))
   Needs {
     longest: max(own, rest.longest),
     usual: max(own, rest.usual),

@@ -96,8 +96,8 @@ view NextReport(options: Choices) {
 
   <QueueChoice options={options} chosen={@target} on.choose={@chosen = value}/>
   if options.stage(@target) is some(stage) {
-    plan = Fallback(state.progress, state.planner, stage)
-    if stage.queue is not none and plan.last_chance >= state.progress.now() {
+    fallback = Fallback(state.progress, state.planner, stage)
+    if stage.queue is not none and fallback is some(plan) and plan.last_chance >= state.progress.now() {
       <WhenToGiveUp queue={stop_names.name(stage)} plan={plan}/>
     }
     <ReportForm stage={stage}/>
@@ -112,8 +112,10 @@ view WhenToGiveUp(queue: Str, plan: Fallback) {
       "{queue}: not done by {state.progress.time(plan.last_chance)}? "
       if plan.other_stop is some(other) {
         "Try {stop_names.name(other)} instead."
+      } else if plan.desk is some(desk) {
+        "Rebook at {desk.label}."
       } else {
-        "Rebook at {plan.desk.label}."
+        "Stay where you are and ask staff for help, since no desk can be reached."
       }
     </h2>
     <p class="muted">

@@ -17,7 +17,8 @@ pub view Outlook(advice: Advice) {
     </div>
     <dl>
       for queues in [Queues.usual, @extreme] {
-        spare = margin(advice.flight_legs, state.trip, queues, state.progress.left()) else continue
+        spare = margin(advice.flight_legs else [], state.trip, queues, state.progress.left())
+          else continue
         <div>
           <dt>{verdicts.queues(queues)}</dt>
           <dd class={if spare < 0 { "missed" } else { "comfortable" }}>

@@ -2,7 +2,7 @@
 import icons { Icon }
 import ../airport/flights { Inbound, Onward }
 import ../rules/clock
-import ../rules/guide { Verdict }
+import ../rules/guide { Verdict, verdict_for }
 import ../rules/journey { longest_layover, shortest_layover }
 import ../rules/trip { BagTag, Walking }
 import ../state
@@ -95,13 +95,16 @@ view Schedule() {
   live needs = state.planner.needs(state.trip.on_landing())
   live track = List.filled_by(
     longest_layover - shortest_layover + 1,
-    i => @needs.verdict(shortest_layover + i),
+    i => verdict_for(@needs, shortest_layover + i),
   )
-  live limits: List<(Verdict, Text)> = [
-    (:unlikely, "from {@needs.shortest} min"),
-    (:tight, "from {@needs.usual} min"),
-    (:comfortable, "from {@needs.longest} min"),
-  ]
+  live limits: List<(Verdict, Text)> = match @needs {
+    some(least) => [
+      (:unlikely, "from {least.shortest} min"),
+      (:tight, "from {least.usual} min"),
+      (:comfortable, "from {least.longest} min"),
+    ]
+    none => []
+  }
 
   // A half-typed time stays in the field, and the last whole one stays in force.
   var landing = state.progress.time(0)

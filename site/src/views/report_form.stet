@@ -1,7 +1,7 @@
 // Asks what time she finished a stop, and shows what each time would mean before she commits to it.
 import icons { Icon }
 import ../rules/clock
-import ../rules/guide { Needs, Verdict }
+import ../rules/guide { Needs, Verdict, verdict_for }
 import ../rules/journey { Minute, last_minute }
 import ../rules/deadlines { total_minutes }
 import ../rules/stages { Stage }
@@ -39,7 +39,7 @@ pub view ReportForm(stage: Stage) {
     on.submit={state.report(stage, @minute else return)}
   >
     <h2>"Reporting: {stop_names.name(stage)}"</h2>
-    if @is_queue and @needs.verdict(@departure - @now) == :missed {
+    if @is_queue and verdict_for(@needs, @departure - @now) == :missed {
       <b class="hopeless missed" role="status">"No time at this stop could save your flight."</b>
     }
     <ClockField
@@ -50,7 +50,7 @@ pub view ReportForm(stage: Stage) {
     />
     <p id="preview" aria-live="polite">
       if @minute is some(at) {
-        verdict = @needs.verdict(@departure - at)
+        verdict = verdict_for(@needs, @departure - at)
         "{against_usual(at - @expected)} "
         if @is_queue { <b class={verdict.name}>"{outcome(stage, verdict)}."</b> }
       } else if @entered is none {
@@ -59,9 +59,9 @@ pub view ReportForm(stage: Stage) {
         <b class="missed">"It can't be earlier than {state.progress.time(@now)}."</b>
       }
     </p>
-    if @is_queue {
+    if @is_queue and @needs is some(needs) {
       <Outcomes
-        needs={@needs}
+        needs={needs}
         expected={@expected}
         chosen={@minute else @offered}
         on.slide={choose(value)}
