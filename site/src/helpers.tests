@@ -48,3 +48,8 @@ pub fn advice(tab: BrowserTab) -> Text {
 }
 
 pub fn findings(tab: BrowserTab) -> List<Text> { tab.texts(css(".findings > ul span")) }
+
+pub fn mark_shut(tab: BrowserTab, way: Str) {
+  tab.type(way_field, way)
+  press(tab, "It's shut")
+}

@@ -105,5 +105,11 @@ pub fn set_wait(link: Link, wait: WaitMinutes?) {
   revise(@stops_ahead, it => it.set_conditions(found))
 }
 
+pub fn set_shut(link: Link, is_shut: Bool) {
+  var found = copy @trip.conditions
+  found.set_shut(link, is_shut)
+  revise(@stops_ahead, it => it.set_conditions(found))
+}
+
 // Her answers are kept, since she'll usually want to change only one.
 pub fn start_over() { save(Saved { progress: Journey(@progress.answers) }) }

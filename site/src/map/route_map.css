@@ -24,3 +24,4 @@ polyline { fill: none; stroke-linecap: round; stroke-linejoin: round }
 .legend { display: flex; flex-wrap: wrap; align-content: center; gap: 0 0.8rem; min-height: 3.1rem; margin: 0; padding: 0.3rem 9rem 0.3rem 1rem; border-top: 1px solid #26324a; color: #b4c0d4; font-size: 0.78rem; list-style: none }
 .legend li { display: flex; align-items: center; gap: 0.3rem; margin: 0 }
 .dot { width: 0.8rem; height: 0.8rem; border: 2px solid #fff; border-radius: 50%; background: #2f9bff }
+.key { width: 0.9rem }

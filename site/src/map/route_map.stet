@@ -1,11 +1,12 @@
 // The airport, with the way that she has come and the way that she's sent.
 import icons { Icon }
 import extra/zoomable { Zoom, Zoomable }
+import ../airport/links { Link }
 import ../rules/stages { Stage }
 import ../state
 import ../views/pictogram { Pictogram }
 import ./layout { Point, points_along, polyline, position, sign_position }
-import ./signs { Signs }
+import ./signs { Cross, Signs }
 import ./terminal { Terminal }
 
 pub view RouteMap() {
@@ -32,7 +33,7 @@ pub view RouteMap() {
         <polyline class="behind" points={polyline(@behind)}/>
         <polyline class="ahead" class.missed={state.is_missed} points={polyline(@ahead)}/>
         <polyline class="current" key={polyline(@ahead)} points={polyline(@ahead)}/>
-        <Signs route={@behind + @ahead}/>
+        <Signs route={@behind + @ahead} found={state.trip.conditions}/>
         for i, stage in state.stages_ahead key i {
           (x, y) = end_of(stage)
           <g class="stop-number" transform="translate({x + 15} {y - 16})">
@@ -49,6 +50,9 @@ pub view RouteMap() {
       <li><Pictogram link={:hall_lift}/>"Lift"</li>
       <li><Pictogram link={:landside_counter}/>"Transfer desk"</li>
       <li><Icon name={icons.play}/>"One way"</li>
+      if Link.all.any(link => state.trip.conditions.is_shut(link)) {
+        <li><svg class="key" viewBox="-20 -20 40 40" aria-hidden="true"><Cross/></svg>"Shut"</li>
+      }
     </ul>
   </section>
 }

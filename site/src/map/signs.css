@@ -6,3 +6,5 @@ text { fill: #b4c0d4; font-size: 13.5px; text-anchor: middle }
 .lit { color: var(--night) }
 .lit rect, .lit .one-way { fill: var(--sign); stroke: var(--night); stroke-width: 1.5 }
 .lit text { fill: #fff; font-weight: 700 }
+
+.cross { fill: #ff6476; stroke: var(--night); stroke-width: 1.5 }

@@ -1,5 +1,6 @@
 // The signs on the map, for each queue, staircase, lift and gate.
 import ../airport/links { Leg, Link }
+import ../rules/conditions { Conditions }
 import ../views/pictogram { Pictogram }
 import ./layout { heading, position, sign_position }
 import ./terminal { Plane }
@@ -34,12 +35,12 @@ table caption(link: Link) -> (Str, Int, Int) {
   else                   => ("", 0, 0)
 }
 
-// Those on the route are lit.
-pub view Signs(route: List<Leg>) {
+// Those on the route are lit, and those that are shut are crossed out.
+pub view Signs(route: List<Leg>, found: Conditions) {
   for link in Link.all {
     if link.way is :walk(_) { continue }
     is_lit = route.any(leg => leg.link == link)
-    <Sign link={link} is_lit={is_lit}/>
+    <Sign link={link} is_lit={is_lit} is_shut={found.is_shut(link)}/>
     if link.way == :queue(:plane_door) {
       (x, y) = position(link.from)
       <Plane x={x} y={y} heading={heading(link)} is_hers={is_lit}/>
@@ -50,7 +51,7 @@ pub view Signs(route: List<Leg>) {
   }
 }
 
-view Sign(link: Link, is_lit: Bool) {
+view Sign(link: Link, is_lit: Bool, is_shut: Bool) {
   (x, y) = sign_position(link)
   (text, text_x, text_y) = caption(link)
 
@@ -60,6 +61,11 @@ view Sign(link: Link, is_lit: Bool) {
     }
     <rect x="-14" y="-14" width="28" height="28" rx="7"/>
     <g transform="translate(-9 -9) scale(0.75)"><Pictogram link={link}/></g>
+    if is_shut { <Cross/> }
     <text x={text_x} y={text_y}>{text}</text>
   </g>
+}
+
+pub view Cross() {
+  <path class="cross" d="M-19-15l4-4L0-4L15-19l4 4L4 0L19 15l-4 4L0 4L-15 19l-4-4L-4 0Z"/>
 }

@@ -1,4 +1,4 @@
-// The two ways that a journey ends.
+// The ways that a journey ends.
 import icons { Icon }
 import ../rules/deadlines { gate_closes }
 import ../rules/trip { Bag }
@@ -38,9 +38,18 @@ pub view AtDesk() {
     <blockquote>
       "I landed from {state.trip.inbound.city} at {state.progress.time(0)}, "
       "and I can't make the {@departs} to {state.trip.onward.city}. "
+      if state.has_no_open_way { "There's no open way to Gate {state.trip.onward.gate}. " }
       if state.trip.bags != :no_bags { "{where_bags_are(state.standing.bag)} " }
       if state.trip.walking.avoids_stairs { "I can't use stairs. " }
       "Can you put me on the next flight?"
     </blockquote>
+  </section>
+}
+
+pub view Stranded() {
+  <section class="ending missed">
+    <span class="picture"><Icon name={icons.hand}/></span>
+    <h2>"Stay where you are and ask staff for help."</h2>
+    <p>"No transfer desk can be reached from {state.standing.place.label}."</p>
   </section>
 }

@@ -1,6 +1,6 @@
 // Where she tells us what she finds on the way, and can take it back.
 import ../airport/links { Link }
-import ../rules/conditions { WaitMinutes, longest_wait, takes_wait }
+import ../rules/conditions { WaitMinutes, can_shut, longest_wait, takes_wait }
 import ../state
 import ../words/ways
 
@@ -14,13 +14,24 @@ pub view Findings() {
     <label>
       "A posted wait, or a way that's shut"
       <select value={edit @chosen}>
-        <option value="">"Choose a queue"</option>
-        for link in Link.all.filter(takes_wait).sorted_by(ways.name) {
+        <option value="">"Choose a queue, lift or shuttle"</option>
+        for link in Link.all.filter(can_shut).sorted_by(ways.name) {
           <option value={link.name}>{ways.name(link)}</option>
         }
       </select>
     </label>
-    if @chosen is some(link) { <WaitQuestion key={link} link={link}/> }
+    if @chosen is some(link) {
+      if takes_wait(link) { <WaitQuestion key={link} link={link}/> }
+      <label class="switch">
+        <input
+          type="checkbox"
+          role="switch"
+          checked={state.trip.conditions.is_shut(link)}
+          on.change={state.set_shut(link, checked)}
+        />
+        "It's shut"
+      </label>
+    }
     <Entered/>
   </section>
 }
@@ -79,6 +90,14 @@ view Entered() {
             on.click={state.set_wait(link, none)}
           >
             "Remove"
+          </button>
+        </li>
+      }
+      if state.trip.conditions.is_shut(link) {
+        <li>
+          <span>"{ways.name(link)}: " <b>"shut"</b></span>
+          <button aria-label="Open again: {ways.name(link)}" on.click={state.set_shut(link, false)}>
+            "Open again"
           </button>
         </li>
       }

@@ -1,7 +1,7 @@
 import test_tabs { css }
 import ../helpers {
-  advice, enter_wait, findings, first_four, press, report, set_off, time_field, wait_field,
-  way_field,
+  advice, enter_delay, enter_wait, findings, first_four, mark_shut, press, report, set_off,
+  time_field, wait_field, way_field,
 }
 
 with test_tabs
@@ -54,7 +54,7 @@ test "directions, stops and the chart have the times that count, and the table t
   note = "From your posted wait of 0 min: shortest 3, usual 3, longest 20."
   expect tab.texts(css(".next-stop .posted, .itinerary .posted")) == [note, note]
 
-  helpers.enter_delay(tab, "15")
+  enter_delay(tab, "15")
   enter_wait(tab, "West security", "120")
   enter_wait(tab, "Main security", "25")
   raised = "From your posted wait of 25 min: shortest 21, usual 25, longest 38."
@@ -98,4 +98,108 @@ test "a wait outlasts a report, an undo and a reload, and starting over asks bef
   for button in ["Start over", "Forget them", "Guide me through"] { press(tab, button) }
   expect findings(tab).is_empty()
   expect advice(tab) == "tight, Leave the plane, 3 min spare, 34 min late"
+}
+
+test "she can shut just these ways, and enter a wait at those that are queues" {
+  tab = set_off()
+  names = tab.texts(css(".findings > label option"))[1..]
+  expect names == [
+    "Arrivals passport control", "Bag drop", "Bag re-check", "Baggage reclaim", "Check-in kiosk",
+    "Customs", "Exit passport control", "Lift to the Departures Hall", "Lift to the Passport Hall",
+    "Lift to the exit corridor", "Lift to the shuttle platform", "Main security", "Shuttle",
+    "Transfer passport control", "Transfer security", "West security",
+  ]
+  for name in names {
+    tab.type(way_field, name)
+    expect tab.is_visible(wait_field) == not (name.starts_with("Lift") or name == "Shuttle")
+  }
+}
+
+test "a shut queue isn't offered, and has its wait again when it opens" {
+  tab = set_off()
+  report(tab, first_four)
+  enter_wait(tab, "Bag re-check", "5")
+  expect advice(tab) == "tight, Bag re-check, 0 min spare, 12 min late"
+  tab.click("Bag re-check")
+  mark_shut(tab, "Bag re-check")
+  expect findings(tab) == ["Bag re-check: 5 min wait", "Bag re-check: shut"]
+  expect tab.is_visible("Reporting: Bag drop") and tab.count(css(".queue-choice")) == 0
+  expect tab.texts(css(".rerouted")) == ["New route: use Bag drop instead of Bag re-check."]
+  expect advice(tab) == "unlikely, Bag drop, 1 min late, 1 min spare"
+  enter_delay(tab, "1")
+  expect advice(tab) == "tight, Bag drop, 0 min spare, 15 min late"
+  press(tab, each("Open again: Bag re-check", "It's shut"))
+  expect findings(tab) == ["Bag re-check: 5 min wait"] and not tab.is_checked("It's shut")
+  expect advice(tab) == "tight, Bag re-check, 1 min spare, 11 min late"
+}
+
+test "a choice that's shut or cut off is cleared for good, and any other stays" {
+  tab = set_off()
+  report(tab, first_four)
+  tab.click("Bag drop")
+  enter_wait(tab, "Bag drop", "9")
+  mark_shut(tab, "Lift to the Departures Hall")
+  expect tab.is_visible("Reporting: Bag drop")
+  tab.type(way_field, "Bag drop")
+  (switch, advised) = each(("It's shut", "Bag re-check"), ("I can't use stairs", "Transfer desk 5"))
+  press(tab, switch)
+  expect tab.is_visible("Reporting: {advised}")
+  press(tab, switch)
+  expect tab.is_visible("Reporting: Bag re-check")
+}
+
+test "with no open way to her gate she's sent to a desk, and shown no figures for the flight" {
+  tab = set_off()
+  report(tab, first_four)
+  press(tab, "I can't use stairs")
+  mark_shut(tab, "Lift to the Departures Hall")
+  for delay in ["180", "0"] {
+    enter_delay(tab, delay)
+    expect tab.texts(css(".outlook h2")) == ["There's no open way to your gate."]
+    expect advice(tab) == "missed, Transfer desk 5"
+    expect tab.count(css(".deadline, .fallback, .thresholds")) == 0
+    expect tab.is_visible("See all the listed queue times")
+  }
+
+  tab.click("Bag re-check")
+  expect tab.texts(css("#preview b")) == ["No open way to your gate from there."]
+  expect tab.count(css(".hopeless")) == 1 and tab.count(css(".fallback, .thresholds")) == 0
+  for control in ["Rebooking desk", "I'm at the desk"] { press(tab, control) }
+  expect tab.has_text(css("blockquote"), "There's no open way to Gate B14.")
+
+  for control in ["Undo last report", "I can't use stairs"] { press(tab, control) }
+  expect advice(tab) == "tight, Bag re-check, 3 min spare, 9 min late"
+  expect tab.count(css(".lit[data-link=hall_stairs]")) == 1
+}
+
+test "cut off from every desk, she's told to ask staff, and can still report the one queue left" {
+  tab = set_off()
+  report(tab, first_four)
+  for control in ["I can't use stairs", "Bag drop"] { press(tab, control) }
+  report(tab, ["14:35"])
+  mark_shut(tab, "West security")
+  enter_wait(tab, "Main security", "60")
+  tab.click("Rebooking desk")
+  mark_shut(tab, "Lift to the Departures Hall")
+  expect advice(tab)
+    == "missed, Stay where you are and ask staff for help., 49 min late, 45 min late"
+  expect tab.texts(css(".queue-choice strong")) == ["Ask staff here", "Main security"]
+  expect tab.is_checked("Ask staff here") and tab.count(css(".report")) == 0
+  tab.click("Main security")
+  report(tab, ["14:45"])
+  expect advice(tab) == "comfortable, Gate B14, 3 min spare, 3 min spare"
+}
+
+test "a way round Transfer security isn't put down to bags that she needn't collect" {
+  tab = set_off(answers: ["Valmont"])
+  mark_shut(tab, "Transfer security")
+  expect tab.texts(css(".reason"))[1] == "This route goes into the country, and out again."
+}
+
+test "the map crosses out what's shut, and nothing else" {
+  tab = set_off()
+  expect tab.count(css(".cross")) == 0
+  for way in ["Shuttle", "Main security"] { mark_shut(tab, way) }
+  expect tab.texts(css(".sign:has(.cross)")) == ["Shuttle", "Main security"]
+  expect tab.texts(css(".legend li")).last() == "Shut"
 }

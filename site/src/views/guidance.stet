@@ -10,7 +10,7 @@ import ../state
 import ../words/directions
 import ../words/stop_names
 import ./changes { Changes, Rerouted }
-import ./endings { AtDesk, Boarded }
+import ./endings { AtDesk, Boarded, Stranded }
 import ./findings { Findings }
 import ./pictogram { Pictogram }
 import ./queue_choice { QueueChoice }
@@ -32,6 +32,8 @@ pub view Guidance() {
   <div id="instruction" tabindex="-1">
     if state.stages_ahead.first() is some(stage) {
       <NextStop stage={stage}/>
+    } else if state.is_stranded {
+      <Stranded/>
     } else if state.is_missed {
       <AtDesk/>
     } else {
@@ -92,12 +94,22 @@ view NextStop(stage: Stage) {
 view NextReport(options: Choices) {
   // Until she chooses, the report follows the advice.
   var chosen: Target? = none
-  live target = @chosen else options.advised
+  live is_possible = @chosen is some(choice) and options.is_possible(choice)
+  live target = if @is_possible and @chosen is some(choice) { choice } else { options.advised }
+
+  // It's forgotten, so that it doesn't come back unasked when its way is opened again.
+  task clear_choice {
+    run while @chosen is not none and not @is_possible
+
+    @chosen = none
+  }
 
   <QueueChoice options={options} chosen={@target} on.choose={@chosen = value}/>
   if options.stage(@target) is some(stage) {
     fallback = Fallback(state.progress, state.planner, stage)
-    if stage.queue is not none and fallback is some(plan) and plan.last_chance >= state.progress.now() {
+    if stage.queue is not none
+        and fallback is some(plan)
+        and plan.last_chance >= state.progress.now() {
       <WhenToGiveUp queue={stop_names.name(stage)} plan={plan}/>
     }
     <ReportForm stage={stage}/>

@@ -12,20 +12,26 @@ pub view Outlook(advice: Advice) {
   <section id="outlook" class="outlook panel {advice.verdict.name}" aria-label="Outlook">
     <div class="answer" role="status">
       <p class="eyebrow">"As of {state.progress.time(state.progress.now())}"</p>
-      <h2>{verdicts.headline(advice.verdict)}</h2>
-      <p>{verdicts.meaning(advice.verdict)}</p>
-    </div>
-    <dl>
-      for queues in [Queues.usual, @extreme] {
-        spare = margin(advice.flight_legs else [], state.trip, queues, state.progress.left())
-          else continue
-        <div>
-          <dt>{verdicts.queues(queues)}</dt>
-          <dd class={if spare < 0 { "missed" } else { "comfortable" }}>
-            <b>"{spare.abs()}"</b> " min {verdicts.spare_or_late(spare)}"
-          </dd>
-        </div>
+      if advice.flight_legs is none {
+        <h2>{verdicts.no_way_headline}</h2>
+        <p>{verdicts.no_way_meaning}</p>
+      } else {
+        <h2>{verdicts.headline(advice.verdict)}</h2>
+        <p>{verdicts.meaning(advice.verdict)}</p>
       }
-    </dl>
+    </div>
+    if advice.flight_legs is some(legs) {
+      <dl>
+        for queues in [Queues.usual, @extreme] {
+          spare = margin(legs, state.trip, queues, state.progress.left()) else continue
+          <div>
+            <dt>{verdicts.queues(queues)}</dt>
+            <dd class={if spare < 0 { "missed" } else { "comfortable" }}>
+              <b>"{spare.abs()}"</b> " min {verdicts.spare_or_late(spare)}"
+            </dd>
+          </div>
+        }
+      </dl>
+    }
   </section>
 }

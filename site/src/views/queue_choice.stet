@@ -25,6 +25,7 @@ pub view QueueChoice(options: Choices, chosen: Target, on.choose: Target) {
 
 fn label(options: Choices, target: Target) -> Text {
   if target == :desk { return "Rebooking desk" }
+  if target == :staff { return "Ask staff here" }
   stop_names.name(options.stage(target) else panic("a queue that's offered has a stage"))
 }
 

@@ -52,7 +52,7 @@ pub view ReportForm(stage: Stage) {
       if @minute is some(at) {
         verdict = verdict_for(@needs, @departure - at)
         "{against_usual(at - @expected)} "
-        if @is_queue { <b class={verdict.name}>"{outcome(stage, verdict)}."</b> }
+        if @is_queue { <b class={verdict.name}>"{outcome(stage, @needs, verdict)}."</b> }
       } else if @entered is none {
         <b class="missed">"Use the 24-hour clock, as in {state.progress.time(@offered)}."</b>
       } else {
@@ -123,6 +123,7 @@ fn against_usual(minutes_over: Int) -> Text {
   "That's {minutes_over.abs()} min {direction} than usual."
 }
 
-fn outcome(stage: Stage, verdict: Verdict) -> Text {
+fn outcome(stage: Stage, needs: Needs?, verdict: Verdict) -> Text {
+  if needs is none { return "No open way to your gate from there" }
   if stage.stop() == :gate and verdict != :missed { "In time" } else { verdicts.title(verdict) }
 }

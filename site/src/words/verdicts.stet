@@ -23,6 +23,9 @@ pub table meaning(verdict: Verdict) -> Str {
   :missed      => "At your pace no route is in time, even with the shortest queues."
 }
 
+pub const no_way_headline = "There's no open way to your gate."
+pub const no_way_meaning = "Every route that you could take uses something that's shut."
+
 pub table queues(length: Queues) -> Str {
   :shortest => "Shortest queues"
   :usual    => "Usual queues"

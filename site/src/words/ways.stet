@@ -7,7 +7,9 @@ import ../rules/trip { Trip }
 pub fn name(link: Link) -> Text {
   match link.way {
     :queue(stop) => stop.label
-    else => panic("only a queue has a name")
+    :lift => "Lift to {link.to.label}"
+    :shuttle => "Shuttle"
+    else => panic("only a queue, a lift or the shuttle has a name")
   }
 }
 
