@@ -1,6 +1,7 @@
-// Finds the quickest way, with the usual times, to each queue that she could join next. It works
+// Finds the quickest way, with the usual times, to each queue or place that could be next. It works
 // outward from where she is, adding one leg to the ways found so far, until none can be improved.
 import ../airport/links { Leg, Link }
+import ../airport/places { Place }
 import ./deadlines { duration, minutes }
 import ./moves { Move, allowed_moves }
 import ./routes { after, end_of, is_path, may_take, paths_join }
@@ -139,4 +140,28 @@ pub fn Approaches.stage_to(self, link: Link) -> Stage? {
   way = try @found.get(in_queue)
   proof paths_join(@trip, @start, way.legs, [queue])
   Stage(way.legs, queue)
+}
+
+// Her way to this place, or none if she can't get there without passing a queue.
+pub fn Approaches.stage_to_place(self, place: Place) -> Stage? {
+  // It leaves her there, and changes nothing that she holds.
+  claim if result is some(stage) {
+    stage.is_place
+      and is_path(@trip, @start, stage.all_legs())
+      and end_of(@start, stage.all_legs()) == Standing { ..@start, place }
+  }
+
+  // If there's any way then one is found, and it's no slower.
+  claim every legs: List<Leg> {
+    has_no_queue = every leg in legs { leg.stop() is none }
+    if has_no_queue and is_path(@trip, @start, legs) and end_of(@start, legs).place == place {
+      result is some(stage)
+        and duration(stage.approach, @trip, :usual) <= duration(legs, @trip, :usual)
+    }
+  } by {
+    @beats(@start, legs)
+  }
+
+  way = try @found.get(Standing { ..@start, place })
+  Stage.to_place(way.legs)
 }

@@ -1,5 +1,6 @@
 // What she can report next, which needn't be the stop that she was sent to.
 import ../airport/links { Link }
+import ../airport/places { Place }
 import ./approaches { Approaches }
 import ./deadlines { total_minutes }
 import ./guide { Guide }
@@ -10,9 +11,14 @@ import ./stages { Stage, first_stage }
 // She chooses where she went and not how, so her choice outlasts a change of walking. `desk` is for
 // rebooking, and the counter there that gives a boarding pass is a queue. `staff` is for staying
 // where she is, when she needs a desk and can't reach one.
-pub type Target = queue(Link) | desk | staff
+pub type Target = queue(Link) | place(Place) | desk | staff
 
-pub type Choices { pub readonly advised: Target, pub readonly ways: Approaches, can_reach_desk: Bool, to_desk: Stage? }
+pub type Choices {
+  pub readonly advised: Target,
+  pub readonly ways: Approaches,
+  can_reach_desk: Bool,
+  to_desk: Stage?,
+}
   claim if @to_desk is some(stage) { is_path(@ways.trip, @ways.start, stage.all_legs()) }
 
 // There are none once she has boarded.
@@ -52,6 +58,7 @@ pub fn Choices.stage(self, target: Target) -> Stage? {
 
   match target {
     :queue(link) => @ways.stage_to(link)
+    :place(place) => @ways.stage_to_place(place)
     :desk => @to_desk
     :staff => none
   }
@@ -59,7 +66,7 @@ pub fn Choices.stage(self, target: Target) -> Stage? {
 
 pub fn Choices.is_possible(self, target: Target) -> Bool {
   match target {
-    :queue(_) => @stage(target) is not none
+    :queue(_) | :place(_) => @stage(target) is not none
     :desk => @can_reach_desk
     :staff => @advised == :staff
   }
@@ -87,6 +94,16 @@ pub fn Choices.offered(self, chosen: Target) -> List<Target> {
   if @advised == :desk or chosen == :desk { targets.push(:desk) }
   if @advised == :staff { targets.push(:staff) }
   targets.sorted_by(target => (target != @advised, target == :desk, @usual_minutes(target)))
+}
+
+// Where she can say that she is. The nearest come first, so it begins with where she already was.
+pub fn Choices.places(self) -> List<Place> {
+  claim every place: Place {
+    result.has(place) == (@ways.stage_to_place(place) is not none)
+  }
+
+  within_reach = Place.all.filter(place => @ways.stage_to_place(place) is not none)
+  within_reach.sorted_by(place => @usual_minutes(:place(place)))
 }
 
 fn Choices.usual_minutes(self, target: Target) -> Int {

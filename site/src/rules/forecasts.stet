@@ -104,7 +104,9 @@ fn next_stage(progress: Journey, adviser: Guide) -> Stage? {
   claim if result is some(stage) {
     is_path(adviser.trip, progress.end(), stage.all_legs()) and not progress.end().is_aboard()
   } else {
-    progress.end().is_aboard() or progress.end().place.is_transfer_desk() or adviser.advise(progress.end(), progress.left()).goal is none
+    progress.end().is_aboard()
+      or progress.end().place.is_transfer_desk()
+      or adviser.advise(progress.end(), progress.left()).goal is none
   }
 
   legs = (try progress.advice(adviser)).legs

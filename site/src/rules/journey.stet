@@ -1,6 +1,7 @@
 // A passenger's answers, and what she has reported since she landed.
 import json { Json }
 import ../airport/links { Leg }
+import ../airport/places { Place }
 import ./clock { ClockTime }
 import ./conditions { Conditions }
 import ./deadlines { closes }
@@ -131,6 +132,16 @@ pub fn Journey.standing(self) -> Standing {
   claim result == @end()
 
   after_all(@answers.trip.on_landing(), @legs_taken())
+}
+
+// Saying where she is doesn't count as a stop.
+pub fn Journey.stops_made(self) -> Int { @reports.count(report => not report.stage.is_place) }
+
+// Where she was once she had made this many reports.
+pub fn Journey.place_after(self, count: Size) -> Place {
+  require count <= @reports.size
+
+  after_all(@answers.trip.on_landing(), legs_of(@reports[..count])).place
 }
 
 pub fn Journey.has_boarded(self) -> Bool { @standing().is_aboard() }

@@ -197,6 +197,14 @@ fn expect_same_choices(model: Model, progress: Journey, adviser: Guide) {
     expect stage.approach.sum(leg => model.minutes(leg.link, :usual)) == quickest
     expect_same_fallback(model, progress, adviser, stage)
   }
+
+  (reach, places) = (model.within_reach(her), choices.places())
+  expect places.size == reach.size and places[0] == her.place
+  for there, quickest in reach {
+    stage = choices.stage(:place(there.place)) else panic("there's no way to {there.place.name}")
+    expect places.has(there.place) and model.follow(stage.legs(), 0) == there
+    expect stage.approach.sum(leg => model.minutes(leg.link, :usual)) == quickest
+  }
 }
 
 fn expect_same_advice(model: Model, progress: Journey, adviser: Guide) {
@@ -242,6 +250,7 @@ type ShortDelay = Int where 0 <= it <= 60
 type Event =
   | report(Wait)
   | choose(u8, Wait)
+  | locate(u8, Wait)
   | undo
   | delay(ShortDelay)
   | walk(Walking)
@@ -277,6 +286,17 @@ fn play(answers: Answers, events: [Event]) -> Journey {
           verdict_for(stage.needs_after(adviser, progress.standing()), model.departure - at)
         model.stops.push((model.follow(stage.legs(), at), at))
         expect progress.report(stage, at) and model.verdict() == forecast
+      }
+      :locate(which, wait) => {
+        choices = choices_for(progress, adviser) else continue
+        reach = model.within_reach(model.latest().0).keys()
+        (her, at) = (reach[which % reach.size], model.latest().1 + wait)
+        stage = choices.stage(:place(her.place)) else panic("it isn't offered")
+        forecast =
+          verdict_for(stage.needs_after(adviser, progress.standing()), model.departure - at)
+        model.stops.push((her, at))
+        expect progress.report(stage, at) and model.verdict() == forecast
+        expect progress.reports.last()?.was_closed == false
       }
       :undo => {
         progress.undo()

@@ -8,10 +8,19 @@ import ./routes { after, after_all, end_of, paths_join }
 import ./trip { Standing, Trip }
 
 // The way to a stop, and then the stop itself. The last stage to a transfer desk has no stop.
-pub type Stage { pub readonly approach: List<Leg>, pub readonly queue: Leg? }
+// With `is_place`, she's only saying where she is, which may be where she already was.
+pub type Stage {
+  pub readonly approach: List<Leg>,
+  pub readonly queue: Leg?,
+  pub readonly is_place: Bool = false,
+}
   // She's asked the time at every stop, so none can be passed on the way to another.
   claim every leg in @approach { leg.stop() is none }
-  claim if @queue is some(queue) { queue.stop() is not none } else { not @approach.is_empty() }
+  claim if @queue is some(queue) {
+    queue.stop() is not none and not @is_place
+  } else {
+    @is_place or not @approach.is_empty()
+  }
 
 pub Stage is Json
 
@@ -19,6 +28,12 @@ pub fn Stage.new(approach: [Leg], queue: Leg) -> Stage {
   proved require queue.stop() is not none and every leg in approach { leg.stop() is none }
 
   Stage { approach, queue }
+}
+
+pub fn Stage.to_place(approach: [Leg]) -> Stage {
+  proved require every leg in approach { leg.stop() is none }
+
+  Stage { approach, queue: none, is_place: true }
 }
 
 pub fn Stage.stop(self) -> Stop? { (try @queue).stop() }

@@ -18,7 +18,9 @@ pub view DeadlineChart(legs: List<Leg>) {
         <span class="key"></span>"Walking"<span class="key waiting"></span>"Waiting"
       </small>
     </header>
-    if legs.is_empty() { <p>"There's nothing to time until a way to your gate is open."</p> }
+    if legs.is_empty() {
+      <p>"There's nothing to time until a way to your gate is open."</p>
+    }
     for i, leg in legs key leg.link {
       deadline = deadline_at(legs, i, state.progress.departure()) else continue
       <Forecasts

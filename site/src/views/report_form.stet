@@ -52,7 +52,9 @@ pub view ReportForm(stage: Stage) {
       if @minute is some(at) {
         verdict = verdict_for(@needs, @departure - at)
         "{against_usual(at - @expected)} "
-        if @is_queue { <b class={verdict.name}>"{outcome(stage, @needs, verdict)}."</b> }
+        if @is_queue {
+          <b class={verdict.name}>"{outcome(stage, @needs, verdict)}."</b>
+        }
       } else if @entered is none {
         <b class="missed">"Use the 24-hour clock, as in {state.progress.time(@offered)}."</b>
       } else {

@@ -17,7 +17,8 @@ pub fn reason(stage: Stage, trip: Trip) -> Text {
   match stop.purpose {
     :leave_plane => "You've landed from {trip.inbound.city}."
     :passport if stop == :exit_passport => "{trip.onward.city} is abroad."
-    :passport if trip.onward.goes_abroad() and not trip.must_collect_bag() => "This route goes into the country, and out again."
+    :passport if trip.onward.goes_abroad() and not trip.must_collect_bag() =>
+      "This route goes into the country, and out again."
     :passport if trip.onward.goes_abroad() => "The baggage belts are inside the border."
     :passport => "Your next flight is domestic, so you enter the country here."
     :security if stop == :transfer_security =>
