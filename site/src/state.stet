@@ -86,13 +86,14 @@ pub fn report(stage: Stage, at: Minute) {
     else => stage
   }
 
-  expected = @stops_ahead.filter(name => name != stop_names.name(done))
+  expected = @stops_ahead.filter(name => stage.is_place or name != stop_names.name(done))
   revise(expected, it => { _ = it.report(stage, at) })
 }
 
 pub fn undo() {
   last = @progress.reports.last() else return
-  revise([stop_names.name(last.stage)] + @stops_ahead, it => it.undo())
+  undone: List<Text> = if last.stage.is_place { [] } else { [stop_names.name(last.stage)] }
+  revise(undone + @stops_ahead, it => it.undo())
 }
 
 pub fn set_delay(delay: Delay) { revise(@stops_ahead, it => it.set_delay(delay)) }

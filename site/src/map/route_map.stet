@@ -38,7 +38,7 @@ pub view RouteMap() {
           (x, y) = end_of(stage)
           <g class="stop-number" transform="translate({x + 15} {y - 16})">
             <circle r="10"/>
-            <text y="4.5">"{state.progress.reports.size + i + 1}"</text>
+            <text y="4.5">"{state.progress.stops_made() + i + 1}"</text>
           </g>
         }
         <You key={state.standing.place} at={position(state.standing.place)}/>

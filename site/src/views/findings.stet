@@ -3,6 +3,7 @@ import ../airport/links { Link }
 import ../rules/conditions { WaitMinutes, can_shut, longest_wait, takes_wait }
 import ../state
 import ../words/ways
+import ./whereabouts { Whereabouts }
 
 pub view Findings() {
   // This doesn't follow the advice, or her next entry could land on a queue that she never meant.
@@ -33,6 +34,7 @@ pub view Findings() {
       </label>
     }
     <Entered/>
+    if state.options is some(options) { <Whereabouts key={state.progress.reports} options={options}/> }
   </section>
 }
 

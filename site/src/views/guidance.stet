@@ -76,14 +76,14 @@ action start_over() {
 }
 
 view NextStop(stage: Stage) {
-  live reported = state.progress.reports.size
+  live made = state.progress.stops_made()
 
   <section class="next-stop" class.missed={state.is_missed}>
     <p class="eyebrow">
       if state.is_missed {
         "Head for the transfer desk"
       } else {
-        "Stop {@reported + 1} of {@reported + state.stages_ahead.size}"
+        "Stop {@made + 1} of {@made + state.stages_ahead.size}"
       }
     </p>
     <h2><span class="arrow"><Icon name={icons.arrow_right}/></span>{stop_names.name(stage)}</h2>

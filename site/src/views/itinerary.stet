@@ -1,6 +1,7 @@
 // Her stops in order, with the reason for each.
 import icons { Icon }
 import locale
+import ../airport/places { Place }
 import ../rules/journey { Report }
 import ../rules/deadlines { total_minutes }
 import ../rules/stages { Stage }
@@ -22,12 +23,18 @@ pub view Itinerary() {
       }
     </header>
     <ol>
-      for i, report in @reports key i { <Behind report={report}/> }
+      for i, report in @reports key i {
+        if report.stage.is_place {
+          <Sighting place={state.progress.place_after(i + 1)} at={report.at}/>
+        } else {
+          <Behind report={report}/>
+        }
+      }
       for i, stage in @ahead key i {
         so_far = @ahead[..i + 1].flat_map(it => it.legs())
         <Ahead
           stage={stage}
-          number={@reports.size + i + 1}
+          number={state.progress.stops_made() + i + 1}
           done_by={state.progress.now() + total_minutes(so_far, state.trip, :usual)}
         />
       }
@@ -50,6 +57,14 @@ view Behind(report: Report) {
       </small>
     </div>
     <time>{state.progress.time(report.at)}</time>
+  </li>
+}
+
+view Sighting(place: Place, at: Int) {
+  <li class="passed comfortable">
+    <span class="marker"><Icon name={icons.map_pin}/></span>
+    <b class="name">"At {place.label}"</b>
+    <time>{state.progress.time(at)}</time>
   </li>
 }
 

@@ -1,4 +1,4 @@
-form { display: grid; grid-template-columns: minmax(0, 1fr); gap: 0.4rem; max-width: none }
+section, form { display: grid; grid-template-columns: minmax(0, 1fr); gap: 0.4rem; max-width: none }
 label { font-size: 1rem }
 .clock { display: grid; grid-template-columns: 3.5rem minmax(0, 1fr) 3.5rem; gap: 0.5rem; margin-top: 0.2rem }
 .clock > * { width: 100%; height: 3.25rem }

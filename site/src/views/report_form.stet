@@ -1,4 +1,4 @@
-// Asks what time she finished a stop, and shows what each time would mean before she commits to it.
+// Asks what time she finished a stop or was at a place, and first shows what that time would mean.
 import icons { Icon }
 import ../rules/clock
 import ../rules/guide { Needs, Verdict, verdict_for }
@@ -15,6 +15,25 @@ import ./time_slider { Thresholds, TimeSlider }
 const overrun_minutes = 8
 
 pub view ReportForm(stage: Stage) {
+  live needs = stage.needs_after(state.planner, state.standing)
+
+  <section class="report panel">
+    <h2>"Reporting: {stop_names.name(stage)}"</h2>
+    if stage.queue is not none and verdict_for(@needs, state.progress.left()) == :missed {
+      <b class="hopeless missed" role="status">"No time at this stop could save your flight."</b>
+    }
+    <TimeForm stage={stage}/>
+  </section>
+}
+
+// Both forms can be on the page at once, so each has its own names.
+table Asking | title: Str             | question: Str                             | field: HtmlName | preview: HtmlName {
+  stop       | "Report the time"      | "When you've done that, what's the time?" | "time"          | "preview"
+  place      | "Report where you are" | "What's the time there?"                  | "place-time"    | "place-preview"
+}
+
+pub view TimeForm(stage: Stage) {
+  live asking: Asking = if stage.is_place { :place } else { :stop }
   live now = state.progress.now()
   live departure = state.progress.departure()
   live needs = stage.needs_after(state.planner, state.standing)
@@ -33,26 +52,19 @@ pub view ReportForm(stage: Stage) {
 
   fn choose(at: Int) { @typed = state.progress.time(at.clamp(@now, last_minute)) }
 
-  <form
-    class="report panel"
-    aria-label="Report the time"
-    on.submit={state.report(stage, @minute else return)}
-  >
-    <h2>"Reporting: {stop_names.name(stage)}"</h2>
-    if @is_queue and verdict_for(@needs, @departure - @now) == :missed {
-      <b class="hopeless missed" role="status">"No time at this stop could save your flight."</b>
-    }
+  <form aria-label={@asking.title} on.submit={state.report(stage, @minute else return)}>
     <ClockField
+      asking={@asking}
       text={@text}
       is_valid={@minute is not none}
       on.enter={@typed = value}
       on.nudge={choose((@minute else @offered) + value)}
     />
-    <p id="preview" aria-live="polite">
+    <p id={@asking.preview} aria-live="polite">
       if @minute is some(at) {
         verdict = verdict_for(@needs, @departure - at)
         "{against_usual(at - @expected)} "
-        if @is_queue {
+        if @is_queue or stage.is_place {
           <b class={verdict.name}>"{outcome(stage, @needs, verdict)}."</b>
         }
       } else if @entered is none {
@@ -69,28 +81,36 @@ pub view ReportForm(stage: Stage) {
         on.slide={choose(value)}
       />
     }
-    <button class="primary go" disabled={@minute is none}>
-      if stage.stop() is some(stop) { {directions.done(stop.purpose)} } else { "I'm at the desk" }
+    <button class="go" class.primary={not stage.is_place} disabled={@minute is none}>
+      if stage.stop() is some(stop) {
+        {directions.done(stop.purpose)}
+      } else if stage.is_place {
+        "I'm here"
+      } else {
+        "I'm at the desk"
+      }
     </button>
   </form>
 }
 
-view ClockField(text: Text, is_valid: Bool, on.enter: Text, on.nudge: Int) {
-  <label for="time">"When you've done that, what's the time?"</label>
+view ClockField(asking: Asking, text: Text, is_valid: Bool, on.enter: Text, on.nudge: Int) {
+  live there = if asking == :place { " there" } else { "" }
+
+  <label for={asking.field}>{asking.question}</label>
   <div class="clock">
-    <button type="button" aria-label="A minute earlier" on.click={on.nudge(-1)}>
+    <button type="button" aria-label="A minute earlier{@there}" on.click={on.nudge(-1)}>
       <Icon name={icons.minus}/>
     </button>
     <input
-      id="time"
+      id={asking.field}
       inputmode="numeric"
       autocomplete="off"
-      aria-describedby="preview"
+      aria-describedby={asking.preview}
       aria-invalid={not is_valid}
       value={text}
       on.input={on.enter(value)}
     />
-    <button type="button" aria-label="A minute later" on.click={on.nudge(1)}>
+    <button type="button" aria-label="A minute later{@there}" on.click={on.nudge(1)}>
       <Icon name={icons.plus}/>
     </button>
   </div>

@@ -37,11 +37,14 @@ fn meters(leg: Leg) -> Int? {
   if leg.link.way is :walk(length) { Int(length) } else { none }
 }
 
+// The tunnel is named, or she might look for the shuttle that runs beside it.
+fn is_plain_walk(leg: Leg) -> Bool { meters(leg) is not none and leg.link != :tunnel }
+
 // Walks that follow one another are grouped, and any other leg is by itself.
 fn stretches(legs: [Leg]) -> List<List<Leg>> {
   var groups = List<List<Leg>>()
   for i, leg in legs {
-    walks_on = i > 0 and meters(legs[i - 1]) is not none and meters(leg) is not none
+    walks_on = i > 0 and is_plain_walk(legs[i - 1]) and is_plain_walk(leg)
     if walks_on { groups[groups.size - 1].push(leg) } else { groups.push([leg]) }
   }
 
@@ -52,6 +55,7 @@ fn instruction(stretch: [Leg]) -> Text {
   end = stretch[stretch.size - 1].end()
   up_or_down = if end.floor == :upper { "up" } else { "down" }
   match stretch[0].link.way {
+    :walk(length) if stretch[0].link == :tunnel => "Walk {length} m through the tunnel to {end.label}"
     :walk(_) => "Walk {stretch.filter_map(meters).sum()} m to {end.label}"
     :stairs => "Take the stairs {up_or_down} to {end.label}"
     :lift => "Take the lift {up_or_down} to {end.label}"

@@ -1,5 +1,6 @@
-// What each way that she can tell us about is called, and what her posted wait has done to it.
+// What each way and place that she can tell us about is called, and what a posted wait has done.
 import ../airport/links { Leg, Link }
+import ../airport/places { Place }
 import ../airport/stops { Queues }
 import ../rules/deadlines { minutes }
 import ../rules/trip { Trip }
@@ -11,6 +12,26 @@ pub fn name(link: Link) -> Text {
     :shuttle => "Shuttle"
     else => panic("only a queue, a lift or the shuttle has a name")
   }
+}
+
+// She may not know a place's name, but can see the queue, lift or shuttle that's there.
+pub fn place_listing(place: Place, trip: Trip) -> Text {
+  var sights = List<Text>()
+  for link in Link.all {
+    if link.from != place and (link.to != place or link.is_one_way()) { continue }
+    sight = match link.way {
+      :queue(:gate) | :queue(:transfer_desk) => continue  // The place is named after it.
+      :queue(stop) => stop.label
+      :lift => "lift"
+      :shuttle => "shuttle"
+      :walk(_) | :stairs | :exit_doors => continue
+    }
+
+    sights.push(if trip.conditions.is_shut(link) { "{sight} shut" } else { sight })
+  }
+
+  title = place.label[..1].upper_ascii() + place.label[1..]
+  if sights.is_empty() { title } else { "{title} ({sights.join(", ")})" }
 }
 
 // A short wait changes only the usual time, which a range wouldn't show.
