@@ -191,3 +191,15 @@ test "a double click on Guide me through does what one click does" {
   set_time_limit(3m)
   expect_same_as_one_press(open_tab("/"), "Guide me through", none)
 }
+
+test "a double click shuts a way once, and opens only one again" {
+  set_time_limit(2m)
+  tab = helpers.set_off()
+  tab.resize(1366, 768)
+  helpers.mark_shut(tab, "Exit passport control")
+  tab.type(helpers.way_field, "Shuttle")
+  press_twice(tab, "It's shut")
+  expect helpers.findings(tab) == ["Shuttle: shut", "Exit passport control: shut"]
+  press_twice(tab, "Open again: Shuttle")
+  expect helpers.findings(tab) == ["Exit passport control: shut"]
+}

@@ -115,6 +115,19 @@ test "no change on the way, in a tab that's behind, overwrites what another has 
   expect_caught_up(tab, changed)
 }
 
+test "no wait, closure or place, in a tab that's behind, overwrites another tab's closure" {
+  set_time_limit(2m)
+  tab = helpers.set_off()
+  tab.type(helpers.way_field, "Main security")
+  changed = press_unheard(tab, "It's shut")
+  tab.type(helpers.way_field, "Customs")
+  tab.type(helpers.wait_field, "9")
+  tab.type("Where are you now?", "The plane at E7 (Plane door)")
+  helpers.press(tab, each("Set the wait", "It's shut", "I'm here"))
+  expect tab.stored(:local, "journey") == changed
+  expect helpers.findings(tab) == ["Main security: shut"] and not tab.is_checked("It's shut")
+}
+
 test "starting over in a tab that's behind doesn't forget a report that it never showed" {
   tab = helpers.set_off()
   changed = press_unheard(tab, "I'm off the plane")
@@ -137,6 +150,16 @@ test "a journey that the first release saved is still read" {
   tab.store(:local, "journey", first_release)
   tab.reload()
   expect tab.is_visible("Stop 3 of 7") and tab.is_visible("As of 14:19")
+}
+
+test "an old save's report of a desk still counts as a stop" {
+  to_desk = `,{"stage":{"approach":[{"link":"east_belts","is_backward":false},`
+    + `{"link":"baggage_aisle","is_backward":false}],"queue":null},"at":21,"was_closed":false}]},`
+  tab = open_tab("/")
+  tab.store(:local, "journey", first_release.replace(`]},`, to_desk))
+  tab.reload()
+  expect tab.is_visible("Stop 4 of 8") and helpers.findings(tab).is_empty()
+  expect tab.texts(css(".passed .name")).last() == "Transfer desk 4"
 }
 
 test "a saved journey that has a gap isn't believed" {

@@ -34,7 +34,9 @@ pub view Findings() {
       </label>
     }
     <Entered/>
-    if state.options is some(options) { <Whereabouts key={state.progress.reports} options={options}/> }
+    if state.options is some(options) {
+      <Whereabouts key={state.progress.reports} options={options}/>
+    }
   </section>
 }
 

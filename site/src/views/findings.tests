@@ -203,3 +203,37 @@ test "the map crosses out what's shut, and nothing else" {
   expect tab.texts(css(".sign:has(.cross)")) == ["Shuttle", "Main security"]
   expect tab.texts(css(".legend li")).last() == "Shut"
 }
+
+test "on a small phone the new controls fit, are big enough for a finger, and work by keyboard" {
+  set_time_limit(2m)
+  tab = set_off()
+  report(tab, first_four)
+  tab.resize(340, 640)
+  tab.type(way_field, "Arrivals passport control")
+  tab.focus(way_field)
+  for key in ["tab", "2", "5", "enter", "tab", "tab", "space"] { tab.press(key) }
+  expect findings(tab)
+    == ["Arrivals passport control: 25 min wait", "Arrivals passport control: shut"]
+  tab.type("Where are you now?", "The Departures Hall (lift, Main security)")
+  expect not tab.overflows_horizontally(css("html"))
+  remove = "Remove the wait: Arrivals passport control"
+  for control in [
+    way_field,
+    wait_field,
+    "Set the wait",
+    css(".findings .switch"),
+    remove,
+    "Where are you now?",
+    "I'm here",
+  ] {
+    box = tab.bounding_box(control)
+    expect box.width >= 44.0 and box.height >= 44.0
+  }
+
+  tab.press_in(remove, "enter")
+  expect findings(tab).size == 1 and tab.is_focused(css(".findings"))
+  tab.focus("Where are you now?")
+  for key in ["tab", "tab", "enter", "enter"] { tab.press(key) }
+  expect tab.texts(css(".passed .name"))[4..] == ["At the Departures Hall"]
+  expect tab.is_focused(css("#instruction"))
+}

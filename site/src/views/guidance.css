@@ -13,7 +13,7 @@ li { display: grid; grid-template-columns: 1.25rem 1fr auto; align-items: center
 .posted { grid-column: 2 / -1; margin-top: -0.4rem; color: inherit }
 
 .fallback { padding-block: 0.85rem }
-.fallback h2 { font-size: 1rem }
+.fallback h2 { font-size: 1rem; text-wrap: pretty }
 .fallback p { margin: 0.15rem 0 0; font-size: 0.85rem }
 details { margin: 0; padding: 0; border: 0; font-size: 0.85rem }
 summary { min-height: 0; padding: 0.4rem 0 }
