@@ -102,7 +102,15 @@ pub fn Choices.places(self) -> List<Place> {
     result.has(place) == (@ways.stage_to_place(place) is not none)
   }
 
-  within_reach = Place.all.filter(place => @ways.stage_to_place(place) is not none)
+  var within_reach = List<Place>()
+  for at, place in Place.all {
+    invariant every seen: Place {
+      within_reach.has(seen) == (Int(seen) < at and @ways.stage_to_place(seen) is not none)
+    }
+
+    if @ways.stage_to_place(place) is not none { within_reach.push(place) }
+  }
+
   within_reach.sorted_by(place => @usual_minutes(:place(place)))
 }
 

@@ -2,6 +2,7 @@
 // The page never runs this file. Each promise makes the calls that the page would, and is proved to
 // return true for any journey and any minute.
 import ../airport/links { Leg }
+import ../airport/places { Place }
 import ../airport/stops { Queues }
 import ./choices { Target, choices_for }
 import ./deadlines { closes, duration, lead_decides, lead_splits, total_minutes, works }
@@ -32,6 +33,21 @@ pub fn she_can_say_where_she_is(
   choices.offered(chosen).has(target)
     and stage.queue == used.queue
     and stage.leads_to(progress.standing()) == used.leads_to(progress.standing())
+}
+
+// A report of a place that's offered is taken and is never too late. It moves her there at that
+// minute, and changes nothing that she holds, or the numbers of her stops.
+pub fn a_place_only_moves_her(progress: Journey, adviser: Guide, place: Place, at: Minute) -> Bool {
+  require adviser.trip == progress.answers.trip and at >= progress.now()
+  claim result
+
+  stage = choices_for(progress, adviser)?.stage(:place(place)) else return true
+  var later = copy progress
+  if not later.report(stage, at) { return false }
+  later.reports.last()?.was_closed == false
+    and later.now() == at
+    and later.standing() == Standing { ..progress.standing(), place }
+    and later.stops_made() == progress.stops_made()
 }
 
 // Until she chooses, her report is of the stop that she was sent to, and leaves her just beyond it.
@@ -91,6 +107,10 @@ pub fn keeping_up_does_no_harm(progress: Journey, adviser: Guide, at: Minute) ->
   proof how_a_stage_ends(adviser.trip, progress.end(), stage)
   choices = choices_for(progress, adviser) else return false
   reported = choices.stage(choices.advised) else return false
+  proof ends_by_boarding(adviser.trip, progress.end(), advice.legs)
+  prove stage.queue is some(queue) and choices.advised == :queue(queue.link)
+  prove reported.queue == stage.queue
+  prove end_of(progress.end(), reported.all_legs()) == end_of(progress.end(), stage.all_legs())
   verdict_after(progress, adviser, reported, at) is some(next) and Int(next) <= Int(advice.verdict)
 }
 
@@ -102,7 +122,9 @@ fn next_stage(progress: Journey, adviser: Guide) -> Stage? {
   }
 
   claim if result is some(stage) {
-    is_path(adviser.trip, progress.end(), stage.all_legs()) and not progress.end().is_aboard()
+    is_path(adviser.trip, progress.end(), stage.all_legs())
+      and not progress.end().is_aboard()
+      and not stage.is_place
   } else {
     progress.end().is_aboard()
       or progress.end().place.is_transfer_desk()
@@ -134,7 +156,7 @@ fn verdict_after(progress: Journey, adviser: Guide, stage: Stage, at: Minute) ->
 }
 
 proof fn how_a_stage_ends(trip: Trip, start: Standing, stage: Stage) {
-  require is_path(trip, start, stage.all_legs())
+  require is_path(trip, start, stage.all_legs()) and not start.is_aboard()
 
   spec purpose = stage.stop()?.purpose
   spec in_queue = end_of(start, stage.approach)
@@ -158,9 +180,12 @@ proof fn leaves_enough(
   spec front = stage.all_legs()
 
   require not start.is_aboard() and is_route(adviser.trip, start, legs, :flight)
-  require works(legs, adviser.trip, queues, left) and front.is_prefix_of(legs)
+  require works(legs, adviser.trip, queues, left)
+    and front.is_prefix_of(legs)
+    and not stage.is_place
 
   spec left_after = left - duration(front, adviser.trip, queues)
+  claim adviser.has_way(end_of(start, front))
   claim left_after >= adviser.need(end_of(start, front), queues)
   claim if stage.queue is some(queue) { left_after >= (closes(queue) else 0) }
 

@@ -33,9 +33,10 @@ pub spec fn Report.passed(self) -> [Leg] {
   if @was_closed { @stage.approach } else { @stage.all_legs() }
 }
 
-spec fn Report.keeps_rules(self, walking: Walking, departure: Int) -> Bool {
+spec fn Report.keeps_rules(self, trip: Trip, departure: Int) -> Bool {
   every leg in @passed() {
-    (not walking.avoids_stairs or leg.link.way != :stairs)
+    (not trip.walking.avoids_stairs or leg.link.way != :stairs)
+      and not trip.conditions.is_shut(leg.link)
       and (not leg.is_for(:drop_bag) or @at <= departure - 35)
       and (not leg.is_for(:board) or @at <= departure - 15)
   }
@@ -92,7 +93,7 @@ pub type Journey {
       if i < old @reports.size {
         report == (old @reports)[i]
       } else {
-        report.keeps_rules(old @answers.trip.walking, old @answers.layover + old @delay)
+        report.keeps_rules(old @answers.trip, old @answers.layover + old @delay)
       }
     }
   }

@@ -1,12 +1,14 @@
 // The brief's rules, in the passenger's terms, proved of each piece of advice and of her whole way.
-import ../airport/links { Leg }
+import ../airport/links { Leg, Link }
 import ../airport/stops { Purpose }
-import ./deadlines { listed_times, longest_covers_any_day, meets_deadlines, minutes }
+import ./deadlines {
+  lead, lead_decides, listed_times, longest_covers_any_day, meets_deadlines, minutes,
+}
 import ./guide { Guide }
 import ./journey { Journey, way_of }
 import ./routes {
-  Goal, after, end_of, is_path, paths_are_walkable, paths_join, routes_are_paths,
-  routes_skip_nothing, hindrances_add_no_paths,
+  Goal, after, end_of, ends_by_boarding, is_path, is_route, paths_are_walkable, paths_join,
+  routes_are_paths, routes_skip_nothing, hindrances_add_no_paths,
 }
 import ./trip { Standing, Trip }
 
@@ -24,8 +26,12 @@ pub proof fn she_can_follow_it(adviser: Guide, standing: Standing, left: Int) {
     if adviser.trip.walking.avoids_stairs { leg.link.way != :stairs }
   }
 
-  goal = if advice.verdict == :missed { Goal.transfer_desk } else { Goal.flight }
-  routes_are_paths(adviser.trip, standing, advice.legs, goal)
+  claim every leg in advice.legs { not adviser.trip.conditions.is_shut(leg.link) }
+  claim every leg in advice.legs {
+    if advice.verdict == :missed { leg.stop() is none | some(:plane_door) }
+  }
+
+  if advice.goal is some(goal) { routes_are_paths(adviser.trip, standing, advice.legs, goal) }
   paths_are_walkable(adviser.trip, standing, advice.legs)
 }
 
@@ -53,8 +59,41 @@ pub proof fn comfortable_is_safe(adviser: Guide, standing: Standing, left: Int, 
   longest_covers_any_day(advice.legs, adviser.trip, taken, left)
 }
 
+// Whether these are the same trip, except that `fewer` lacks some of the waits and closures.
+spec fn knows_less(fewer: Trip, trip: Trip) -> Bool {
+  fewer.as_listed() == trip.as_listed() and every link: Link {
+    wait = fewer.conditions.wait_at(link)
+    (wait is none or wait == trip.conditions.wait_at(link))
+      and (trip.conditions.is_shut(link) or not fewer.conditions.is_shut(link))
+  }
+}
+
+// No wait or closure, and no set of them, makes a connection comfortable that wouldn't be without.
+pub proof fn findings_never_comfort(adviser: Guide, without: Guide, standing: Standing, left: Int) {
+  require not standing.is_aboard() and knows_less(without.trip, adviser.trip)
+  require adviser.advise(standing, left).verdict == :comfortable
+  claim without.advise(standing, left).verdict == :comfortable
+
+  // Her comfortable route would be open without them, and no slower with the longest queues.
+  legs = adviser.advise(standing, left).legs
+  knowing_less_is_no_worse(without.trip, adviser.trip, standing, legs)
+  ends_by_boarding(adviser.trip, standing, legs)
+  lead_decides(legs, adviser.trip, :longest, left)
+  lead_decides(legs, without.trip, :longest, left)
+}
+
+proof fn knowing_less_is_no_worse(fewer: Trip, trip: Trip, start: Standing, legs: [Leg]) {
+  require knows_less(fewer, trip) and is_route(trip, start, legs, :flight)
+  claim is_route(fewer, start, legs, :flight)
+  claim lead(legs, fewer, :longest) <= lead(legs, trip, :longest)
+
+  if legs.first() is some(first) {
+    knowing_less_is_no_worse(fewer, trip, after(start, first), legs[1..])
+  }
+}
+
 // All that she has reported, and then the way that she's now sent. The promises about it hold of
-// any Journey, and so after any run of reports, undos, delays and changes of walking.
+// any Journey, and so after any run of reports, undos and changes on the way.
 spec fn whole_way(progress: Journey, adviser: Guide) -> [Leg] {
   require adviser.trip == progress.answers.trip
 
@@ -63,7 +102,12 @@ spec fn whole_way(progress: Journey, adviser: Guide) -> [Leg] {
   behind + adviser.advise(progress.end(), progress.left()).legs
 }
 
-spec fn is_sent_to_desk(progress: Journey, adviser: Guide) -> Bool {
+// She needs a desk, and can't reach one.
+spec fn is_stranded(progress: Journey, adviser: Guide) -> Bool {
+  not progress.end().is_aboard() and adviser.advise(progress.end(), progress.left()).goal is none
+}
+
+spec fn is_missed(progress: Journey, adviser: Guide) -> Bool {
   not progress.end().is_aboard()
     and adviser.advise(progress.end(), progress.left()).verdict == :missed
 }
@@ -73,9 +117,9 @@ proof fn whole_way_is_a_route(progress: Journey, adviser: Guide) {
 
   spec trip = progress.answers.trip
   spec way = whole_way(progress, adviser)
-  spec goal = if is_sent_to_desk(progress, adviser) { Goal.transfer_desk } else { Goal.flight }
+  spec goal = if is_missed(progress, adviser) { Goal.transfer_desk } else { Goal.flight }
   claim is_path(trip.unhindered(), trip.on_landing(), way)
-  claim goal.is_reached(trip, end_of(trip.on_landing(), way))
+  claim is_stranded(progress, adviser) or goal.is_reached(trip, end_of(trip.on_landing(), way))
 
   behind = way_of(progress.reports)
   if progress.end().is_aboard() {
@@ -94,15 +138,19 @@ pub proof fn whole_way_is_walkable(progress: Journey, adviser: Guide) {
   spec trip = progress.answers.trip
   spec way = whole_way(progress, adviser)
 
-  // It runs from her plane, without a gap, to her own next plane or else to a desk.
+  // It runs from her plane, without a gap, to her own next plane or else to a desk. If she's
+  // stranded, it ends where she is.
   claim way.first()?.start() == trip.inbound.plane
+    or (way.is_empty() and is_stranded(progress, adviser))
   claim every i in 1..way.size { way[i].start() == way[i - 1].end() }
-  claim way.last() is some(last)
-    and if is_sent_to_desk(progress, adviser) {
-      last.end().is_transfer_desk()
-    } else {
-      last.end() == trip.onward.plane
-    }
+  spec end = way.last()?.end() else trip.inbound.plane
+  claim if is_stranded(progress, adviser) {
+    end == progress.end().place
+  } else if is_missed(progress, adviser) {
+    end.is_transfer_desk()
+  } else {
+    end == trip.onward.plane
+  }
 
   // It never goes backward through a checkpoint.
   claim every leg in way {
@@ -113,9 +161,9 @@ pub proof fn whole_way_is_walkable(progress: Journey, adviser: Guide) {
   paths_are_walkable(trip.unhindered(), trip.on_landing(), way)
 }
 
-// Unless she's sent to a desk, it has every stop that her answers call for.
+// Unless it's missed, it has every stop that her answers call for.
 pub proof fn whole_way_skips_nothing(progress: Journey, adviser: Guide) {
-  require adviser.trip == progress.answers.trip and not is_sent_to_desk(progress, adviser)
+  require adviser.trip == progress.answers.trip and not is_missed(progress, adviser)
 
   spec trip = progress.answers.trip
   spec way = whole_way(progress, adviser)

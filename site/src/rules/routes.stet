@@ -45,6 +45,12 @@ pub fn may_take(trip: Trip, standing: Standing, leg: Leg) -> Bool {
   }
 }
 
+// A closure bars its own link and no other, and a wait bars nothing.
+pub proof fn only_whats_shut_is_barred(trip: Trip, standing: Standing, leg: Leg) {
+  claim may_take(trip, standing, leg)
+    == (may_take(trip.as_listed(), standing, leg) and not trip.conditions.is_shut(leg.link))
+}
+
 pub fn after(standing: Standing, leg: Leg) -> Standing {
   var next = Standing { ..standing, place: leg.end() }
   if leg.is_for(:get_pass) { next.has_pass = true }

@@ -51,6 +51,7 @@ pub fn Stage.legs(self) -> List<Leg> {
 pub fn stages_of(legs: [Leg]) -> List<Stage> {
   claim result.flat_map(stage => stage.all_legs()) == legs
   claim every i in 0..result.size - 1 { result[i].queue is not none }
+  claim every stage in result { not stage.is_place }
 
   var stages = List<Stage>(), approach = List<Leg>()
   for at, leg in legs {
@@ -70,6 +71,7 @@ pub fn stages_of(legs: [Leg]) -> List<Stage> {
 pub fn first_stage(legs: [Leg]) -> Stage? {
   claim if result is some(stage) { stage.all_legs().is_prefix_of(legs) } else { legs.is_empty() }
   claim if result is some(stage) and stage.queue is none { stage.approach == legs }
+  claim if result is some(stage) { not stage.is_place }
 
   stages_of(legs).first()
 }

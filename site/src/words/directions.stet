@@ -55,7 +55,8 @@ fn instruction(stretch: [Leg]) -> Text {
   end = stretch[stretch.size - 1].end()
   up_or_down = if end.floor == :upper { "up" } else { "down" }
   match stretch[0].link.way {
-    :walk(length) if stretch[0].link == :tunnel => "Walk {length} m through the tunnel to {end.label}"
+    :walk(length) if stretch[0].link == :tunnel =>
+      "Walk {length} m through the tunnel to {end.label}"
     :walk(_) => "Walk {stretch.filter_map(meters).sum()} m to {end.label}"
     :stairs => "Take the stairs {up_or_down} to {end.label}"
     :lift => "Take the lift {up_or_down} to {end.label}"
