@@ -82,9 +82,9 @@ proof fn Guide.searches_agree(self, standing: Standing) {
   claim @longest.has_route(standing) == @has_way(standing)
   claim @shortest.has_route(standing) == @has_way(standing)
 
-  @longest.shares_routes(@usual, standing)
-  @usual.shares_routes(@shortest, standing)
-  @shortest.shares_routes(@longest, standing)
+  @longest.shares_routes(@usual, standing)     // If one search has a route,
+  @usual.shares_routes(@shortest, standing)    // then so has the next,
+  @shortest.shares_routes(@longest, standing)  // all the way round.
 }
 
 // The airport has no dead ends of its own.
@@ -127,7 +127,6 @@ fn Guide.route(self, standing: Standing, queues: Queues) -> Route? {
   }
 
   proof @searches_agree(standing)
-  proof if standing.is_aboard() { best.arrives(standing) }
   found = try best.from(standing)
   proof lead_covers_deadlines(found.legs, @trip, queues)
   proof if not standing.is_aboard() { routes_skip_nothing(@trip, standing, found.legs) }
