@@ -10,6 +10,7 @@ advice as you report each one passed.
    give up and head for a transfer desk.
 3. Report the time at each stop, by typing it or with the slider. If you used another queue, choose it
    first. You can undo a report, enter a delay or change how you walk. A reload keeps your place.
+4. If a sign shows a wait, or a way is shut, enter it under **What have you found?** and say where you are.
 
 To see it change its mind, fly from San Telmo to Kirkholm and accept the usual time at each stop.
 
@@ -48,8 +49,8 @@ one has been tried only in Chromium.
   after the connection is called missed, even at the desk. With nothing else to choose, no choice is shown.
 - You're taken to have gone there by the quickest way that you're allowed, with the usual times.
 - The form follows the advice until you choose, and pressing the advised stop counts as choosing it.
-  Choosing changes no route or verdict. Your choice outlasts a delay or a change of walking, and a report,
-  an undo, starting over or a reload clears it.
+  Choosing changes no route or verdict. Your choice outlasts any change that leaves it possible, and a
+  report, an undo, starting over or a reload clears it.
 - The rebooking desk is offered while you're sent there. If you've chosen it, it stays even if a delay then
   rescues you, so that "I'm at the desk" doesn't turn into "I'm at the gate".
 - The form, its forecast and the minute to give up are for the queue that's chosen, and name it. If no time
@@ -60,8 +61,8 @@ one has been tried only in Chromium.
   advised one's job isn't announced as a swap.
 - A report can't be earlier than the one before it, or twelve hours or more after landing.
 - Starting over forgets your reports and any delay, wait or closure, so it asks first, unless you've boarded.
-- When a press changes the stops ahead, the controls move. So they ignore the pointer for half a second,
-  and a double click counts once.
+- When a press changes the stops ahead, a wait or a closure, the controls move. So they ignore the pointer
+  for half a second, and a double click counts once.
 - A change is dropped if another tab has saved one that this tab hasn't shown yet. It then catches up.
 - A saved journey whose reports don't join up isn't believed, and the page starts from the questions.
 
@@ -86,7 +87,8 @@ one has been tried only in Chromium.
 ### Saying where you are
 
 - You can report a time at any place that you could reach from your last report by an open way that you're
-  allowed, without passing a queue. That includes where you already are, and the foot of a shut queue.
+  allowed, without passing a queue. That includes where you already are, and where a shut queue begins.
+  So if a lift breaks behind you, say where you are before you mark it shut.
 - It's a report like any other, so it can be undone, and clears your choice of queue. It changes nothing that
   you hold, is never too late, and doesn't count in the numbering of your stops.
 - The next queue counts in full from that minute, so the page tells you to do this before you join one.
@@ -98,55 +100,60 @@ one has been tried only in Chromium.
 
 ## What's proved
 
-**Each piece of advice,** whatever the answers, the place and the time left:
+**Each piece of advice,** whatever the answers, the waits, the closures, the place and the time left:
 
-- There's always advice until you've boarded. The search ends, and the airport has no dead ends.
+- There's always advice until you've boarded. The search ends, and with nothing shut there's always a way
+  to your gate and to a desk. The advice is that there's no way to either only when there's none.
 - The route starts where you are and has no gaps. It never goes backward through a checkpoint. If you
-  can't use stairs it has none, and changes floor only by lift. That goes for a route to a desk too.
+  can't use stairs it has none, and changes floor only by lift. It uses nothing that's shut. That all goes
+  for a route to a desk too, which also has no queue but the plane's door.
 - A route to your flight has passport control if it crosses the border, security if you're unscreened,
   a stop for a boarding pass if you lack one, and reclaim, customs, bag drop and security if your bag
   is on the belt.
-- Each queue, lift and shuttle counts at exactly its listed time, and each corridor is rounded up to
-  the next minute.
-- A comfortable route meets both deadlines with any mixture of times up to the longest listed. A tight
-  one meets them with the usual times, and an unlikely one with the shortest.
+- Each queue, lift and shuttle counts at exactly its listed time, as changed by any posted wait, and each
+  corridor is rounded up to the next minute.
+- A comfortable route meets both deadlines with any mixture of times up to the longest, as listed or as
+  raised by a wait. A tight one meets them with the usual times, and an unlikely one with the shortest.
+- A comfortable connection is still comfortable without any or all of your waits and closures.
 - No route would earn a better verdict, or have more margin with the queues that it's planned for. So
   the verdict is "missed" only when no route that you're allowed to take is in time at your pace, even
   with the shortest queues.
 - The margin is exact: you can lose that many minutes, and not one more. So are the chart's closing
   time, finishing time and margin for each deadline.
 
-**The queues that you can choose,** wherever you are until you've boarded:
+**The queues and places that you can choose,** wherever you are until you've boarded:
 
 - Every queue that you could reach without passing another, and be served at, is offered. No other is.
 - The way that's recorded is one that you're allowed, and none is quicker with the usual times. It leaves
   you just where any other way through that queue would, with the same pass and bag.
 - The stop that's marked as advised is the one that you were sent to.
+- Every place that you could reach without passing a queue is offered, by the quickest way. No other is. A
+  report of one puts you there, is never too late, and changes neither what you hold nor the count of stops.
 
-**Your next report,** at any minute of the twelve hours, if your walking and the delay stay as they are:
+**Your next report,** at any minute of the twelve hours, if nothing else is changed first:
 
-- A report of any stop that's offered is taken, unless it's earlier than your last. It brings the
-  verdict that was forecast for that minute.
+- A report of any stop or place that's offered is taken, unless it's earlier than your last. It brings
+  the verdict that was forecast for that minute.
 - The minute at which to give up on it is exact. Report the stop by then and your connection isn't
-  missed, and any later and it is.
-- You're told to rebook after that minute just when no route from that queue could save the flight. The
-  way to rebook leads from that queue to the desk that's named.
+  missed, and any later and it is. If a stop has no such minute, it's missed whenever you report it.
+- You're told to get help after that minute just when no route from that queue could save the flight. The
+  way to rebook leads from that queue to the desk that's named, and one is named if any can be reached.
 - If the advised stop takes no longer than your verdict allowed for, the verdict gets no worse. So a
   comfortable connection stays comfortable through any listed queues, if you follow the advice.
 - A report is marked too late exactly when bag drop or the gate had closed.
 
 **Your whole way,** which is all that you've reported and then the route ahead, after any mixture of
-reports of any queues, undos, delays and changes of walking:
+reports of any queues or places, undos, delays, waits, closures and changes of walking:
 
-- It runs from your plane to your own next plane, or to a desk if that's missed. It has no gaps, and
-  never goes backward through a checkpoint.
-- Unless it ends at a desk, it has every stop that your answers call for, including those for a bag
+- It runs from your plane to your own next plane, or to a desk if that's missed. If you can't reach one,
+  it ends where you are. It has no gaps, and never goes backward through a checkpoint.
+- Unless it's missed, it has every stop that your answers call for, including those for a bag
   that's tagged only this far or is entering the country.
 - Its stops are in a workable order. You have a boarding pass by security, exit passport control, bag
   drop and the gate, and no suitcase at any of them but bag drop. Your bag isn't left on the belt at
   customs or the gate, and goes on the re-check belt only if it's tagged through.
-- No report takes you by stairs while you can't use them, or through bag drop or the gate after it has
-  closed. That goes by your walking and the delay as they stood when you made it.
+- No report takes you by stairs while you can't use them, by a way that's shut, or through bag drop or the
+  gate after it has closed. That goes by your walking, closures and delay as they stood when you made it.
 - Reports stay in order, and none is ever rewritten. An undo removes just the last one.
 
 ### Where the proofs stop
@@ -161,24 +168,29 @@ reports of any queues, undos, delays and changes of walking:
 ## What's checked as the page runs
 
 - A saved journey is tested as it's read, to see that its reports are in order and make one allowed
-  path. It doesn't record your walking or the delay at each report, so one that was edited by hand
-  could have stairs or a late bag drop behind you.
-- Each report is tested against where you are and how you walk, and refused if you couldn't have taken
-  that way. The proofs about your whole way rest on that test, and show that each offered stop passes.
-- Each time that advice is worked out, the search is checked to be the one for your current answers.
+  path. It doesn't record your walking, closures or delay at each report, so one that was edited by hand
+  could have stairs, a shut way or a late bag drop behind you.
+- Each report is tested against where you are, how you walk and what's shut, and refused if you couldn't have
+  taken that way. The proofs about your whole way rest on that test, and show that each offered stop passes.
+- Each time that advice is worked out, the search is checked to be the one for your current answers, waits
+  and closures.
 
 ## What's only tested
 
 - That no counter refuses too many. A plain model has its own copy of the rules and its own search.
   It's compared with the guide on both sides of each verdict's boundary for every set of answers, and
-  after each event of generated journeys that have reports, choices, undos, delays and changes of
-  walking. After each event, it also finds the queues to offer and the quickest way to each.
-- That the way recorded for the advised stop is the one in your directions, from every place.
-- That no route from your plane has a needless stop, for every set of answers.
-- That by the time you're told to give up on the advised queue, no other could save you, and that the
-  way to a desk has no queue but the plane's door. Both are tried from every place in the airport.
+  after each event of generated journeys that have reports, choices, places, undos, delays, waits, closures
+  and changes of walking. After each event, it also finds the queues and places to offer, the quickest way to
+  each, and whether the gate and a desk can be reached.
+- That the way recorded for the advised stop is the one in your directions, from every place, with
+  nothing shut and with generated closures.
+- That no route from your plane has a needless stop, for every set of answers with no wait or closure.
+- That by the time you're told to give up on the advised queue, no other could save you. That's tried from
+  every place, with no wait or closure. With one, you may be told to try another.
+- That the desk you're sent to is the nearest, and which ways can be shut or given a wait.
 - When your choice is kept and cleared, and which stop you're told to try in place of a detour.
 - Reading a typed delay. Each from 0 to 180 is typed, and both closing times are read back.
+- Reading a typed wait, at both limits and with text that has to be refused.
 - All that's drawn and worded: the directions, the figures and their colors, the sliders, the map and
   the chart. Page tests compare those with answers worked out by hand.
 - The listed queue times and the gates' names, which tests read back in full. The distances are only
@@ -190,8 +202,8 @@ reports of any queues, undos, delays and changes of walking:
 
 Under site/src, `airport/` has the building as tables, and `rules/` has the routes, the deadlines and
 the verdict, with no vars or views. Start at `rules/promises.stet`, `rules/forecasts.stet` and
-`rules/guide.stet`. `rules/choices.stet` has what can be reported next. `state.stet` holds the journey,
-`words/` has the wording, and `views/` and `map/` draw it.
+`rules/guide.stet`. `rules/choices.stet` has what can be reported next, and `rules/conditions.stet` her waits
+and closures. `state.stet` holds the journey, `words/` has the wording, and `views/` and `map/` draw it.
 
 Saved journeys are tested against the airport, so after you change its tables or `admits`, `stet check`
 asks you to confirm with `stet accept` that the old ones still pass. A new zone or gate also needs a
@@ -200,4 +212,5 @@ row in the tables of `rules/dead_ends.stet`.
 It uses Stet's look, icons, dialog, extra/zoomable for the map and extra/data_table for the queue
 times. It leaves out toasts, since the notice of a new route has to stay until her stops change; tabs,
 since the map, the stops and the deadlines are meant to be read together; and extra/undo, since the
-saved reports are a history already. The icon set has no staircase, so that one is drawn by hand.
+saved reports are a history already. Ways and places are picked from plain selects, and not combobox or menus,
+since the lists are short and a phone's own picker needs no typing. The icon set has no staircase, so that one is drawn by hand.
