@@ -11,6 +11,7 @@ advice as you report each one passed.
 3. Report the time at each stop, by typing it or with the slider. If you used another queue, choose it
    first. You can undo a report, enter a delay or change how you walk. A reload keeps your place.
 4. If a sign shows a wait, or a way is shut, enter it under **What have you found?** and say where you are.
+5. If you've left something behind, open **Lost something?** to see whether there's time to go back.
 
 To see it change its mind, fly from San Telmo to Kirkholm and accept the usual time at each stop.
 
@@ -27,6 +28,9 @@ one has been tried only in Chromium.
   any layover from 20 to 180.
 - **The page has no clock of its own.** Its advice is as of your last report.
 - **Bags from abroad onto a domestic flight** are collected for customs, even if tagged through.
+- **The way that you came can't always be retraced,** and the rules for routes come first. A one-way
+  checkpoint rules it out. Stairs that you can't use, or a lift or shuttle that's shut, are swapped for the
+  way beside them. The owner may prefer no way back at all to one that leaves part of yours unsearched.
 
 ## The rules
 
@@ -92,6 +96,24 @@ one has been tried only in Chromium.
 - It's a report like any other, so it can be undone, and clears your choice of queue. It changes nothing that
   you hold, is never too late, and doesn't count in the numbering of your stops.
 - The next queue counts in full from that minute, so the page tells you to do this before you join one.
+
+### Retracing your steps
+
+- From your first report until you board, **Lost something?** lists your reports, newest first, named as in
+  your stops and with their times. You pick where you last had it.
+- The directions lead from where you are to where that report left you, by the way that you came, in reverse.
+  They name each place where you turn round. You walk past counters, even shut ones, and keep what you hold.
+- You're given the minutes at your present pace with the usual times, the time that you'd get there, counted
+  from your last report, and the verdict that reporting that place at that time would bring. No time is
+  allowed for searching. If you'd get there too late for any report, twelve hours after landing, it's missed.
+- If there's nothing to retrace, you're told that you're still there, and invited to say where you are.
+- A way back never passes a one-way checkpoint, which includes the plane's door and the doors to the Baggage
+  Hall. If you came through one, it's named, and there are no directions, time or verdict.
+- Nor does it use stairs that you can't, or anything that's shut. It takes the lift, stairs or tunnel beside
+  that part, and says so. If that's ruled out too, you're told why, and there's no way back.
+- Whatever you pick, you're told that staff can look for it if you don't go back yourself.
+- Looking changes no report, route, margin or verdict, and isn't drawn on the map. It follows any change that
+  you enter. A report, an undo, starting over or a reload clears your pick, and folds it back to one line.
 
 ## Limits
 
