@@ -145,6 +145,13 @@ pub fn Journey.place_after(self, count: Size) -> Place {
   after_all(@answers.trip.on_landing(), legs_of(@reports[..count])).place
 }
 
+// The way that she has come since then.
+pub fn Journey.legs_since(self, count: Size) -> List<Leg> {
+  require count <= @reports.size
+
+  legs_of(@reports[count..])
+}
+
 pub fn Journey.has_boarded(self) -> Bool { @standing().is_aboard() }
 
 // The advice as of her latest report. There's none once she has boarded, and always some till then.

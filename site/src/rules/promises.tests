@@ -11,14 +11,17 @@ import ./fallback { Fallback }
 import ./guide { Verdict, verdict_for }
 import ./journey { Answers }
 import ./moves { all_standings }
+import ./retracing { retrace }
 import ./stages { Stage, stages_of }
 import ./trip { BagTag, Pace, Trip, Walking }
 
 // `stops` has where she was after each report, and when, beginning with her landing.
+// `footsteps` has the legs by which each report moved her.
 data Model {
   trip: Trip,
   departure: Int,
   stops: List<(Standing, Int)>,
+  footsteps: List<List<Leg>> = [],
   waits: Map<Link, Int> = Map(),
   shut: Set<Link> = Set(),
 }
@@ -131,6 +134,12 @@ fn Model.follow(self, legs: [Leg], at: Int) -> Standing {
   her
 }
 
+fn Model.report(edit self, legs: [Leg], at: Int) {
+  moves = legs.filter(leg => leg.link.from != leg.link.to and not @is_closed(leg.link, at))
+  @stops.push((@follow(legs, at), at))
+  @footsteps.push(moves)
+}
+
 // Wherever she could get without queueing, with the fewest minutes that it usually takes.
 fn Model.within_reach(self, start: Standing) -> Map<Standing, Int> {
   var quickest = Map<Standing, Int>(), waiting = Deque<(Standing, Int)>()
@@ -207,12 +216,54 @@ fn expect_same_choices(model: Model, progress: Journey, adviser: Guide) {
   }
 }
 
+const side_by_side: List<(Link, Link)> = [
+  (:gallery_stairs, :gallery_lift), (:shuttle_stairs, :shuttle_lift), (:exit_stairs, :exit_lift),
+  (:hall_stairs, :hall_lift), (:shuttle, :tunnel),
+]
+
+fn expect_same_way_back(model: Model, progress: Journey, adviser: Guide, count: Size) {
+  found = retrace(progress, adviser, count)
+  var (her, at) = model.latest()
+  var came = model.footsteps[count..].flat_map(it => it)
+  var legs = List<Leg>()
+  var bypassed = List<Link>()
+  while came.pop() is some(forward) {
+    back = Leg { link: forward.link, is_backward: not forward.is_backward }
+    var leg = back
+    if model.step(her, back) is none {
+      bypassed.push(back.link)
+      for (one, other) in side_by_side {
+        if back.link == one { leg.link = other }
+        if back.link == other { leg.link = one }
+      }
+    }
+
+    her = model.step(her, leg) else {
+      expect found == :barred(back)
+      return
+    }
+
+    at += model.minutes(leg.link, :usual)
+    legs.push(leg)
+  }
+
+  expect her == Standing { ..model.latest().0, place: model.stops[count].0.place }
+  expect (found == :still_there) == legs.is_empty()
+  if legs.is_empty() { return }
+  :way_back(way) = found else panic("she could go back")
+  expect (way.legs, way.bypassed) == (legs, bypassed)
+  expect (way.minutes, way.arrives_at) == (at - model.latest().1, at)
+  expect way.verdict == Model { ..model, stops: [(her, at)] }.verdict()
+  expect way.has_way_on == model.has_open_way(her)
+}
+
 fn expect_same_advice(model: Model, progress: Journey, adviser: Guide) {
   (her, now) = model.latest()
   expect (progress.standing(), progress.now()) == (her, now)
   expect (progress.advice(adviser) is none) == (her.place == model.trip.onward.plane)
   expect_same_choices(model, progress, adviser)
   advice = progress.advice(adviser) else return
+  for count in 1..model.stops.size { expect_same_way_back(model, progress, adviser, count) }
   expect advice.verdict == model.verdict()
   expect (advice.flight_legs is not none) == model.has_open_way(her)
   if advice.verdict != :missed {
@@ -273,7 +324,7 @@ fn play(answers: Answers, events: [Event]) -> Journey {
       :report(wait) => {
         stage = stages_of(progress.advice(adviser)?.legs else []).first() else continue
         at = model.latest().1 + wait
-        model.stops.push((model.follow(stage.legs(), at), at))
+        model.report(stage.legs(), at)
         expect progress.report(stage, at)
       }
       :choose(which, wait) => {
@@ -284,7 +335,7 @@ fn play(answers: Answers, events: [Event]) -> Journey {
         at = model.latest().1 + wait
         forecast =
           verdict_for(stage.needs_after(adviser, progress.standing()), model.departure - at)
-        model.stops.push((model.follow(stage.legs(), at), at))
+        model.report(stage.legs(), at)
         expect progress.report(stage, at) and model.verdict() == forecast
       }
       :locate(which, wait) => {
@@ -294,13 +345,15 @@ fn play(answers: Answers, events: [Event]) -> Journey {
         stage = choices.stage(:place(her.place)) else panic("it isn't offered")
         forecast =
           verdict_for(stage.needs_after(adviser, progress.standing()), model.departure - at)
-        model.stops.push((her, at))
+        model.report(stage.legs(), at)
+        expect model.latest() == (her, at)
         expect progress.report(stage, at) and model.verdict() == forecast
         expect progress.reports.last()?.was_closed == false
       }
       :undo => {
         progress.undo()
         if model.stops.size > 1 { _ = model.stops.pop() }
+        _ = model.footsteps.pop()
       }
       :delay(delay) => {
         progress.set_delay(delay)
@@ -382,6 +435,19 @@ test "whichever way shuts at whichever stop, with or without stairs, it agrees w
   which = u8(each(0..closable.size))
   turn: List<Event> = [:shut_or_open(which), :shut_or_open(which), :report(10)]
   expect play(Answers { trip, layover: 180 }, List.filled(9, turn).flat_map(it => it)).has_boarded()
+}
+
+test "wherever she wanders, and whatever is then ruled out, the way back agrees with the model" (
+  places: [u8; 4],
+  walking: Walking,
+) {
+  set_time_limit(3m)
+  (inbound, stops) = each((Inbound.nordhavn, 1), (Inbound.inverlay, 1), (Inbound.san_telmo, 5))
+  events = List.filled(stops, Event.report(5))
+    + places.flat_map(which => [Event.locate(which, 3), :walk(walking)])
+    + [:walk(Walking { avoids_stairs: not walking.avoids_stairs })]
+    + List.filled_by(rides.size, i => Event.shut_or_open(u8(signed_queues.size + i)))
+  _ = play(Answers { trip: Trip { inbound } }, events)
 }
 
 test "a shut bag drop, a delay, an undo and giving up stairs still end with her aboard" {
