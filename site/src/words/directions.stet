@@ -40,11 +40,19 @@ fn meters(leg: Leg) -> Int? {
 // The tunnel is named, or she might look for the shuttle that runs beside it.
 fn is_plain_walk(leg: Leg) -> Bool { meters(leg) is not none and leg.link != :tunnel }
 
-// Walks that follow one another are grouped, and any other leg is by itself.
+// Whether the second leg takes her straight back to where the first began.
+fn turns_round(first: Leg, second: Leg) -> Bool {
+  second.end() == first.start() and first.stop() is none and second.stop() is none
+}
+
+// Walks that follow one another are grouped until she turns round, and any other leg is by itself.
 fn stretches(legs: [Leg]) -> List<List<Leg>> {
   var groups = List<List<Leg>>()
   for i, leg in legs {
-    walks_on = i > 0 and is_plain_walk(legs[i - 1]) and is_plain_walk(leg)
+    walks_on = i > 0
+      and is_plain_walk(legs[i - 1])
+      and is_plain_walk(leg)
+      and not turns_round(legs[i - 1], leg)
     if walks_on { groups[groups.size - 1].push(leg) } else { groups.push([leg]) }
   }
 
@@ -73,10 +81,22 @@ pub fn duration(stretch: [Leg], trip: Trip) -> Text {
 }
 
 pub fn along(legs: [Leg], trip: Trip) -> List<Direction> {
-  stretches(legs).map(stretch => Direction {
-    link: stretch[0].link,
-    text: instruction(stretch),
-    duration: duration(stretch, trip),
-    note: ways.wait_note(stretch[0], trip),
-  })
+  var steps = List<Direction>(), previous: Leg? = none
+  for stretch in stretches(legs) {
+    var text = instruction(stretch)
+    if previous is some(came) and turns_round(came, stretch[0]) {
+      text = "Turn round at {came.end().label}, and {text[..1].lower_ascii()}{text[1..]}"
+    }
+
+    steps.push(Direction {
+      link: stretch[0].link,
+      text,
+      duration: duration(stretch, trip),
+      note: ways.wait_note(stretch[0], trip),
+    })
+
+    previous = stretch.last()
+  }
+
+  steps
 }
