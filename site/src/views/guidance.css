@@ -2,15 +2,10 @@
 
 .next-stop { padding: 1.1rem 1.25rem 0.6rem; border-radius: 16px; background: var(--tone, var(--sign)); color: var(--night) }
 .next-stop h2 { display: flex; align-items: center; gap: 0.65rem; margin: 0.5rem 0 0.8rem; font-size: 1.6rem; font-weight: 700; line-height: 1.1 }
-.next-stop li { border-color: #10182733; font-size: 1rem }
-.next-stop li :global(svg) { scale: 1.2 }
+.next-stop :global(li) { border-color: #10182733; font-size: 1rem }
+.next-stop :global(li svg) { scale: 1.2 }
 
 .arrow { display: grid; flex: none; place-items: center; width: 2.5rem; height: 2.5rem; border-radius: 50%; background: var(--night); color: #fff }
-
-ol { margin: 0; padding: 0; list-style: none }
-li { display: grid; grid-template-columns: 1.25rem 1fr auto; align-items: center; gap: 0.6rem; margin: 0; padding: 0.55rem 0; border-top: 1px solid var(--border); line-height: 1.3 }
-.duration { font-size: 0.82rem; font-weight: 700 }
-.posted { grid-column: 2 / -1; margin-top: -0.4rem; color: inherit }
 
 .fallback { padding-block: 0.85rem }
 .fallback h2 { font-size: 1rem; text-wrap: pretty }

@@ -1,18 +1,16 @@
 // What she sees on the way: the next instruction, a place to report it done, and when to give up.
 import icons { Icon }
 import widgets/dialog
-import ../airport/links { Leg }
 import ../rules/choices { Choices, Target }
 import ../rules/fallback { Fallback }
 import ../rules/journey { Journey }
 import ../rules/stages { Stage }
 import ../state
-import ../words/directions
 import ../words/stop_names
 import ./changes { Changes, Rerouted }
+import ./direction_list { Directions }
 import ./endings { AtDesk, Boarded, Stranded }
 import ./findings { Findings }
-import ./pictogram { Pictogram }
 import ./queue_choice { QueueChoice }
 import ./report_form { ReportForm }
 
@@ -140,17 +138,4 @@ view WhenToGiveUp(queue: Str, plan: Fallback) {
       </details>
     }
   </section>
-}
-
-view Directions(legs: List<Leg>) {
-  <ol>
-    for i, direction in directions.along(legs, state.trip) key i {
-      <li>
-        <Pictogram link={direction.link}/>
-        <span class="direction">{direction.text}</span>
-        <span class="duration">{direction.duration}</span>
-        if direction.note is some(note) { <small class="posted">{note}</small> }
-      </li>
-    }
-  </ol>
 }
