@@ -31,6 +31,8 @@ one has been tried only in Chromium.
 - **The way that you came can't always be retraced,** and the rules for routes come first. A one-way
   checkpoint rules it out. Stairs that you can't use, or a lift or shuttle that's shut, are swapped for the
   way beside them. The owner may prefer no way back at all to one that leaves part of yours unsearched.
+- **Looking back raises no notice of a new route, and clears none.** The ticket's second case expects none on
+  show, but its report at 14:32 has already raised one for West security, which stays by the rule below.
 
 ## The rules
 

@@ -5,6 +5,8 @@ pub const time_field = "When you've done that, what's the time?"
 pub const delay_field = "Delay in minutes"
 pub const way_field = "A posted wait, or a way that's shut"
 pub const wait_field = "Wait in minutes"
+pub const place_field = "Where are you now?"
+pub const place_time_field = "What's the time there?"
 
 // With the page's first answers, these reports bring her through Customs.
 pub const first_four: List<Str> = ["14:05", "14:19", "14:26", "14:29"]
@@ -27,6 +29,12 @@ pub fn report(tab: BrowserTab, times: [Str]) {
     tab.type(time_field, time)
     press(tab, css(".report .go"))
   }
+}
+
+pub fn report_place(tab: BrowserTab, place: Str, time: Str) {
+  tab.type(place_field, place)
+  tab.type(place_time_field, time)
+  press(tab, "I'm here")
 }
 
 pub fn enter_delay(tab: BrowserTab, typed: Str) {

@@ -11,6 +11,7 @@ import ./changes { Changes, Rerouted }
 import ./direction_list { Directions }
 import ./endings { AtDesk, Boarded, Stranded }
 import ./findings { Findings }
+import ./lost { LostSomething }
 import ./queue_choice { QueueChoice }
 import ./report_form { ReportForm }
 
@@ -50,6 +51,7 @@ pub view Guidance() {
     </button>
   </div>
   if state.advice is not none {
+    if @reported > 0 { <LostSomething key={state.progress.reports}/> }
     <Findings/>
     <Changes/>
   }

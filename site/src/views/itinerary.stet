@@ -1,7 +1,6 @@
 // Her stops in order, with the reason for each.
 import icons { Icon }
 import locale
-import ../airport/places { Place }
 import ../rules/journey { Report }
 import ../rules/deadlines { total_minutes }
 import ../rules/stages { Stage }
@@ -24,10 +23,11 @@ pub view Itinerary() {
     </header>
     <ol>
       for i, report in @reports key i {
+        name = stop_names.reported(state.progress, i)
         if report.stage.is_place {
-          <Sighting place={state.progress.place_after(i + 1)} at={report.at}/>
+          <Sighting name={name} at={report.at}/>
         } else {
-          <Behind report={report}/>
+          <Behind name={name} report={report}/>
         }
       }
       for i, stage in @ahead key i {
@@ -45,13 +45,13 @@ pub view Itinerary() {
   </section>
 }
 
-view Behind(report: Report) {
+view Behind(name: Str, report: Report) {
   <li class="passed" class.missed={report.was_closed} class.comfortable={not report.was_closed}>
     <span class="marker">
       <Icon name={if report.was_closed { icons.x } else { icons.check }}/>
     </span>
     <div>
-      <b class="name">{stop_names.name(report.stage)}</b>
+      <b class="name">{name}</b>
       <small>
         if report.was_closed { "It had already closed." } else { "Done" }
       </small>
@@ -60,10 +60,10 @@ view Behind(report: Report) {
   </li>
 }
 
-view Sighting(place: Place, at: Int) {
+view Sighting(name: Str, at: Int) {
   <li class="passed comfortable">
     <span class="marker"><Icon name={icons.map_pin}/></span>
-    <b class="name">"At {place.label}"</b>
+    <b class="name">{name}</b>
     <time>{state.progress.time(at)}</time>
   </li>
 }

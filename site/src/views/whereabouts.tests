@@ -1,18 +1,12 @@
 import test_tabs { BrowserTab, css }
-import ../helpers { advice, findings, first_four, mark_shut, press, report, set_off }
+import ../helpers {
+  advice, findings, first_four, mark_shut, place_field, place_time_field, press, report,
+  report_place, set_off,
+}
 
 with test_tabs
 
-const place_field = "Where are you now?"
-const time_field = "What's the time there?"
-
 fn places(tab: BrowserTab) -> List<Text> { tab.texts(css("#place option"))[1..] }
-
-fn report_place(tab: BrowserTab, place: Str, time: Str) {
-  tab.type(place_field, place)
-  tab.type(time_field, time)
-  press(tab, "I'm here")
-}
 
 test "she finds West security shut on getting there, and is advised from there" {
   tab = set_off(answers: ["Kirkholm"])
@@ -63,7 +57,7 @@ test "a place that she can no longer reach isn't offered, or left chosen" {
   report(tab, first_four)
   press(tab, "I can't use stairs")
   tab.type(place_field, "The West Hall (West security)")
-  expect tab.value(time_field) == "14:36"
+  expect tab.value(place_time_field) == "14:36"
   mark_shut(tab, "Lift to the Departures Hall")
   expect places(tab)
     == ["The Meeting Point (lift shut)", "The re-check belt (Bag re-check)", "Transfer desk 5"]
@@ -109,7 +103,7 @@ test "she can say that she's still on the plane, but not at an earlier time" {
 
   tab.reload()
   tab.type(place_field, plane)
-  tab.type(time_field, each("14:02", "02:00"))
+  tab.type(place_time_field, each("14:02", "02:00"))
   tab.press("enter")
   expect tab.texts(css("#place-preview")) == ["It can't be earlier than 14:04."]
   expect tab.is_disabled("I'm here") and tab.texts(css(".passed time")) == ["14:03", "14:04"]
@@ -120,7 +114,7 @@ test "a place has its forecast, leaves her suitcase in her hand, and is never to
   report(tab, first_four)
   tab.type(place_field, "The re-check belt (Bag re-check)")
   expect tab.texts(css("#place-preview")) == ["That's the usual time. Tight."]
-  tab.type(time_field, "14:40")
+  tab.type(place_time_field, "14:40")
   expect tab.texts(css("#place-preview b")) == ["Missed."]
   press(tab, "I'm here")
   report_place(tab, "Transfer desk 5", "14:42")

@@ -1,5 +1,6 @@
 // What each stop is called, and why she has to make it.
 import ../airport/links { Leg }
+import ../rules/journey { Journey }
 import ../rules/stages { Stage }
 import ../rules/trip { Trip }
 
@@ -10,6 +11,12 @@ pub fn name(stage: Stage) -> Text {
     some(:gate) | some(:transfer_desk) | none => queue.start().label
     some(stop) => stop.label
   }
+}
+
+// What one of her reports is called, among her stops and wherever else it's listed.
+pub fn reported(progress: Journey, index: Size) -> Text {
+  stage = progress.reports[index].stage
+  if stage.is_place { "At {progress.place_after(index + 1).label}" } else { name(stage) }
 }
 
 pub fn reason(stage: Stage, trip: Trip) -> Text {

@@ -40,3 +40,24 @@ pub fn wait_note(leg: Leg, trip: Trip) -> Text? {
   times = Queues.all.map(queues => "{queues.name} {minutes(leg, trip, queues)}")
   "From your posted wait of {wait} min: {times.join(", ")}."
 }
+
+// Why she can't retrace this leg.
+pub fn why_barred(leg: Leg) -> Text {
+  match leg.link.way {
+    :queue(:plane_door) => "You can't get back on the plane."
+    :queue(stop) => "{stop.label} is one-way."
+    :exit_doors => "The doors into the Baggage Hall are one-way."
+    :stairs | :lift => "You can't use stairs, and the lift to {leg.link.to.label} is shut."
+    :walk(_) | :shuttle => panic("a walk is never shut, and the tunnel is beside the shuttle")
+  }
+}
+
+// Why the way back leaves out something that she came by.
+pub fn why_bypassed(link: Link) -> Text {
+  match link.way {
+    :stairs => "You came by stairs, which you can't use now, so this takes the lift instead."
+    :lift => "You came by a lift that's now shut, so this takes the stairs instead."
+    :shuttle => "You came by the shuttle, which is now shut, so this takes the tunnel instead."
+    else => panic("only stairs, a lift or the shuttle is bypassed")
+  }
+}

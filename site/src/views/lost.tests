@@ -1,0 +1,181 @@
+import test_tabs { BrowserTab, css }
+import ../helpers {
+  advice, enter_delay, first_four, mark_shut, place_field, press, report, report_place, set_off,
+}
+
+with test_tabs
+
+const pick_field = "Where did you last have it?"
+const upstairs = "The Departures Hall (lift, Main security)"
+
+fn pick(tab: BrowserTab, listed: Str) {
+  if not tab.is_visible(pick_field) { tab.click("Lost something?") }
+  tab.type(pick_field, listed)
+  expect tab.is_visible("If you don't go back yourself, staff can look for it.")
+}
+
+fn way_back(tab: BrowserTab) -> List<Text> { tab.texts(css(".lost .direction")) }
+
+// The minutes, the time there and the verdict, as in "5 min, 14:15, Unlikely".
+fn cost(tab: BrowserTab) -> Text { tab.texts(css(".lost dd")).join(", ") }
+
+fn remarks(tab: BrowserTab) -> List<Text> { tab.texts(css(".lost p:not(.staff)")) }
+
+fn expect_folded(tab: BrowserTab) {
+  expect tab.is_visible("Lost something?") and not tab.is_visible(pick_field)
+  tab.click("Lost something?")
+  expect tab.value(pick_field) == "" and tab.count(css(".look *")) == 0
+}
+
+fn in_the_west_hall() -> BrowserTab {
+  tab = set_off(answers: ["Kirkholm"])
+  report(tab, first_four + ["14:32"])
+  report_place(tab, "The West Hall (West security)", "14:38")
+  tab
+}
+
+test "it's offered from her first report, and she's still there until she says otherwise" {
+  tab = set_off()
+  expect not tab.is_visible("Lost something?")
+  report(tab, ["14:05"])
+  pick(tab, "Leave the plane, 14:05")
+  expect remarks(tab) == ["By your last report, you're still there, at Gate E7."]
+  expect way_back(tab).is_empty() and cost(tab) == ""
+  tab.click("Moved on? Say where you are")
+  expect tab.is_focused(place_field)
+
+  report_place(tab, "The Arrivals Gallery (lift, Transfer security)", "14:10")
+  expect_folded(tab)
+  pick(tab, "Leave the plane, 14:05")
+  expect way_back(tab) == ["Walk 290 m to Gate E7"] and cost(tab) == "5 min, 14:15, Unlikely"
+  expect advice(tab).starts_with("tight") and remarks(tab).is_empty()
+  enter_delay(tab, "6")
+  expect cost(tab) == "5 min, 14:15, Unlikely"
+  enter_delay(tab, "7")
+  expect cost(tab) == "5 min, 14:15, Tight"
+}
+
+test "her reports are listed newest first, and looking changes nothing else" {
+  tab = in_the_west_hall()
+  tab.click("Main security")
+  rest = css(".results, #instruction, .queue-choice, .fallback, .report, .rerouted")
+  before = (tab.stored(:local, "journey"), tab.texts(rest))
+  pick(tab, "Bag re-check, 14:32")
+  expect tab.texts(css(".lost option"))[1..] == [
+    "At the West Hall, 14:38", "Bag re-check, 14:32", "Customs, 14:29", "Baggage reclaim, 14:26",
+    "Arrivals passport control, 14:19", "Leave the plane, 14:05",
+  ]
+  expect way_back(tab) == [
+    "Walk 180 m to the Departures Hall",
+    "Take the stairs down to the Meeting Point",
+    "Walk 50 m to the re-check belt",
+  ]
+  expect cost(tab) == "6 min, 14:44, Missed" and tab.count(css(".lost .missed")) == 1
+  expect tab.texts(css(".lost .muted")) == [
+    "That's from the West Hall at 14:38, with the usual times and none for searching. "
+      + "If you go, report the re-check belt once you're there.",
+  ]
+  expect advice(tab) == "comfortable, West security, 3 min spare, 0 min spare"
+  expect tab.is_visible("Reporting: Main security")
+  expect (tab.stored(:local, "journey"), tab.texts(rest)) == before
+}
+
+test "looking raises no notice of a new route, and leaves one that a report raised" {
+  tab = in_the_west_hall()
+  from_recheck: List<Text> = ["New route: use West security instead of Main security."]
+  expect tab.texts(css(".rerouted")) == from_recheck
+  pick(tab, "Bag re-check, 14:32")
+  expect tab.texts(css(".rerouted")) == from_recheck
+
+  // Going back would swap her gate for a desk.
+  report(tab, ["14:47"])
+  report_place(tab, "Gate A6", "14:52")
+  pick(tab, "West security, 14:47")
+  expect cost(tab) == "5 min, 14:57, Missed" and tab.count(css(".rerouted")) == 0
+}
+
+test "she walks past a counter, and is told where to turn round" {
+  tab = in_the_west_hall()
+  pick(tab, "Customs, 14:29")
+  expect way_back(tab) == [
+    "Walk 180 m to the Departures Hall",
+    "Take the stairs down to the Meeting Point",
+    "Walk 50 m to the re-check belt",
+    "Turn round at the re-check belt, and walk 50 m to the Meeting Point",
+  ]
+  expect cost(tab) == "7 min, 14:45, Missed"
+  enter_delay(tab, "10")
+  expect cost(tab) == "7 min, 14:45, Tight"
+  mark_shut(tab, "Bag re-check")
+  expect cost(tab) == "7 min, 14:45, Tight"
+  tab.reload()
+  expect_folded(tab)
+}
+
+test "the way back follows her pace and the delay" {
+  tab = set_off()
+  report(tab, first_four + ["14:32", "14:41"])
+  report_place(tab, "Gate B3", "14:44")
+  pick(tab, "Main security, 14:41")
+  expect way_back(tab) == ["Walk 150 m to Market Square"]
+  expect cost(tab) == "3 min, 14:47, Comfortable"
+  press(tab, "Slowly")
+  expect cost(tab) == "4 min, 14:48, Missed"
+  enter_delay(tab, "3")
+  expect cost(tab) == "4 min, 14:48, Missed"
+  enter_delay(tab, "4")
+  expect cost(tab) == "4 min, 14:48, Comfortable"
+}
+
+fn at_the_satellite() -> BrowserTab {
+  tab = set_off(answers: ["Nordhavn", "Marakai", "No bags"])
+  report(tab, ["14:05"])
+  report_place(tab, "Satellite D (shuttle)", "14:16")
+  tab
+}
+
+test "the shuttle counts at its usual time, and there's no looking once she has boarded" {
+  tab = at_the_satellite()
+  pick(tab, "Leave the plane, 14:05")
+  expect way_back(tab) == [
+    "Ride the shuttle to the shuttle platform",
+    "Take the stairs up to Skylight Hall",
+    "Walk 360 m to Gate C3",
+  ]
+  expect cost(tab) == "11 min, 14:27, Comfortable"
+  report(tab, ["14:20"])
+  expect tab.is_visible("You made it.") and not tab.is_visible("Lost something?")
+}
+
+test "if she came by the lift she goes back by it, though the stairs are quicker" {
+  tab = set_off()
+  report(tab, first_four + ["14:32"])
+  press(tab, "I can't use stairs")
+  report_place(tab, upstairs, "14:36")
+  press(tab, "I can't use stairs")
+  pick(tab, "Bag re-check, 14:32")
+  expect way_back(tab)
+    == ["Take the lift down to the Meeting Point", "Walk 50 m to the re-check belt"]
+  expect cost(tab) == "4 min, 14:40, Unlikely" and remarks(tab).is_empty()
+
+  mark_shut(tab, "Lift to the Departures Hall")
+  expect way_back(tab)[0] == "Take the stairs down to the Meeting Point"
+  expect cost(tab) == "2 min, 14:38, Tight"
+  expect remarks(tab) == ["You came by a lift that's now shut, so this takes the stairs instead."]
+}
+
+test "with her bags in hand, the verdict is the one that reporting the place then brings" {
+  (left_belt, back_at, verdict, advised) = each(
+    ("14:30", "14:31", "Tight", "tight, Bag re-check, 1 min spare"),
+    ("14:32", "14:33", "Unlikely", "unlikely"),
+    ("14:33", "14:34", "Missed", "missed"),
+  )
+  tab = set_off()
+  report(tab, first_four)
+  report_place(tab, "The re-check belt (Bag re-check)", left_belt)
+  pick(tab, "Customs, 14:29")
+  expect way_back(tab) == ["Walk 50 m to the Meeting Point"]
+  expect cost(tab) == "1 min, {back_at}, {verdict}"
+  report_place(tab, "The Meeting Point (lift)", back_at)
+  expect advice(tab).starts_with(advised)
+}
