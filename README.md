@@ -68,7 +68,8 @@ one has been tried only in Chromium.
 - A report can't be earlier than the one before it, or twelve hours or more after landing.
 - Starting over forgets your reports and any delay, wait or closure, so it asks first, unless you've boarded.
 - When a press changes the stops ahead, a wait or a closure, the controls move. So they ignore the pointer
-  for half a second, and a double click counts once.
+  for half a second, and a double click counts once. So they do if you change your answer on stairs while
+  you're looking at a way back.
 - A change is dropped if another tab has saved one that this tab hasn't shown yet. It then catches up.
 - A saved journey whose reports don't join up isn't believed, and the page starts from the questions.
 

@@ -1,5 +1,5 @@
 import test_tabs { BrowserTab, css, open_tab, wait }
-import ./helpers
+import ./helpers { press_twice }
 
 with test_tabs
 
@@ -127,20 +127,6 @@ test "every figure follows her last report, her pace and the delay, all at once"
     tab.type(helpers.time_field, time)
     expect tab.texts(css("#preview b")) == [outcome]
   }
-}
-
-// The pointer stays where it is, so the second press lands on whatever is there by then.
-fn press_twice(tab: BrowserTab, control: Str, across: F64 = 0.5) {
-  tab.hover(control)
-  box = tab.bounding_box(control)
-  tab.point_at(control, box.width * across, box.height / 2.0)
-  for _ in 0..2 {
-    tab.pointer_down()
-    tab.pointer_up()
-    wait(200ms)
-  }
-
-  wait(1s)
 }
 
 test "a double click on a report doesn't change how she walks" {

@@ -17,6 +17,20 @@ pub fn press(tab: BrowserTab, control: Str) {
   wait(1s)
 }
 
+// The pointer stays where it is, so the second press lands on whatever is there by then.
+pub fn press_twice(tab: BrowserTab, control: Str, across: F64 = 0.5) {
+  tab.hover(control)
+  box = tab.bounding_box(control)
+  tab.point_at(control, box.width * across, box.height / 2.0)
+  for _ in 0..2 {
+    tab.pointer_down()
+    tab.pointer_up()
+    wait(200ms)
+  }
+
+  wait(1s)
+}
+
 pub fn set_off(answers: [Str] = []) -> BrowserTab {
   tab = open_tab("/")
   for answer in answers { tab.click(answer) }

@@ -47,7 +47,7 @@ live scene: (Int, List<Text>, Conditions)? = if @is_underway {
 // The second half of a double click would then land on another control, so for a moment none can.
 pub live is_settling = settle.running
 
-action settle() {
+pub action settle() {
   restart if running
 
   await sleep(500ms)

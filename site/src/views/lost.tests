@@ -1,6 +1,7 @@
-import test_tabs { BrowserTab, css }
+import test_tabs { BrowserTab, css, open_tab, wait }
 import ../helpers {
-  advice, enter_delay, first_four, mark_shut, place_field, press, report, report_place, set_off,
+  advice, enter_delay, first_four, mark_shut, place_field, press, press_twice, report, report_place,
+  set_off,
 }
 
 with test_tabs
@@ -178,4 +179,120 @@ test "with her bags in hand, the verdict is the one that reporting the place the
   expect cost(tab) == "1 min, {back_at}, {verdict}"
   report_place(tab, "The Meeting Point (lift)", back_at)
   expect advice(tab).starts_with(advised)
+}
+
+fn expect_barred(tab: BrowserTab, place: Str, reason: Str) {
+  expect remarks(tab) == ["You can't retrace your steps to {place}. {reason}"]
+  expect way_back(tab).is_empty() and cost(tab) == ""
+}
+
+test "she isn't sent back through a checkpoint, and the first that she'd meet is named" {
+  tab = set_off()
+  report_place(tab, "The plane at E7 (Plane door)", "14:02")
+  report(tab, ["14:05"])
+  pick(tab, "At the plane at E7, 14:02")
+  expect_barred(tab, "the plane at E7", "You can't get back on the plane.")
+  report(tab, first_four[1..])
+  pick(tab, "Leave the plane, 14:05")
+  expect_barred(tab, "Gate E7", "Customs is one-way.")
+}
+
+test "nor is she sent back through the one-way doors" {
+  tab = set_off(answers: ["Inverlay", "Only Halcyon"])
+  report(tab, ["14:05", "14:20"])
+  pick(tab, "Leave the plane, 14:05")
+  expect_barred(tab, "Gate B3", "The doors into the Baggage Hall are one-way.")
+}
+
+test "the passport control that runs the other way is no way back" {
+  tab = set_off(answers: ["Nordhavn", "No bags"])
+  report(tab, ["14:05", "14:14"])
+  pick(tab, "Leave the plane, 14:05")
+  expect_barred(tab, "Gate C3", "Transfer passport control is one-way.")
+}
+
+test "a shut shuttle gives way to the tunnel, and stairs to the lift unless that's shut too" {
+  tab = at_the_satellite()
+  pick(tab, "Leave the plane, 14:05")
+  mark_shut(tab, "Shuttle")
+  press(tab, "I can't use stairs")
+  expect way_back(tab) == [
+    "Walk 680 m through the tunnel to the shuttle platform",
+    "Take the lift up to Skylight Hall",
+    "Walk 360 m to Gate C3",
+  ]
+
+  // From C3 it's 6 minutes' walk, 2 or 3 for the lift and 13 more, and the gate closes at 14:55.
+  expect cost(tab) == "19 min, 14:35, Missed"
+  enter_delay(tab, "1")
+  expect cost(tab) == "19 min, 14:35, Unlikely"
+  expect remarks(tab) == [
+    "You came by the shuttle, which is now shut, so this takes the tunnel instead.",
+    "You came by stairs, which you can't use now, so this takes the lift instead.",
+  ]
+
+  mark_shut(tab, "Lift to the shuttle platform")
+  expect_barred(
+    tab,
+    "Gate C3",
+    "You can't use stairs, and the lift to the shuttle platform is shut.",
+  )
+}
+
+test "she's told if there'd be no open way to her gate" {
+  tab = in_the_west_hall()
+  pick(tab, "Bag re-check, 14:32")
+  for queue in ["Main security", "West security"] { mark_shut(tab, queue) }
+  enter_delay(tab, "180")
+  expect cost(tab) == "6 min, 14:44, Missed"
+  expect remarks(tab) == ["There's no open way to your gate from there."]
+}
+
+test "a gate that had closed left her outside it, and going back may outlast the twelve hours" {
+  tab = set_off(answers: ["Inverlay"])
+  report(tab, ["14:05", "14:56"])
+  report_place(tab, "Gate B3", "01:58")
+  pick(tab, "Gate B14, 14:56")
+  expect way_back(tab) == ["Walk 280 m to Gate B14"] and cost(tab) == "4 min, 02:02, Missed"
+}
+
+test "an undo, starting over or another tab's report clears her pick" {
+  set_time_limit(2m)
+  tab = in_the_west_hall()
+  pick(tab, each("At the West Hall, 14:38", "Customs, 14:29"))
+  match each(0..3) {
+    0 => press(tab, "Undo last report")
+    1 => report(open_tab("/"), ["14:47"])
+    else => {
+      for button in ["Start over", "Forget them", "Guide me through"] { press(tab, button) }
+      expect not tab.is_visible("Lost something?")
+      report(tab, ["14:05"])
+    }
+  }
+
+  expect_folded(tab)
+}
+
+test "on a phone it's one line until it's opened, and then works by keyboard and fits" {
+  set_time_limit(2m)
+  tab = set_off(answers: ["Inverlay"])
+  report(tab, ["14:05"])
+  report_place(tab, "Market Square", "14:08")
+  tab.resize(320, 640)
+  expect 44.0 <= tab.bounding_box(css(".lost")).height < 50.0
+  tab.focus("Start over")
+  for key in ["tab", "enter", "tab", "down", "down"] { tab.press(key) }
+  expect tab.is_focused(pick_field) and cost(tab) == "3 min, 14:11, Comfortable"
+  expect not tab.overflows_horizontally(css("html"))
+    and not tab.overflows_horizontally(css(".look"))
+}
+
+test "a double click that reroutes the way back doesn't land on her pace" {
+  set_time_limit(2m)
+  tab = at_the_satellite()
+  tab.resize(1366, 2000)
+  pick(tab, "Leave the plane, 14:05")
+  wait(1s)
+  press_twice(tab, "I can't use stairs")
+  expect tab.is_checked("I can't use stairs") and tab.is_checked("Steadily")
 }
