@@ -9,6 +9,7 @@ import ./deadlines { closes, duration, lead_decides, lead_splits, total_minutes,
 import ./fallback { Fallback }
 import ./guide { Guide, Verdict, queues_to_plan_for, verdict_for }
 import ./journey { Journey, Minute }
+import ./retracing { retrace }
 import ./routes {
   end_of, ends_by_boarding, is_path, is_route, paths_are_walkable, paths_join, routes_are_paths,
 }
@@ -76,6 +77,23 @@ pub fn forecast_comes_true(progress: Journey, adviser: Guide, chosen: Target, at
   proof how_a_stage_ends(adviser.trip, progress.end(), stage)
   forecast = verdict_for(stage.needs_after(adviser, progress.standing()), progress.departure() - at)
   verdict_after(progress, adviser, stage, at) == forecast
+}
+
+// The place that a way back leads to is one that she can report, and doing so at the time that's
+// shown brings the verdict that's shown. If that's too late for any report, it's shown as missed.
+pub fn look_back_comes_true(progress: Journey, adviser: Guide, count: Size) -> Bool {
+  require adviser.trip == progress.answers.trip and not progress.has_boarded()
+  require count <= progress.reports.size
+  claim result
+
+  :way_back(way) = retrace(progress, adviser, count) else return true
+  target = Target.place(progress.place_after(count))
+  stage = choices_for(progress, adviser)?.stage(target) else return false
+  prove stage.queue is none
+    and end_of(progress.end(), stage.all_legs()) == end_of(progress.end(), way.legs)
+  prove way.arrives_at >= progress.now()
+  at = Minute.of(way.arrives_at) else return way.verdict == :missed
+  verdict_after(progress, adviser, stage, at) == way.verdict
 }
 
 // She has missed her flight if she finishes after the minute that's named, and not otherwise.

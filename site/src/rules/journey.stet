@@ -138,9 +138,16 @@ pub fn Journey.standing(self) -> Standing {
 // Saying where she is doesn't count as a stop.
 pub fn Journey.stops_made(self) -> Int { @reports.count(report => not report.stage.is_place) }
 
+pub spec fn Journey.end_after(self, count: Size) -> Standing {
+  require count <= @reports.size
+
+  end_of(@answers.trip.on_landing(), way_of(@reports[..count]))
+}
+
 // Where she was once she had made this many reports.
 pub fn Journey.place_after(self, count: Size) -> Place {
   require count <= @reports.size
+  claim result == @end_after(count).place
 
   after_all(@answers.trip.on_landing(), legs_of(@reports[..count])).place
 }
@@ -148,7 +155,14 @@ pub fn Journey.place_after(self, count: Size) -> Place {
 // The way that she has come since then.
 pub fn Journey.legs_since(self, count: Size) -> List<Leg> {
   require count <= @reports.size
+  claim result == way_of(@reports[count..])
+  claim is_path(@answers.trip.unhindered(), @end_after(count), result)
+  claim end_of(@end_after(count), result) == @end()
 
+  spec trip = @answers.trip
+  spec before = way_of(@reports[..count])
+  prove way_of(@reports) == before + way_of(@reports[count..])
+  proof paths_join(trip.unhindered(), trip.on_landing(), before, way_of(@reports[count..]))
   legs_of(@reports[count..])
 }
 

@@ -1,9 +1,11 @@
 // The way back over her own steps, to look for something that she has lost, and what it would cost.
 import ../airport/links { Leg, Link }
-import ./deadlines { total_minutes }
+import ../airport/places { Place }
+import ./conditions { can_shut }
+import ./deadlines { duration, total_minutes }
 import ./guide { Guide, Verdict, verdict_for }
-import ./journey { Journey }
-import ./routes { may_take }
+import ./journey { Journey, way_of }
+import ./routes { end_of, is_path, may_take, paths_join }
 import ./trip { Standing, Trip }
 
 // `barred` has the first leg of the way back that she can neither take nor get round.
@@ -20,18 +22,109 @@ pub data WayBack {
   has_way_on: Bool,
 }
 
+// Each leg that moved her, last first and turned about.
+spec fn trail_of(came: [Leg]) -> [Leg] {
+  came
+    .filter(leg => leg.link.from != leg.link.to)
+    .reversed()
+    .map(leg => Leg { link: leg.link, is_backward: not leg.is_backward })
+}
+
+spec fn runs(from: Place, legs: [Leg], to: Place) -> Bool {
+  first = legs.first() else return from == to
+  first.start() == from and runs(first.end(), legs[1..], to)
+}
+
+spec fn is_ruled_out(trip: Trip, link: Link) -> Bool {
+  trip.conditions.is_shut(link) or (link.way == :stairs and trip.walking.avoids_stairs)
+}
+
+// She's taken between the same two places, and by another way only if hers is ruled out.
+spec fn follows(trip: Trip, leg: Leg, retraced: Leg) -> Bool {
+  leg.start() == retraced.start()
+    and leg.end() == retraced.end()
+    and leg.stop() is none
+    and not retraced.link.is_one_way()
+    and (leg == retraced or is_ruled_out(trip, retraced.link))
+}
+
+// It's one-way, or it and every two-way link beside it is ruled out.
+spec fn is_impassable(trip: Trip, link: Link) -> Bool {
+  link.is_one_way() or every other: Link {
+    if other.from == link.from and other.to == link.to and not other.is_one_way() {
+      is_ruled_out(trip, other)
+    }
+  }
+}
+
+// But for a checkpoint, only a shut lift bars her way, and only if she can't use stairs.
+pub proof fn only_a_lift_bars_her(trip: Trip, link: Link) {
+  require is_impassable(trip, link) and not link.is_one_way()
+  claim link.way is :stairs | :lift and trip.walking.avoids_stairs
+
+  prove every other: Link {
+    if trip.conditions.is_shut(other) { can_shut(other) }
+  }
+
+  prove link.way is :stairs or any other: Link {
+    other.from == link.from
+      and other.to == link.to
+      and (other.way is :walk(_) or (other.way == :stairs and link.way == :lift))
+  }
+}
+
 // The way back to where she was once she had made this many reports.
 pub fn retrace(progress: Journey, adviser: Guide, count: Size) -> Retracing {
   require adviser.trip == progress.answers.trip and not progress.has_boarded()
   require count <= progress.reports.size
 
-  trail = in_reverse(progress.legs_since(count))
+  spec came_by = trail_of(way_of(progress.reports[count..]))
+  spec there = Standing { ..progress.end(), place: progress.end_after(count).place }
+  claim (result == :still_there) == came_by.is_empty()
+  claim if result == :still_there { progress.end() == there }
+  claim if result is :barred(leg) { came_by.has(leg) and is_impassable(adviser.trip, leg.link) }
+
+  // It's a way that she may take, and leaves her there with what she holds now.
+  claim if result is :way_back(way) {
+    is_path(adviser.trip, progress.end(), way.legs) and end_of(progress.end(), way.legs) == there
+  }
+
+  claim if result is :way_back(way) {
+    way.legs.size == came_by.size
+      and every i, leg in way.legs { follows(adviser.trip, leg, came_by[i]) }
+  }
+
+  claim if result is :way_back(way) {
+    way.minutes == duration(way.legs, adviser.trip, :usual)
+      and way.arrives_at == progress.now() + way.minutes
+  }
+
+  claim if result is :way_back(way) {
+    not there.is_aboard()
+      and way.verdict == verdict_for(adviser.needs(there), progress.departure() - way.arrives_at)
+  }
+
+  // She's given no hope if the gate would close while she was still on her way back.
+  claim if result is :way_back(way) and way.arrives_at > progress.departure() - 15 {
+    way.verdict == :missed
+  }
+
+  came = progress.legs_since(count)
+  proof trails_lead_back(adviser.trip.unhindered(), progress.end_after(count), came)
+  trail = in_reverse(came)
   if trail.is_empty() { return :still_there }
 
   var standing = progress.standing(), legs = List<Leg>(), bypassed = List<Link>()
-  for retraced in trail {
+  for at, retraced in trail {
+    invariant standing == Standing { ..there, place: standing.place } and not standing.is_aboard()
+    invariant runs(standing.place, trail[at..], there.place)
+    invariant is_path(adviser.trip, progress.end(), legs)
+      and end_of(progress.end(), legs) == standing
+    invariant legs.size == at and every i, taken in legs { follows(adviser.trip, taken, trail[i]) }
+
     leg = same_or_beside(adviser.trip, standing, retraced) else return :barred(retraced)
     if leg != retraced { bypassed.push(retraced.link) }
+    proof paths_join(adviser.trip, progress.end(), legs, [leg])
     legs.push(leg)
     standing.place = leg.end()
   }
@@ -50,6 +143,8 @@ pub fn retrace(progress: Journey, adviser: Guide, count: Size) -> Retracing {
 
 // A counter didn't move her, so she walks past it.
 fn in_reverse(came: [Leg]) -> List<Leg> {
+  claim result == trail_of(came)
+
   moves = came.filter(leg => leg.start() != leg.end())
   moves.reversed().map(leg => Leg { link: leg.link, is_backward: not leg.is_backward })
 }
@@ -57,6 +152,13 @@ fn in_reverse(came: [Leg]) -> List<Leg> {
 // This leg if she may take it, or else another between the same two places. That's never a queue,
 // though the two passport controls at Clock Court do run side by side.
 fn same_or_beside(trip: Trip, standing: Standing, leg: Leg) -> Leg? {
+  proved require standing.place == leg.start()
+  claim if result is some(taken) {
+    may_take(trip, standing, taken) and follows(trip, taken, leg)
+  } else {
+    is_impassable(trip, leg.link)
+  }
+
   if leg.link.is_one_way() { return none }
   if may_take(trip, standing, leg) { return leg }
   for link in Link.all {
@@ -67,4 +169,15 @@ fn same_or_beside(trip: Trip, standing: Standing, leg: Leg) -> Leg? {
   }
 
   none
+}
+
+proof fn trails_lead_back(trip: Trip, start: Standing, came: [Leg]) {
+  require is_path(trip, start, came)
+  claim runs(end_of(start, came).place, trail_of(came), start.place)
+
+  if came.last() is some(last) {
+    front = came[..came.size - 1]
+    paths_join(trip, start, front, [last])
+    trails_lead_back(trip, start, front)
+  }
 }
