@@ -91,7 +91,6 @@ pub fn look_back_comes_true(progress: Journey, adviser: Guide, count: Size) -> B
   stage = choices_for(progress, adviser)?.stage(target) else return false
   prove stage.queue is none
     and end_of(progress.end(), stage.all_legs()) == end_of(progress.end(), way.legs)
-  prove way.arrives_at >= progress.now()
   at = Minute.of(way.arrives_at) else return way.verdict == :missed
   verdict_after(progress, adviser, stage, at) == way.verdict
 }

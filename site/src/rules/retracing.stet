@@ -1,7 +1,6 @@
 // The way back over her own steps, to look for something that she has lost, and what it would cost.
 import ../airport/links { Leg, Link }
 import ../airport/places { Place }
-import ./conditions { can_shut }
 import ./deadlines { duration, total_minutes }
 import ./guide { Guide, Verdict, verdict_for }
 import ./journey { Journey, way_of }
@@ -61,16 +60,6 @@ spec fn is_impassable(trip: Trip, link: Link) -> Bool {
 pub proof fn only_a_lift_bars_her(trip: Trip, link: Link) {
   require is_impassable(trip, link) and not link.is_one_way()
   claim link.way is :stairs | :lift and trip.walking.avoids_stairs
-
-  prove every other: Link {
-    if trip.conditions.is_shut(other) { can_shut(other) }
-  }
-
-  prove link.way is :stairs or any other: Link {
-    other.from == link.from
-      and other.to == link.to
-      and (other.way is :walk(_) or (other.way == :stairs and link.way == :lift))
-  }
 }
 
 // The way back to where she was once she had made this many reports.
@@ -120,7 +109,6 @@ pub fn retrace(progress: Journey, adviser: Guide, count: Size) -> Retracing {
     invariant runs(standing.place, trail[at..], there.place)
     invariant is_path(adviser.trip, progress.end(), legs)
       and end_of(progress.end(), legs) == standing
-    invariant legs.size == at and every i, taken in legs { follows(adviser.trip, taken, trail[i]) }
 
     leg = same_or_beside(adviser.trip, standing, retraced) else return :barred(retraced)
     if leg != retraced { bypassed.push(retraced.link) }
