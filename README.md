@@ -181,6 +181,17 @@ reports of any queues or places, undos, delays, waits, closures and changes of w
   gate after it has closed. That goes by your walking, closures and delay as they stood when you made it.
 - Reports stay in order, and none is ever rewritten. An undo removes just the last one.
 
+**A look back,** to any of your reports, until you've boarded:
+
+- The way back is your own in reverse, leg for leg, without the counters. A leg is swapped only if it's shut or
+  is stairs that you can't use, and then for one between the same two places.
+- It's a way that you're allowed, with no queue, so it never goes backward through a checkpoint. It ends where
+  that report left you, and you hold what you hold now. Its minutes are its legs' usual times at your pace.
+- That place is one that you can report, and doing so at the time that's given brings the verdict that's given.
+  If you'd get there after the gate has closed, or too late for any report, the verdict is "missed".
+- You're told that you're still there just when nothing has moved you since. You're refused only if you came
+  through something one-way, or changed floor where the lift is now shut and you can't use stairs.
+
 ### Where the proofs stop
 
 - They take the airport's tables as given: its distances, zones, floors and listed times, and the
@@ -206,7 +217,7 @@ reports of any queues or places, undos, delays, waits, closures and changes of w
   It's compared with the guide on both sides of each verdict's boundary for every set of answers, and
   after each event of generated journeys that have reports, choices, places, undos, delays, waits, closures
   and changes of walking. After each event, it also finds the queues and places to offer, the quickest way to
-  each, and whether the gate and a desk can be reached.
+  each, and whether the gate and a desk can be reached, and retraces the way to each earlier report.
 - That the way recorded for the advised stop is the one in your directions, from every place, with
   nothing shut and with generated closures.
 - That no route from your plane has a needless stop, for every set of answers with no wait or closure.
@@ -214,6 +225,8 @@ reports of any queues or places, undos, delays, waits, closures and changes of w
   every place, with no wait or closure. With one, you may be told to try another.
 - That the desk you're sent to is the nearest, and which ways can be shut or given a wait.
 - When your choice is kept and cleared, and which stop you're told to try in place of a detour.
+- That looking back saves nothing and changes nothing else on the page, and when your pick is cleared. So are
+  the places to turn round, which obstacle is named, and the notes on what a way back leaves out.
 - Reading a typed delay. Each from 0 to 180 is typed, and both closing times are read back.
 - Reading a typed wait, at both limits and with text that has to be refused.
 - All that's drawn and worded: the directions, the figures and their colors, the sliders, the map and
@@ -227,8 +240,9 @@ reports of any queues or places, undos, delays, waits, closures and changes of w
 
 Under site/src, `airport/` has the building as tables, and `rules/` has the routes, the deadlines and
 the verdict, with no vars or views. Start at `rules/promises.stet`, `rules/forecasts.stet` and
-`rules/guide.stet`. `rules/choices.stet` has what can be reported next, and `rules/conditions.stet` her waits
-and closures. `state.stet` holds the journey, `words/` has the wording, and `views/` and `map/` draw it.
+`rules/guide.stet`. `rules/choices.stet` has what can be reported next, `rules/conditions.stet` her waits
+and closures, and `rules/retracing.stet` the way back. `state.stet` holds the journey, `words/` has the
+wording, and `views/` and `map/` draw it.
 
 Saved journeys are tested against the airport, so after you change its tables or `admits`, `stet check`
 asks you to confirm with `stet accept` that the old ones still pass. A new zone or gate also needs a
@@ -237,5 +251,5 @@ row in the tables of `rules/dead_ends.stet`.
 It uses Stet's look, icons, dialog, extra/zoomable for the map and extra/data_table for the queue
 times. It leaves out toasts, since the notice of a new route has to stay until her stops change; tabs,
 since the map, the stops and the deadlines are meant to be read together; and extra/undo, since the
-saved reports are a history already. Ways and places are picked from plain selects, and not combobox or menus,
+saved reports are a history already. Ways, places and reports are picked from plain selects, and not combobox or menus,
 since the lists are short and a phone's own picker needs no typing. The icon set has no staircase, so that one is drawn by hand.
