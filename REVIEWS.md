@@ -1,0 +1,46 @@
+# Reviews
+
+## 2027-01-08, at f53e7c8
+
+**No bug found.** All of this was tried on the built page, in Chromium.
+
+- 260 random journeys (about 5,000 states) of reports, other queues, places, undos, delays, waits, closures,
+  changes of walking and reloads, some past midnight. A separate model of README.md's rules agreed on every
+  verdict, planned margin, forecast and minute to give up, and on the queues and places offered. It also agreed
+  on 12,000 looks back: the minutes, time, verdict and turns, or that she's still there or can't go back.
+- Odd times and delays: other scripts' digits, signs, huge numbers, and both ends of the twelve hours.
+- A second tab that undoes, boards or starts over under a pick. Storage that's full or denied, which warns her.
+- Double clicks with a way back showing, at three screen sizes, and on Start over with "Forget them" opening
+  under the pointer. Enter held on Start over. A 320 px screen. A journey of 206 reports, which stays quick.
+
+### For the owner to decide
+
+Each of these follows README.md or a ticket, but could hurt a passenger. They start from the page's first
+answers, and "the first four" are reports at 14:05, 14:19, 14:26 and 14:29.
+
+1. **A way back can say "Comfortable" with nothing to spare.** Report the first four, 14:32, 14:41 and Gate B3
+   at 14:45, and pick Main security: there at 14:48, Comfortable. One minute of searching makes it missed. The
+   small print allows no time for searching, but nothing says how long she has. Should it give a margin?
+2. **It can also say so when the longest listed times would lose the flight,** since the way back counts at the
+   usual ones. Nordhavn to Marakai, no bags, off the plane at 14:05, Satellite D at 14:28, and pick leaving the
+   plane: 14:39, Comfortable. With the shuttle at its longest she's there at 14:41, and then 2 min late under
+   the longest queues. The ticket asks for this sum, but SPEC.md keeps that word for the longest queues.
+3. **Marking a lift shut just after riding it can send her to rebook.** Choose "I can't use stairs", and report
+   the first four and 14:32. She rides up, the lift breaks, and she marks it shut. She's told that there's no
+   open way to her gate, and no upstairs place or queue is offered. From the Departures Hall at 14:36 it's
+   tight, 5 min spare. README.md says to report the place first, but the page doesn't.
+4. **The way back is the way that was recorded, which may not be the way that she came.** Nordhavn to Marakai,
+   no bags, off the plane at 14:05. She rides the shuttle, marks it shut, and reports Satellite D at 14:16. The
+   way back is by the tunnel, with no note, even once the shuttle is open again. Likewise, if she follows a way
+   back by the lift and reports the place, the stairs are recorded, and a later look sends her by them.
+5. **A checkpoint rules out the whole way back.** Report the first four, 14:32, 14:41 and Gate B14 at 14:48, and
+   pick Bag re-check. She's told that Main security is one-way, and gets no directions or verdict for the 430 m
+   on her side of it, which she could search. She has to think of picking Main security instead.
+6. **Saying where she is from inside a queue can send her to rebook.** After the first four and 14:32, she
+   reports the Departures Hall at 14:46, from the front of Main security's queue: missed. Through at 14:47,
+   it's comfortable. The hint says to do this before joining a queue, but "Lost something?" invites it too.
+7. **A delay that's entered after a late bag drop doesn't mend it.** After the first four, she hands her bags in
+   at 14:37, since the flight is late, and only then enters a delay of 30. The stop stays "already closed", and
+   she's told to put her bags on the belt again. An undo and a new report cure it, but nothing suggests that.
+8. **The ticket's second case still shows a notice of a new route,** where it expects none. The report at 14:32
+   raises it, as README.md says.
