@@ -125,10 +125,14 @@ one has been tried only in Chromium.
 
 ## What's proved
 
+All of this goes by what you've entered. You're taken to set off at the minute of your last report and to keep
+your pace. The way behind you is the one that was recorded, which is the quickest that you were allowed when you
+made each report, and may not be the one that you walked.
+
 **Each piece of advice,** whatever the answers, the waits, the closures, the place and the time left:
 
-- There's always advice until you've boarded. The search ends, and with nothing shut there's always a way
-  to your gate and to a desk. The advice is that there's no way to either only when there's none.
+- There's always advice until you've boarded. With nothing shut, there's always a way to your gate and to a
+  desk. You're told that one of them can't be reached only when it can't.
 - The route starts where you are and has no gaps. It never goes backward through a checkpoint. If you
   can't use stairs it has none, and changes floor only by lift. It uses nothing that's shut. That all goes
   for a route to a desk too, which also has no queue but the plane's door.
@@ -140,17 +144,18 @@ one has been tried only in Chromium.
 - A comfortable route meets both deadlines with any mixture of times up to the longest, as listed or as
   raised by a wait. A tight one meets them with the usual times, and an unlikely one with the shortest.
 - A comfortable connection is still comfortable without any or all of your waits and closures.
-- No route would earn a better verdict, or have more margin with the queues that it's planned for. So
-  the verdict is "missed" only when no route that you're allowed to take is in time at your pace, even
-  with the shortest queues.
+- No other route would earn a better verdict. So it's "missed" only when no route that you're allowed to take
+  is in time at your pace, even with the shortest queues.
+- No other route has more margin with the queues that your verdict rests on: the longest if it's comfortable,
+  the usual if it's tight, and otherwise the shortest. With other queues, another route may have more.
 - The margin is exact: you can lose that many minutes, and not one more. So are the chart's closing
   time, finishing time and margin for each deadline.
 
 **The queues and places that you can choose,** wherever you are until you've boarded:
 
 - Every queue that you could reach without passing another, and be served at, is offered. No other is.
-- The way that's recorded is one that you're allowed, and none is quicker with the usual times. It leaves
-  you just where any other way through that queue would, with the same pass and bag.
+- The way that's recorded is one that you're allowed, and none is quicker with the usual times. If you went
+  to that queue by another way, you still come out at the same place, with the same pass and bag.
 - The stop that's marked as advised is the one that you were sent to.
 - Every place that you could reach without passing a queue is offered, by the quickest way. No other is. A
   report of one puts you there, is never too late, and changes neither what you hold nor the count of stops.
@@ -161,10 +166,10 @@ one has been tried only in Chromium.
   the verdict that was forecast for that minute.
 - The minute at which to give up on it is exact. Report the stop by then and your connection isn't
   missed, and any later and it is. If a stop has no such minute, it's missed whenever you report it.
-- You're told to get help after that minute just when no route from that queue could save the flight. The
-  way to rebook leads from that queue to the desk that's named, and one is named if any can be reached.
-- If the advised stop takes no longer than your verdict allowed for, the verdict gets no worse. So a
-  comfortable connection stays comfortable through any listed queues, if you follow the advice.
+- If no route from that queue could save the flight a minute later, you're told to get help, and otherwise you
+  aren't. The way to rebook leads from that queue to the desk that's named. One is named if any can be reached.
+- If the advised stop and the way to it take no longer than your verdict allowed for, the verdict gets no worse.
+  So a comfortable connection stays comfortable through any listed queues, if you follow the advice.
 - A report is marked too late exactly when bag drop or the gate had closed.
 
 **Your whole way,** which is all that you've reported and then the route ahead, after any mixture of
@@ -183,14 +188,17 @@ reports of any queues or places, undos, delays, waits, closures and changes of w
 
 **A look back,** to any of your reports, until you've boarded:
 
-- The way back is your own in reverse, leg for leg, without the counters. A leg is swapped only if it's shut or
-  is stairs that you can't use, and then for one between the same two places.
+- The way back is the recorded way in reverse, without the counters. A part is swapped only if it's shut or is
+  stairs that you can't use, and then for another way between the same two places.
 - It's a way that you're allowed, with no queue, so it never goes backward through a checkpoint. It ends where
-  that report left you, and you hold what you hold now. Its minutes are its legs' usual times at your pace.
-- That place is one that you can report, and doing so at the time that's given brings the verdict that's given.
-  If you'd get there after the gate has closed, or too late for any report, the verdict is "missed".
-- You're told that you're still there just when nothing has moved you since. You're refused only if you came
-  through something one-way, or changed floor where the lift is now shut and you can't use stairs.
+  that report left you, and you keep what you hold. Its minutes are the usual times at your pace.
+- You can report that place, and doing so at the time that's given brings the verdict that's given. That holds
+  for that minute alone: a slow lift or shuttle on the way back, or one minute of searching, can spoil even
+  "comfortable".
+- If you'd get there after the gate has closed, or too late for any report, the verdict is "missed".
+- You're told that you're still there if no later report has moved you, and only then.
+- You're told that you can't go back only if you came through something one-way, or if you can't use stairs and
+  changed floor where the lift is now shut.
 
 ### Where the proofs stop
 
@@ -198,8 +206,8 @@ reports of any queues or places, undos, delays, waits, closures and changes of w
   three walking speeds.
 - They don't say that a counter serves everyone it should. If `admits` in `rules/routes.stet` refused
   too many people, a verdict could be too gloomy, and only the tests would notice.
-- They end at the values that `rules/` returns, and suppose that memory doesn't run out. No claim
-  covers what `state.stet` and the views pass in, or what they draw.
+- They cover the answers that `rules/` works out, and suppose that memory doesn't run out. Handing your
+  entries to those rules, and showing their answers on the page, is only tested.
 
 ## What's checked as the page runs
 
@@ -226,7 +234,8 @@ reports of any queues or places, undos, delays, waits, closures and changes of w
 - That the desk you're sent to is the nearest, and which ways can be shut or given a wait.
 - When your choice is kept and cleared, and which stop you're told to try in place of a detour.
 - That looking back saves nothing and changes nothing else on the page, and when your pick is cleared. So are
-  the places to turn round, which obstacle is named, and the notes on what a way back leaves out.
+  the places to turn round, which obstacle is named, and the notes that a way back leaves something out or
+  has no open way on to your gate.
 - Reading a typed delay. Each from 0 to 180 is typed, and both closing times are read back.
 - Reading a typed wait, at both limits and with text that has to be refused.
 - All that's drawn and worded: the directions, the figures and their colors, the sliders, the map and
