@@ -44,3 +44,43 @@ answers, and "the first four" are reports at 14:05, 14:19, 14:26 and 14:29.
    she's told to put her bags on the belt again. An undo and a new report cure it, but nothing suggests that.
 8. **The ticket's second case still shows a notice of a new route,** where it expects none. The report at 14:32
    raises it, as README.md says.
+
+## 2027-01-08, at a860f26
+
+**No bug found.** This review looked where the first didn't, also on the built page in Chromium.
+
+- All 432 sets of answers, on both sides of each verdict's boundary (2,588 layovers). The thresholds, the verdict
+  and the chart's margins agreed with a separate listing of the routes.
+- 330 random journeys (about 7,500 states) at three screen sizes. The chart, stops, map numbers, slider, chosen
+  queue and notice of a new route agreed with one another, and a reload at the end drew the same advice. I read
+  each kind of reason, minute to give up and ending that they showed.
+- Journeys saved by four earlier versions: midway, missed, at the desk and boarded. Each opened as it was left.
+- Leaving the page and coming back, with and without the browser's cache, and a tab that was frozen while another
+  reported. The browser's own restoring of fields changes no answer.
+- About 2,300 clicks, to see whether another control moves under the pointer. A double click or tap on Cancel, and
+  a double click on "Moved on?", each count once, even where the second half lands on another control.
+- Five reports and an undo by keyboard alone with Enter held, sorting the queue times, and dark mode.
+
+### For the owner to decide
+
+These are new, and the eight above still stand. Each follows README.md or a ticket, but could hurt a passenger.
+
+9. **Once it's tight, she can be sent to the riskier queue.** Fly to Kirkholm, and report the first four and 14:33.
+   She's sent to Main security: 4 min spare with the usual queues, and 9 late with the longest. By West security
+   it's 2 spare and 1 late. Either way she can afford a queue of 11 min, but Main's is listed up to 20 and West's
+   up to 12. Should a tight route also weigh the longest queues?
+10. **When two routes tie, she can be given the one that's never better.** Choose no bags, no boarding pass and 56
+    min between flights. She's sent to Transfer desk 1 for her pass, and is 4 min late with the usual queues. By
+    the kiosk it's 1 min late, 9 min better with the longest, and the same with the shortest, which is all that
+    an unlikely route goes by. There was such a tie at 120 of the 2,588 layovers, some of them tight.
+11. **She's told to rebook when walking faster would do.** Report the first four, 14:32, and Main security at 14:49:
+    "No. You'll need to rebook." Choose Briskly, and it's comfortable. The verdict does say "At your pace", but
+    nothing suggests hurrying, and the minute to give up (14:48) doesn't mention her pace at all.
+12. **Correcting a time can change the queue that she reported.** Fly to Kirkholm, report the first four and 14:32,
+    choose Main security, and report 14:45 by mistake. She undoes it and enters 14:48. The undo put the form back
+    on West security, so it's "comfortable, 2 min spare", where from Main it's missed. The form and a notice name
+    West, but the button reads the same. Should an undo leave the undone queue chosen?
+13. **A wait or delay that's typed but not set looks as if it counts.** Fly to Kirkholm, report the first four and
+    14:32, type a wait of 25 for West security, and leave the field. It goes on showing 25 while she's told that
+    it's comfortable by West. Once it's set, it's tight by Main. A delay of 30 that's typed over with 0 likewise
+    leaves the page's first flight comfortable. Should the field say that it hasn't been set?
