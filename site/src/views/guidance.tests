@@ -1,5 +1,5 @@
 import test_tabs { css, wait }
-import ../helpers { first_four, press, report, set_off }
+import ../helpers { first_four, press, report, report_place, set_off }
 
 with test_tabs
 
@@ -78,6 +78,40 @@ test "she is told when to give up, and that minute is exact" {
   report(tab, ["14:29"])
   expect tab.is_visible("No. You'll need to rebook.") and tab.count(css(".fallback")) == 0
   expect tab.texts(css(".next-stop .direction")) == ["Walk 120 m to Transfer desk 4"]
+}
+
+test "the minute to give up is for her pace, and the one for walking briskly is added if it's later" {
+  tab = set_off()
+  report(tab, first_four)
+
+  // No pace keeps bag drop open.
+  expect tab.count(css(".briskly")) == 0
+  report(tab, ["14:32"])
+  for (pace, minute, briskly) in [
+    ("Steadily", "14:48", some("Walking briskly, you have until 14:50.")),
+    ("Slowly", "14:43", some("Walking briskly, you have until 14:50.")),
+    ("Briskly", "14:50", none),
+  ] {
+    press(tab, pace)
+    expect tab.texts(css(".fallback h2"))
+      == ["Main security: not done by {minute} at your pace? Rebook at Transfer desk 5."]
+    expect tab.texts(css(".fallback .briskly")).first() == briskly
+  }
+}
+
+test "a stop isn't called hopeless while walking briskly from it could save her" {
+  tab = set_off()
+  report(tab, first_four + ["14:32"])
+  report_place(tab, "The Departures Hall (lift, Main security)", "14:50")
+  tab.click("Main security")
+  expect tab.texts(css(".hopeless")) == [
+    "At your pace, no time at this stop could save your flight. "
+      + "Walking briskly, you have until 14:50.",
+  ]
+
+  report_place(tab, "The Departures Hall (lift, Main security)", "14:51")
+  tab.click("Main security")
+  expect tab.texts(css(".hopeless")) == ["No time at this stop could save your flight."]
 }
 
 test "a minute late at bag drop, she takes her bags to the desk" {

@@ -1,4 +1,5 @@
-import test_tabs { css, open_tab }
+import test_tabs { BrowserTab, css, open_tab }
+import ../helpers { advice, enter_delay, first_four, press, report, set_off }
 
 with test_tabs
 
@@ -20,5 +21,53 @@ test "on each side of a boundary, the verdict has the right color, meaning and m
     margins = tab.texts(css(".outlook dd"))
     expect margins == [usual, extreme]
     expect tab.texts(css(".outlook dd.missed")) == margins.filter(it => it.ends_with("late"))
+  }
+}
+
+fn suggested(tab: BrowserTab) -> List<Text> { tab.texts(css(".outlook .faster b")) }
+
+// Gate B14 closes at 14:55. From Main security it's 12 minutes slowly, 7 steadily and 5 briskly.
+fn through_security(time: Str) -> BrowserTab {
+  tab = set_off()
+  report(tab, first_four + ["14:32", time])
+  tab
+}
+
+test "when it's missed at her pace she's told that hurrying would do, and nothing changes till then" {
+  tab = through_security("14:49")
+  expect suggested(tab) == ["But walking briskly, it's comfortable."]
+  expect advice(tab) == "missed, Transfer desk 3, 1 min late, 1 min late"
+  expect tab.is_checked("Steadily")
+  press(tab, "Briskly")
+  expect advice(tab) == "comfortable, Gate B14, 1 min spare, 1 min spare"
+  expect suggested(tab).is_empty()
+}
+
+test "no pace is suggested if none would do" {
+  tab = through_security("14:51")
+  expect advice(tab).starts_with("missed") and suggested(tab).is_empty()
+}
+
+test "it's the slowest pace that would do that's suggested" {
+  tab = through_security("14:49")
+  press(tab, "Slowly")
+  expect suggested(tab) == ["But walking briskly, it's comfortable."]
+  enter_delay(tab, "1")
+  expect suggested(tab) == ["But walking steadily, it's comfortable."]
+}
+
+test "a faster pace is suggested before she sets off too" {
+  tab = open_tab("/")
+  tab.click("Slowly")
+  for (layover, verdict, pace) in [
+    (60, "unlikely", none),
+    (59, "missed", some("steadily")),
+    (52, "missed", some("briskly")),
+    (51, "missed", none),
+  ] {
+    tab.type("Minutes between flights", "{layover}")
+    expect advice(tab).starts_with(verdict)
+    expect suggested(tab).first()
+      == pace.map(it => "But walking {it}, it's possible, though unlikely.")
   }
 }
