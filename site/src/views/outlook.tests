@@ -1,5 +1,7 @@
 import test_tabs { BrowserTab, css, open_tab }
-import ../helpers { advice, enter_delay, first_four, press, report, set_off }
+import ../helpers {
+  advice, enter_delay, enter_wait, first_four, mark_shut, press, report, report_place, set_off,
+}
 
 with test_tabs
 
@@ -70,4 +72,54 @@ test "a faster pace is suggested before she sets off too" {
     expect suggested(tab).first()
       == pace.map(it => "But walking {it}, it's possible, though unlikely.")
   }
+}
+
+const slowest_first: List<Str> = ["Slowly", "Steadily", "Briskly"]
+
+// Tries each pace with each of these minutes, and expects the suggestions to match the verdicts.
+fn expect_right_suggestions(tab: BrowserTab, minutes: [Int], enter: fn(Int)) {
+  var verdicts = Map<(Size, Int), Text>(), told = Map<(Size, Int), List<Text>>()
+  for pace, label in slowest_first {
+    press(tab, label)
+    for minute in minutes {
+      enter(minute)
+      verdicts[(pace, minute)] = advice(tab).cut(',').0
+      told[(pace, minute)] = suggested(tab)
+    }
+  }
+
+  for (pace, minute), sentences in told {
+    saving =
+      [0, 1, 2].first_where(it => it >= pace and verdicts[(it, minute)] != "missed") else pace
+    expect sentences.size == Int(saving != pace)
+    for sentence in sentences {
+      expect sentence.contains(slowest_first[saving].lower_ascii())
+      expect sentence.contains(verdicts[(saving, minute)])
+    }
+  }
+
+  expect told.any((_, sentences) => not sentences.is_empty())
+}
+
+test "before she sets off, she's told of just the slowest pace that would save her, and its verdict" {
+  set_time_limit(3m)
+  (answers, least) = each((["Inverlay", "Kirkholm"], 24), (["Marakai", "I can't use stairs"], 31))
+  tab = open_tab("/")
+  for answer in answers { tab.click(answer) }
+  layovers = List.filled_by(14, i => least + i)
+  expect_right_suggestions(tab, layovers, it => tab.type("Minutes between flights", "{it}"))
+}
+
+test "on the way she's told the same, whatever she can't use and whatever she has found" {
+  set_time_limit(3m)
+  tab = set_off(answers: ["Kirkholm"])
+  report(tab, first_four + ["14:35"])
+  report_place(tab, "The Meeting Point (lift)", "14:46")
+  match each(0..3) {
+    0 => press(tab, "I can't use stairs")
+    1 => mark_shut(tab, "Main security")
+    else => enter_wait(tab, "Main security", "10")
+  }
+
+  expect_right_suggestions(tab, List.filled_by(7, i => 2 * i), it => enter_delay(tab, "{it}"))
 }
