@@ -48,6 +48,9 @@ one has been tried only in Chromium.
   rounded up to a whole minute at your pace.
 - A connection is **comfortable** only if it works with the longest queues. It's **tight** if it
   works with the usual ones, **unlikely** if it needs shorter ones, and otherwise **missed**.
+- If it's missed at your pace but not at a faster one, you're told so by the verdict, before you set off too.
+  The slowest pace that would do is named, with the verdict that it would bring. Stairs that you can't use
+  never count. Your pace, verdict and route stay until you change pace yourself.
 - You get the route with the most margin under the longest queues that you can afford. So a
   comfortable route may be slower on a usual day, because it's safer on a bad one.
 - You can report any queue that you could reach from your last report without passing another, by a way
@@ -62,14 +65,16 @@ one has been tried only in Chromium.
 - The form, its forecast and the minute to give up are for the queue that's chosen, and name it. If no time
   there could save the flight, the form says so. If another stop could still save it after that minute,
   you're told to try that one, and not to rebook.
+- The minute to give up is for your pace, and says so. The one for walking briskly from that stop is added if
+  it's later, and the form gives it if your own has passed and that one hasn't.
 - If a report, an undo or any change that you enter swaps one of your stops for another, a notice
   names both. It stays until the stops ahead of you next change. Reporting another queue that does the
   advised one's job isn't announced as a swap.
 - A report can't be earlier than the one before it, or twelve hours or more after landing.
 - Starting over forgets your reports and any delay, wait or closure, so it asks first, unless you've boarded.
-- When a press changes the stops ahead, a wait or a closure, the controls move. So they ignore the pointer
-  for half a second, and a double click counts once. So they do if you change your answer on stairs while
-  you're looking at a way back.
+- When a press changes the stops ahead, a wait, a closure or the advice to walk faster, the controls move. So
+  they ignore the pointer for half a second, and a double click counts once. So they do if you change your
+  answer on stairs while you're looking at a way back.
 - A change is dropped if another tab has saved one that this tab hasn't shown yet. It then catches up.
 - A saved journey whose reports don't join up isn't believed, and the page starts from the questions.
 

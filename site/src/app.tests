@@ -103,7 +103,7 @@ test "an unlikely connection shows what the shortest queues would leave" {
 test "every figure follows her last report, her pace and the delay, all at once" {
   tab = helpers.set_off(answers: ["Marakai"])
   helpers.report(tab, ["14:06"])
-  for change in ["Slowly", "Add to the delay", "Add to the delay"] { tab.click(change) }
+  for change in ["Slowly", "Add to the delay", "Add to the delay"] { helpers.press(tab, change) }
   expect tab.texts(css(".next-stop .duration")) == ["8 min", "4–22 min"]
   expect tab.texts(css(".itinerary time")) == ["14:06", "14:24", "14:35"]
   expect tab.texts(css(".outlook dd")) == ["30 min spare", "16 min spare"]
@@ -113,7 +113,8 @@ test "every figure follows her last report, her pace and the delay, all at once"
     "Longest queues: 14:49 16 min spare",
   ]
   expect tab.texts(css(".fallback h2"))
-    == ["Transfer security: not done by 14:55? Rebook at Transfer desk 1."]
+    == ["Transfer security: not done by 14:55 at your pace? Rebook at Transfer desk 1."]
+  expect tab.texts(css(".fallback .briskly")) == ["Walking briskly, you have until 14:58."]
   expect tab.texts(css(".thresholds li"))
     == ["Comfortable if done by 14:52", "Tight if done by 14:54", "Unlikely if done by 14:55"]
   expect (tab.count(css(".track .comfortable")), tab.count(css(".track .tight"))) == (47, 2)
@@ -176,6 +177,16 @@ test "wherever a double click lands on the way, it does what one click does" {
 test "a double click on Guide me through does what one click does" {
   set_time_limit(3m)
   expect_same_as_one_press(open_tab("/"), "Guide me through", none)
+}
+
+test "a double click that removes the advice to walk faster doesn't land on another control" {
+  set_time_limit(3m)
+  reported: List<Str> = each(["14:32"], ["14:32", "14:49"])
+  tab = helpers.set_off()
+  helpers.report(tab, helpers.first_four + reported)
+  tab.resize(390, 3000)
+  press_twice(tab, css(".changes label", text: "Briskly"), down: 0.9)
+  expect tab.is_checked("Briskly") and not tab.is_checked("I can't use stairs")
 }
 
 test "a double click shuts a way once, and opens only one again" {

@@ -18,10 +18,10 @@ pub fn press(tab: BrowserTab, control: Str) {
 }
 
 // The pointer stays where it is, so the second press lands on whatever is there by then.
-pub fn press_twice(tab: BrowserTab, control: Str, across: F64 = 0.5) {
+pub fn press_twice(tab: BrowserTab, control: Str, across: F64 = 0.5, down: F64 = 0.5) {
   tab.hover(control)
   box = tab.bounding_box(control)
-  tab.point_at(control, box.width * across, box.height / 2.0)
+  tab.point_at(control, box.width * across, box.height * down)
   for _ in 0..2 {
     tab.pointer_down()
     tab.pointer_up()

@@ -5,6 +5,7 @@ import ./airport/links { Link }
 import ./rules/choices { choices_for }
 import ./rules/conditions { Conditions, WaitMinutes }
 import ./rules/guide { Guide }
+import ./rules/hurrying { FasterGuides, Suggestion, brisk_search }
 import ./rules/journey { Answers, Delay, Journey, Minute }
 import ./rules/stages { Stage, stages_of }
 import ./rules/trip { Walking }
@@ -37,9 +38,14 @@ pub live stages_ahead = stages_of(@legs_ahead)
 pub live stops_ahead = @stages_ahead.map(stop_names.name)
 pub live stops_expected = @saved.value.stops_expected
 
+// These searches are only run when they're read, and then once for a trip.
+live faster_guides = FasterGuides(@trip)
+pub live brisk_routes = brisk_search(@trip).run()
+pub live faster_pace = if @is_missed { @faster_guides.suggestion(@progress) } else { none }
+
 // The controls are rearranged whenever this changes.
-live scene: (Int, List<Text>, Conditions)? = if @is_underway {
-  (@progress.reports.size, @stops_ahead, @trip.conditions)
+live scene: (Int, List<Text>, Conditions, Suggestion?)? = if @is_underway {
+  (@progress.reports.size, @stops_ahead, @trip.conditions, @faster_pace)
 } else {
   none
 }

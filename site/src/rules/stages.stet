@@ -87,6 +87,11 @@ pub fn Stage.leads_to(self, start: Standing) -> Standing {
   after(in_queue, queue)
 }
 
+// How long before departure its own deadline is, or 0 if it has none.
+pub fn Stage.own_need(self) -> Int {
+  if @queue is some(queue) { closes(queue) else 0 } else { 0 }
+}
+
 // What she'll need to have left as she comes out of a stage, which may have a deadline of its own.
 pub fn Stage.needs_after(self, guide: Guide, start: Standing) -> Needs? {
   require @leads_to(start).place == guide.trip.onward.plane or not @leads_to(start).is_aboard()
@@ -99,7 +104,7 @@ pub fn Stage.needs_after(self, guide: Guide, start: Standing) -> Needs? {
 
   claim never panics
 
-  own = Int(if @queue is some(queue) { closes(queue) else 0 } else { 0 })
+  own = @own_need()
   rest = try guide.needs(@leads_to(start))
   Needs {
     longest: max(own, rest.longest),

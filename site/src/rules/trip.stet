@@ -11,6 +11,8 @@ pub table Pace | meters_a_minute: u16 {
   slow         | 40
 }
 
+pub fn Pace.is_faster_than(self, other: Pace) -> Bool { @meters_a_minute > other.meters_a_minute }
+
 pub data Walking { pace: Pace = :steady, avoids_stairs: Bool = false }
 
 pub data Trip {
@@ -23,6 +25,10 @@ pub data Trip {
 }
 
 pub fn Trip.as_listed(self) -> Trip { Trip { ..self, conditions: Conditions() } }
+
+pub fn Trip.at_pace(self, pace: Pace) -> Trip {
+  Trip { ..self, walking: Walking { ..@walking, pace } }
+}
 
 // This allows any way that she could ever have taken, whatever has changed since.
 pub fn Trip.unhindered(self) -> Trip {

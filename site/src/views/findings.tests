@@ -22,7 +22,7 @@ test "a long wait at Main security sends her to West security, and every figure 
   tab.click(css(".queue-choice label", text: "Main security"))
   expect tab.value(time_field) == "15:01"
   expect tab.texts(css(".fallback h2"))
-    == ["Main security: not done by 14:46? Rebook at Transfer desk 5."]
+    == ["Main security: not done by 14:46 at your pace? Rebook at Transfer desk 5."]
 }
 
 // Main security is 2 minutes away and 7 from Gate B14. West security is 6 away and 11 from the

@@ -3,10 +3,12 @@ import icons { Icon }
 import widgets/dialog
 import ../rules/choices { Choices, Target }
 import ../rules/fallback { Fallback }
+import ../rules/hurrying { last_chance_briskly }
 import ../rules/journey { Journey }
 import ../rules/stages { Stage }
 import ../state
 import ../words/stop_names
+import ../words/verdicts
 import ./changes { Changes, Rerouted }
 import ./direction_list { Directions }
 import ./endings { AtDesk, Boarded, Stranded }
@@ -14,6 +16,7 @@ import ./findings { Findings }
 import ./lost { LostSomething }
 import ./queue_choice { QueueChoice }
 import ./report_form { ReportForm }
+import ./settling { SettleOnChange }
 
 pub view Guidance() {
   live reported = state.progress.reports.size
@@ -107,21 +110,24 @@ view NextReport(options: Choices) {
   <QueueChoice options={options} chosen={@target} on.choose={@chosen = value}/>
   if options.stage(@target) is some(stage) {
     fallback = Fallback(state.progress, state.planner, stage)
+    briskly = last_chance_briskly(state.progress, state.brisk_routes, stage)
     if stage.queue is not none
         and fallback is some(plan)
         and plan.last_chance >= state.progress.now() {
-      <WhenToGiveUp queue={stop_names.name(stage)} plan={plan}/>
+      <WhenToGiveUp queue={stop_names.name(stage)} plan={plan} briskly={briskly}/>
     }
-    <ReportForm stage={stage}/>
+    <ReportForm stage={stage} briskly={briskly}/>
   }
 }
 
-view WhenToGiveUp(queue: Str, plan: Fallback) {
+view WhenToGiveUp(queue: Str, plan: Fallback, briskly: Int?) {
   live way = plan.other_stop?.legs() else plan.way
+  live later = if briskly is some(minute) and minute > plan.last_chance { minute } else { none }
 
+  <SettleOnChange key={queue} value={@later is none}/>
   <section class="fallback panel">
     <h2>
-      "{queue}: not done by {state.progress.time(plan.last_chance)}? "
+      "{queue}: not done by {state.progress.time(plan.last_chance)} at your pace? "
       if plan.other_stop is some(other) {
         "Try {stop_names.name(other)} instead."
       } else if plan.desk is some(desk) {
@@ -131,8 +137,11 @@ view WhenToGiveUp(queue: Str, plan: Fallback) {
       }
     </h2>
     <p class="muted">
-      "If you finish this stop any later, even the shortest queues won't save you."
+      "If you finish this stop any later, even the shortest queues won't save you at that pace."
     </p>
+    if @later is some(minute) {
+      <p class="briskly"><b>{verdicts.until_briskly(state.progress.time(minute))}</b></p>
+    }
     if not @way.is_empty() {
       <details>
         <summary>"The way there from this stop"</summary>

@@ -66,7 +66,7 @@ test "she is told when to give up, and that minute is exact" {
 
   // After passports she needs at least 1 + 2 + 1 + 1 + 1 + 1 minutes, and bag drop closes at 14:35.
   expect tab.texts(css(".fallback h2"))
-    == ["Arrivals passport control: not done by 14:28? Rebook at Transfer desk 1."]
+    == ["Arrivals passport control: not done by 14:28 at your pace? Rebook at Transfer desk 1."]
   tab.click("The way there from this stop")
   expect tab.texts(css(".fallback .direction"))
     == ["Take the stairs up to the Arrivals Gallery", "Walk 70 m to Transfer desk 1"]
@@ -89,7 +89,7 @@ test "the minute to give up is for her pace, and the one for walking briskly is 
   report(tab, ["14:32"])
   for (pace, minute, briskly) in [
     ("Steadily", "14:48", some("Walking briskly, you have until 14:50.")),
-    ("Slowly", "14:43", some("Walking briskly, you have until 14:50.")),
+    ("Slowly", "14:44", some("Walking briskly, you have until 14:50.")),
     ("Briskly", "14:50", none),
   ] {
     press(tab, pace)

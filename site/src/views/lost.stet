@@ -5,6 +5,7 @@ import ../words/stop_names
 import ../words/verdicts
 import ../words/ways
 import ./direction_list { Directions }
+import ./settling { SettleOnChange }
 
 pub view LostSomething() {
   live reports = state.progress.reports
@@ -35,16 +36,8 @@ view Look(count: Size) {
   live place = state.progress.place_after(count).label
   live retracing = retrace(state.progress, state.planner, count)
 
-  // Giving up stairs can change the way back, and so move the controls, though no stop changes.
-  var avoided_stairs = state.trip.walking.avoids_stairs
-
-  task settle_controls {
-    run while @avoided_stairs != state.trip.walking.avoids_stairs
-
-    state.settle()
-    @avoided_stairs = state.trip.walking.avoids_stairs
-  }
-
+  // Giving up stairs can change the way back.
+  <SettleOnChange value={state.trip.walking.avoids_stairs}/>
   match @retracing {
     :still_there => {
       <p>"By your last report, you're still there, at {@place}."</p>

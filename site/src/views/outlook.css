@@ -12,6 +12,8 @@
 .answer { flex: 1 1 16rem }
 .answer p { margin: 0 }
 .answer .eyebrow { color: var(--tone-text) }
+.answer .faster { margin-top: 0.35rem }
+.faster b { display: block; color: var(--tone-text); font-size: 1.15rem; line-height: 1.3 }
 .outlook h2 { font-size: clamp(1.4rem, 3vw, 1.9rem); font-weight: 700; line-height: 1.25 }
 dl { display: flex; gap: 1.75rem; margin: 0 }
 dt { font-size: 0.78rem; color: var(--muted-foreground) }

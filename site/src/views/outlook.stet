@@ -19,6 +19,11 @@ pub view Outlook(advice: Advice) {
         <h2>{verdicts.headline(advice.verdict)}</h2>
         <p>{verdicts.meaning(advice.verdict)}</p>
       }
+      if state.faster_pace is some(faster) {
+        <p class="faster {faster.verdict.name}">
+          <b>{verdicts.if_faster(faster)}</b> " Change your pace to see the way."
+        </p>
+      }
     </div>
     if advice.flight_legs is some(legs) {
       <dl>

@@ -28,7 +28,7 @@ test "on each side of a boundary, the verdict has the right color, meaning and m
 
 fn suggested(tab: BrowserTab) -> List<Text> { tab.texts(css(".outlook .faster b")) }
 
-// Gate B14 closes at 14:55. From Main security it's 12 minutes slowly, 7 steadily and 5 briskly.
+// Gate B14 closes at 14:55. From Main security it's 11 minutes slowly, 7 steadily and 5 briskly.
 fn through_security(time: Str) -> BrowserTab {
   tab = set_off()
   report(tab, first_four + ["14:32", time])

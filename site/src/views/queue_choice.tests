@@ -32,7 +32,7 @@ test "choosing changes the whole form, and no route or verdict until she reports
   expect tab.texts(css("#preview")) == ["That's the usual time. Comfortable."]
   expect tab.texts(css(".thresholds li")) == ["Comfortable if done by 14:51"]
   expect tab.texts(css(".fallback h2"))
-    == ["Main security: not done by 14:51? Rebook at Transfer desk 5."]
+    == ["Main security: not done by 14:51 at your pace? Rebook at Transfer desk 5."]
 
   report(tab, ["14:51"])
   expect tab.is_visible("Yes, it's comfortable.")
@@ -215,7 +215,7 @@ test "when it's missed, a queue still has its forecast, or says that no time the
 
   tab.click("Gate B14")
   expect tab.texts(css(".fallback h2"))
-    == ["Gate B14: not done by 14:55? Rebook at Transfer desk 3."]
+    == ["Gate B14: not done by 14:55 at your pace? Rebook at Transfer desk 3."]
   expect tab.value(time_field) == "14:57" and tab.texts(css("#preview b")) == ["Missed."]
   tab.type("Slide to the time", "55")
   expect tab.texts(css("#preview")) == ["That's 2 min quicker than usual. In time."]
@@ -235,7 +235,7 @@ test "a detour is hopeless from just the minute after its last chance, and isn't
   tab.click("Exit passport control")
   expect tab.count(css(".hopeless")) == 0
   expect tab.texts(css(".fallback h2"))
-    == ["Exit passport control: not done by 14:43? Try Gate B14 instead."]
+    == ["Exit passport control: not done by 14:43 at your pace? Try Gate B14 instead."]
   tab.click("The way there from this stop")
   expect tab.texts(css(".fallback .direction"))[0] == "Walk 630 m to Gate B14"
 

@@ -75,7 +75,7 @@ test "a lift that shuts behind her stays on her way, and leaves her no desk" {
   expect tab.count(css(".lit[data-link=hall_lift] .cross")) == 1
   expect advice(tab) == "tight, Main security, 5 min spare, 8 min late"
   expect tab.texts(css(".fallback h2")) == [
-    "Main security: not done by 14:48? "
+    "Main security: not done by 14:48 at your pace? "
       + "Stay where you are and ask staff for help, since no desk can be reached.",
   ]
 

@@ -1,6 +1,8 @@
 // How the page words a verdict and a margin.
 import ../airport/stops { Queues }
 import ../rules/guide { Verdict }
+import ../rules/hurrying { Suggestion }
+import ../rules/trip { Pace }
 
 pub table title(verdict: Verdict) -> Str {
   :comfortable => "Comfortable"
@@ -22,6 +24,19 @@ pub table meaning(verdict: Verdict) -> Str {
   :unlikely    => "You make it only if the queues are shorter than usual."
   :missed      => "At your pace no route is in time, even with the shortest queues."
 }
+
+table manner(pace: Pace) -> Str {
+  :brisk  => "briskly"
+  :steady => "steadily"
+  :slow   => "slowly"
+}
+
+pub fn if_faster(faster: Suggestion) -> Text {
+  caveat = if faster.verdict == :unlikely { "possible, though " } else { "" }
+  "But walking {manner(faster.pace)}, it's {caveat}{faster.verdict.name}."
+}
+
+pub fn until_briskly(time: Str) -> Text { "Walking briskly, you have until {time}." }
 
 pub const no_way_headline = "There's no open way to your gate."
 pub const no_way_meaning = "Every route that you could take uses something that's shut."
