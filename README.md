@@ -156,6 +156,12 @@ made each report, and may not be the one that you walked.
 - The margin is exact: you can lose that many minutes, and not one more. So are the chart's closing
   time, finishing time and margin for each deadline.
 
+**Walking faster,** wherever you are until you've boarded:
+
+- If any faster pace would save your flight, one is found, and it's the slowest that would. Changing to it brings
+  the verdict that was promised, which is never "missed". Showing it just when it's missed is only tested.
+- The minute to give up for walking briskly is the one that you'd be given if you changed to that pace.
+
 **The queues and places that you can choose,** wherever you are until you've boarded:
 
 - Every queue that you could reach without passing another, and be served at, is offered. No other is.

@@ -8,13 +8,15 @@ import ./choices { Target, choices_for }
 import ./deadlines { closes, duration, lead_decides, lead_splits, total_minutes, works }
 import ./fallback { Fallback }
 import ./guide { Guide, Verdict, queues_to_plan_for, verdict_for }
+import ./hurrying { FasterGuides, brisk_search, last_chance_briskly }
 import ./journey { Journey, Minute }
 import ./retracing { retrace }
 import ./routes {
   end_of, ends_by_boarding, is_path, is_route, paths_are_walkable, paths_join, routes_are_paths,
 }
+import ./search { BestRoutes }
 import ./stages { Stage, first_stage }
-import ./trip { Standing, Trip }
+import ./trip { Pace, Standing, Trip, Walking }
 
 // Whichever queue she really used, and however she got there, she can make a report that puts her
 // just where she is. So no verdict has to be worked out from somewhere that she has never been.
@@ -106,6 +108,50 @@ pub fn last_chance_is_exact(progress: Journey, adviser: Guide, chosen: Target, a
   is_missed = verdict_after(progress, adviser, stage, at) == :missed
   plan = Fallback(progress, adviser, stage) else return is_missed
   is_missed == (at > plan.last_chance)
+}
+
+// Whichever faster pace she changes to, it saves her flight only if she was told of it or a slower
+// one. The pace that she was told of does save it, and brings the verdict that was promised.
+pub fn suggestion_comes_true(
+  progress: Journey,
+  faster: FasterGuides,
+  pace: Pace,
+  hurried: Guide,
+) -> Bool {
+  require faster.trip == progress.answers.trip and not progress.has_boarded()
+  require pace.is_faster_than(faster.trip.walking.pace)
+    and hurried.trip == faster.trip.at_pace(pace)
+  claim result
+
+  verdict = changed_to(progress, pace).advice(hurried)?.verdict else return false
+  proof faster.agrees_with(hurried, progress.end(), progress.left())
+  told = faster.suggestion(progress) else return verdict == :missed
+  if told.pace == pace { return verdict == told.verdict and verdict != :missed }
+  told.pace.is_faster_than(faster.trip.walking.pace)
+    and (verdict == :missed or pace.is_faster_than(told.pace))
+}
+
+// If she changes to walking briskly, the minute to give up is the one that she was told for that.
+pub fn brisk_minute_comes_true(
+  progress: Journey,
+  brisk: BestRoutes,
+  hurried: Guide,
+  stage: Stage,
+) -> Bool {
+  require brisk.search == brisk_search(progress.answers.trip)
+  require hurried.trip == progress.answers.trip.at_pace(:brisk) and not progress.has_boarded()
+  proved require is_path(progress.answers.trip, progress.end(), stage.all_legs())
+  claim result
+
+  proof how_a_stage_ends(progress.answers.trip, progress.end(), stage)
+  proof hurried.agrees_with(brisk, end_of(progress.end(), stage.all_legs()))
+  last_chance_briskly(progress, brisk, stage)
+    == Fallback(changed_to(progress, :brisk), hurried, stage)?.last_chance
+}
+
+fn changed_to(take progress: Journey, pace: Pace) -> Journey {
+  progress.set_walking(Walking { ..progress.answers.trip.walking, pace })
+  progress
 }
 
 // If a stage takes no longer than the verdict allowed for, the verdict gets no worse. So a

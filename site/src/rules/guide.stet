@@ -87,6 +87,29 @@ proof fn Guide.searches_agree(self, standing: Standing) {
   @shortest.shares_routes(@longest, standing)  // all the way round.
 }
 
+pub proof fn Guide.agrees_with(self, best: BestRoutes, standing: Standing) {
+  require best.search.trip == @trip and best.search.goal == :flight
+  claim best.has_route(standing) == @has_way(standing)
+  claim best.lead_from(standing) == @need(standing, best.search.queues)
+
+  @searches_agree(standing)
+  match best.search.queues {
+    :longest => @longest.shares_leads(best, standing)
+    :usual => @usual.shares_leads(best, standing)
+    :shortest => @shortest.shares_leads(best, standing)
+  }
+}
+
+// The verdict depends on the trip, and not on which guide was made for it.
+pub proof fn Guide.shares_verdicts(self, other: Guide, standing: Standing, left: Int) {
+  require other.trip == @trip and not standing.is_aboard()
+  claim verdict_for(@needs(standing), left) == verdict_for(other.needs(standing), left)
+
+  @agrees_with(other.longest, standing)
+  @agrees_with(other.usual, standing)
+  @agrees_with(other.shortest, standing)
+}
+
 // The airport has no dead ends of its own.
 pub proof fn Guide.only_closures_strand(self, standing: Standing, left: Int) {
   require not standing.is_aboard() and @trip.conditions.is_all_open()

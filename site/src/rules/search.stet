@@ -155,6 +155,15 @@ pub proof fn BestRoutes.shares_routes(self, other: BestRoutes, start: Standing) 
   if @found.get(start) is some(route) { other.beats(start, route.legs) }
 }
 
+// Two runs of one search may find different routes, but they have the same lead.
+pub proof fn BestRoutes.shares_leads(self, other: BestRoutes, start: Standing) {
+  require @search == other.search
+  claim @has_route(start) == other.has_route(start) and @lead_from(start) == other.lead_from(start)
+
+  if @found.get(start) is some(route) { other.beats(start, route.legs) }
+  if other.found.get(start) is some(route) { @beats(start, route.legs) }
+}
+
 pub fn BestRoutes.from(self, start: Standing) -> Route? {
   claim (result is not none) == @has_route(start) and (result?.lead else 0) == @lead_from(start)
   claim if result is some(best) {
