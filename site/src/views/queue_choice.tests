@@ -1,5 +1,7 @@
 import test_tabs { BrowserTab, css, open_tab }
-import ../helpers { delay_field, enter_delay, first_four, press, report, set_off, time_field }
+import ../helpers {
+  advice, delay_field, enter_delay, first_four, press, report, set_off, time_field,
+}
 
 with test_tabs
 
@@ -23,10 +25,10 @@ test "choosing changes the whole form, and no route or verdict until she reports
   expect_form_for(tab, "West security")
   expect tab.value(time_field) == "14:49"
 
-  advice = css(".next-stop, .outlook, .itinerary, .deadlines")
-  before = (tab.texts(advice), tab.attribute(css(".ahead"), "points"))
+  plan = css(".next-stop, .outlook, .itinerary, .deadlines")
+  before = (tab.texts(plan), tab.attribute(css(".ahead"), "points"))
   tab.click("Main security")
-  expect (tab.texts(advice), tab.attribute(css(".ahead"), "points")) == before
+  expect (tab.texts(plan), tab.attribute(css(".ahead"), "points")) == before
   expect_form_for(tab, "Main security")
   expect (tab.value(time_field), tab.value("Slide to the time")) == ("14:43", "43")
   expect tab.texts(css("#preview")) == ["That's the usual time. Comfortable."]
@@ -99,6 +101,24 @@ test "a report, an undo or starting over clears her choice" {
   for button in ["Start over", "Forget them", "Guide me through"] { press(tab, button) }
   report(tab, first_four)
   expect_form_for(tab, "Bag re-check")
+}
+
+// It's 14:32, so it's comfortable by West security, and she takes Main security instead.
+fn through_main_security() -> BrowserTab {
+  tab = set_off(answers: ["Kirkholm"])
+  report(tab, first_four + ["14:32"])
+  tab.click("Main security")
+  report(tab, ["14:45"])
+  tab
+}
+
+test "undoing a queue's report to correct its time leaves that queue chosen" {
+  tab = through_main_security()
+  press(tab, "Undo last report")
+  expect_form_for(tab, "Main security")
+  expect tab.attribute("West security", "aria-description") == "Advised"
+  report(tab, ["14:48"])
+  expect advice(tab) == "missed, Transfer desk 3, 2 min late, 2 min late"
 }
 
 test "her choice is cleared if another tab has swapped her last report for another" {
