@@ -299,6 +299,30 @@ test "each queue on offer is taken on both sides of each threshold, and brings w
   }
 }
 
+fn journey(tab: BrowserTab) -> Text {
+  saved = tab.stored(:local, "journey") else panic("nothing was saved")
+  saved.cut_text(`"is_underway"`).0
+}
+
+test "whichever queue she reports, undoing it and entering the same time gives the same journey" {
+  set_time_limit(3m)
+  (answers, reported) = each(places_to_choose_from)
+  tab = set_off(answers: answers)
+  report(tab, reported)
+  for queue in offered(tab) {
+    // By the second of these, bag drop and the gate have closed.
+    for time in ["14:33", "14:56"] {
+      tab.click(queue)
+      report(tab, [time])
+      first = journey(tab)
+      press(tab, "Undo last report")
+      report(tab, [time])
+      expect journey(tab) == first
+      press(tab, "Undo last report")
+    }
+  }
+}
+
 test "on a small phone both controls fit, are big enough for a finger, and work by keyboard" {
   set_time_limit(2m)
   tab = before_security()
