@@ -59,7 +59,9 @@ one has been tried only in Chromium.
 - You're taken to have gone there by the quickest way that you're allowed, with the usual times.
 - The form follows the advice until you choose, and pressing the advised stop counts as choosing it.
   Choosing changes no route or verdict. Your choice outlasts any change that leaves it possible, and a
-  report, an undo, starting over or a reload clears it.
+  report, starting over or a reload clears it.
+- Undoing a queue's report leaves that queue chosen, as if you had just pressed it. If it's no longer possible,
+  or the report was of a place or the rebooking desk, the form follows the advice. So it does in any other tab.
 - The rebooking desk is offered while you're sent there. If you've chosen it, it stays even if a delay then
   rescues you, so that "I'm at the desk" doesn't turn into "I'm at the gate".
 - The form, its forecast and the minute to give up are for the queue that's chosen, and name it. If no time

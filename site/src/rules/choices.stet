@@ -4,7 +4,7 @@ import ../airport/places { Place }
 import ./approaches { Approaches }
 import ./deadlines { total_minutes }
 import ./guide { Guide }
-import ./journey { Journey }
+import ./journey { Journey, Report }
 import ./routes { is_path, paths_join, routes_are_paths }
 import ./stages { Stage, first_stage }
 
@@ -12,6 +12,9 @@ import ./stages { Stage, first_stage }
 // rebooking, and the counter there that gives a boarding pass is a queue. `staff` is for staying
 // where she is, when she needs a desk and can't reach one.
 pub type Target = queue(Link) | place(Place) | desk | staff
+
+// The queue that a report was of, if it wasn't of a place or the rebooking desk.
+pub fn queue_reported(report: Report) -> Target? { :queue(try report.stage.queue?.link) }
 
 pub type Choices {
   pub readonly advised: Target,

@@ -1,10 +1,10 @@
 // What she sees on the way: the next instruction, a place to report it done, and when to give up.
 import icons { Icon }
 import widgets/dialog
-import ../rules/choices { Choices, Target }
+import ../rules/choices { Choices, Target, queue_reported }
 import ../rules/fallback { Fallback }
 import ../rules/hurrying { last_chance_briskly }
-import ../rules/journey { Journey }
+import ../rules/journey { Journey, Report }
 import ../rules/stages { Stage }
 import ../state
 import ../words/stop_names
@@ -20,6 +20,34 @@ import ./settling { SettleOnChange }
 
 pub view Guidance() {
   live reported = state.progress.reports.size
+
+  // She chooses a queue for one report, so her choice is kept with the reports that came before.
+  var choice: (List<Report>, Target)? = none
+  live chosen = if @choice is some((reports, target))
+      and reports == state.progress.reports
+      and state.options?.is_possible(target) == true {
+    target
+  } else {
+    none
+  }
+
+  fn choose(target: Target) { @choice = (state.progress.reports, target) }
+
+  // It's forgotten, so that it doesn't come back unasked when its way is opened again.
+  task clear_choice {
+    run while @choice is not none and @chosen is none
+
+    @choice = none
+  }
+
+  // She may only be correcting the time, so the form stays on that queue. If another tab has moved
+  // on, nothing is undone.
+  fn undo() {
+    var earlier = copy state.progress.reports
+    undone = earlier.pop() else return
+    state.undo()
+    if state.progress.reports == earlier and queue_reported(undone) is some(queue) { choose(queue) }
+  }
 
   // The control that she pressed has gone, so the focus moves to the instruction that replaced it.
   task follow_instruction {
@@ -43,10 +71,16 @@ pub view Guidance() {
     }
   </div>
   if state.options is some(options) {
-    <NextReport key={state.progress.reports} options={options}/>
+    // Until she chooses, the report follows the advice.
+    <NextReport
+      key={state.progress.reports}
+      options={options}
+      target={@chosen else options.advised}
+      on.choose={choose(value)}
+    />
   }
   <div class="row">
-    <button class="ghost" disabled={@reported == 0} on.click={state.undo()}>
+    <button class="ghost" disabled={@reported == 0} on.click={undo()}>
       <Icon name={icons.undo_2}/>"Undo last report"
     </button>
     <button class="ghost end" on.click={start_over()}>
@@ -94,21 +128,9 @@ view NextStop(stage: Stage) {
   </section>
 }
 
-view NextReport(options: Choices) {
-  // Until she chooses, the report follows the advice.
-  var chosen: Target? = none
-  live is_possible = @chosen is some(choice) and options.is_possible(choice)
-  live target = if @is_possible and @chosen is some(choice) { choice } else { options.advised }
-
-  // It's forgotten, so that it doesn't come back unasked when its way is opened again.
-  task clear_choice {
-    run while @chosen is not none and not @is_possible
-
-    @chosen = none
-  }
-
-  <QueueChoice options={options} chosen={@target} on.choose={@chosen = value}/>
-  if options.stage(@target) is some(stage) {
+view NextReport(options: Choices, target: Target, on.choose: Target) {
+  <QueueChoice options={options} chosen={target} on.choose={on.choose(value)}/>
+  if options.stage(target) is some(stage) {
     fallback = Fallback(state.progress, state.planner, stage)
     briskly = last_chance_briskly(state.progress, state.brisk_routes, stage)
     if stage.queue is not none

@@ -1,6 +1,7 @@
 import test_tabs { BrowserTab, css, open_tab }
 import ../helpers {
-  advice, delay_field, enter_delay, first_four, press, report, set_off, time_field,
+  advice, delay_field, enter_delay, first_four, mark_shut, press, report, report_place, set_off,
+  time_field,
 }
 
 with test_tabs
@@ -85,15 +86,15 @@ test "a time that she has typed stays when she chooses another queue" {
   expect tab.texts(css("#preview")) == ["That's 1 min quicker than usual. Comfortable."]
 }
 
-test "a report, an undo or starting over clears her choice" {
+test "a report or starting over clears her choice, and an undo replaces it" {
   set_time_limit(2m)
   tab = before_security()
   tab.click("West security")
   report(tab, ["14:45"])
+  expect_form_for(tab, "Gate A6")
   press(tab, "Undo last report")
-  expect_form_for(tab, "Main security")
+  expect_form_for(tab, "West security")
 
-  tab.click("West security")
   press(tab, "Undo last report")
   expect_form_for(tab, "Bag re-check")
 
@@ -119,6 +120,56 @@ test "undoing a queue's report to correct its time leaves that queue chosen" {
   expect tab.attribute("West security", "aria-description") == "Advised"
   report(tab, ["14:48"])
   expect advice(tab) == "missed, Transfer desk 3, 2 min late, 2 min late"
+}
+
+test "the queue that an undo leaves chosen outlasts a change of advice, but not a reload" {
+  tab = before_security()
+  report(tab, ["14:43"])
+  press(tab, "Undo last report")
+  enter_delay(tab, "5")
+  expect offered(tab) == ["West security", "Main security"]
+  expect_form_for(tab, "Main security")
+  tab.reload()
+  expect_form_for(tab, "West security")
+}
+
+test "the form follows the advice if the undone queue is shut, even once it has opened again" {
+  tab = through_main_security()
+  mark_shut(tab, "Main security")
+  press(tab, "Undo last report")
+  expect tab.is_visible("Reporting: West security")
+  press(tab, "It's shut")
+  expect_form_for(tab, "West security")
+}
+
+test "the form follows the advice after undoing a place or the rebooking desk" {
+  tab = two_minutes_late()
+  if each(false, true) {
+    tab.click("Rebooking desk")
+    report(tab, ["14:52"])
+  } else {
+    tab.click("Customs")
+    report_place(tab, "Gate B3", "14:52")
+  }
+
+  press(tab, "Undo last report")
+  enter_delay(tab, "10")
+  expect_form_for(tab, "Gate B14")
+}
+
+test "an undo that's dropped, since another tab has moved on, leaves her choice as it was" {
+  tab = set_off(answers: ["Not yet"])
+  report(tab, ["14:05"])
+  before = tab.stored(:local, "journey")
+  press(tab, "Add to the delay")
+  delayed = tab.stored(:local, "journey")
+  tab.store(:local, "journey", before)
+  tab.reload()
+  tab.click("Transfer desk 1")
+  tab.store(:local, "journey", delayed, is_heard: false)
+  press(tab, "Undo last report")
+  expect tab.stored(:local, "journey") == delayed
+  expect_form_for(tab, "Transfer desk 1")
 }
 
 test "her choice is cleared if another tab has swapped her last report for another" {
