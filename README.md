@@ -183,6 +183,8 @@ made each report, and may not be the one that you walked.
   aren't. The way to rebook leads from that queue to the desk that's named. One is named if any can be reached.
 - If the advised stop and the way to it take no longer than your verdict allowed for, the verdict gets no worse.
   So a comfortable connection stays comfortable through any listed queues, if you follow the advice.
+- Undoing a queue's report, and entering the same time for the queue that it was of, gives the same journey.
+  That the form is left on that queue is only tested.
 - A report is marked too late exactly when bag drop or the gate had closed.
 
 **Your whole way,** which is all that you've reported and then the route ahead, after any mixture of

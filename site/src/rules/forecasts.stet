@@ -1,10 +1,10 @@
 // What she's told before a report, proved against the advice that the report then brings.
 // The page never runs this file. Each promise makes the calls that the page would, and is proved to
 // return true for any journey and any minute.
-import ../airport/links { Leg }
+import ../airport/links { Leg, Link }
 import ../airport/places { Place }
 import ../airport/stops { Queues }
-import ./choices { Target, choices_for }
+import ./choices { Target, choices_for, queue_reported }
 import ./deadlines { closes, duration, lead_decides, lead_splits, total_minutes, works }
 import ./fallback { Fallback }
 import ./guide { Guide, Verdict, queues_to_plan_for, verdict_for }
@@ -79,6 +79,28 @@ pub fn forecast_comes_true(progress: Journey, adviser: Guide, chosen: Target, at
   proof how_a_stage_ends(adviser.trip, progress.end(), stage)
   forecast = verdict_for(stage.needs_after(adviser, progress.standing()), progress.departure() - at)
   verdict_after(progress, adviser, stage, at) == forecast
+}
+
+// If she undoes a queue's report and enters the same time for the queue that this leaves chosen,
+// she has the same journey as before.
+pub fn repeating_a_report_changes_nothing(
+  progress: Journey,
+  adviser: Guide,
+  link: Link,
+  at: Minute,
+) -> Bool {
+  require adviser.trip == progress.answers.trip and at >= progress.now()
+  claim result
+
+  stage = choices_for(progress, adviser)?.stage(:queue(link)) else return true
+  var first = copy progress
+  if not first.report(stage, at) { return false }
+  chosen = queue_reported(first.reports.last() else return false) else return false
+
+  var second = copy first
+  second.undo()
+  again = choices_for(second, adviser)?.stage(chosen) else return false
+  second.report(again, at) and second == first
 }
 
 // The place that a way back leads to is one that she can report, and doing so at the time that's
