@@ -69,6 +69,11 @@ pub fn advice(tab: BrowserTab) -> Text {
   "{classes.replace("outlook panel ", "")}, {shown.join(", ")}"
 }
 
+// Whether the form with this name says that what's in its field doesn't count.
+pub fn is_unset(tab: BrowserTab, form: Str) -> Bool {
+  tab.has_text(css("form[aria-label='{form}']"), "This isn't set yet.")
+}
+
 pub fn findings(tab: BrowserTab) -> List<Text> { tab.texts(css(".findings > ul span")) }
 
 pub fn mark_shut(tab: BrowserTab, way: Str) {

@@ -1,7 +1,7 @@
 import test_tabs { css }
 import ../helpers {
-  advice, enter_delay, enter_wait, findings, first_four, mark_shut, press, report, set_off,
-  time_field, wait_field, way_field,
+  advice, enter_delay, enter_wait, findings, first_four, is_unset, mark_shut, press, report,
+  set_off, time_field, wait_field, way_field,
 }
 
 with test_tabs
@@ -85,6 +85,18 @@ test "a wait counts when she confirms it, and anything but 0 to 120 is refused" 
   // What she typed for one queue isn't left there for another.
   tab.type(way_field, "Customs")
   expect tab.value(wait_field) == "" and tab.count(css("#wait-refusal")) == 0
+}
+
+test "a wait that's typed and left says that it isn't set, until it is" {
+  tab = set_off(answers: ["Kirkholm"])
+  report(tab, first_four + ["14:32"])
+  tab.type(way_field, "West security")
+  tab.type(wait_field, "25")
+  tab.focus("Slowly")
+  expect is_unset(tab, "Posted wait") and advice(tab).starts_with("comfortable, West security")
+  press(tab, "Set the wait")
+  expect not is_unset(tab, "Posted wait")
+  expect advice(tab).starts_with("tight, Main security, 5 min spare")
 }
 
 test "a wait outlasts a report, an undo and a reload, and starting over asks before clearing it" {
