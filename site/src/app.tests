@@ -130,6 +130,47 @@ test "every figure follows her last report, her pace and the delay, all at once"
   }
 }
 
+// Each is a text, and the minutes that it stands for. No entry can stand for -1.
+const entries: List<(Str, Int?)> = [
+  ("", none), ("  ", none), ("0", 0), ("7", 7), (" 07 ", 7), ("70", 70), ("999", -1), ("7x", -1),
+]
+
+test "whatever counts and whatever is typed, a field says that it isn't set just when they differ" {
+  set_time_limit(2m)
+  (form, field, button, if_empty) = each<(Str, Str, Str, Int?)>(
+    ("Delay", helpers.delay_field, "Set the delay", some(0)),
+    ("Posted wait", helpers.wait_field, "Set the wait", none),
+  )
+  tab = helpers.set_off()
+  tab.type(helpers.way_field, "Customs")
+  expect not helpers.is_unset(tab, form)
+  for set in [none, some(0), some(7)] {
+    if set is some(minutes) {
+      tab.type(field, "{minutes}")
+      helpers.press(tab, button)
+      expect not helpers.is_unset(tab, form)
+    }
+
+    for (typed, minutes) in entries {
+      tab.type(field, typed)
+      tab.focus("Slowly")
+      expect helpers.is_unset(tab, form) == ((minutes else if_empty) != (set else if_empty))
+    }
+  }
+
+  // A refusal takes the notice's place.
+  helpers.press(tab, button)
+  expect tab.count(css(".controls [role=alert]")) == 1 and not helpers.is_unset(tab, form)
+
+  // What counts may change under what she has typed.
+  tab.type(field, "7")
+  other = open_tab("/")
+  other.type(helpers.way_field, "Customs")
+  other.type(field, "8")
+  helpers.press(other, button)
+  expect tab.value(field) == "7" and helpers.is_unset(tab, form)
+}
+
 test "a double click on a report doesn't change how she walks" {
   set_time_limit(2m)
   tab = helpers.set_off(answers: ["Slowly"])
