@@ -41,6 +41,9 @@ one has been tried only in Chromium.
   and the closing minute itself is in time. A delay moves both, and doesn't alter past reports.
 - A delay is any whole number of minutes from 0 to 180. One that you type replaces the last when you
   press Enter or **Set**, and anything else is refused. −5 and +5 stop at 0 and 180.
+- While the field for a delay or a wait differs from what counts, it says that it isn't set yet, unless it's
+  showing a refusal. Leaving it sets nothing. An empty field stands for no delay or no wait, but can't be set:
+  type a delay of 0, or remove the wait from the list.
 - Security, exit passport control and the gate want a boarding pass and no suitcase. Customs and the
   gate won't pass you while your bag is on the belt. Bag drop wants a boarding pass, and the re-check
   belt a bag that's tagged through. A kiosk or any transfer desk gives you a pass.

@@ -3,6 +3,7 @@ import icons { Icon }
 import locale
 import ../rules/journey { Delay, longest_delay }
 import ../state
+import ./not_set_notice { NotSetNotice }
 import ./walking { WalkingQuestion }
 
 const delay_step = 5
@@ -25,6 +26,7 @@ view DelayQuestion() {
   var typed: Text? = none
   live text = @typed else if @delay == 0 { "" } else { "{@delay}" }
   var is_refused = false
+  live is_unset = if @text.is_blank() { @delay != 0 } else { parse_delay(@text) != @delay }
 
   fn set_delay(minutes: Delay) {
     state.set_delay(minutes)
@@ -68,7 +70,7 @@ view DelayQuestion() {
       enterkeyhint="done"
       autocomplete="off"
       placeholder="0–{longest_delay}"
-      aria-describedby={if @is_refused { "refusal" } else { none }}
+      aria-describedby={if @is_refused { "refusal" } else { "delay-unset" }}
       aria-invalid={@is_refused}
       value={@text}
       on.input={
@@ -81,6 +83,8 @@ view DelayQuestion() {
       <small id="refusal" class="danger" role="alert">
         "Type a whole number of minutes from 0 to {longest_delay}."
       </small>
+    } else {
+      <NotSetNotice id="delay-unset" is_shown={@is_unset}/>
     }
   </form>
 }

@@ -3,6 +3,7 @@ import ../airport/links { Link }
 import ../rules/conditions { WaitMinutes, can_shut, longest_wait, takes_wait }
 import ../state
 import ../words/ways
+import ./not_set_notice { NotSetNotice }
 import ./whereabouts { Whereabouts }
 
 pub view Findings() {
@@ -47,6 +48,7 @@ view WaitQuestion(link: Link) {
   var typed: Text? = none
   live text = @typed else @wait.map(minutes => "{minutes}") else ""
   var is_refused = false
+  live is_unset = if @wait is none { not @text.is_blank() } else { parse_wait(@text) != @wait }
 
   fn confirm() {
     entered = parse_wait(@typed else return)
@@ -64,7 +66,7 @@ view WaitQuestion(link: Link) {
       enterkeyhint="done"
       autocomplete="off"
       placeholder="0–{longest_wait}"
-      aria-describedby={if @is_refused { "wait-refusal" } else { none }}
+      aria-describedby={if @is_refused { "wait-refusal" } else { "wait-unset" }}
       aria-invalid={@is_refused}
       value={@text}
       on.input={
@@ -77,6 +79,8 @@ view WaitQuestion(link: Link) {
       <small id="wait-refusal" class="danger" role="alert">
         "Type a whole number of minutes from 0 to {longest_wait}."
       </small>
+    } else {
+      <NotSetNotice id="wait-unset" is_shown={@is_unset}/>
     }
   </form>
 }
