@@ -128,10 +128,10 @@ test "the way back follows her pace and the delay" {
   expect cost(tab) == "4 min, 14:48, Comfortable"
 }
 
-fn at_the_satellite() -> BrowserTab {
+fn at_the_satellite(time: Str = "14:16") -> BrowserTab {
   tab = set_off(answers: ["Nordhavn", "Marakai", "No bags"])
   report(tab, ["14:05"])
-  report_place(tab, "Satellite D (shuttle)", "14:16")
+  report_place(tab, "Satellite D (shuttle)", time)
   tab
 }
 
@@ -146,6 +146,33 @@ test "the shuttle counts at its usual time, and there's no looking once she has 
   expect cost(tab) == "11 min, 14:27, Comfortable"
   report(tab, ["14:20"])
   expect tab.is_visible("You made it.") and not tab.is_visible("Lost something?")
+}
+
+const slow_shuttle = "It's tight because the shuttle may be slow on the way back."
+
+// The shuttle takes 4 minutes or 6. From C3 she needs 16 at the longest, and the gate closes at
+// 14:55.
+test "a way back that's comfortable only if the shuttle takes its usual time is tight, and says why" {
+  tab = at_the_satellite(time: "14:28")
+  pick(tab, "Leave the plane, 14:05")
+  for delay in ["0", "1"] {
+    enter_delay(tab, delay)
+    expect cost(tab) == "11 min, 14:39, Tight" and remarks(tab) == [slow_shuttle]
+  }
+
+  enter_delay(tab, "2")
+  expect cost(tab) == "11 min, 14:39, Comfortable" and remarks(tab).is_empty()
+}
+
+test "a slow shuttle changes no other verdict on a way back" {
+  (time, expected) = each(
+    ("14:26", "11 min, 14:37, Comfortable"),
+    ("14:30", "11 min, 14:41, Tight"),
+    ("14:31", "11 min, 14:42, Unlikely"),
+  )
+  tab = at_the_satellite(time: time)
+  pick(tab, "Leave the plane, 14:05")
+  expect cost(tab) == expected and remarks(tab).is_empty()
 }
 
 test "if she came by the lift she goes back by it, though the stairs are quicker" {
