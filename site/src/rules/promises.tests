@@ -254,6 +254,8 @@ fn expect_same_way_back(model: Model, progress: Journey, adviser: Guide, count: 
   expect (way.legs, way.bypassed) == (legs, bypassed)
   expect (way.minutes, way.arrives_at) == (at - model.latest().1, at)
   expect way.verdict == Model { ..model, stops: [(her, at)] }.verdict()
+  slowest = model.latest().1 + legs.sum(leg => model.minutes(leg.link, :longest))
+  expect way.verdict != :comfortable or model.can_board(her, slowest, :longest)
   expect way.has_way_on == model.has_open_way(her)
 }
 
@@ -448,6 +450,15 @@ test "wherever she wanders, and whatever is then ruled out, the way back agrees 
     + [:walk(Walking { avoids_stairs: not walking.avoids_stairs })]
     + List.filled_by(rides.size, i => Event.shut_or_open(u8(signed_queues.size + i)))
   _ = play(Answers { trip: Trip { inbound } }, events)
+}
+
+test "at each minute near comfortable, a way back by lift or shuttle agrees with the model" {
+  set_time_limit(3m)
+  walking = Walking { avoids_stairs: each(false, true) }
+  trip = Trip { inbound: :nordhavn, onward: each(Onward.valmont, :marakai), walking }
+  to_gate_d4: List<Event> = [:report(5), :locate(7, 10)]
+  delays = List.filled_by(36, minutes => Event.delay(minutes))
+  expect play(Answers { trip, layover: 50 }, to_gate_d4 + delays).standing().place == :gate_d4
 }
 
 test "a shut bag drop, a delay, an undo and giving up stairs still end with her aboard" {

@@ -1,10 +1,10 @@
 // The way back over her own steps, to look for something that she has lost, and what it would cost.
 import ../airport/links { Leg, Link }
 import ../airport/places { Place }
-import ./deadlines { duration, total_minutes }
+import ./deadlines { duration, total_minutes, works }
 import ./guide { Guide, Verdict, verdict_for }
 import ./journey { Journey, way_of }
-import ./routes { end_of, is_path, may_take, paths_join }
+import ./routes { end_of, is_path, is_route, may_take, paths_join }
 import ./trip { Standing, Trip }
 
 // `barred` has the first leg of the way back that she can neither take nor get round.
@@ -56,6 +56,12 @@ spec fn is_impassable(trip: Trip, link: Link) -> Bool {
   }
 }
 
+spec fn can_go_on(trip: Trip, start: Standing, back: [Leg], left: Int) -> Bool {
+  any onward: List<Leg> {
+    is_route(trip, start, back + onward, :flight) and works(back + onward, trip, :longest, left)
+  }
+}
+
 // But for a checkpoint, only a shut lift bars her way, and only if she can't use stairs.
 pub proof fn only_a_lift_bars_her(trip: Trip, link: Link) {
   require is_impassable(trip, link) and not link.is_one_way()
@@ -91,6 +97,12 @@ pub fn retrace(progress: Journey, adviser: Guide, count: Size) -> Retracing {
   claim if result is :way_back(way) {
     not there.is_aboard()
       and way.verdict == verdict_for(adviser.needs(there), progress.departure() - way.arrives_at)
+  }
+
+  // If it's called comfortable, she can go back and on to her flight with every time at its
+  // longest.
+  claim if result is :way_back(way) and way.verdict == :comfortable {
+    can_go_on(adviser.trip, progress.end(), way.legs, progress.left())
   }
 
   // She's given no hope if the gate would close while she was still on her way back.
