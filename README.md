@@ -78,8 +78,8 @@ one has been tried only in Chromium.
 - A report can't be earlier than the one before it, or twelve hours or more after landing.
 - Starting over forgets your reports and any delay, wait or closure, so it asks first, unless you've boarded.
 - When a press changes the stops ahead, a wait, a closure or the advice to walk faster, the controls move. So
-  they ignore the pointer for half a second, and a double click counts once. So they do if you change your
-  answer on stairs while you're looking at a way back.
+  they ignore the pointer for half a second, and a double click counts once. So they do while you're looking
+  at a way back, if you change your answer on stairs or its warning of a slow lift or shuttle comes or goes.
 - A change is dropped if another tab has saved one that this tab hasn't shown yet. It then catches up.
 - A saved journey whose reports don't join up isn't believed, and the page starts from the questions.
 
@@ -119,6 +119,9 @@ one has been tried only in Chromium.
 - You're given the minutes at your present pace with the usual times, the time that you'd get there, counted
   from your last report, and the verdict that reporting that place at that time would bring. No time is
   allowed for searching. If you'd get there too late for any report, twelve hours after landing, it's missed.
+- A way back is comfortable only if it's still so with its own lifts and shuttle at their longest. If it's
+  comfortable only with their usual times, it's called tight, and you're told why. Only there does its verdict
+  differ from the one that the report would bring.
 - If there's nothing to retrace, you're told that you're still there, and invited to say where you are.
 - A way back never passes a one-way checkpoint, which includes the plane's door and the doors to the Baggage
   Hall. If you came through one, it's named, and there are no directions, time or verdict.
@@ -210,9 +213,10 @@ reports of any queues or places, undos, delays, waits, closures and changes of w
   stairs that you can't use, and then for another way between the same two places.
 - It's a way that you're allowed, with no queue, so it never goes backward through a checkpoint. It ends where
   that report left you, and you keep what you hold. Its minutes are the usual times at your pace.
-- You can report that place, and doing so at the time that's given brings the verdict that's given. That holds
-  for that minute alone: a slow lift or shuttle on the way back, or one minute of searching, can spoil even
-  "comfortable".
+- If it's called comfortable, you can go back and then on to your flight, and meet both deadlines, with every
+  lift, shuttle and queue at its longest. One minute of searching can still spoil that.
+- You can report that place, and doing so at the time that's given brings the verdict that's given. The one
+  exception is where that would be comfortable, and wouldn't with the way back at its longest: it's called tight.
 - If you'd get there after the gate has closed, or too late for any report, the verdict is "missed".
 - You're told that you're still there if no later report has moved you, and only then.
 - You're told that you can't go back only if you came through something one-way, or if you can't use stairs and

@@ -134,6 +134,15 @@ pub proof fn lead_splits(front: [Leg], back: [Leg], trip: Trip, queues: Queues) 
   if front.size > 1 { lead_splits(front[1..], back, trip, queues) }
 }
 
+// Legs that have no deadline only add their time.
+pub proof fn lead_adds_up(front: [Leg], back: [Leg], trip: Trip, queues: Queues) {
+  require every leg in front { closes(leg) is none }
+  claim lead(front + back, trip, queues) == duration(front, trip, queues) + lead(back, trip, queues)
+
+  lead_covers_deadlines(back, trip, queues)
+  if front.size > 0 { lead_adds_up(front[1..], back, trip, queues) }
+}
+
 // One number is enough to check both deadlines, and it's exact to the minute.
 pub proof fn lead_decides(legs: [Leg], trip: Trip, queues: Queues, left: Int) {
   require legs.size > 0 and legs[legs.size - 1].is_for(:board)

@@ -104,7 +104,8 @@ pub fn repeating_a_report_changes_nothing(
 }
 
 // The place that a way back leads to is one that she can report, and doing so at the time that's
-// shown brings the verdict that's shown. If that's too late for any report, it's shown as missed.
+// shown brings the verdict that's shown, or "comfortable" where she's told that only a slow lift or
+// shuttle makes it tight. If that's too late for any report, it's shown as missed.
 pub fn look_back_comes_true(progress: Journey, adviser: Guide, count: Size) -> Bool {
   require adviser.trip == progress.answers.trip and not progress.has_boarded()
   require count <= progress.reports.size
@@ -116,7 +117,12 @@ pub fn look_back_comes_true(progress: Journey, adviser: Guide, count: Size) -> B
   prove stage.queue is none
     and end_of(progress.end(), stage.all_legs()) == end_of(progress.end(), way.legs)
   at = Minute.of(way.arrives_at) else return way.verdict == :missed
-  verdict_after(progress, adviser, stage, at) == way.verdict
+  reported = verdict_after(progress, adviser, stage, at)
+  if way.is_tight_for_rides {
+    reported == :comfortable and way.verdict == :tight
+  } else {
+    reported == way.verdict
+  }
 }
 
 // She has missed her flight if she finishes after the minute that's named, and not otherwise.

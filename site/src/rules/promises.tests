@@ -253,9 +253,12 @@ fn expect_same_way_back(model: Model, progress: Journey, adviser: Guide, count: 
   :way_back(way) = found else panic("she could go back")
   expect (way.legs, way.bypassed) == (legs, bypassed)
   expect (way.minutes, way.arrives_at) == (at - model.latest().1, at)
-  expect way.verdict == Model { ..model, stops: [(her, at)] }.verdict()
   slowest = model.latest().1 + legs.sum(leg => model.minutes(leg.link, :longest))
   expect way.verdict != :comfortable or model.can_board(her, slowest, :longest)
+  on_time = Model { ..model, stops: [(her, at)] }.verdict()
+  is_risky = on_time == :comfortable and not model.can_board(her, slowest, :longest)
+  expect way.verdict == if is_risky { Verdict.tight } else { on_time }
+  expect way.is_tight_for_rides == is_risky
   expect way.has_way_on == model.has_open_way(her)
 }
 

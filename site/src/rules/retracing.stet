@@ -1,10 +1,12 @@
 // The way back over her own steps, to look for something that she has lost, and what it would cost.
 import ../airport/links { Leg, Link }
 import ../airport/places { Place }
-import ./deadlines { duration, total_minutes, works }
+import ./deadlines { duration, lead_adds_up, lead_decides, total_minutes, works }
 import ./guide { Guide, Verdict, verdict_for }
 import ./journey { Journey, way_of }
-import ./routes { end_of, is_path, is_route, may_take, paths_join }
+import ./routes {
+  end_of, ends_by_boarding, is_path, is_route, may_take, paths_join, routes_are_paths,
+}
 import ./trip { Standing, Trip }
 
 // `barred` has the first leg of the way back that she can neither take nor get round.
@@ -19,6 +21,8 @@ pub data WayBack {
   // These are for her connection, if she then reported that place.
   verdict: Verdict,
   has_way_on: Bool,
+  // Reporting it at that time would be comfortable, but it's tight since she might get there later.
+  is_tight_for_rides: Bool,
 }
 
 // Each leg that moved her, last first and turned about.
@@ -94,9 +98,13 @@ pub fn retrace(progress: Journey, adviser: Guide, count: Size) -> Retracing {
       and way.arrives_at == progress.now() + way.minutes
   }
 
+  claim if result is :way_back(_) { not there.is_aboard() }
   claim if result is :way_back(way) {
-    not there.is_aboard()
-      and way.verdict == verdict_for(adviser.needs(there), progress.departure() - way.arrives_at)
+    needs = adviser.needs(there)
+    on_time = verdict_for(needs, progress.departure() - way.arrives_at)
+    if_slow = verdict_for(needs, progress.left() - duration(way.legs, adviser.trip, :longest))
+    way.is_tight_for_rides == (on_time == :comfortable and if_slow != :comfortable)
+      and way.verdict == if way.is_tight_for_rides { Verdict.tight } else { on_time }
   }
 
   // If it's called comfortable, she can go back and on to her flight with every time at its
@@ -131,13 +139,18 @@ pub fn retrace(progress: Journey, adviser: Guide, count: Size) -> Retracing {
 
   minutes = total_minutes(legs, adviser.trip, :usual)
   needs = adviser.needs(standing)
+  on_time = verdict_for(needs, progress.left() - minutes)
+  if_slow = verdict_for(needs, progress.left() - total_minutes(legs, adviser.trip, :longest))
+  is_tight_for_rides = on_time == :comfortable and if_slow != :comfortable
+  proof if if_slow == :comfortable { goes_on(adviser, progress.end(), legs, progress.left()) }
   :way_back(WayBack {
     legs,
     bypassed,
     minutes,
     arrives_at: progress.now() + minutes,
-    verdict: verdict_for(needs, progress.left() - minutes),
+    verdict: if is_tight_for_rides { :tight } else { on_time },
     has_way_on: needs is not none,
+    is_tight_for_rides,
   })
 }
 
@@ -169,6 +182,27 @@ fn same_or_beside(trip: Trip, standing: Standing, leg: Leg) -> Leg? {
   }
 
   none
+}
+
+proof fn goes_on(adviser: Guide, start: Standing, back: [Leg], left: Int) {
+  spec trip = adviser.trip
+  spec there = end_of(start, back)
+  spec left_there = left - duration(back, trip, :longest)
+
+  require is_path(trip, start, back) and every leg in back { leg.stop() is none }
+  require not there.is_aboard() and verdict_for(adviser.needs(there), left_there) == :comfortable
+
+  claim can_go_on(trip, start, back, left)
+
+  onward = adviser.advise(there, adviser.needs(there)?.longest else never).legs
+  routes_are_paths(trip, there, onward, :flight)
+  routes_are_paths(trip, start, back + onward, :flight)
+  paths_join(trip, start, back, onward)
+  ends_by_boarding(trip, there, onward)
+  lead_decides(onward, trip, :longest, adviser.need(there, :longest))
+  lead_decides(back + onward, trip, :longest, left)
+  lead_adds_up(back, onward, trip, :longest)
+  prove is_route(trip, start, back + onward, :flight) and works(back + onward, trip, :longest, left)
 }
 
 proof fn trails_lead_back(trip: Trip, start: Standing, came: [Leg]) {

@@ -55,6 +55,8 @@ view GoingBack(place: Str, way: WayBack) {
     <div><dt>"There at"</dt><dd>{state.progress.time(way.arrives_at)}</dd></div>
     <div><dt>"Connection then"</dt><dd class="verdict">{verdicts.title(way.verdict)}</dd></div>
   </dl>
+  <SettleOnChange value={way.is_tight_for_rides}/>
+  if way.is_tight_for_rides { <p>{ways.why_tight(way.legs)}</p> }
   if not way.has_way_on { <p>"There's no open way to your gate from there."</p> }
   <Directions legs={way.legs}/>
   for note in Set.of(way.bypassed.map(ways.why_bypassed)) { <p class="bypassed">{note}</p> }

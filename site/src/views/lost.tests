@@ -164,6 +164,23 @@ test "a way back that's comfortable only if the shuttle takes its usual time is 
   expect cost(tab) == "11 min, 14:39, Comfortable" and remarks(tab).is_empty()
 }
 
+// With the lift it's 13 minutes back, or 17, and then she needs 20. The tunnel takes 10.
+test "the reason names the lift too, and reporting the place on time is comfortable" {
+  tab = at_the_satellite(time: "14:19")
+  press(tab, "I can't use stairs")
+  pick(tab, "Leave the plane, 14:05")
+  expect cost(tab) == "13 min, 14:32, Tight"
+  expect remarks(tab)[0]
+    == "It's tight because the lift or the shuttle may be slow on the way back."
+
+  mark_shut(tab, "Shuttle")
+  enter_delay(tab, "7")
+  expect cost(tab) == "19 min, 14:38, Tight"
+  expect remarks(tab)[0] == "It's tight because the lift may be slow on the way back."
+  report_place(tab, "Gate C3", "14:38")
+  expect advice(tab) == "comfortable, Gate D4, 2 min spare, 0 min spare"
+}
+
 test "a slow shuttle changes no other verdict on a way back" {
   (time, expected) = each(
     ("14:26", "11 min, 14:37, Comfortable"),

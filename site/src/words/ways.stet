@@ -61,3 +61,11 @@ pub fn why_bypassed(link: Link) -> Text {
     else => panic("only stairs, a lift or the shuttle is bypassed")
   }
 }
+
+// Why a way back is tight, though it would be comfortable with the usual times.
+pub fn why_tight(legs: [Leg]) -> Text {
+  var rides = List<Text>()
+  if legs.any(leg => leg.link.way == :lift) { rides.push("the lift") }
+  if legs.any(leg => leg.link.way == :shuttle) { rides.push("the shuttle") }
+  "It's tight because {rides.join(" or ")} may be slow on the way back."
+}
