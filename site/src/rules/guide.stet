@@ -5,6 +5,7 @@ import ./dead_ends { finds_a_way }
 import ./deadlines { lead, lead_covers_deadlines, lead_decides, leads_are_in_order, works }
 import ./routes { Goal, ends_by_boarding, has_no_route, is_route, routes_skip_nothing }
 import ./search { BestRoutes, Route, Search }
+import ./ties { outdoes }
 import ./trip { Standing, Trip }
 
 // In turn, these work with the longest queues, the usual ones, only the shortest, and not at all.
@@ -259,6 +260,13 @@ pub fn Guide.advise(self, standing: Standing, left: Int) -> Advice {
       or no_route_works(@trip, standing, planned, less)
   } by {
     leads_decide(@trip, standing, planned, less)
+  }
+
+  // She's never given a route if another is no later at any deadline, and is sometimes earlier.
+  claim if result.flight_legs is some(given) {
+    every legs: List<Leg> {
+      if is_route(@trip, standing, legs, :flight) { not outdoes(legs, given, @trip) }
+    }
   }
 
   proof leads_decide(@trip, standing, :longest, left)   // This settles "comfortable".

@@ -174,6 +174,44 @@ fn Model.can_reach_desk(self, start: Standing) -> Bool {
   @within_reach(indoors).any((her, _) => her.place.is_transfer_desk())
 }
 
+// The minutes to the gate with each length of queue, and then those to bag drop.
+type Times = [Int; 6]
+
+fn Model.times_after(self, take times: Times, her: Standing, link: Link) -> Times {
+  for i, queues in Queues.all {
+    times[i] += @minutes(link, queues)
+    if her.bag != :settled { times[i + 3] += @minutes(link, queues) }
+  }
+
+  times
+}
+
+fn are_no_later(one: Times, other: Times) -> Bool {
+  [0, 1, 2, 3, 4, 5].all(i => one[i] <= other[i])
+}
+
+// Every route that's nowhere later than this one must have just the same times.
+fn expect_not_outdone(model: Model, start: Standing, legs: [Leg]) {
+  var given: Times = [0; 6], along = start
+  for leg in legs {
+    given = model.times_after(given, along, leg.link)
+    along = model.step(along, leg) else panic("she can't take {leg.link.name}")
+  }
+
+  var seen = Map<Standing, List<Times>>(), waiting = Deque<(Standing, Times)>()
+  waiting.push_back((start, [0; 6]))
+  while waiting.pop_front() is some((her, times)) {
+    edit known = seen.get_or_insert(her, [])
+    if not are_no_later(times, given) or known.any(it => are_no_later(it, times)) { continue }
+    known.push(times)
+    if her.place == model.trip.onward.plane { expect times == given }
+    for link in Link.all {
+      next = model.step(her, Leg { link, is_backward: link.from != her.place }) else continue
+      waiting.push_back((next, model.times_after(times, her, link)))
+    }
+  }
+}
+
 fn expect_same_fallback(model: Model, progress: Journey, adviser: Guide, stage: Stage) {
   plan = Fallback(progress, adviser, stage)
   expect (plan is not none) == model.has_open_way(model.follow(stage.legs(), model.departure - 35))
@@ -271,6 +309,7 @@ fn expect_same_advice(model: Model, progress: Journey, adviser: Guide) {
   for count in 1..model.stops.size { expect_same_way_back(model, progress, adviser, count) }
   expect advice.verdict == model.verdict()
   expect (advice.flight_legs is not none) == model.has_open_way(her)
+  if advice.flight_legs is some(legs) { expect_not_outdone(model, her, legs) }
   if advice.verdict != :missed {
     expect model.follow(advice.legs, now).place == model.trip.onward.plane
     expect_same_fallback(model, progress, adviser, stages_of(advice.legs)[0])
@@ -292,7 +331,9 @@ test "for every set of answers, the verdict changes at the same minutes as the m
       for least in [needs.shortest, needs.usual, needs.longest] {
         for departure in [least - 1, least] {
           model = Model { ..Model(Answers { trip }), departure }
-          expect adviser.advise(trip.on_landing(), departure).verdict == model.verdict()
+          advice = adviser.advise(trip.on_landing(), departure)
+          expect advice.verdict == model.verdict()
+          expect_not_outdone(model, trip.on_landing(), advice.flight_legs else panic("no way"))
         }
       }
     }
