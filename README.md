@@ -56,6 +56,8 @@ one has been tried only in Chromium.
   never count. Your pace, verdict and route stay until you change pace yourself.
 - You get the route with the most margin under the longest queues that you can afford. So a
   comfortable route may be slower on a usual day, because it's safer on a bad one.
+- Of the routes with that margin, you never get one if another reaches each deadline at least as early with all
+  three lengths of queue, and earlier with one.
 - You can report any queue that you could reach from your last report without passing another, by a way
   that you're allowed, and whose counter would serve you. Of the gates, only your own counts. That holds
   after the connection is called missed, even at the desk. With nothing else to choose, no choice is shown.
@@ -161,6 +163,7 @@ made each report, and may not be the one that you walked.
   is in time at your pace, even with the shortest queues.
 - No other route has more margin with the queues that your verdict rests on: the longest if it's comfortable,
   the usual if it's tight, and otherwise the shortest. With other queues, another route may have more.
+- No other route reaches each deadline at least as early with all three lengths of queue, and earlier with one.
 - The margin is exact: you can lose that many minutes, and not one more. So are the chart's closing
   time, finishing time and margin for each deadline.
 

@@ -5,7 +5,7 @@ import ./dead_ends { finds_a_way }
 import ./deadlines { lead, lead_covers_deadlines, lead_decides, leads_are_in_order, works }
 import ./routes { Goal, ends_by_boarding, has_no_route, is_route, routes_skip_nothing }
 import ./search { BestRoutes, Route, Search }
-import ./ties { outdoes }
+import ./ties { best_of_ties, outdoes }
 import ./trip { Standing, Trip }
 
 // In turn, these work with the longest queues, the usual ones, only the shortest, and not at all.
@@ -122,7 +122,15 @@ pub proof fn Guide.only_closures_strand(self, standing: Standing, left: Int) {
   finds_a_way(@to_desk, standing)
 }
 
-fn Guide.route(self, standing: Standing, queues: Queues) -> Route? {
+fn Guide.best_with(self, queues: Queues) -> read BestRoutes {
+  match queues {
+    :longest => @longest
+    :usual => @usual
+    :shortest => @shortest
+  }
+}
+
+pub fn Guide.route(self, standing: Standing, queues: Queues) -> Route? {
   require not standing.is_aboard() or standing.place == @trip.onward.plane
   claim (result is not none) == @has_way(standing)
   claim if result is some(found) {
@@ -144,14 +152,8 @@ fn Guide.route(self, standing: Standing, queues: Queues) -> Route? {
 
   claim never panics
 
-  best = match queues {
-    :longest => @longest
-    :usual => @usual
-    :shortest => @shortest
-  }
-
   proof @searches_agree(standing)
-  found = try best.from(standing)
+  found = try @best_with(queues).from(standing)
   proof lead_covers_deadlines(found.legs, @trip, queues)
   proof if not standing.is_aboard() { routes_skip_nothing(@trip, standing, found.legs) }
   found
@@ -273,7 +275,8 @@ pub fn Guide.advise(self, standing: Standing, left: Int) -> Advice {
   proof leads_decide(@trip, standing, :usual, left)     // This settles "tight".
   proof leads_decide(@trip, standing, :shortest, left)  // This settles "missed".
   verdict = verdict_for(@needs(standing), left)
-  flight_legs = @route(standing, queues_to_plan_for(verdict))?.legs
+  proof @searches_agree(standing)
+  flight_legs = best_of_ties(@best_with(queues_to_plan_for(verdict)), standing)
   if verdict != :missed {
     return Advice { verdict, goal: :flight, legs: flight_legs else never, flight_legs }
   }

@@ -112,8 +112,14 @@ spec fn is_missed(progress: Journey, adviser: Guide) -> Bool {
     and adviser.advise(progress.end(), progress.left()).verdict == :missed
 }
 
+// Advice never panics and always ends, so it only fails to come if memory runs out.
+spec fn is_advised(progress: Journey, adviser: Guide) -> Bool {
+  adviser.trip == progress.answers.trip
+    and (progress.end().is_aboard() or adviser.advise(progress.end(), progress.left()) returns _)
+}
+
 proof fn whole_way_is_a_route(progress: Journey, adviser: Guide) {
-  require adviser.trip == progress.answers.trip
+  require is_advised(progress, adviser)
 
   spec trip = progress.answers.trip
   spec way = whole_way(progress, adviser)
@@ -133,7 +139,7 @@ proof fn whole_way_is_a_route(progress: Journey, adviser: Guide) {
 }
 
 pub proof fn whole_way_is_walkable(progress: Journey, adviser: Guide) {
-  require adviser.trip == progress.answers.trip
+  require is_advised(progress, adviser)
 
   spec trip = progress.answers.trip
   spec way = whole_way(progress, adviser)
@@ -163,7 +169,7 @@ pub proof fn whole_way_is_walkable(progress: Journey, adviser: Guide) {
 
 // Unless it's missed, it has every stop that her answers call for.
 pub proof fn whole_way_skips_nothing(progress: Journey, adviser: Guide) {
-  require adviser.trip == progress.answers.trip and not is_missed(progress, adviser)
+  require is_advised(progress, adviser) and not is_missed(progress, adviser)
 
   spec trip = progress.answers.trip
   spec way = whole_way(progress, adviser)
@@ -186,7 +192,7 @@ pub proof fn whole_way_skips_nothing(progress: Journey, adviser: Guide) {
 
 // She's never sent to a counter that would turn her away, or made to leave her bag astray.
 pub proof fn whole_way_is_in_order(progress: Journey, adviser: Guide, at: Size) {
-  require adviser.trip == progress.answers.trip and at < whole_way(progress, adviser).size
+  require is_advised(progress, adviser) and at < whole_way(progress, adviser).size
 
   spec trip = progress.answers.trip
   spec way = whole_way(progress, adviser)

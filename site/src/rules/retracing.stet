@@ -194,7 +194,7 @@ proof fn goes_on(adviser: Guide, start: Standing, back: [Leg], left: Int) {
 
   claim can_go_on(trip, start, back, left)
 
-  onward = adviser.advise(there, adviser.needs(there)?.longest else never).legs
+  onward = adviser.route(there, :longest)?.legs else never
   routes_are_paths(trip, there, onward, :flight)
   routes_are_paths(trip, start, back + onward, :flight)
   paths_join(trip, start, back, onward)
