@@ -139,7 +139,6 @@ pub proof fn lead_adds_up(front: [Leg], back: [Leg], trip: Trip, queues: Queues)
   require every leg in front { closes(leg) is none }
   claim lead(front + back, trip, queues) == duration(front, trip, queues) + lead(back, trip, queues)
 
-  lead_covers_deadlines(back, trip, queues)
   if front.size > 0 { lead_adds_up(front[1..], back, trip, queues) }
 }
 

@@ -152,7 +152,6 @@ pub fn suggestion_comes_true(
   claim result
 
   verdict = changed_to(progress, pace).advice(hurried)?.verdict else return false
-  proof faster.agrees_with(hurried, progress.end(), progress.left())
   told = faster.suggestion(progress) else return verdict == :missed
   if told.pace == pace { return verdict == told.verdict and verdict != :missed }
   told.pace.is_faster_than(faster.trip.walking.pace)

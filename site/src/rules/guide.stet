@@ -101,16 +101,6 @@ pub proof fn Guide.agrees_with(self, best: BestRoutes, standing: Standing) {
   }
 }
 
-// The verdict depends on the trip, and not on which guide was made for it.
-pub proof fn Guide.shares_verdicts(self, other: Guide, standing: Standing, left: Int) {
-  require other.trip == @trip and not standing.is_aboard()
-  claim verdict_for(@needs(standing), left) == verdict_for(other.needs(standing), left)
-
-  @agrees_with(other.longest, standing)
-  @agrees_with(other.usual, standing)
-  @agrees_with(other.shortest, standing)
-}
-
 // The airport has no dead ends of its own.
 pub proof fn Guide.only_closures_strand(self, standing: Standing, left: Int) {
   require not standing.is_aboard() and @trip.conditions.is_all_open()
@@ -275,7 +265,6 @@ pub fn Guide.advise(self, standing: Standing, left: Int) -> Advice {
   proof leads_decide(@trip, standing, :usual, left)     // This settles "tight".
   proof leads_decide(@trip, standing, :shortest, left)  // This settles "missed".
   verdict = verdict_for(@needs(standing), left)
-  proof @searches_agree(standing)
   flight_legs = best_of_ties(@best_with(queues_to_plan_for(verdict)), standing)
   if verdict != :missed {
     return Advice { verdict, goal: :flight, legs: flight_legs else never, flight_legs }

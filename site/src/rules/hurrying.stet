@@ -3,7 +3,7 @@ import ./guide { Guide, Verdict, verdict_for }
 import ./journey { Journey }
 import ./search { BestRoutes, Search }
 import ./stages { Stage }
-import ./trip { Pace, Standing, Trip }
+import ./trip { Pace, Trip }
 
 pub data Suggestion { pace: Pace, verdict: Verdict }
 
@@ -39,17 +39,6 @@ pub fn FasterGuides.suggestion(self, progress: Journey) -> Suggestion? {
 
   if @steady is some(adviser) and rescue(progress, adviser) is some(found) { return found }
   rescue(progress, try @brisk)
-}
-
-pub proof fn FasterGuides.agrees_with(self, other: Guide, standing: Standing, left: Int) {
-  require not standing.is_aboard()
-  claim every held in [@steady, @brisk] {
-    if held is some(adviser) and adviser.trip == other.trip {
-      verdict_for(adviser.needs(standing), left) == verdict_for(other.needs(standing), left)
-    }
-  } by {
-    if held is some(adviser) { adviser.shares_verdicts(other, standing, left) }
-  }
 }
 
 fn rescue(progress: Journey, adviser: Guide) -> Suggestion? {

@@ -199,10 +199,8 @@ proof fn goes_on(adviser: Guide, start: Standing, back: [Leg], left: Int) {
   routes_are_paths(trip, start, back + onward, :flight)
   paths_join(trip, start, back, onward)
   ends_by_boarding(trip, there, onward)
-  lead_decides(onward, trip, :longest, adviser.need(there, :longest))
   lead_decides(back + onward, trip, :longest, left)
   lead_adds_up(back, onward, trip, :longest)
-  prove is_route(trip, start, back + onward, :flight) and works(back + onward, trip, :longest, left)
 }
 
 proof fn trails_lead_back(trip: Trip, start: Standing, came: [Leg]) {

@@ -57,6 +57,7 @@ pub fn best_of_ties(best: BestRoutes, start: Standing) -> List<Leg>? {
   others = ties(best, start, found)
   var chosen = copy found.legs
   for at, other in others {
+    // One pass is enough: a route that outdid the final choice would have outdone each earlier one.
     invariant is_route(trip, start, chosen, :flight) and is_never_later(chosen, found.legs, trip)
     invariant every seen in others[..at] { not outdoes(seen, chosen, trip) }
 
