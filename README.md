@@ -28,17 +28,13 @@ one has been tried only in Chromium.
   any layover from 20 to 180.
 - **The page has no clock of its own.** Its advice is as of your last report.
 - **Bags from abroad onto a domestic flight** are collected for customs, even if tagged through.
-- **The way that you came can't always be retraced,** and the rules for routes come first. A one-way
-  checkpoint rules it out. Stairs that you can't use, or a lift or shuttle that's shut, are swapped for the
-  way beside them. The owner may prefer no way back at all to one that leaves part of yours unsearched.
-- **Looking back raises no notice of a new route, and clears none.** The ticket's second case expects none on
-  show, but its report at 14:32 has already raised one for West security, which stays by the rule below.
 
 ## The rules
 
 - A route never goes backward through a one-way checkpoint, or uses stairs for someone who can't.
 - Bag drop closes 35 minutes before departure, and the gate 15. You have to have been served by then,
-  and the closing minute itself is in time. A delay moves both, and doesn't alter past reports.
+  and the closing minute itself is in time. A delay moves both, and doesn't alter past reports. So it doesn't
+  mend a report that was too late: undo that, and report again.
 - A delay is any whole number of minutes from 0 to 180. One that you type replaces the last when you
   press Enter or **Set**, and anything else is refused. −5 and +5 stop at 0 and 180.
 - While the field for a delay or a wait differs from what counts, it says that it isn't set yet, unless it's
@@ -55,7 +51,8 @@ one has been tried only in Chromium.
   The slowest pace that would do is named, with the verdict that it would bring. Stairs that you can't use
   never count. Your pace, verdict and route stay until you change pace yourself.
 - You get the route with the most margin under the longest queues that you can afford. So a
-  comfortable route may be slower on a usual day, because it's safer on a bad one.
+  comfortable route may be slower on a usual day, because it's safer on a bad one. A tight route goes by
+  the usual queues, even where another is safer with the longest.
 - Of the routes with that margin, you never get one if another reaches each deadline at least as early with all
   three lengths of queue, and earlier with one.
 - You can report any queue that you could reach from your last report without passing another, by a way
@@ -116,7 +113,7 @@ one has been tried only in Chromium.
 
 - From your first report until you board, **Lost something?** lists your reports, newest first, named as in
   your stops and with their times. You pick where you last had it.
-- The directions lead from where you are to where that report left you, by the way that you came, in reverse.
+- The directions lead from where you are to where that report left you, by the recorded way, in reverse.
   They name each place where you turn round. You walk past counters, even shut ones, and keep what you hold.
 - You're given the minutes at your present pace with the usual times, the time that you'd get there, counted
   from your last report, and the verdict that reporting that place at that time would bring. No time is
@@ -126,15 +123,20 @@ one has been tried only in Chromium.
   differ from the one that the report would bring.
 - If there's nothing to retrace, you're told that you're still there, and invited to say where you are.
 - A way back never passes a one-way checkpoint, which includes the plane's door and the doors to the Baggage
-  Hall. If you came through one, it's named, and there are no directions, time or verdict.
+  Hall. If you came through one, it's named and bars the whole way, so there are no directions, time or verdict.
 - Nor does it use stairs that you can't, or anything that's shut. It takes the lift, stairs or tunnel beside
   that part, and says so. If that's ruled out too, you're told why, and there's no way back.
 - Whatever you pick, you're told that staff can look for it if you don't go back yourself.
-- Looking changes no report, route, margin or verdict, and isn't drawn on the map. It follows any change that
-  you enter. A report, an undo, starting over or a reload clears your pick, and folds it back to one line.
+- Looking changes no report, route, margin or verdict, and isn't drawn on the map. It raises no notice of a new
+  route, and clears none. It follows any change that you enter. A report, an undo, starting over or a reload
+  clears your pick, and folds it back to one line.
 
 ## Limits
 
+- The page takes you to be where you last reported. So say where you are before you join a queue, and before you
+  mark a lift behind you as shut, or you may be sent to rebook when you needn't.
+- A way back follows the recorded way, which may not be the one that you walked, and leaves unsearched any part
+  that it has to swap. Even a comfortable one allows no time for searching.
 - A browser that's killed may lose its last minute of saves, and so your latest report.
 - A save that was edited by hand is believed, so long as its reports join up.
 
@@ -250,13 +252,16 @@ reports of any queues or places, undos, delays, waits, closures and changes of w
   It's compared with the guide on both sides of each verdict's boundary for every set of answers, and
   after each event of generated journeys that have reports, choices, places, undos, delays, waits, closures
   and changes of walking. After each event, it also finds the queues and places to offer, the quickest way to
-  each, and whether the gate and a desk can be reached, and retraces the way to each earlier report.
+  each, and whether the gate and a desk can be reached, and retraces the way to each earlier report. It searches
+  for a route that's never later than yours and sometimes earlier, too.
 - That the way recorded for the advised stop is the one in your directions, from every place, with
   nothing shut and with generated closures.
 - That no route from your plane has a needless stop, for every set of answers with no wait or closure.
 - That by the time you're told to give up on the advised queue, no other could save you. That's tried from
   every place, with no wait or closure. With one, you may be told to try another.
 - That the desk you're sent to is the nearest, and which ways can be shut or given a wait.
+- When the brisk minute to give up is shown, and when a field says that it isn't set.
+- That few routes tie, so that comparing them is quick.
 - When your choice is kept and cleared, and which stop you're told to try in place of a detour.
 - That looking back saves nothing and changes nothing else on the page, and when your pick is cleared. So are
   the places to turn round, which obstacle is named, and the notes that a way back leaves something out or
@@ -275,8 +280,9 @@ reports of any queues or places, undos, delays, waits, closures and changes of w
 Under site/src, `airport/` has the building as tables, and `rules/` has the routes, the deadlines and
 the verdict, with no vars or views. Start at `rules/promises.stet`, `rules/forecasts.stet` and
 `rules/guide.stet`. `rules/choices.stet` has what can be reported next, `rules/conditions.stet` her waits
-and closures, and `rules/retracing.stet` the way back. `state.stet` holds the journey, `words/` has the
-wording, and `views/` and `map/` draw it.
+and closures, `rules/retracing.stet` the way back, `rules/hurrying.stet` what a faster pace would do, and
+`rules/ties.stet` the choice between routes with the same margin. `state.stet` holds the journey, `words/` has
+the wording, and `views/` and `map/` draw it.
 
 Saved journeys are tested against the airport, so after you change its tables or `admits`, `stet check`
 asks you to confirm with `stet accept` that the old ones still pass. A new zone or gate also needs a

@@ -1,5 +1,8 @@
 # Reviews
 
+The owner has decided all thirteen cases below. Cases 2 and 10 to 13 were mended, and README.md gives the others
+as rules or limits.
+
 ## 2027-01-08, at f53e7c8
 
 **No bug found.** All of this was tried on the built page, in Chromium.

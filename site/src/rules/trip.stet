@@ -27,6 +27,9 @@ pub data Trip {
 pub fn Trip.as_listed(self) -> Trip { Trip { ..self, conditions: Conditions() } }
 
 pub fn Trip.at_pace(self, pace: Pace) -> Trip {
+  claim result.walking.pace == pace and result.walking.avoids_stairs == @walking.avoids_stairs
+  claim Trip { ..result, walking: @walking } == self
+
   Trip { ..self, walking: Walking { ..@walking, pace } }
 }
 
