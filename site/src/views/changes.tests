@@ -123,8 +123,9 @@ test "anything but a whole number from 0 to 180 is refused, and the delay stays"
 test "a delay that she hears of at the desk rescues her, from there" {
   tab = set_off()
   report(tab, ["14:05", "14:19", "14:26", "14:29", "14:36", "14:38"])
-  tab.click("Add to the delay")
+  press(tab, "Add to the delay")
   expect tab.is_visible("Rebook here, at Transfer desk 5.")
+  expect tab.is_visible("But walking briskly, it's possible, though unlikely.")
   tab.click("Add to the delay")
   expect tab.texts(css(".next-stop .direction"))
     == ["Walk 90 m to the re-check belt", "Put your bags on the belt"]
