@@ -182,11 +182,11 @@ test "a double click on a report doesn't change how she walks" {
 }
 
 // Each is the reports so far, a time to type, and a control whose press rearranges the others.
-const rearrangements: List<(List<Text>, Text?, Text)> = [
+const rearrangements: List<(List<Str>, Text?, Text)> = [
   ([], "14:05", "I'm off the plane"),
   (["14:05"], "14:29", "I'm through passport control"),
   (["14:05", "14:29"], "14:31", "I'm at the desk"),
-  (["14:05", "14:19", "14:26", "14:29"], none, "Undo last report"),
+  (helpers.first_four, none, "Undo last report"),
   (["14:05", "14:29"], none, "Add to the delay"),
   ([], none, "Start over"),
 ]
@@ -211,7 +211,7 @@ test "wherever a double click lands on the way, it does what one click does" {
   set_time_limit(3m)
   (reported, time, control) = each(rearrangements)
   tab = helpers.set_off()
-  for at in reported { helpers.report(tab, [at]) }
+  helpers.report(tab, reported)
   expect_same_as_one_press(tab, control, time)
 }
 

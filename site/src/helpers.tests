@@ -31,6 +31,18 @@ pub fn press_twice(tab: BrowserTab, control: Str, across: F64 = 0.5, down: F64 =
   wait(1s)
 }
 
+// Presses a control as another tab would, without this one's hearing of it. Returns what was saved.
+pub fn press_unheard(tab: BrowserTab, control: Str) -> Text {
+  before = tab.stored(:local, "journey") else panic("nothing was saved")
+  tab.click(control)
+  changed = tab.stored(:local, "journey") else panic("nothing was saved")
+  expect changed != before
+  tab.store(:local, "journey", before)
+  tab.reload()
+  tab.store(:local, "journey", changed, is_heard: false)
+  changed
+}
+
 pub fn set_off(answers: [Str] = []) -> BrowserTab {
   tab = open_tab("/")
   for answer in answers { tab.click(answer) }
@@ -43,6 +55,16 @@ pub fn report(tab: BrowserTab, times: [Str]) {
     tab.type(time_field, time)
     press(tab, css(".report .go"))
   }
+}
+
+// She's flying to Kirkholm, and handed her bags back at this time. Main security is 2 minutes away
+// and 9 from Gate A6, and West security is 6 away and 5 from the gate. At 14:32 it's comfortable by
+// West security, and at 14:34 it's tight by Main.
+pub fn kirkholm_before_security(time: Str) -> BrowserTab {
+  tab = set_off(answers: ["Kirkholm"])
+  report(tab, first_four)
+  report(tab, [time])
+  tab
 }
 
 pub fn report_place(tab: BrowserTab, place: Str, time: Str) {

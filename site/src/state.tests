@@ -1,5 +1,5 @@
 import test_tabs { BrowserTab, css, open_tab, wait }
-import ./helpers
+import ./helpers { press_unheard }
 
 with test_tabs
 
@@ -25,18 +25,6 @@ test "two tabs follow one journey" {
   expect second.is_visible("Stop 2 of 7") and second.value(helpers.time_field) == "09:20"
   helpers.report(second, ["09:18"])
   expect first.texts(css(".passed time")) == ["09:06", "09:18"]
-}
-
-// Presses a control as another tab would, without this one's hearing of it. Returns what was saved.
-fn press_unheard(tab: BrowserTab, control: Str) -> Text {
-  before = tab.stored(:local, "journey") else panic("nothing was saved")
-  tab.click(control)
-  changed = tab.stored(:local, "journey") else panic("nothing was saved")
-  expect changed != before
-  tab.store(:local, "journey", before)
-  tab.reload()
-  tab.store(:local, "journey", changed, is_heard: false)
-  changed
 }
 
 test "a report is dropped if another tab has just changed the journey" {

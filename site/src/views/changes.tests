@@ -1,6 +1,7 @@
 import test_tabs { BrowserTab, css, wait }
 import ../helpers {
-  advice, delay_field, enter_delay, first_four, is_unset, press, report, set_off, time_field,
+  advice, delay_field, enter_delay, first_four, is_unset, kirkholm_before_security, press, report,
+  set_off, time_field,
 }
 
 with test_tabs
@@ -122,7 +123,7 @@ test "anything but a whole number from 0 to 180 is refused, and the delay stays"
 
 test "a delay that she hears of at the desk rescues her, from there" {
   tab = set_off()
-  report(tab, ["14:05", "14:19", "14:26", "14:29", "14:36", "14:38"])
+  report(tab, first_four + ["14:36", "14:38"])
   press(tab, "Add to the delay")
   expect tab.is_visible("Rebook here, at Transfer desk 5.")
   expect tab.is_visible("But walking briskly, it's possible, though unlikely.")
@@ -133,7 +134,7 @@ test "a delay that she hears of at the desk rescues her, from there" {
 
 test "giving up stairs on the way changes what's ahead, and keeps the time she has typed" {
   tab = set_off()
-  report(tab, ["14:05", "14:19", "14:26", "14:29", "14:32"])
+  report(tab, first_four + ["14:32"])
   tab.type(time_field, "14:44")
   tab.click("I can't use stairs")
   expect tab.is_visible("Take the lift up to the Departures Hall")
@@ -143,7 +144,7 @@ test "giving up stairs on the way changes what's ahead, and keeps the time she h
 
 test "she is told when a report changes her route" {
   tab = set_off(answers: ["Kirkholm"])
-  report(tab, ["14:05", "14:19", "14:26", "14:29"])
+  report(tab, first_four)
   expect tab.texts(css(".itinerary .name")).has("Main security")
   expect tab.count(css(".rerouted")) == 0
 
@@ -155,8 +156,7 @@ test "she is told when a report changes her route" {
 }
 
 test "she is told when a delay changes her route" {
-  tab = set_off(answers: ["Kirkholm"])
-  report(tab, ["14:05", "14:19", "14:26", "14:29", "14:34"])
+  tab = kirkholm_before_security("14:34")
   expect tab.texts(css(".next-stop h2")) == ["Main security"]
   tab.click("Add to the delay")
   expect tab.texts(css(".next-stop h2")) == ["West security"]
@@ -164,8 +164,7 @@ test "she is told when a delay changes her route" {
 }
 
 test "an undo that leaves her route as it was leaves the notice too" {
-  tab = set_off(answers: ["Kirkholm"])
-  report(tab, ["14:05", "14:19", "14:26", "14:29", "14:39"])
+  tab = kirkholm_before_security("14:39")
   for step in [Step.lengthen, Step.avoid_stairs, Step.undo] {
     perform(tab, step)
     expect tab.texts(css(".rerouted"))
@@ -207,8 +206,7 @@ test "the notice names the stops that were really swapped on screen, and stays t
   steps: [Step; 6],
 ) {
   set_time_limit(3m)
-  tab = set_off(answers: ["Kirkholm"])
-  report(tab, ["14:05", "14:19", "14:26", "14:29", "14:{dropped_at}"])
+  tab = kirkholm_before_security("14:{dropped_at}")
   for step in steps {
     if stops_ahead(tab).is_empty() { break }
     (listed, ahead, notice) = (tab.texts(css(".itinerary .name")), stops_ahead(tab), announced(tab))

@@ -1,14 +1,13 @@
 import test_tabs { css }
 import ../helpers {
-  advice, enter_delay, enter_wait, findings, first_four, is_unset, mark_shut, press, report,
-  set_off, time_field, wait_field, way_field,
+  advice, enter_delay, enter_wait, findings, first_four, is_unset, kirkholm_before_security,
+  mark_shut, press, report, set_off, time_field, wait_field, way_field,
 }
 
 with test_tabs
 
 test "a long wait at Main security sends her to West security, and every figure follows" {
-  tab = set_off(answers: ["Kirkholm"])
-  report(tab, first_four + ["14:34"])
+  tab = kirkholm_before_security("14:34")
   expect advice(tab) == "tight, Main security, 3 min spare, 10 min late"
   figures = css(".outlook, .duration, .when, .deadlines, .fallback h2, .report")
   before = tab.texts(figures)
@@ -88,8 +87,7 @@ test "a wait counts when she confirms it, and anything but 0 to 120 is refused" 
 }
 
 test "a wait that's typed and left says that it isn't set, until it is" {
-  tab = set_off(answers: ["Kirkholm"])
-  report(tab, first_four + ["14:32"])
+  tab = kirkholm_before_security("14:32")
   tab.type(way_field, "West security")
   tab.type(wait_field, "25")
   tab.focus("Slowly")
@@ -216,7 +214,7 @@ test "the map crosses out what's shut, and nothing else" {
   expect tab.texts(css(".legend li")).last() == "Shut"
 }
 
-test "on a small phone the new controls fit, are big enough for a finger, and work by keyboard" {
+test "on a small phone, waits, closures and places fit, suit a finger and work by keyboard" {
   set_time_limit(2m)
   tab = set_off()
   report(tab, first_four)

@@ -1,5 +1,7 @@
 import test_tabs { css, open_tab, wait }
-import ../helpers { advice, first_four, press, report, report_place, set_off }
+import ../helpers {
+  advice, first_four, kirkholm_before_security, press, report, report_place, set_off,
+}
 
 with test_tabs
 
@@ -116,7 +118,7 @@ test "a stop isn't called hopeless while walking briskly from it could save her"
 
 test "a minute late at bag drop, she takes her bags to the desk" {
   tab = set_off()
-  report(tab, ["14:05", "14:19", "14:26", "14:29", "14:36", "14:38"])
+  report(tab, first_four + ["14:36", "14:38"])
   expect tab.texts(css(".itinerary .missed .name")) == ["Bag re-check"]
   expect tab.is_visible("Rebook here, at Transfer desk 5.")
   expect tab.has_text(
@@ -156,7 +158,7 @@ test "starting over asks first, and keeps her answers" {
 
 test "starting over asks first at the desk too, where a delay could still rescue her" {
   tab = set_off()
-  report(tab, ["14:05", "14:19", "14:26", "14:29", "14:36", "14:38"])
+  report(tab, first_four + ["14:36", "14:38"])
   tab.click("Start over")
   expect tab.is_visible("Start over?")
 }
@@ -188,8 +190,7 @@ test "until she has boarded, starting over asks just when there's something to f
 
 // Gate A6 closes at 15:00. It's 9 minutes from Main security, and 5 from West security.
 test "she keeps her place at Main security when a delay sends her to West security" {
-  tab = set_off(answers: ["Kirkholm"])
-  report(tab, first_four + ["14:34"])
+  tab = kirkholm_before_security("14:34")
   press(tab, "Add to the delay")
   tab.click("Main security")
   report(tab, ["14:54"])
@@ -212,8 +213,7 @@ test "she isn't sent to a desk for her pass when the kiosk is never slower, and 
 }
 
 test "when both security halls are as quick with the shortest queues, she gets the better one" {
-  tab = set_off(answers: ["Kirkholm"])
-  report(tab, first_four + ["14:32"])
+  tab = kirkholm_before_security("14:32")
   press(tab, "Slowly")
   expect advice(tab) == "unlikely, West security, 3 min late, 0 min spare"
 }

@@ -1,7 +1,7 @@
 import test_tabs { BrowserTab, css, open_tab, wait }
 import ../helpers {
-  advice, enter_delay, first_four, mark_shut, place_field, press, press_twice, report, report_place,
-  set_off,
+  advice, enter_delay, first_four, kirkholm_before_security, mark_shut, place_field, press,
+  press_twice, report, report_place, set_off,
 }
 
 with test_tabs
@@ -29,8 +29,7 @@ fn expect_folded(tab: BrowserTab) {
 }
 
 fn in_the_west_hall() -> BrowserTab {
-  tab = set_off(answers: ["Kirkholm"])
-  report(tab, first_four + ["14:32"])
+  tab = kirkholm_before_security("14:32")
   report_place(tab, "The West Hall (West security)", "14:38")
   tab
 }

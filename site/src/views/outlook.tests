@@ -1,6 +1,7 @@
 import test_tabs { BrowserTab, css, open_tab }
 import ../helpers {
-  advice, enter_delay, enter_wait, first_four, mark_shut, press, report, report_place, set_off,
+  advice, enter_delay, enter_wait, first_four, kirkholm_before_security, mark_shut, press, report,
+  report_place, set_off,
 }
 
 with test_tabs
@@ -112,8 +113,7 @@ test "before she sets off, she's told of just the slowest pace that would save h
 
 test "on the way she's told the same, whatever she can't use and whatever she has found" {
   set_time_limit(3m)
-  tab = set_off(answers: ["Kirkholm"])
-  report(tab, first_four + ["14:35"])
+  tab = kirkholm_before_security("14:35")
   report_place(tab, "The Meeting Point (lift)", "14:46")
   match each(0..3) {
     0 => press(tab, "I can't use stairs")

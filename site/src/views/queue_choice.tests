@@ -1,7 +1,7 @@
 import test_tabs { BrowserTab, css, open_tab }
 import ../helpers {
-  advice, delay_field, enter_delay, first_four, mark_shut, press, report, report_place, set_off,
-  time_field,
+  advice, delay_field, enter_delay, first_four, kirkholm_before_security, mark_shut, press,
+  press_unheard, report, report_place, set_off, time_field,
 }
 
 with test_tabs
@@ -12,15 +12,8 @@ fn expect_form_for(tab: BrowserTab, queue: Str) {
   expect tab.is_checked(queue) and tab.texts(css(".report h2")) == ["Reporting: {queue}"]
 }
 
-// Main security is 2 minutes away and 9 from Gate A6. West security is 6 away and 5 from the gate.
-fn before_security() -> BrowserTab {
-  tab = set_off(answers: ["Kirkholm"])
-  report(tab, first_four + ["14:34"])
-  tab
-}
-
 test "choosing changes the whole form, and no route or verdict until she reports" {
-  tab = before_security()
+  tab = kirkholm_before_security("14:34")
   enter_delay(tab, "5")
   expect offered(tab) == ["West security", "Main security"]
   expect_form_for(tab, "West security")
@@ -46,7 +39,7 @@ test "choosing changes the whole form, and no route or verdict until she reports
 }
 
 test "once she has chosen, a delay or a change of walking leaves her choice" {
-  tab = before_security()
+  tab = kirkholm_before_security("14:34")
   for queue in ["West security", "Main security"] { tab.click(queue) }
   enter_delay(tab, "1")
   expect tab.is_visible("Probably, but it's tight.")
@@ -67,7 +60,7 @@ test "once she has chosen, a delay or a change of walking leaves her choice" {
 }
 
 test "pressing the advised queue makes it her own choice" {
-  tab = before_security()
+  tab = kirkholm_before_security("14:34")
   if each(false, true) {
     tab.click("Main security")
   } else {
@@ -79,7 +72,7 @@ test "pressing the advised queue makes it her own choice" {
 }
 
 test "a time that she has typed stays when she chooses another queue" {
-  tab = before_security()
+  tab = kirkholm_before_security("14:34")
   tab.type(time_field, "14:48")
   expect tab.texts(css("#preview")) == ["That's 5 min slower than usual. Missed."]
   tab.click("West security")
@@ -88,7 +81,7 @@ test "a time that she has typed stays when she chooses another queue" {
 
 test "a report or starting over clears her choice, and an undo replaces it" {
   set_time_limit(2m)
-  tab = before_security()
+  tab = kirkholm_before_security("14:34")
   tab.click("West security")
   report(tab, ["14:45"])
   expect_form_for(tab, "Gate A6")
@@ -106,8 +99,7 @@ test "a report or starting over clears her choice, and an undo replaces it" {
 
 // It's 14:32, so it's comfortable by West security, and she takes Main security instead.
 fn through_main_security() -> BrowserTab {
-  tab = set_off(answers: ["Kirkholm"])
-  report(tab, first_four + ["14:32"])
+  tab = kirkholm_before_security("14:32")
   tab.click("Main security")
   report(tab, ["14:45"])
   tab
@@ -123,7 +115,7 @@ test "undoing a queue's report to correct its time leaves that queue chosen" {
 }
 
 test "the queue that an undo leaves chosen outlasts a change of advice, but not a reload" {
-  tab = before_security()
+  tab = kirkholm_before_security("14:34")
   report(tab, ["14:43"])
   press(tab, "Undo last report")
   enter_delay(tab, "5")
@@ -160,20 +152,15 @@ test "the form follows the advice after undoing a place or the rebooking desk" {
 test "an undo that's dropped, since another tab has moved on, leaves her choice as it was" {
   tab = set_off(answers: ["Not yet"])
   report(tab, ["14:05"])
-  before = tab.stored(:local, "journey")
-  press(tab, "Add to the delay")
-  delayed = tab.stored(:local, "journey")
-  tab.store(:local, "journey", before)
-  tab.reload()
+  delayed = press_unheard(tab, "Add to the delay")
   tab.click("Transfer desk 1")
-  tab.store(:local, "journey", delayed, is_heard: false)
   press(tab, "Undo last report")
   expect tab.stored(:local, "journey") == delayed
   expect_form_for(tab, "Transfer desk 1")
 }
 
 test "her choice is cleared if another tab has swapped her last report for another" {
-  tab = before_security()
+  tab = kirkholm_before_security("14:34")
   report(tab, ["14:43"])
   by_main = tab.stored(:local, "journey")
   for control in ["Undo last report", "West security", "I'm through security", "Customs"] {
@@ -374,9 +361,9 @@ test "whichever queue she reports, undoing it and entering the same time gives t
   }
 }
 
-test "on a small phone both controls fit, are big enough for a finger, and work by keyboard" {
+test "on a small phone the choice of queue and the delay fit, suit a finger and work by keyboard" {
   set_time_limit(2m)
-  tab = before_security()
+  tab = kirkholm_before_security("14:34")
   tab.resize(340, 640)
   expect not tab.overflows_horizontally(css("html")) and not tab.overflows_horizontally(time_field)
   tile = css(".queue-choice label:last-child")

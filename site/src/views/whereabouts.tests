@@ -1,7 +1,7 @@
 import test_tabs { BrowserTab, css }
 import ../helpers {
-  advice, findings, first_four, mark_shut, place_field, place_time_field, press, report,
-  report_place, set_off,
+  advice, findings, first_four, kirkholm_before_security, mark_shut, place_field, place_time_field,
+  press, report, report_place, set_off,
 }
 
 with test_tabs
@@ -9,8 +9,7 @@ with test_tabs
 fn places(tab: BrowserTab) -> List<Text> { tab.texts(css("#place option"))[1..] }
 
 test "she finds West security shut on getting there, and is advised from there" {
-  tab = set_off(answers: ["Kirkholm"])
-  report(tab, first_four + ["14:32"])
+  tab = kirkholm_before_security("14:32")
   expect advice(tab) == "comfortable, West security, 3 min spare, 0 min spare"
   expect places(tab) == [
     "The re-check belt (Bag re-check)",
@@ -123,8 +122,7 @@ test "a place has its forecast, leaves her suitcase in her hand, and is never to
 }
 
 test "saying where she is clears her choice, and a stop that it swaps is announced, as by its undo" {
-  tab = set_off(answers: ["Kirkholm"])
-  report(tab, first_four + ["14:34"])
+  tab = kirkholm_before_security("14:34")
   tab.click("Main security")
   report_place(tab, "The West Hall (West security)", "14:40")
   expect tab.is_visible("Reporting: West security")
