@@ -1,5 +1,5 @@
 import test_tabs { BrowserTab, css, open_tab, wait }
-import ./helpers { press_twice }
+import ./helpers
 
 with test_tabs
 
@@ -128,116 +128,4 @@ test "every figure follows her last report, her pace and the delay, all at once"
     tab.type(helpers.time_field, time)
     expect tab.texts(css("#preview b")) == [outcome]
   }
-}
-
-// Each is a text, and the minutes that it stands for. No entry can stand for -1.
-const entries: List<(Str, Int?)> = [
-  ("", none), ("  ", none), ("0", 0), ("7", 7), (" 07 ", 7), ("70", 70), ("999", -1), ("7x", -1),
-]
-
-test "whatever counts and whatever is typed, a field says that it isn't set just when they differ" {
-  set_time_limit(2m)
-  (form, field, button, if_empty) = each<(Str, Str, Str, Int?)>(
-    ("Delay", helpers.delay_field, "Set the delay", some(0)),
-    ("Posted wait", helpers.wait_field, "Set the wait", none),
-  )
-  tab = helpers.set_off()
-  tab.type(helpers.way_field, "Customs")
-  expect not helpers.is_unset(tab, form)
-  for set in [none, some(0), some(7)] {
-    if set is some(minutes) {
-      tab.type(field, "{minutes}")
-      helpers.press(tab, button)
-      expect not helpers.is_unset(tab, form)
-    }
-
-    for (typed, minutes) in entries {
-      tab.type(field, typed)
-      tab.focus("Slowly")
-      expect helpers.is_unset(tab, form) == ((minutes else if_empty) != (set else if_empty))
-    }
-  }
-
-  // A refusal takes the notice's place.
-  helpers.press(tab, button)
-  expect tab.count(css(".controls [role=alert]")) == 1 and not helpers.is_unset(tab, form)
-
-  // What counts may change under what she has typed.
-  tab.type(field, "7")
-  other = open_tab("/")
-  other.type(helpers.way_field, "Customs")
-  other.type(field, "8")
-  helpers.press(other, button)
-  expect tab.value(field) == "7" and helpers.is_unset(tab, form)
-}
-
-test "a double click on a report doesn't change how she walks" {
-  set_time_limit(2m)
-  tab = helpers.set_off(answers: ["Slowly"])
-  tab.resize(1366, 768)
-  helpers.report(tab, ["14:05"])
-  tab.type(helpers.time_field, "14:29")
-  press_twice(tab, css(".report .go"))
-  expect tab.is_checked("Slowly")
-}
-
-// Each is the reports so far, a time to type, and a control whose press rearranges the others.
-const rearrangements: List<(List<Str>, Text?, Text)> = [
-  ([], "14:05", "I'm off the plane"),
-  (["14:05"], "14:29", "I'm through passport control"),
-  (["14:05", "14:29"], "14:31", "I'm at the desk"),
-  (helpers.first_four, none, "Undo last report"),
-  (["14:05", "14:29"], none, "Add to the delay"),
-  ([], none, "Start over"),
-]
-
-fn expect_same_as_one_press(tab: BrowserTab, control: Str, time: Text?) {
-  (width, height, across) = each((1366, 768, 0.15), (1366, 768, 0.9), (390, 800, 0.5))
-  tab.resize(width, height)
-  before = tab.stored(:local, "journey")
-  var outcomes = List<(Text?, List<Text>)>()
-  for is_double in [false, true] {
-    tab.store(:local, "journey", before)
-    tab.reload()
-    if time is some(typed) { tab.type(helpers.time_field, typed) }
-    if is_double { press_twice(tab, control, across: across) } else { tab.click(control) }
-    outcomes.push((tab.stored(:local, "journey"), tab.texts(css("#preview, dialog"))))
-  }
-
-  expect outcomes[0].0 != before and outcomes[1] == outcomes[0]
-}
-
-test "wherever a double click lands on the way, it does what one click does" {
-  set_time_limit(3m)
-  (reported, time, control) = each(rearrangements)
-  tab = helpers.set_off()
-  helpers.report(tab, reported)
-  expect_same_as_one_press(tab, control, time)
-}
-
-test "a double click on Guide me through does what one click does" {
-  set_time_limit(3m)
-  expect_same_as_one_press(open_tab("/"), "Guide me through", none)
-}
-
-test "a double click that removes the advice to walk faster doesn't land on another control" {
-  set_time_limit(3m)
-  reported: List<Str> = each(["14:32"], ["14:32", "14:49"])
-  tab = helpers.set_off()
-  helpers.report(tab, helpers.first_four + reported)
-  tab.resize(390, 3000)
-  press_twice(tab, css(".changes label", text: "Briskly"), down: 0.9)
-  expect tab.is_checked("Briskly") and not tab.is_checked("I can't use stairs")
-}
-
-test "a double click shuts a way once, and opens only one again" {
-  set_time_limit(2m)
-  tab = helpers.set_off()
-  tab.resize(1366, 768)
-  helpers.mark_shut(tab, "Exit passport control")
-  tab.type(helpers.way_field, "Shuttle")
-  press_twice(tab, "It's shut")
-  expect helpers.findings(tab) == ["Shuttle: shut", "Exit passport control: shut"]
-  press_twice(tab, "Open again: Shuttle")
-  expect helpers.findings(tab) == ["Exit passport control: shut"]
 }

@@ -7,6 +7,7 @@ pub const way_field = "A posted wait, or a way that's shut"
 pub const wait_field = "Wait in minutes"
 pub const place_field = "Where are you now?"
 pub const place_time_field = "What's the time there?"
+pub const pick_field = "Where did you last have it?"
 
 // With the page's first answers, these reports bring her through Customs.
 pub const first_four: List<Str> = ["14:05", "14:19", "14:26", "14:29"]
@@ -101,4 +102,19 @@ pub fn findings(tab: BrowserTab) -> List<Text> { tab.texts(css(".findings > ul s
 pub fn mark_shut(tab: BrowserTab, way: Str) {
   tab.type(way_field, way)
   press(tab, "It's shut")
+}
+
+// She has come from Gate C3 by the stairs and the shuttle.
+pub fn at_the_satellite(time: Str = "14:16") -> BrowserTab {
+  tab = set_off(answers: ["Nordhavn", "Marakai", "No bags"])
+  report(tab, ["14:05"])
+  report_place(tab, "Satellite D (shuttle)", time)
+  tab
+}
+
+// Picks one of her reports under "Lost something?".
+pub fn look_back(tab: BrowserTab, listed: Str) {
+  if not tab.is_visible(pick_field) { tab.click("Lost something?") }
+  tab.type(pick_field, listed)
+  expect tab.is_visible("If you don't go back yourself, staff can look for it.")
 }

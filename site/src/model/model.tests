@@ -1,6 +1,6 @@
-// A plain model of a journey, for the tests to compare the guide with. It reads the airport's tables
-// and calls none of the rules. It searches forward in time, where the guide works back. It has its
-// own copy of each rule and number on purpose, so that one slip can't change both.
+// A plain model of a journey, for the tests to compare the guide with. It reads the airport's
+// tables and calls none of the rules. It searches forward in time, where the guide works back. It
+// has its own copy of each rule and number on purpose, so that one slip can't change both.
 import ../airport/links { Leg, Link }
 import ../airport/stops { Queues }
 import ../rules/guide { Verdict }

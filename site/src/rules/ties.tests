@@ -1,3 +1,5 @@
+import test_tabs { css, open_tab }
+import ../helpers { advice, kirkholm_before_security, press, report }
 import ./moves { all_standings }
 import ./search { Search }
 import ./trip { Pace, Walking }
@@ -33,4 +35,24 @@ test "few routes have to be compared, whatever the wait at a bag drop" {
       expect ties(best, start, best.from(start) else panic("no way")).size <= 50
     }
   }
+}
+
+test "she isn't sent to a desk for her pass when the kiosk is never slower, and can be quicker"
+    with test_tabs {
+  tab = open_tab("/")
+  for answer in ["No bags", "Not yet"] { tab.click(answer) }
+  tab.type("Minutes between flights", "56")
+  expect tab.texts(css(".itinerary .name"))[1..5]
+    == ["Arrivals passport control", "Customs", "Check-in kiosk", "Main security"]
+  expect advice(tab) == "unlikely, 1 min late, 13 min spare"
+  press(tab, "Guide me through")
+  report(tab, ["14:05"])
+  expect advice(tab) == "unlikely, Arrivals passport control, 1 min late, 10 min spare"
+}
+
+test "when both security halls are as quick with the shortest queues, she gets the better one"
+    with test_tabs {
+  tab = kirkholm_before_security("14:32")
+  press(tab, "Slowly")
+  expect advice(tab) == "unlikely, West security, 3 min late, 0 min spare"
 }

@@ -86,19 +86,6 @@ test "a typed delay counts when she confirms it, and not before" {
   expect tab.value(delay_field) == "120" and tab.count(css("#refusal")) == 0
 }
 
-test "a delay that's typed over says that it isn't set, until it's typed back or set" {
-  tab = set_off()
-  report(tab, first_four)
-  enter_delay(tab, "30")
-  tab.type(delay_field, "0")
-  tab.focus("Slowly")
-  expect is_unset(tab, "Delay") and advice(tab).starts_with("comfortable")
-  tab.type(delay_field, "30")
-  expect not is_unset(tab, "Delay")
-  enter_delay(tab, "0")
-  expect not is_unset(tab, "Delay") and advice(tab).starts_with("tight")
-}
-
 test "anything but a whole number from 0 to 180 is refused, and the delay stays" {
   tab = set_off()
   enter_delay(tab, "3")

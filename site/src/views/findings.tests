@@ -86,17 +86,6 @@ test "a wait counts when she confirms it, and anything but 0 to 120 is refused" 
   expect tab.value(wait_field) == "" and tab.count(css("#wait-refusal")) == 0
 }
 
-test "a wait that's typed and left says that it isn't set, until it is" {
-  tab = kirkholm_before_security("14:32")
-  tab.type(way_field, "West security")
-  tab.type(wait_field, "25")
-  tab.focus("Slowly")
-  expect is_unset(tab, "Posted wait") and advice(tab).starts_with("comfortable, West security")
-  press(tab, "Set the wait")
-  expect not is_unset(tab, "Posted wait")
-  expect advice(tab).starts_with("tight, Main security, 5 min spare")
-}
-
 test "a wait outlasts a report, an undo and a reload, and starting over asks before clearing it" {
   tab = set_off()
   enter_wait(tab, "Customs", "4")

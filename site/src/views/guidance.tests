@@ -199,21 +199,3 @@ test "she keeps her place at Main security when a delay sends her to West securi
   expect tab.texts(css(".next-stop h2")) == ["Transfer desk 3"]
   expect tab.texts(css(".passed.comfortable .name")).last() == "Main security"
 }
-
-test "she isn't sent to a desk for her pass when the kiosk is never slower, and can be quicker" {
-  tab = open_tab("/")
-  for answer in ["No bags", "Not yet"] { tab.click(answer) }
-  tab.type("Minutes between flights", "56")
-  expect tab.texts(css(".itinerary .name"))[1..5]
-    == ["Arrivals passport control", "Customs", "Check-in kiosk", "Main security"]
-  expect advice(tab) == "unlikely, 1 min late, 13 min spare"
-  press(tab, "Guide me through")
-  report(tab, ["14:05"])
-  expect advice(tab) == "unlikely, Arrivals passport control, 1 min late, 10 min spare"
-}
-
-test "when both security halls are as quick with the shortest queues, she gets the better one" {
-  tab = kirkholm_before_security("14:32")
-  press(tab, "Slowly")
-  expect advice(tab) == "unlikely, West security, 3 min late, 0 min spare"
-}

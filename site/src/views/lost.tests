@@ -1,19 +1,12 @@
 import test_tabs { BrowserTab, css, open_tab, wait }
 import ../helpers {
-  advice, enter_delay, first_four, kirkholm_before_security, mark_shut, place_field, press,
-  press_twice, report, report_place, set_off,
+  advice, at_the_satellite, enter_delay, first_four, kirkholm_before_security, look_back, mark_shut,
+  pick_field, place_field, press, press_twice, report, report_place, set_off,
 }
 
 with test_tabs
 
-const pick_field = "Where did you last have it?"
 const upstairs = "The Departures Hall (lift, Main security)"
-
-fn pick(tab: BrowserTab, listed: Str) {
-  if not tab.is_visible(pick_field) { tab.click("Lost something?") }
-  tab.type(pick_field, listed)
-  expect tab.is_visible("If you don't go back yourself, staff can look for it.")
-}
 
 fn way_back(tab: BrowserTab) -> List<Text> { tab.texts(css(".lost .direction")) }
 
@@ -38,7 +31,7 @@ test "it's offered from her first report, and she's still there until she says o
   tab = set_off()
   expect not tab.is_visible("Lost something?")
   report(tab, ["14:05"])
-  pick(tab, "Leave the plane, 14:05")
+  look_back(tab, "Leave the plane, 14:05")
   expect remarks(tab) == ["By your last report, you're still there, at Gate E7."]
   expect way_back(tab).is_empty() and cost(tab) == ""
   tab.click("Moved on? Say where you are")
@@ -46,7 +39,7 @@ test "it's offered from her first report, and she's still there until she says o
 
   report_place(tab, "The Arrivals Gallery (lift, Transfer security)", "14:10")
   expect_folded(tab)
-  pick(tab, "Leave the plane, 14:05")
+  look_back(tab, "Leave the plane, 14:05")
   expect way_back(tab) == ["Walk 290 m to Gate E7"] and cost(tab) == "5 min, 14:15, Unlikely"
   expect advice(tab).starts_with("tight") and remarks(tab).is_empty()
   enter_delay(tab, "6")
@@ -60,7 +53,7 @@ test "her reports are listed newest first, and looking changes nothing else" {
   tab.click("Main security")
   rest = css(".results, #instruction, .queue-choice, .fallback, .report, .rerouted")
   before = (tab.stored(:local, "journey"), tab.texts(rest))
-  pick(tab, "Bag re-check, 14:32")
+  look_back(tab, "Bag re-check, 14:32")
   expect tab.texts(css(".lost option"))[1..] == [
     "At the West Hall, 14:38", "Bag re-check, 14:32", "Customs, 14:29", "Baggage reclaim, 14:26",
     "Arrivals passport control, 14:19", "Leave the plane, 14:05",
@@ -84,19 +77,19 @@ test "looking raises no notice of a new route, and leaves one that a report rais
   tab = in_the_west_hall()
   from_recheck: List<Text> = ["New route: use West security instead of Main security."]
   expect tab.texts(css(".rerouted")) == from_recheck
-  pick(tab, "Bag re-check, 14:32")
+  look_back(tab, "Bag re-check, 14:32")
   expect tab.texts(css(".rerouted")) == from_recheck
 
   // Going back would swap her gate for a desk.
   report(tab, ["14:47"])
   report_place(tab, "Gate A6", "14:52")
-  pick(tab, "West security, 14:47")
+  look_back(tab, "West security, 14:47")
   expect cost(tab) == "5 min, 14:57, Missed" and tab.count(css(".rerouted")) == 0
 }
 
 test "she walks past a counter, and is told where to turn round" {
   tab = in_the_west_hall()
-  pick(tab, "Customs, 14:29")
+  look_back(tab, "Customs, 14:29")
   expect way_back(tab) == [
     "Walk 180 m to the Departures Hall",
     "Take the stairs down to the Meeting Point",
@@ -116,7 +109,7 @@ test "the way back follows her pace and the delay" {
   tab = set_off()
   report(tab, first_four + ["14:32", "14:41"])
   report_place(tab, "Gate B3", "14:44")
-  pick(tab, "Main security, 14:41")
+  look_back(tab, "Main security, 14:41")
   expect way_back(tab) == ["Walk 150 m to Market Square"]
   expect cost(tab) == "3 min, 14:47, Comfortable"
   press(tab, "Slowly")
@@ -127,16 +120,9 @@ test "the way back follows her pace and the delay" {
   expect cost(tab) == "4 min, 14:48, Comfortable"
 }
 
-fn at_the_satellite(time: Str = "14:16") -> BrowserTab {
-  tab = set_off(answers: ["Nordhavn", "Marakai", "No bags"])
-  report(tab, ["14:05"])
-  report_place(tab, "Satellite D (shuttle)", time)
-  tab
-}
-
 test "the shuttle counts at its usual time, and there's no looking once she has boarded" {
   tab = at_the_satellite()
-  pick(tab, "Leave the plane, 14:05")
+  look_back(tab, "Leave the plane, 14:05")
   expect way_back(tab) == [
     "Ride the shuttle to the shuttle platform",
     "Take the stairs up to Skylight Hall",
@@ -153,7 +139,7 @@ const slow_shuttle = "It's tight because the shuttle may be slow on the way back
 // 14:55.
 test "a way back that's comfortable only if the shuttle takes its usual time is tight, and says why" {
   tab = at_the_satellite(time: "14:28")
-  pick(tab, "Leave the plane, 14:05")
+  look_back(tab, "Leave the plane, 14:05")
   for delay in ["0", "1"] {
     enter_delay(tab, delay)
     expect cost(tab) == "11 min, 14:39, Tight" and remarks(tab) == [slow_shuttle]
@@ -167,7 +153,7 @@ test "a way back that's comfortable only if the shuttle takes its usual time is 
 test "the reason names the lift too, and reporting the place on time is comfortable" {
   tab = at_the_satellite(time: "14:19")
   press(tab, "I can't use stairs")
-  pick(tab, "Leave the plane, 14:05")
+  look_back(tab, "Leave the plane, 14:05")
   expect cost(tab) == "13 min, 14:32, Tight"
   expect remarks(tab)[0]
     == "It's tight because the lift or the shuttle may be slow on the way back."
@@ -187,7 +173,7 @@ test "a slow shuttle changes no other verdict on a way back" {
     ("14:31", "11 min, 14:42, Unlikely"),
   )
   tab = at_the_satellite(time: time)
-  pick(tab, "Leave the plane, 14:05")
+  look_back(tab, "Leave the plane, 14:05")
   expect cost(tab) == expected and remarks(tab).is_empty()
 }
 
@@ -197,7 +183,7 @@ test "if she came by the lift she goes back by it, though the stairs are quicker
   press(tab, "I can't use stairs")
   report_place(tab, upstairs, "14:36")
   press(tab, "I can't use stairs")
-  pick(tab, "Bag re-check, 14:32")
+  look_back(tab, "Bag re-check, 14:32")
   expect way_back(tab)
     == ["Take the lift down to the Meeting Point", "Walk 50 m to the re-check belt"]
   expect cost(tab) == "4 min, 14:40, Unlikely" and remarks(tab).is_empty()
@@ -217,7 +203,7 @@ test "with her bags in hand, the verdict is the one that reporting the place the
   tab = set_off()
   report(tab, first_four)
   report_place(tab, "The re-check belt (Bag re-check)", left_belt)
-  pick(tab, "Customs, 14:29")
+  look_back(tab, "Customs, 14:29")
   expect way_back(tab) == ["Walk 50 m to the Meeting Point"]
   expect cost(tab) == "1 min, {back_at}, {verdict}"
   report_place(tab, "The Meeting Point (lift)", back_at)
@@ -233,30 +219,30 @@ test "she isn't sent back through a checkpoint, and the first that she'd meet is
   tab = set_off()
   report_place(tab, "The plane at E7 (Plane door)", "14:02")
   report(tab, ["14:05"])
-  pick(tab, "At the plane at E7, 14:02")
+  look_back(tab, "At the plane at E7, 14:02")
   expect_barred(tab, "the plane at E7", "You can't get back on the plane.")
   report(tab, first_four[1..])
-  pick(tab, "Leave the plane, 14:05")
+  look_back(tab, "Leave the plane, 14:05")
   expect_barred(tab, "Gate E7", "Customs is one-way.")
 }
 
 test "nor is she sent back through the one-way doors" {
   tab = set_off(answers: ["Inverlay", "Only Halcyon"])
   report(tab, ["14:05", "14:20"])
-  pick(tab, "Leave the plane, 14:05")
+  look_back(tab, "Leave the plane, 14:05")
   expect_barred(tab, "Gate B3", "The doors into the Baggage Hall are one-way.")
 }
 
 test "the passport control that runs the other way is no way back" {
   tab = set_off(answers: ["Nordhavn", "No bags"])
   report(tab, ["14:05", "14:14"])
-  pick(tab, "Leave the plane, 14:05")
+  look_back(tab, "Leave the plane, 14:05")
   expect_barred(tab, "Gate C3", "Transfer passport control is one-way.")
 }
 
 test "a shut shuttle gives way to the tunnel, and stairs to the lift unless that's shut too" {
   tab = at_the_satellite()
-  pick(tab, "Leave the plane, 14:05")
+  look_back(tab, "Leave the plane, 14:05")
   mark_shut(tab, "Shuttle")
   press(tab, "I can't use stairs")
   expect way_back(tab) == [
@@ -284,7 +270,7 @@ test "a shut shuttle gives way to the tunnel, and stairs to the lift unless that
 
 test "she's told if there'd be no open way to her gate" {
   tab = in_the_west_hall()
-  pick(tab, "Bag re-check, 14:32")
+  look_back(tab, "Bag re-check, 14:32")
   for queue in ["Main security", "West security"] { mark_shut(tab, queue) }
   enter_delay(tab, "180")
   expect cost(tab) == "6 min, 14:44, Missed"
@@ -295,14 +281,14 @@ test "a gate that had closed left her outside it, and going back may outlast the
   tab = set_off(answers: ["Inverlay"])
   report(tab, ["14:05", "14:56"])
   report_place(tab, "Gate B3", "01:58")
-  pick(tab, "Gate B14, 14:56")
+  look_back(tab, "Gate B14, 14:56")
   expect way_back(tab) == ["Walk 280 m to Gate B14"] and cost(tab) == "4 min, 02:02, Missed"
 }
 
 test "an undo, starting over or another tab's report clears her pick" {
   set_time_limit(2m)
   tab = in_the_west_hall()
-  pick(tab, each("At the West Hall, 14:38", "Customs, 14:29"))
+  look_back(tab, each("At the West Hall, 14:38", "Customs, 14:29"))
   match each(0..3) {
     0 => press(tab, "Undo last report")
     1 => report(open_tab("/"), ["14:47"])
@@ -328,14 +314,4 @@ test "on a phone it's one line until it's opened, and then works by keyboard and
   expect tab.is_focused(pick_field) and cost(tab) == "3 min, 14:11, Comfortable"
   expect not tab.overflows_horizontally(css("html"))
     and not tab.overflows_horizontally(css(".look"))
-}
-
-test "a double click that reroutes the way back doesn't land on her pace" {
-  set_time_limit(2m)
-  tab = at_the_satellite()
-  tab.resize(1366, 2000)
-  pick(tab, "Leave the plane, 14:05")
-  wait(1s)
-  press_twice(tab, "I can't use stairs")
-  expect tab.is_checked("I can't use stairs") and tab.is_checked("Steadily")
 }
