@@ -101,6 +101,19 @@ test "the minute to give up is for her pace, and the one for walking briskly is 
   }
 }
 
+test "midnight can fall between the minute to give up and the one for walking briskly" {
+  tab = open_tab("/")
+  tab.type("Landed at", "23:11")
+  press(tab, "Guide me through")
+  report(tab, ["23:16", "23:30", "23:37", "23:40", "23:43"])
+  expect tab.texts(css(".fallback h2"))
+    == ["Main security: not done by 23:59 at your pace? Rebook at Transfer desk 5."]
+  expect tab.texts(css(".fallback .briskly")) == ["Walking briskly, you have until 00:01."]
+  report(tab, ["00:01"])
+  expect advice(tab) == "missed, Transfer desk 3, 2 min late, 2 min late"
+  expect tab.texts(css(".outlook .faster b")) == ["But walking briskly, it's comfortable."]
+}
+
 test "a stop isn't called hopeless while walking briskly from it could save her" {
   tab = set_off()
   report(tab, first_four + ["14:32"])

@@ -1,5 +1,5 @@
 import test_tabs { css, open_tab }
-import ../helpers { report, set_off }
+import ../helpers { advice, enter_delay, first_four, report, report_place, set_off }
 
 with test_tabs
 
@@ -58,4 +58,19 @@ test "stops keep their numbers, and one that's behind her isn't called skipped" 
   report(tab, ["14:05", "14:20"])
   expect tab.texts(css(".itinerary li:not(.passed) .marker")) == ["3"]
   expect tab.texts(css(".skipped")) == ["You skip passport control and baggage reclaim."]
+}
+
+test "a stop that had closed, a place and the rebooking desk are each listed and counted as such" {
+  tab = set_off()
+  report(tab, first_four + ["14:36"])
+  report_place(tab, "The Meeting Point (lift)", "14:37")
+  report(tab, ["14:40"])
+  tab.reload()
+  expect tab.texts(css(".itinerary .name"))[4..]
+    == ["Bag re-check", "At the Meeting Point", "Transfer desk 5"]
+  expect tab.texts(css(".passed small"))[4..] == ["It had already closed.", "Done"]
+
+  enter_delay(tab, "30")
+  expect tab.is_visible("Stop 7 of 9")
+  expect advice(tab) == "comfortable, Bag re-check, 21 min spare, 9 min spare"
 }

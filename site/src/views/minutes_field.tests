@@ -1,7 +1,7 @@
 import test_tabs { css, open_tab }
 import ../helpers {
-  advice, delay_field, enter_delay, first_four, is_unset, kirkholm_before_security, press, report,
-  set_off, wait_field, way_field,
+  advice, delay_field, enter_delay, enter_wait, findings, first_four, is_unset,
+  kirkholm_before_security, press, report, set_off, wait_field, way_field,
 }
 
 with test_tabs
@@ -69,4 +69,36 @@ test "whatever counts and whatever is typed, a field says that it isn't set just
   other.type(field, "8")
   press(other, button)
   expect tab.value(field) == "7" and is_unset(tab, form)
+}
+
+test "Set does nothing until she types, and then a wait of 0 shows, though a delay of 0 doesn't" {
+  tab = set_off()
+  tab.type(way_field, "Customs")
+  before = (tab.stored(:local, "journey"), tab.screen())
+  for button in ["Set the wait", "Set the delay"] { press(tab, button) }
+  expect tab.count(css(".controls [role=alert]")) == 0
+  expect (tab.stored(:local, "journey"), tab.screen()) == before
+
+  enter_wait(tab, "Customs", "0")
+  enter_delay(tab, "0")
+  expect tab.value(wait_field) == "0" and findings(tab) == ["Customs: 0 min wait"]
+  expect tab.value(delay_field) == ""
+  expect not is_unset(tab, "Posted wait") and not is_unset(tab, "Delay")
+  expect advice(tab) == "tight, Leave the plane, 4 min spare, 34 min late"
+}
+
+test "what she has typed outlasts a report, and +5 replaces only what's typed for the delay" {
+  tab = set_off()
+  tab.type(way_field, "Customs")
+  tab.type(wait_field, "9")
+  tab.type(delay_field, "10")
+  report(tab, ["14:05"])
+  expect tab.value(wait_field) == "9" and is_unset(tab, "Posted wait")
+  expect tab.value(delay_field) == "10" and is_unset(tab, "Delay")
+  expect advice(tab) == "tight, Arrivals passport control, 3 min spare, 30 min late"
+
+  press(tab, "Add to the delay")
+  expect tab.value(wait_field) == "9" and is_unset(tab, "Posted wait")
+  expect tab.value(delay_field) == "5" and not is_unset(tab, "Delay")
+  expect advice(tab) == "tight, Arrivals passport control, 8 min spare, 25 min late"
 }

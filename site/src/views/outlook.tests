@@ -51,6 +51,16 @@ test "no pace is suggested if none would do" {
   expect advice(tab).starts_with("missed") and suggested(tab).is_empty()
 }
 
+test "a pace is no longer suggested once there's no open way to her gate" {
+  tab = set_off(answers: ["Slowly", "I can't use stairs"])
+  report(tab, ["14:13"])
+  expect advice(tab).starts_with("missed")
+  expect suggested(tab) == ["But walking steadily, it's possible, though unlikely."]
+  mark_shut(tab, "Lift to the Departures Hall")
+  expect tab.is_visible("There's no open way to your gate.")
+  expect advice(tab) == "missed, Transfer desk 1" and suggested(tab).is_empty()
+}
+
 test "it's the slowest pace that would do that's suggested" {
   tab = through_security("14:49")
   press(tab, "Slowly")

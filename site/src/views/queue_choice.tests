@@ -114,6 +114,21 @@ test "undoing a queue's report to correct its time leaves that queue chosen" {
   expect advice(tab) == "missed, Transfer desk 3, 2 min late, 2 min late"
 }
 
+test "an undo leaves the queue chosen only in the tab where she pressed it" {
+  (first, second) = (through_main_security(), open_tab("/"))
+  press(first, "Undo last report")
+  expect_form_for(first, "Main security")
+  expect_form_for(second, "West security")
+}
+
+test "an undo that another tab has just made too leaves the queue chosen, and removes no more" {
+  tab = through_main_security()
+  undone = press_unheard(tab, "Undo last report")
+  press(tab, "Undo last report")
+  expect tab.stored(:local, "journey") == undone
+  expect_form_for(tab, "Main security")
+}
+
 test "the queue that an undo leaves chosen outlasts a change of advice, but not a reload" {
   tab = kirkholm_before_security("14:34")
   report(tab, ["14:43"])

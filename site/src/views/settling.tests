@@ -1,7 +1,7 @@
 import test_tabs { BrowserTab, css, open_tab, wait }
 import ../helpers {
-  at_the_satellite, findings, first_four, look_back, mark_shut, press_twice, report, set_off,
-  time_field, way_field,
+  at_the_satellite, delay_field, findings, first_four, look_back, mark_shut, press_twice,
+  press_unheard, report, set_off, time_field, way_field,
 }
 
 with test_tabs
@@ -85,4 +85,46 @@ test "a double click that reroutes the way back doesn't land on her pace" {
   wait(1s)
   press_twice(tab, "I can't use stairs")
   expect tab.is_checked("I can't use stairs") and tab.is_checked("Steadily")
+}
+
+test "a double click on +5 counts once if it removes a way back's warning, and otherwise twice" {
+  set_time_limit(2m)
+  tab = at_the_satellite(time: "14:28")
+  tab.resize(1366, 2000)
+  look_back(tab, "Leave the plane, 14:05")
+  warning = "It's tight because the shuttle may be slow on the way back."
+  expect tab.is_visible(warning)
+  wait(1s)
+  press_twice(tab, "Add to the delay")
+  expect not tab.is_visible(warning) and tab.value(delay_field) == "5"
+  press_twice(tab, "Add to the delay")
+  expect tab.value(delay_field) == "15"
+}
+
+fn is_settling(tab: BrowserTab) -> Bool { tab.count(css(".controls.settling")) == 1 }
+
+// From Inverlay her stops are the same at any pace.
+test "the controls settle for half a second when the minute for walking briskly comes or goes" {
+  tab = set_off(answers: ["Inverlay"])
+  for (pace, lines, settles) in [
+    ("Slowly", 1, false), ("Briskly", 0, true), ("Steadily", 1, true),
+  ] {
+    tab.click(pace)
+    expect tab.count(css(".briskly")) == lines and is_settling(tab) == settles
+    wait(499ms)
+    expect is_settling(tab) == settles
+    wait(1ms)
+    expect not is_settling(tab)
+  }
+}
+
+test "another tab's report doesn't start the guard here, unless a press of hers brings it to light" {
+  tab = set_off()
+  open_tab("/").click("I'm off the plane")
+  expect tab.is_visible("Stop 2 of 7") and not is_settling(tab)
+
+  _ = press_unheard(tab, "I'm through passport control")
+  expect not is_settling(tab)
+  tab.click("Add to the delay")
+  expect tab.is_visible("Stop 3 of 7") and is_settling(tab)
 }

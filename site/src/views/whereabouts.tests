@@ -1,7 +1,7 @@
 import test_tabs { BrowserTab, css }
 import ../helpers {
   advice, findings, first_four, kirkholm_before_security, mark_shut, place_field, place_time_field,
-  press, report, report_place, set_off,
+  press, report, report_place, set_off, time_field,
 }
 
 with test_tabs
@@ -129,4 +129,20 @@ test "saying where she is clears her choice, and a stop that it swaps is announc
   expect tab.texts(css(".rerouted")) == ["New route: use West security instead of Main security."]
   press(tab, "Undo last report")
   expect tab.texts(css(".rerouted")) == ["New route: use Main security instead of West security."]
+}
+
+test "her choice of place and her choice of queue each keep their own form and time" {
+  tab = kirkholm_before_security("14:32")
+  tab.click("Main security")
+  tab.type(time_field, "14:47")
+  tab.type(place_field, "The West Hall (West security)")
+  expect tab.value(place_time_field) == "14:38"
+  tab.click("A minute later there")
+  expect tab.value(place_time_field) == "14:39"
+  expect tab.texts(css("#place-preview")) == ["That's 1 min slower than usual. Tight."]
+  expect tab.value(time_field) == "14:47" and tab.is_visible("Reporting: Main security")
+  expect tab.texts(css("#preview")) == ["That's 6 min slower than usual. Missed."]
+
+  tab.type(place_field, "Choose a place")
+  expect not tab.is_visible("I'm here") and tab.is_visible("Reporting: Main security")
 }
