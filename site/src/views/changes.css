@@ -9,8 +9,3 @@
   color: #fff;
   font-weight: 700;
 }
-
-form { display: grid; grid-template-columns: minmax(0, 1fr) 4.5rem 4.5rem; align-items: center; gap: 0.5rem; max-width: none }
-input, button { width: 100%; height: 2.75rem; margin: 0 }
-input { padding-inline: 0.25rem; font-size: 1rem; text-align: center }
-#refusal { grid-column: 1 / -1 }

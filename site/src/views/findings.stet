@@ -1,9 +1,9 @@
 // Where she tells us what she finds on the way, and can take it back.
 import ../airport/links { Link }
-import ../rules/conditions { WaitMinutes, can_shut, longest_wait, takes_wait }
+import ../rules/conditions { can_shut, takes_wait }
 import ../state
 import ../words/ways
-import ./not_set_notice { NotSetNotice }
+import ./minutes_field { MinutesField, minutes_entry }
 import ./whereabouts { Whereabouts }
 
 pub view Findings() {
@@ -42,50 +42,10 @@ pub view Findings() {
 }
 
 view WaitQuestion(link: Link) {
-  live wait = state.trip.conditions.wait_at(link)
+  live entry = minutes_entry(:wait, state.trip.conditions.wait_at(link))
 
-  // Until she types, the field follows the wait.
-  var typed: Text? = none
-  live text = @typed else @wait.map(minutes => "{minutes}") else ""
-  var is_refused = false
-  live is_unset = if @wait is none { not @text.is_blank() } else { parse_wait(@text) != @wait }
-
-  fn confirm() {
-    entered = parse_wait(@typed else return)
-    @is_refused = entered is none
-    if @is_refused { return }
-    state.set_wait(link, entered)
-    @typed = none
-  }
-
-  <form aria-label="Posted wait" on.submit={confirm()}>
-    <label for="wait">"Wait in minutes"</label>
-    <input
-      id="wait"
-      inputmode="numeric"
-      enterkeyhint="done"
-      autocomplete="off"
-      placeholder="0–{longest_wait}"
-      aria-describedby={if @is_refused { "wait-refusal" } else { "wait-unset" }}
-      aria-invalid={@is_refused}
-      value={@text}
-      on.input={
-        @typed = value
-        @is_refused = false
-      }
-    />
-    <button aria-label="Set the wait">"Set"</button>
-    if @is_refused {
-      <small id="wait-refusal" class="danger" role="alert">
-        "Type a whole number of minutes from 0 to {longest_wait}."
-      </small>
-    } else {
-      <NotSetNotice id="wait-unset" is_shown={@is_unset}/>
-    }
-  </form>
+  <MinutesField entry={@entry} on.set={state.set_wait(link, value)}/>
 }
-
-fn parse_wait(text: Str) -> WaitMinutes? { WaitMinutes.of(try text.trim().parse_digits(10)) }
 
 view Entered() {
   <ul aria-label="Your waits and closures" aria-live="polite">
