@@ -88,17 +88,17 @@ fn revise(expected: List<Text>, change: pure fn(edit Journey)) {
 pub fn report(stage: Stage, at: Minute) {
   // A queue that does the advised stop's job takes its place. After any other, that's still due.
   done = match @stages_ahead.first() {
-    some(advised) if advised.stop()?.purpose == stage.stop()?.purpose => advised
+    some(advised) if advised.kind().does_same_job(stage.kind()) => advised
     else => stage
   }
 
-  expected = @stops_ahead.filter(name => stage.is_place or name != stop_names.name(done))
+  expected = @stops_ahead.filter(name => name != stop_names.name_if_stop(done))
   revise(expected, it => { _ = it.report(stage, at) })
 }
 
 pub fn undo() {
   last = @progress.reports.last() else return
-  undone: List<Text> = if last.stage.is_place { [] } else { [stop_names.name(last.stage)] }
+  undone: List<Text> = if stop_names.name_if_stop(last.stage) is some(name) { [name] } else { [] }
   revise(undone + @stops_ahead, it => it.undo())
 }
 

@@ -72,8 +72,11 @@ fn close_up(points: [Point]) -> Zoom {
 }
 
 fn end_of(stage: Stage) -> Point {
-  last = stage.legs().last() else panic("a stage has at least one leg")
-  if stage.queue is none { position(last.end()) } else { sign_position(last.link) }
+  match stage.kind() {
+    :queue(queue, _) => sign_position(queue.link)
+    :desk(desk) => position(desk)
+    :place => panic("a route has no stage that ends at a mere place")
+  }
 }
 
 view You(at: Point) {

@@ -146,7 +146,7 @@ pub fn Approaches.stage_to(self, link: Link) -> Stage? {
 pub fn Approaches.stage_to_place(self, place: Place) -> Stage? {
   // It leaves her there, and changes nothing that she holds.
   claim if result is some(stage) {
-    stage.is_place
+    stage.kind() == :place
       and is_path(@trip, @start, stage.all_legs())
       and end_of(@start, stage.all_legs()) == Standing { ..@start, place }
   }

@@ -14,7 +14,9 @@ import ./stages { Stage, first_stage }
 pub type Target = queue(Link) | place(Place) | desk | staff
 
 // The queue that a report was of, if it wasn't of a place or the rebooking desk.
-pub fn queue_reported(report: Report) -> Target? { :queue(try report.stage.queue?.link) }
+pub fn queue_reported(report: Report) -> Target? {
+  if report.stage.kind() is :queue(queue, _) { :queue(queue.link) } else { none }
+}
 
 pub type Choices {
   pub readonly advised: Target,

@@ -214,7 +214,7 @@ fn next_stage(progress: Journey, adviser: Guide) -> Stage? {
   claim if result is some(stage) {
     is_path(adviser.trip, progress.end(), stage.all_legs())
       and not progress.end().is_aboard()
-      and not stage.is_place
+      and stage.kind() != :place
   } else {
     progress.end().is_aboard()
       or progress.end().place.is_transfer_desk()
@@ -272,7 +272,7 @@ proof fn leaves_enough(
   require not start.is_aboard() and is_route(adviser.trip, start, legs, :flight)
   require works(legs, adviser.trip, queues, left)
     and front.is_prefix_of(legs)
-    and not stage.is_place
+    and stage.kind() != :place
 
   spec left_after = left - duration(front, adviser.trip, queues)
   claim adviser.has_way(end_of(start, front))

@@ -136,7 +136,7 @@ pub fn Journey.standing(self) -> Standing {
 }
 
 // Saying where she is doesn't count as a stop.
-pub fn Journey.stops_made(self) -> Int { @reports.count(report => not report.stage.is_place) }
+pub fn Journey.stops_made(self) -> Int { @reports.count(report => report.stage.kind() != :place) }
 
 pub spec fn Journey.end_after(self, count: Size) -> Standing {
   require count <= @reports.size

@@ -1,6 +1,7 @@
 // A route as the passenger meets it, one stop at a time, and the times that it leads her to expect.
 import json { Json }
 import ../airport/links { Leg }
+import ../airport/places { Place }
 import ../airport/stops { Queues, Stop }
 import ./deadlines { closes }
 import ./guide { Guide, Needs }
@@ -9,6 +10,7 @@ import ./trip { Standing, Trip }
 
 // The way to a stop, and then the stop itself. The last stage to a transfer desk has no stop.
 // With `is_place`, she's only saying where she is, which may be where she already was.
+// Journeys are saved with these fields. To tell the three kinds apart, match on `kind()`.
 pub type Stage {
   pub readonly approach: List<Leg>,
   pub readonly queue: Leg?,
@@ -36,6 +38,22 @@ pub fn Stage.to_place(approach: [Leg]) -> Stage {
   Stage { approach, queue: none, is_place: true }
 }
 
+// What a stage ends at, and so what a report of it is of. `desk` is for rebooking.
+pub type StageKind = queue(Leg, Stop) | place | desk(Place)
+
+pub fn Stage.kind(self) -> StageKind {
+  if @queue is some(queue) { return :queue(queue, queue.stop() else never) }
+  if @is_place { :place } else { :desk(@approach[@approach.size - 1].end()) }
+}
+
+pub fn StageKind.does_same_job(self, other: StageKind) -> Bool {
+  match (self, other) {
+    (:queue(_, one), :queue(_, another)) => one.purpose == another.purpose
+    (:place, :place) | (:desk(_), :desk(_)) => true
+    else => false
+  }
+}
+
 pub fn Stage.stop(self) -> Stop? { (try @queue).stop() }
 
 pub spec fn Stage.all_legs(self) -> [Leg] {
@@ -51,7 +69,7 @@ pub fn Stage.legs(self) -> List<Leg> {
 pub fn stages_of(legs: [Leg]) -> List<Stage> {
   claim result.flat_map(stage => stage.all_legs()) == legs
   claim every i in 0..result.size - 1 { result[i].queue is not none }
-  claim every stage in result { not stage.is_place }
+  claim every stage in result { stage.kind() != :place }
 
   var stages = List<Stage>(), approach = List<Leg>()
   for at, leg in legs {
@@ -71,7 +89,7 @@ pub fn stages_of(legs: [Leg]) -> List<Stage> {
 pub fn first_stage(legs: [Leg]) -> Stage? {
   claim if result is some(stage) { stage.all_legs().is_prefix_of(legs) } else { legs.is_empty() }
   claim if result is some(stage) and stage.queue is none { stage.approach == legs }
-  claim if result is some(stage) { not stage.is_place }
+  claim if result is some(stage) { stage.kind() != :place }
 
   stages_of(legs).first()
 }

@@ -24,7 +24,7 @@ pub view Itinerary() {
     <ol>
       for i, report in @reports key i {
         name = stop_names.reported(state.progress, i)
-        if report.stage.is_place {
+        if report.stage.kind() == :place {
           <Sighting name={name} at={report.at}/>
         } else {
           <Behind name={name} report={report}/>
@@ -74,13 +74,13 @@ view Ahead(stage: Stage, number: Int, done_by: Int) {
     <div>
       <b class="name">{stop_names.name(stage)}</b>
       <small class="reason">{stop_names.reason(stage, state.trip)}</small>
-      if stage.queue is some(queue) and ways.wait_note(queue, state.trip) is some(note) {
+      if stage.kind() is :queue(queue, _) and ways.wait_note(queue, state.trip) is some(note) {
         <small class="posted">{note}</small>
       }
     </div>
     <div class="when">
       <time>{state.progress.time(done_by)}</time>
-      if stage.queue is some(queue) and stage.stop() != :gate {
+      if stage.kind() is :queue(queue, stop) and stop != :gate {
         <small>{directions.duration([queue], state.trip)}</small>
       }
     </div>

@@ -4,7 +4,7 @@ import ../rules/clock
 import ../rules/guide { Needs, Verdict, verdict_for }
 import ../rules/journey { Minute, last_minute }
 import ../rules/deadlines { total_minutes }
-import ../rules/stages { Stage }
+import ../rules/stages { Stage, StageKind }
 import ../state
 import ../words/directions
 import ../words/stop_names
@@ -34,21 +34,41 @@ pub view ReportForm(stage: Stage, briskly: Int?) {
   </section>
 }
 
-// Both forms can be on the page at once, so each has its own names.
-table Asking | title: Str             | question: Str                             | field: HtmlName | preview: HtmlName {
-  stop       | "Report the time"      | "When you've done that, what's the time?" | "time"          | "preview"
-  place      | "Report where you are" | "What's the time there?"                  | "place-time"    | "place-preview"
+// A stop's form and a place's can be on the page at once, so each has its own names.
+table Asking | title: Str | question: Str | field: HtmlName | preview: HtmlName | nudge_suffix: Str
+    | is_primary: Bool {
+  stop  | "Report the time"      | "When you've done that, what's the time?" | "time"       | "preview"       | ""       | true
+  place | "Report where you are" | "What's the time there?"                  | "place-time" | "place-preview" | " there" | false
+}
+
+// All that differs in the form between the kinds of report.
+data Form { asking: Asking, button: Text, has_forecast: Bool, has_slider: Bool }
+
+fn form_for(kind: StageKind) -> Form {
+  match kind {
+    // Any queue has a forecast, even once it's missed, since she may have run.
+    :queue(_, stop) => Form {
+      asking: :stop,
+      button: directions.done(stop.purpose),
+      has_forecast: true,
+      has_slider: true,
+    }
+    :place => Form { asking: :place, button: "I'm here", has_forecast: true, has_slider: false }
+    :desk(_) => Form {
+      asking: :stop,
+      button: "I'm at the desk",
+      has_forecast: false,
+      has_slider: false,
+    }
+  }
 }
 
 pub view TimeForm(stage: Stage) {
-  live asking: Asking = if stage.is_place { :place } else { :stop }
+  live form = form_for(stage.kind())
   live now = state.progress.now()
   live departure = state.progress.departure()
   live needs = stage.needs_after(state.planner, state.standing)
   live expected = @now + total_minutes(stage.legs(), state.trip, :usual)
-
-  // Any queue has a forecast, even once it's missed, since she may have run.
-  live is_queue = stage.queue is not none
 
   // Until she touches it, the field follows the time that the usual queue would give.
   var typed: Text? = none
@@ -60,20 +80,20 @@ pub view TimeForm(stage: Stage) {
 
   fn choose(at: Int) { @typed = state.progress.time(at.clamp(@now, last_minute)) }
 
-  <form aria-label={@asking.title} on.submit={state.report(stage, @minute else return)}>
+  <form aria-label={@form.asking.title} on.submit={state.report(stage, @minute else return)}>
     <ClockField
-      asking={@asking}
+      asking={@form.asking}
       text={@text}
       is_valid={@minute is not none}
       on.enter={@typed = value}
       on.nudge={choose((@minute else @offered) + value)}
     />
-    <p id={@asking.preview} aria-live="polite">
+    <p id={@form.asking.preview} aria-live="polite">
       if @minute is some(at) {
         verdict = verdict_for(@needs, @departure - at)
         "{against_usual(at - @expected)} "
-        if @is_queue or stage.is_place {
-          <b class={verdict.name}>"{outcome(stage, @needs, verdict)}."</b>
+        if @form.has_forecast {
+          <b class={verdict.name}>"{outcome(stage.kind(), @needs, verdict)}."</b>
         }
       } else if @entered is none {
         <b class="missed">"Use the 24-hour clock, as in {state.progress.time(@offered)}."</b>
@@ -81,7 +101,7 @@ pub view TimeForm(stage: Stage) {
         <b class="missed">"It can't be earlier than {state.progress.time(@now)}."</b>
       }
     </p>
-    if @is_queue and @needs is some(needs) {
+    if @form.has_slider and @needs is some(needs) {
       <Outcomes
         needs={needs}
         expected={@expected}
@@ -89,24 +109,20 @@ pub view TimeForm(stage: Stage) {
         on.slide={choose(value)}
       />
     }
-    <button class="go" class.primary={not stage.is_place} disabled={@minute is none}>
-      if stage.stop() is some(stop) {
-        {directions.done(stop.purpose)}
-      } else if stage.is_place {
-        "I'm here"
-      } else {
-        "I'm at the desk"
-      }
+    <button class="go" class.primary={@form.asking.is_primary} disabled={@minute is none}>
+      {@form.button}
     </button>
   </form>
 }
 
 view ClockField(asking: Asking, text: Text, is_valid: Bool, on.enter: Text, on.nudge: Int) {
-  live there = if asking == :place { " there" } else { "" }
-
   <label for={asking.field}>{asking.question}</label>
   <div class="clock">
-    <button type="button" aria-label="A minute earlier{@there}" on.click={on.nudge(-1)}>
+    <button
+      type="button"
+      aria-label="A minute earlier{asking.nudge_suffix}"
+      on.click={on.nudge(-1)}
+    >
       <Icon name={icons.minus}/>
     </button>
     <input
@@ -118,7 +134,7 @@ view ClockField(asking: Asking, text: Text, is_valid: Bool, on.enter: Text, on.n
       value={text}
       on.input={on.enter(value)}
     />
-    <button type="button" aria-label="A minute later{@there}" on.click={on.nudge(1)}>
+    <button type="button" aria-label="A minute later{asking.nudge_suffix}" on.click={on.nudge(1)}>
       <Icon name={icons.plus}/>
     </button>
   </div>
@@ -153,7 +169,7 @@ fn against_usual(minutes_over: Int) -> Text {
   "That's {minutes_over.abs()} min {direction} than usual."
 }
 
-fn outcome(stage: Stage, needs: Needs?, verdict: Verdict) -> Text {
+fn outcome(kind: StageKind, needs: Needs?, verdict: Verdict) -> Text {
   if needs is none { return "No open way to your gate from there" }
-  if stage.stop() == :gate and verdict != :missed { "In time" } else { verdicts.title(verdict) }
+  if kind is :queue(_, :gate) and verdict != :missed { "In time" } else { verdicts.title(verdict) }
 }

@@ -4,23 +4,26 @@ import ../rules/journey { Journey }
 import ../rules/stages { Stage }
 import ../rules/trip { Trip }
 
-pub fn name(stage: Stage) -> Text {
-  queue = stage.queue else return stage.approach.last()?.end().label else "Transfer desk"
-  match queue.stop() {
-    some(:plane_door) => "Leave the plane"
-    some(:gate) | some(:transfer_desk) | none => queue.start().label
-    some(stop) => stop.label
+// This is none for a place, since saying where she is isn't a stop.
+pub fn name_if_stop(stage: Stage) -> Text? {
+  match stage.kind() {
+    :queue(_, :plane_door) => "Leave the plane"
+    :queue(queue, :gate | :transfer_desk) => queue.start().label
+    :queue(_, stop) => stop.label
+    :desk(desk) => desk.label
+    :place => none
   }
 }
 
+pub fn name(stage: Stage) -> Text { name_if_stop(stage) else panic("a place isn't a stop") }
+
 // What one of her reports is called, among her stops and wherever else it's listed.
 pub fn reported(progress: Journey, index: Size) -> Text {
-  stage = progress.reports[index].stage
-  if stage.is_place { "At {progress.place_after(index + 1).label}" } else { name(stage) }
+  name_if_stop(progress.reports[index].stage) else "At {progress.place_after(index + 1).label}"
 }
 
 pub fn reason(stage: Stage, trip: Trip) -> Text {
-  stop = stage.stop() else return "The staff there can put you on a later flight."
+  :queue(_, stop) = stage.kind() else return "The staff there can put you on a later flight."
   match stop.purpose {
     :leave_plane => "You've landed from {trip.inbound.city}."
     :passport if stop == :exit_passport => "{trip.onward.city} is abroad."
