@@ -6,7 +6,7 @@ import ./rules/choices { choices_for }
 import ./rules/conditions { Conditions, WaitMinutes }
 import ./rules/guide { Guide }
 import ./rules/hurrying { FasterGuides, Suggestion, brisk_search }
-import ./rules/journey { Answers, Delay, Journey, Minute }
+import ./rules/journey { Answers, Delay, Journey, Minute, Report }
 import ./rules/stages { Stage, stages_of }
 import ./rules/trip { Walking }
 import ./words/stop_names
@@ -96,10 +96,13 @@ pub fn report(stage: Stage, at: Minute) {
   revise(expected, it => { _ = it.report(stage, at) })
 }
 
-pub fn undo() {
-  last = @progress.reports.last() else return
+// Returns the report that has gone. It's none if another tab had moved on, and nothing was undone.
+pub fn undo() -> Report? {
+  var earlier = copy @progress.reports
+  last = try earlier.pop()
   undone: List<Text> = if stop_names.name_if_stop(last.stage) is some(name) { [name] } else { [] }
   revise(undone + @stops_ahead, it => it.undo())
+  if @progress.reports == earlier { last } else { none }
 }
 
 pub fn set_delay(delay: Delay) { revise(@stops_ahead, it => it.set_delay(delay)) }

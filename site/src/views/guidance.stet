@@ -4,7 +4,7 @@ import widgets/dialog
 import ../rules/choices { Choices, Target, queue_reported }
 import ../rules/fallback { Fallback }
 import ../rules/hurrying { last_chance_briskly }
-import ../rules/journey { Journey, Report }
+import ../rules/journey { Journey }
 import ../rules/stages { Stage }
 import ../state
 import ../words/stop_names
@@ -15,38 +15,18 @@ import ./endings { AtDesk, Boarded, Stranded }
 import ./findings { Findings }
 import ./lost { LostSomething }
 import ./queue_choice { QueueChoice }
+import ./report_choice { report_choice }
 import ./report_form { ReportForm }
 import ./settling { SettleOnChange }
 
 pub view Guidance() {
   live reported = state.progress.reports.size
+  live choice = report_choice()
 
-  // She chooses a queue for one report, so her choice is kept with the reports that came before.
-  var choice: (List<Report>, Target)? = none
-  live chosen = if @choice is some((reports, target))
-      and reports == state.progress.reports
-      and state.options?.is_possible(target) == true {
-    target
-  } else {
-    none
-  }
-
-  fn choose(target: Target) { @choice = (state.progress.reports, target) }
-
-  // It's forgotten, so that it doesn't come back unasked when its way is opened again.
-  task clear_choice {
-    run while @choice is not none and @chosen is none
-
-    @choice = none
-  }
-
-  // She may only be correcting the time, so the form stays on that queue. If another tab has moved
-  // on, nothing is undone.
+  // She may only be correcting the time, so the form stays on the queue that she had reported.
   fn undo() {
-    var earlier = copy state.progress.reports
-    undone = earlier.pop() else return
-    state.undo()
-    if state.progress.reports == earlier and queue_reported(undone) is some(queue) { choose(queue) }
+    undone = state.undo() else return
+    if queue_reported(undone) is some(queue) { @choice.choose(queue) }
   }
 
   // The control that she pressed has gone, so the focus moves to the instruction that replaced it.
@@ -75,8 +55,8 @@ pub view Guidance() {
     <NextReport
       key={state.progress.reports}
       options={options}
-      target={@chosen else options.advised}
-      on.choose={choose(value)}
+      target={@choice.target else options.advised}
+      on.choose={@choice.choose(value)}
     />
   }
   <div class="row">

@@ -3,16 +3,15 @@ import ../airport/places { Place }
 import ../rules/choices { Choices }
 import ../state
 import ../words/ways
+import ./report_choice { report_choice }
 import ./report_form { TimeForm }
 
 pub view Whereabouts(options: Choices) {
-  var chosen: Place? = none
-  live stage = if @chosen is some(place) { options.stage(:place(place)) } else { none }
+  live choice = report_choice()
+  live chosen: Place? = if @choice.target is some(:place(place)) { place } else { none }
 
-  task clear_choice {
-    run while @chosen is not none and @stage is none
-
-    @chosen = none
+  fn choose(place: Place?) {
+    if place is some(it) { @choice.choose(:place(it)) } else { @choice.clear() }
   }
 
   <div class="whereabouts">
@@ -22,12 +21,14 @@ pub view Whereabouts(options: Choices) {
       "{state.progress.time(state.progress.now())}. "
       "Say where you are before you join a queue, since it counts in full from then."
     </small>
-    <select id="place" aria-describedby="place-hint" value={edit @chosen}>
+    <select id="place" aria-describedby="place-hint" value={@chosen} on.change={choose(value)}>
       <option value="">"Choose a place"</option>
       for place in options.places() {
         <option value={place.name}>{ways.place_listing(place, state.trip)}</option>
       }
     </select>
-    if @stage is some(stage) { <TimeForm stage={stage}/> }
+    if @choice.target is some(target) and options.stage(target) is some(stage) {
+      <TimeForm stage={stage}/>
+    }
   </div>
 }
