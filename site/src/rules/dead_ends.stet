@@ -6,7 +6,7 @@ import ../airport/links { Leg, Link }
 import ../airport/places { Place, Zone }
 import ./routes { after, may_take }
 import ./search { BestRoutes }
-import ./trip { Bag, Standing, Trip, Walking }
+import ./trip { Bag, Standing }
 
 // Until she has boarded, a route is found, wherever she is and whatever she holds.
 pub proof fn finds_a_way(best: BestRoutes, start: Standing) {

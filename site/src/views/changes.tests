@@ -1,7 +1,7 @@
 import test_tabs { BrowserTab, css, wait }
 import ../helpers {
-  advice, delay_field, enter_delay, first_four, is_unset, kirkholm_before_security, press, report,
-  set_off, time_field,
+  delay_field, enter_delay, first_four, kirkholm_before_security, press, report, set_off,
+  time_field,
 }
 
 with test_tabs

@@ -1,7 +1,7 @@
 import test_tabs { css }
 import ../helpers {
-  advice, enter_delay, enter_wait, findings, first_four, is_unset, kirkholm_before_security,
-  mark_shut, press, report, set_off, time_field, wait_field, way_field,
+  advice, enter_delay, enter_wait, findings, first_four, kirkholm_before_security, mark_shut, press,
+  report, set_off, time_field, wait_field, way_field,
 }
 
 with test_tabs

@@ -6,9 +6,3 @@
 .next-stop :global(li svg) { scale: 1.2 }
 
 .arrow { display: grid; flex: none; place-items: center; width: 2.5rem; height: 2.5rem; border-radius: 50%; background: var(--night); color: #fff }
-
-.fallback { padding-block: 0.85rem }
-.fallback h2 { font-size: 1rem; text-wrap: pretty }
-.fallback p { margin: 0.15rem 0 0; font-size: 0.85rem }
-details { margin: 0; padding: 0; border: 0; font-size: 0.85rem }
-summary { min-height: 0; padding: 0.4rem 0 }

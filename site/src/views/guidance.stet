@@ -1,23 +1,18 @@
-// What she sees on the way: the next instruction, a place to report it done, and when to give up.
+// Lays out what she sees on the way: the next instruction, and the controls below it.
 import icons { Icon }
 import widgets/dialog
-import ../rules/choices { Choices, Target, queue_reported }
-import ../rules/fallback { Fallback }
-import ../rules/hurrying { last_chance_briskly }
+import ../rules/choices { queue_reported }
 import ../rules/journey { Journey }
 import ../rules/stages { Stage }
 import ../state
 import ../words/stop_names
-import ../words/verdicts
 import ./changes { Changes, Rerouted }
 import ./direction_list { Directions }
 import ./endings { AtDesk, Boarded, Stranded }
 import ./findings { Findings }
 import ./lost { LostSomething }
-import ./queue_choice { QueueChoice }
+import ./next_report { NextReport }
 import ./report_choice { report_choice }
-import ./report_form { ReportForm }
-import ./settling { SettleOnChange }
 
 pub view Guidance() {
   live reported = state.progress.reports.size
@@ -105,50 +100,5 @@ view NextStop(stage: Stage) {
     </p>
     <h2><span class="arrow"><Icon name={icons.arrow_right}/></span>{stop_names.name(stage)}</h2>
     <Directions legs={stage.legs()}/>
-  </section>
-}
-
-view NextReport(options: Choices, target: Target, on.choose: Target) {
-  <QueueChoice options={options} chosen={target} on.choose={on.choose(value)}/>
-  if options.stage(target) is some(stage) {
-    fallback = Fallback(state.progress, state.planner, stage)
-    briskly = last_chance_briskly(state.progress, state.brisk_routes, stage)
-    if stage.queue is not none
-        and fallback is some(plan)
-        and plan.last_chance >= state.progress.now() {
-      <WhenToGiveUp queue={stop_names.name(stage)} plan={plan} briskly={briskly}/>
-    }
-    <ReportForm stage={stage} briskly={briskly}/>
-  }
-}
-
-view WhenToGiveUp(queue: Str, plan: Fallback, briskly: Int?) {
-  live way = plan.other_stop?.legs() else plan.way
-  live later = if briskly is some(minute) and minute > plan.last_chance { minute } else { none }
-
-  <SettleOnChange key={queue} value={@later is none}/>
-  <section class="fallback panel">
-    <h2>
-      "{queue}: not done by {state.progress.time(plan.last_chance)} at your pace? "
-      if plan.other_stop is some(other) {
-        "Try {stop_names.name(other)} instead."
-      } else if plan.desk is some(desk) {
-        "Rebook at {desk.label}."
-      } else {
-        "Stay where you are and ask staff for help, since no desk can be reached."
-      }
-    </h2>
-    <p class="muted">
-      "If you finish this stop any later, even the shortest queues won't save you at that pace."
-    </p>
-    if @later is some(minute) {
-      <p class="briskly"><b>{verdicts.until_briskly(state.progress.time(minute))}</b></p>
-    }
-    if not @way.is_empty() {
-      <details>
-        <summary>"The way there from this stop"</summary>
-        <Directions legs={@way}/>
-      </details>
-    }
   </section>
 }

@@ -1,7 +1,7 @@
-import test_tabs { BrowserTab, css, open_tab, wait }
+import test_tabs { BrowserTab, css, open_tab }
 import ../helpers {
   advice, at_the_satellite, enter_delay, first_four, kirkholm_before_security, look_back, mark_shut,
-  pick_field, place_field, press, press_twice, report, report_place, set_off,
+  pick_field, place_field, press, report, report_place, set_off,
 }
 
 with test_tabs

@@ -4,7 +4,7 @@ import ../airport/flights { Inbound, Onward }
 import ../rules/clock
 import ../rules/guide { Verdict, verdict_for }
 import ../rules/journey { longest_layover, shortest_layover }
-import ../rules/trip { BagTag, Walking }
+import ../rules/trip { BagTag }
 import ../state
 import ./choice { Choice, Question }
 import ./time_slider { Thresholds, TimeSlider }

@@ -14,22 +14,11 @@ import ./time_slider { Thresholds, TimeSlider }
 // The slider runs this far past her last chance, so that she can see what lies beyond it.
 const overrun_minutes = 8
 
-// `briskly` is her last chance at this stop if she then walks briskly.
-pub view ReportForm(stage: Stage, briskly: Int?) {
-  live needs = stage.needs_after(state.planner, state.standing)
-
+// The children go under the title.
+pub view ReportForm(stage: Stage, children: view()) {
   <section class="report panel">
     <h2>"Reporting: {stop_names.name(stage)}"</h2>
-    if stage.queue is not none and verdict_for(@needs, state.progress.left()) == :missed {
-      <b class="hopeless missed" role="status">
-        if briskly is some(minute) and minute >= state.progress.now() {
-          "At your pace, no time at this stop could save your flight. "
-          {verdicts.until_briskly(state.progress.time(minute))}
-        } else {
-          "No time at this stop could save your flight."
-        }
-      </b>
-    }
+    children()
     <TimeForm stage={stage}/>
   </section>
 }
