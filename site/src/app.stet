@@ -7,11 +7,13 @@ import ./views/itinerary { Itinerary }
 import ./views/masthead { Masthead }
 import ./views/outlook { Outlook }
 import ./views/questions { Questions }
+import ./views/settling { SettleOnChange }
 
 view Page() {
   <Masthead/>
   <main class.underway={state.is_underway}>
-    <div class="controls" class.settling={state.is_settling}>
+    <div class="controls" class.settling={settling.is_settling}>
+      <SettleOnChange mover={:journey(settling.scene)}/>
       if state.is_underway { <Guidance/> } else { <Questions/> }
     </div>
     <div class="results">

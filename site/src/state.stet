@@ -3,9 +3,9 @@ import json { Json }
 import storage
 import ./airport/links { Link }
 import ./rules/choices { choices_for }
-import ./rules/conditions { Conditions, WaitMinutes }
+import ./rules/conditions { WaitMinutes }
 import ./rules/guide { Guide }
-import ./rules/hurrying { FasterGuides, Suggestion, brisk_search }
+import ./rules/hurrying { FasterGuides, brisk_search }
 import ./rules/journey { Answers, Delay, Journey, Minute, Report }
 import ./rules/stages { Stage, stages_of }
 import ./rules/trip { Walking }
@@ -20,8 +20,15 @@ data Saved {
 
 Saved is Json
 
+// Whether the journey on show came from another tab, with no press here since.
+pub var is_from_other_tab = false
+
 // A phone may drop the page while she's in a queue, so the journey is kept in the browser.
-live saved = storage.slot("journey", Saved { progress: Journey(Answers {}) })
+live saved = storage.slot(
+  "journey",
+  Saved { progress: Journey(Answers {}) },
+  on.outside_change: @is_from_other_tab = true,
+)
 
 pub live progress = @saved.value.progress
 pub live is_underway = @saved.value.is_underway
@@ -43,27 +50,11 @@ live faster_guides = FasterGuides(@trip)
 pub live brisk_routes = brisk_search(@trip).run()
 pub live faster_pace = if @is_missed { @faster_guides.suggestion(@progress) } else { none }
 
-// The controls are rearranged whenever this changes.
-live scene: (Int, List<Text>, Conditions, Suggestion?)? = if @is_underway {
-  (@progress.reports.size, @stops_ahead, @trip.conditions, @faster_pace)
-} else {
-  none
-}
-
-// The second half of a double click would then land on another control, so for a moment none can.
-pub live is_settling = settle.running
-
-pub action settle() {
-  restart if running
-
-  await sleep(500ms)
-}
-
 // She chose the change by what's on show, so it's dropped if another tab has moved on.
 fn save(changed: Saved) {
-  (shown, scene_before) = (copy @saved.value, copy @scene)
+  shown = copy @saved.value
   @saved.change(it => if it == shown { it = copy changed })
-  if @scene != scene_before { settle() }
+  @is_from_other_tab = false
 }
 
 pub fn answer(change: pure fn(edit Answers)) {

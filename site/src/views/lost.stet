@@ -37,7 +37,7 @@ view Look(count: Size) {
   live retracing = retrace(state.progress, state.planner, count)
 
   // Giving up stairs can change the way back.
-  <SettleOnChange value={state.trip.walking.avoids_stairs}/>
+  <SettleOnChange mover={:stairs_on_way_back(state.trip.walking.avoids_stairs)}/>
   match @retracing {
     :still_there => {
       <p>"By your last report, you're still there, at {@place}."</p>
@@ -55,7 +55,7 @@ view GoingBack(place: Str, way: WayBack) {
     <div><dt>"There at"</dt><dd>{state.progress.time(way.arrives_at)}</dd></div>
     <div><dt>"Connection then"</dt><dd class="verdict">{verdicts.title(way.verdict)}</dd></div>
   </dl>
-  <SettleOnChange value={way.is_tight_for_rides}/>
+  <SettleOnChange mover={:slow_ride_warning(way.is_tight_for_rides)}/>
   if way.is_tight_for_rides { <p>{ways.why_tight(way.legs)}</p> }
   if not way.has_way_on { <p>"There's no open way to your gate from there."</p> }
   <Directions legs={way.legs}/>

@@ -26,7 +26,7 @@ view WhenToGiveUp(queue: Str, chances: LastChances) {
   plan = chances.at_her_pace else return
   way = plan.other_stop?.legs() else plan.way
 
-  <SettleOnChange key={queue} value={chances.briskly is none}/>
+  <SettleOnChange key={queue} mover={:brisk_minute(chances.briskly is not none)}/>
   <section class="fallback panel">
     <h2>
       "{queue}: not done by {state.progress.time(plan.last_chance)} at your pace? "

@@ -101,7 +101,7 @@ test "a double click on +5 counts once if it removes a way back's warning, and o
   expect tab.value(delay_field) == "15"
 }
 
-fn is_settling(tab: BrowserTab) -> Bool { tab.count(css(".controls.settling")) == 1 }
+fn is_guarded(tab: BrowserTab) -> Bool { tab.count(css(".controls.settling")) == 1 }
 
 // From Inverlay her stops are the same at any pace.
 test "the controls settle for half a second when the minute for walking briskly comes or goes" {
@@ -110,21 +110,21 @@ test "the controls settle for half a second when the minute for walking briskly 
     ("Slowly", 1, false), ("Briskly", 0, true), ("Steadily", 1, true),
   ] {
     tab.click(pace)
-    expect tab.count(css(".briskly")) == lines and is_settling(tab) == settles
+    expect tab.count(css(".briskly")) == lines and is_guarded(tab) == settles
     wait(499ms)
-    expect is_settling(tab) == settles
+    expect is_guarded(tab) == settles
     wait(1ms)
-    expect not is_settling(tab)
+    expect not is_guarded(tab)
   }
 }
 
 test "another tab's report doesn't start the guard here, unless a press of hers brings it to light" {
   tab = set_off()
   open_tab("/").click("I'm off the plane")
-  expect tab.is_visible("Stop 2 of 7") and not is_settling(tab)
+  expect tab.is_visible("Stop 2 of 7") and not is_guarded(tab)
 
   _ = press_unheard(tab, "I'm through passport control")
-  expect not is_settling(tab)
+  expect not is_guarded(tab)
   tab.click("Add to the delay")
-  expect tab.is_visible("Stop 3 of 7") and is_settling(tab)
+  expect tab.is_visible("Stop 3 of 7") and is_guarded(tab)
 }
