@@ -12,6 +12,12 @@ import ./routes {
 }
 import ./trip { Standing, Trip }
 
+// Advice neither panics, runs for ever nor outgrows a list, so no promise has to suppose that.
+pub proof fn advice_always_comes(adviser: Guide, standing: Standing, left: Int) {
+  require not standing.is_aboard()
+  claim adviser.advise(standing, left) returns _
+}
+
 // These hold whether she's sent to her flight or to a desk.
 pub proof fn she_can_follow_it(adviser: Guide, standing: Standing, left: Int) {
   require not standing.is_aboard()
@@ -112,14 +118,8 @@ spec fn is_missed(progress: Journey, adviser: Guide) -> Bool {
     and adviser.advise(progress.end(), progress.left()).verdict == :missed
 }
 
-// Advice never panics and always ends, so it only fails to come if memory runs out.
-spec fn is_advised(progress: Journey, adviser: Guide) -> Bool {
-  adviser.trip == progress.answers.trip
-    and (progress.end().is_aboard() or adviser.advise(progress.end(), progress.left()) returns _)
-}
-
 proof fn whole_way_is_a_route(progress: Journey, adviser: Guide) {
-  require is_advised(progress, adviser)
+  require adviser.trip == progress.answers.trip
 
   spec trip = progress.answers.trip
   spec way = whole_way(progress, adviser)
@@ -139,7 +139,7 @@ proof fn whole_way_is_a_route(progress: Journey, adviser: Guide) {
 }
 
 pub proof fn whole_way_is_walkable(progress: Journey, adviser: Guide) {
-  require is_advised(progress, adviser)
+  require adviser.trip == progress.answers.trip
 
   spec trip = progress.answers.trip
   spec way = whole_way(progress, adviser)
@@ -169,7 +169,7 @@ pub proof fn whole_way_is_walkable(progress: Journey, adviser: Guide) {
 
 // Unless it's missed, it has every stop that her answers call for.
 pub proof fn whole_way_skips_nothing(progress: Journey, adviser: Guide) {
-  require is_advised(progress, adviser) and not is_missed(progress, adviser)
+  require adviser.trip == progress.answers.trip and not is_missed(progress, adviser)
 
   spec trip = progress.answers.trip
   spec way = whole_way(progress, adviser)
@@ -192,7 +192,7 @@ pub proof fn whole_way_skips_nothing(progress: Journey, adviser: Guide) {
 
 // She's never sent to a counter that would turn her away, or made to leave her bag astray.
 pub proof fn whole_way_is_in_order(progress: Journey, adviser: Guide, at: Size) {
-  require is_advised(progress, adviser) and at < whole_way(progress, adviser).size
+  require adviser.trip == progress.answers.trip and at < whole_way(progress, adviser).size
 
   spec trip = progress.answers.trip
   spec way = whole_way(progress, adviser)

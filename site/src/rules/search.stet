@@ -13,7 +13,7 @@ pub data Search { trip: Trip, goal: Goal, queues: Queues }
 
 // Every route here is real, and no move improves on any of them.
 pub type BestRoutes { pub readonly search: Search, found: Map<Standing, Route> }
-  claim @search.is_sound(@found) and @search.has_goals(@found)
+  claim @search.is_sound(@found) and @search.has_goals(@found) and is_bounded(@found)
   claim every move: Move {
     if move.is_allowed(@search.trip) { @search.is_no_help(@found, move) }
   }
@@ -47,7 +47,11 @@ spec fn is_bounded(found: Map<Standing, Route>) -> Bool {
   }
 }
 
-const most_per_leg = Int(u16.max_value()) + u8.max_value()
+// This is more than any leg's minutes and a deadline could come to, even a walk of 65,535 m.
+const most_per_leg = 2000
+
+// So every lead is below this, and a list has room for any route that's begun within its lead.
+pub const lead_limit = 1 << 47
 
 // The search ends, since each improvement makes this smaller. A Map has fewer than 2^32 entries.
 spec fn room_to_improve(found: Map<Standing, Route>) -> (Int, Int, Int) {
@@ -166,6 +170,7 @@ pub proof fn BestRoutes.shares_leads(self, other: BestRoutes, start: Standing) {
 
 pub fn BestRoutes.from(self, start: Standing) -> Route? {
   claim (result is not none) == @has_route(start) and (result?.lead else 0) == @lead_from(start)
+  claim (result?.lead else 0) < lead_limit
   claim if result is some(best) {
     is_route(@search.trip, start, best.legs, @search.goal)
       and best.lead == lead(best.legs, @search.trip, @search.queues)

@@ -2,10 +2,12 @@
 import ../airport/links { Leg, Link }
 import ../airport/stops { Queues }
 import ./deadlines { duration, gate_closes, lead, lead_splits, minutes }
+import ./dictionary_order { comes_before, is_not_skipped, parts_at, rank, rank_limit, ranks_rise }
 import ./routes {
-  after, after_all, end_of, is_path, is_route, may_take, paths_join, routes_are_paths,
+  paths_are_walkable, after, after_all, end_of, is_path, is_route, may_take, paths_join,
+  routes_are_paths,
 }
-import ./search { BestRoutes, Route }
+import ./search { BestRoutes, Route, lead_limit }
 import ./trip { Standing, Trip }
 
 // Whether one route to her flight reaches each deadline at least as early as the other with all
@@ -53,76 +55,188 @@ pub fn best_of_ties(best: BestRoutes, start: Standing) -> List<Leg>? {
   claim never panics
   claim terminates
 
-  found = try best.from(start)
-  others = ties(best, start, found)
-  var chosen = copy found.legs
-  for at, other in others {
-    // One pass is enough: a route that outdid the final choice would have outdone each earlier one.
-    invariant is_route(trip, start, chosen, :flight) and is_never_later(chosen, found.legs, trip)
-    invariant every seen in others[..at] { not outdoes(seen, chosen, trip) }
+  var chosen = try best.from(start)
+  loop {
+    spec total = total_of_times(chosen.legs, trip)
 
-    if outdoes(other, chosen, best.search.trip) { chosen = other }
+    invariant is_best(best, start, chosen)
+    decreases total
+
+    better = first_to_outdo(best, start, chosen) else return chosen.legs
+    proof never_later_needs_no_more(trip, start, better, chosen.legs, best.search.queues)
+    proof best.beats(start, better)
+    proof outdoing_saves_time(better, chosen.legs, trip)
+    chosen.legs = better
   }
-
-  proof never_later_needs_no_more(trip, start, chosen, found.legs, best.search.queues)
-  chosen
 }
 
-// These include every route that's never later than the search's own. They're grown a leg at a
-// time, and there are few, since one is dropped as soon as it falls behind.
-fn ties(best: BestRoutes, start: Standing, found: Route) -> List<List<Leg>> {
+spec fn total_of_times(legs: [Leg], trip: Trip) -> Int {
+  Queues.all.sum(queues => Int(time_for(legs, trip, queues)) + time_to_bag_drop(legs, trip, queues))
+}
+
+proof fn outdoing_saves_time(one: [Leg], other: [Leg], trip: Trip) {
+  require outdoes(one, other, trip)
+  claim 0 <= total_of_times(one, trip) < total_of_times(other, trip)
+}
+
+// Of the routes that outdo this one, the first in dictionary order of those with the fewest legs.
+// It holds one candidate at a time. A list of them would have no bound that could be proved, and
+// then advice wouldn't be known to return.
+fn first_to_outdo(best: BestRoutes, start: Standing, found: Route) -> List<Leg>? {
   spec trip = best.search.trip
 
   proved require is_best(best, start, found)
-  claim every legs in result { is_route(trip, start, legs, :flight) }
-  claim every legs: List<Leg> {
-    if is_rival(trip, start, legs, found) { result.has(legs) }
+  claim if result is some(legs) {
+    is_route(trip, start, legs, :flight) and outdoes(legs, found.legs, trip)
+  } else {
+    every legs: List<Leg> {
+      if is_route(trip, start, legs, :flight) { not outdoes(legs, found.legs, trip) }
+    }
   }
 
   claim never panics
   claim terminates
 
-  var routes = List<List<Leg>>(), begun: List<List<Leg>> = [[]]
-  for size in 0..found.lead {
-    invariant every legs in routes { is_route(trip, start, legs, :flight) }
-    invariant every front in begun { is_path(trip, start, front) }
-    invariant every legs: List<Leg> {
-      if is_rival(trip, start, legs, found) {
-        if legs.size <= size { routes.has(legs) } else { begun.has(legs[..size]) }
+  var front = List<Leg>(), first: List<Leg>? = none
+  loop {
+    invariant is_path(trip, start, front)
+    invariant if first is some(legs) {
+      is_route(trip, start, legs, :flight) and outdoes(legs, found.legs, trip)
+    } else {
+      every legs: List<Leg> {
+        if is_route(trip, start, legs, :flight) and outdoes(legs, found.legs, trip) {
+          comes_before(front, legs)
+        }
       }
     }
 
-    if begun.is_empty() { break }
-    spec before = begun
-    begun = one_leg_further(best.search.trip, start, begun)
-    spec longer = begun
-    begun.retain(front => keeps_up(best, start, front, found))
-    prove every legs: List<Leg> {
-      if is_rival(trip, start, legs, found) and size < legs.size { begun.has(legs[..size + 1]) }
-    } by {
-      rivals_keep_up(best, start, legs, size, found)
-      prove before.has(legs[..size])
-      prove legs[..size + 1] == legs[..size] + [legs[size]]
-      prove longer.has(legs[..size + 1])
-    }
+    decreases rank_limit(found.lead) - rank(front, found.lead)
 
-    prove every front in begun {
-      (end_of(start, front).place == trip.onward.plane) == is_route(trip, start, front, :flight)
-    } by {
-      routes_are_paths(trip, start, front, :flight)
-    }
+    next = next_front(best, start, found, front) else return first
+    proof ranks_rise(front, next, found.lead)
+    proof routes_are_paths(trip, start, next, :flight)
+    front = next
+    if first is some(legs) and legs.size <= front.size { continue }
+    is_whole = front.last()?.end() == best.search.trip.onward.plane
+    proof paths_are_walkable(trip, start, front)
+    if is_whole and outdoes(front, found.legs, best.search.trip) { first = front }
+  }
+}
 
-    routes += begun.filter(front => after_all(start, front).place == best.search.trip.onward.plane)
+// The next way to begin a route, in dictionary order, that keeps up with `found`. That's this one
+// with a leg added, or else as much of it as can be kept with a later link at its end. There are
+// few, since one is dropped as soon as it falls behind.
+fn next_front(best: BestRoutes, start: Standing, found: Route, front: [Leg]) -> List<Leg>? {
+  spec trip = best.search.trip
+
+  proved require is_best(best, start, found) and is_path(trip, start, front)
+  claim if result is some(next) {
+    is_path(trip, start, next) and next.size <= found.lead and comes_before(front, next)
   }
 
+  claim every legs: List<Leg> {
+    if is_rival(trip, start, legs, found) and comes_before(front, legs) {
+      result is some(next) and (next == legs or comes_before(next, legs))
+    }
+  }
+
+  claim never panics
+  claim terminates
+
+  for size in reverse 0..=front.size {
+    invariant every legs: List<Leg> {
+      if is_rival(trip, start, legs, found) {
+        every at in size + 1..=front.size { not parts_at(front, legs, at) }
+      }
+    }
+
+    untried = if size < front.size { Int(front[size].link) + 1 } else { 0 }
+    leg = next_leg(best, start, found, front[..size], untried) else continue
+    next = front[..size] + [leg]
+    proof paths_join(trip, start, front[..size], front[size..])
+    proof paths_join(trip, start, front[..size], [leg])
+    prove parts_at(front, next, size)
+    prove every legs: List<Leg> {
+      every at in 0..=size {
+        if is_rival(trip, start, legs, found) and parts_at(front, legs, at) {
+          next == legs or comes_before(next, legs)
+        }
+      }
+    } by {
+      is_not_skipped(front, next, legs, at)
+    }
+
+    return next
+  }
+
+  none
+}
+
+// The first leg that keeps up after `front`, from this position in the table of links onward.
+fn next_leg(best: BestRoutes, start: Standing, found: Route, front: [Leg], from: Size) -> Leg? {
+  spec trip = best.search.trip
+
+  proved require is_best(best, start, found)
+  claim if result is some(leg) {
+    may_take(trip, end_of(start, front), leg) and Int(leg.link) >= from and front.size < found.lead
+  }
+
+  claim every legs: List<Leg> {
+    if is_rival(trip, start, legs, found) and goes_on_from(legs, front, from) {
+      result is some(leg)
+        and (leg == legs[front.size] or Int(leg.link) < Int(legs[front.size].link))
+    }
+  }
+
+  claim never panics
+  claim terminates
+
+  standing = after_all(start, front)
   prove every legs: List<Leg> {
-    if is_rival(trip, start, legs, found) { legs.size <= found.lead }
+    if is_rival(trip, start, legs, found) and goes_on_from(legs, front, from) {
+      leg = leg_by(legs[front.size].link, standing)
+      front.size < found.lead
+        and legs[front.size] == leg
+        and may_take(trip, standing, leg)
+        and keeps_up(best, start, front + [leg], found)
+    }
   } by {
+    rivals_keep_up(best, start, legs, front.size, found)
     never_later_needs_no_more(trip, start, legs, found.legs, best.search.queues)
     lead_is_latest_deadline(trip, start, legs, best.search.queues)
+    link_decides_leg(legs[front.size], standing)
+    prove legs[..front.size + 1] == front + [legs[front.size]]
   }
 
-  routes
+  if front.size >= found.lead { return none }
+  for at in from..Link.all.size {
+    invariant every legs: List<Leg> {
+      if is_rival(trip, start, legs, found) and goes_on_from(legs, front, from) {
+        Int(legs[front.size].link) >= at
+      }
+    }
+
+    leg = leg_by(Link.all[at], standing)
+    if may_take(best.search.trip, standing, leg) and keeps_up(best, start, front + [leg], found) {
+      return leg
+    }
+  }
+
+  none
+}
+
+fn leg_by(link: Link, standing: Standing) -> Leg {
+  Leg { link, is_backward: link.from != standing.place }
+}
+
+// Only a counter begins and ends at one place, and that's one-way.
+proof fn link_decides_leg(leg: Leg, standing: Standing) {
+  require leg.start() == standing.place and not leg.is_wrong_way()
+  claim leg == leg_by(leg.link, standing)
+}
+
+spec fn goes_on_from(legs: [Leg], front: [Leg], from: Size) -> Bool {
+  front.size < legs.size and legs[..front.size] == front and Int(legs[front.size].link) >= from
 }
 
 spec fn is_best(best: BestRoutes, start: Standing, found: Route) -> Bool {
@@ -130,46 +244,12 @@ spec fn is_best(best: BestRoutes, start: Standing, found: Route) -> Bool {
     and start.place != best.search.trip.onward.plane
     and is_route(best.search.trip, start, found.legs, :flight)
     and found.lead == lead(found.legs, best.search.trip, best.search.queues)
+    and found.lead == best.lead_from(start)
+    and found.lead < lead_limit
 }
 
 spec fn is_rival(trip: Trip, start: Standing, legs: [Leg], found: Route) -> Bool {
   is_route(trip, start, legs, :flight) and is_never_later(legs, found.legs, trip)
-}
-
-fn one_leg_further(trip: Trip, start: Standing, begun: [List<Leg>]) -> List<List<Leg>> {
-  proved require every front in begun { is_path(trip, start, front) }
-  claim every legs in result { is_path(trip, start, legs) }
-  claim every front in begun {
-    every leg: Leg {
-      if may_take(trip, end_of(start, front), leg) { result.has(front + [leg]) }
-    }
-  }
-
-  var longer = List<List<Leg>>()
-  for front in begun {
-    for leg in legs_from(trip, after_all(start, front)) {
-      proof paths_join(trip, start, front, [leg])
-      longer.push(front + [leg])
-    }
-  }
-
-  longer
-}
-
-fn legs_from(trip: Trip, standing: Standing) -> List<Leg> {
-  claim every leg: Leg { result.has(leg) == may_take(trip, standing, leg) }
-
-  var legs = List<Leg>()
-  for at, link in Link.all {
-    invariant every seen: Leg {
-      legs.has(seen) == (Int(seen.link) < at and may_take(trip, standing, seen))
-    }
-
-    leg = Leg { link, is_backward: link.from != standing.place }
-    if may_take(trip, standing, leg) { legs.push(leg) }
-  }
-
-  legs
 }
 
 // Whether a route that begins this way could do as well as `found`. Once her bag is settled, that

@@ -21,6 +21,18 @@ test "a route that's later with any one length of queue doesn't outdo another" {
   expect not outdoes(by_main, by_west, Trip {}) and not outdoes(by_west, by_main, Trip {})
 }
 
+// The whole routes among those that `first_to_outdo` goes through.
+fn count_ties(best: BestRoutes, start: Standing) -> Int {
+  found = best.from(start) else panic("no way")
+  var count = 0, front = List<Leg>()
+  while next_front(best, start, found, front) is some(next) {
+    front = next
+    if after_all(start, front).place == best.search.trip.onward.plane { count += 1 }
+  }
+
+  count
+}
+
 // A wait at one of the two bag drops can leave her time to wander after the other.
 test "few routes have to be compared, whatever the wait at a bag drop" {
   set_time_limit(3m)
@@ -32,7 +44,7 @@ test "few routes have to be compared, whatever the wait at a bag drop" {
     best = Search { trip, goal: :flight, queues }.run()
     for start in all_standings() {
       if start.is_aboard() { continue }
-      expect ties(best, start, best.from(start) else panic("no way")).size <= 50
+      expect 1 <= count_ties(best, start) <= 50
     }
   }
 }
