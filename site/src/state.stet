@@ -34,9 +34,9 @@ pub live progress = @saved.value.progress
 pub live is_underway = @saved.value.is_underway
 pub live trip = @progress.answers.trip
 pub live standing = @progress.standing()
-pub live planner = Guide(@trip)
-pub live advice = @progress.advice(@planner)
-pub live options = choices_for(@progress, @planner)
+pub live guide = Guide(@trip)
+pub live advice = @progress.advice(@guide)
+pub live options = choices_for(@progress, @guide)
 pub live is_missed = @advice?.verdict == :missed
 pub live has_no_open_way = @advice is some(advice) and advice.flight_legs is none
 pub live is_stranded = @advice is some(advice) and advice.goal is none
@@ -70,8 +70,8 @@ fn revise(expected: List<Text>, change: pure fn(edit Journey)) {
   var revised = copy @saved.value
   change(edit revised.progress)
   new_trip = revised.progress.answers.trip
-  adviser = if new_trip == @trip { @planner } else { Guide(new_trip) }
-  stages = stages_of(revised.progress.advice(adviser)?.legs else [])
+  new_guide = if new_trip == @trip { @guide } else { Guide(new_trip) }
+  stages = stages_of(revised.progress.advice(new_guide)?.legs else [])
   if stages.map(stop_names.name) != @stops_ahead { revised.stops_expected = expected }
   save(revised)
 }
@@ -101,15 +101,15 @@ pub fn set_delay(delay: Delay) { revise(@stops_ahead, it => it.set_delay(delay))
 pub fn set_walking(walking: Walking) { revise(@stops_ahead, it => it.set_walking(walking)) }
 
 pub fn set_wait(link: Link, wait: WaitMinutes?) {
-  var found = copy @trip.conditions
-  found.set_wait(link, wait)
-  revise(@stops_ahead, it => it.set_conditions(found))
+  var conditions = copy @trip.conditions
+  conditions.set_wait(link, wait)
+  revise(@stops_ahead, it => it.set_conditions(conditions))
 }
 
 pub fn set_shut(link: Link, is_shut: Bool) {
-  var found = copy @trip.conditions
-  found.set_shut(link, is_shut)
-  revise(@stops_ahead, it => it.set_conditions(found))
+  var conditions = copy @trip.conditions
+  conditions.set_shut(link, is_shut)
+  revise(@stops_ahead, it => it.set_conditions(conditions))
 }
 
 // Her answers are kept, since she'll usually want to change only one.

@@ -33,7 +33,7 @@ pub view RouteMap() {
         <polyline class="behind" points={polyline(@behind)}/>
         <polyline class="ahead" class.missed={state.is_missed} points={polyline(@ahead)}/>
         <polyline class="current" key={polyline(@ahead)} points={polyline(@ahead)}/>
-        <Signs route={@behind + @ahead} found={state.trip.conditions}/>
+        <Signs route={@behind + @ahead} conditions={state.trip.conditions}/>
         for i, stage in state.stages_ahead key i {
           (x, y) = end_of(stage)
           <g class="stop-number" transform="translate({x + 15} {y - 16})">

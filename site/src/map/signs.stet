@@ -36,11 +36,11 @@ table caption(link: Link) -> (Str, Int, Int) {
 }
 
 // Those on the route are lit, and those that are shut are crossed out.
-pub view Signs(route: List<Leg>, found: Conditions) {
+pub view Signs(route: List<Leg>, conditions: Conditions) {
   for link in Link.all {
     if link.way is :walk(_) { continue }
     is_lit = route.any(leg => leg.link == link)
-    <Sign link={link} is_lit={is_lit} is_shut={found.is_shut(link)}/>
+    <Sign link={link} is_lit={is_lit} is_shut={conditions.is_shut(link)}/>
     if link.way == :queue(:plane_door) {
       (x, y) = position(link.from)
       <Plane x={x} y={y} heading={heading(link)} is_hers={is_lit}/>

@@ -35,8 +35,8 @@ pub fn expect_not_outdone(model: Model, start: Standing, legs: [Leg]) {
   }
 }
 
-fn expect_same_fallback(model: Model, progress: Journey, adviser: Guide, stage: Stage) {
-  plan = Fallback(progress, adviser, stage)
+fn expect_same_fallback(model: Model, progress: Journey, guide: Guide, stage: Stage) {
+  plan = Fallback(progress, guide, stage)
   expect (plan is not none) == model.has_open_way(model.follow(stage.legs(), model.departure - 35))
   Fallback { last_chance, other_stop, desk, .. } = plan else return
   for at in [last_chance, last_chance + 1] {
@@ -49,10 +49,10 @@ fn expect_same_fallback(model: Model, progress: Journey, adviser: Guide, stage: 
   expect (desk is not none) == model.can_reach_desk(in_queue)
 }
 
-fn expect_same_choices(model: Model, progress: Journey, adviser: Guide) {
+fn expect_same_choices(model: Model, progress: Journey, guide: Guide) {
   (her, queues) = (model.latest().0, model.next_queues())
-  expect (choices_for(progress, adviser) is none) == (her.place == model.trip.onward.plane)
-  choices = choices_for(progress, adviser) else return
+  expect (choices_for(progress, guide) is none) == (her.place == model.trip.onward.plane)
+  choices = choices_for(progress, guide) else return
   offered = choices.offered(choices.advised)
 
   // Help is offered too if it's missed, except on the plane, where the door comes first.
@@ -65,7 +65,7 @@ fn expect_same_choices(model: Model, progress: Journey, adviser: Guide) {
     stage = choices.stage(:queue(link)) else panic("there's no way to {link.name}")
     expect stage.queue?.link == link
     expect stage.approach.sum(leg => model.minutes(leg.link, :usual)) == quickest
-    expect_same_fallback(model, progress, adviser, stage)
+    expect_same_fallback(model, progress, guide, stage)
   }
 
   (reach, places) = (model.within_reach(her), choices.places())
@@ -82,8 +82,8 @@ const side_by_side: List<(Link, Link)> = [
   (:hall_stairs, :hall_lift), (:shuttle, :tunnel),
 ]
 
-fn expect_same_way_back(model: Model, progress: Journey, adviser: Guide, count: Size) {
-  found = retrace(progress, adviser, count)
+fn expect_same_way_back(model: Model, progress: Journey, guide: Guide, count: Size) {
+  retracing = retrace(progress, guide, count)
   var (her, at) = model.latest()
   var came = model.footsteps[count..].flat_map(it => it)
   var legs = List<Leg>()
@@ -100,7 +100,7 @@ fn expect_same_way_back(model: Model, progress: Journey, adviser: Guide, count: 
     }
 
     her = model.step(her, leg) else {
-      expect found == :barred(back)
+      expect retracing == :barred(back)
       return
     }
 
@@ -109,9 +109,9 @@ fn expect_same_way_back(model: Model, progress: Journey, adviser: Guide, count: 
   }
 
   expect her == Standing { ..model.latest().0, place: model.stops[count].0.place }
-  expect (found == :still_there) == legs.is_empty()
+  expect (retracing == :still_there) == legs.is_empty()
   if legs.is_empty() { return }
-  :way_back(way) = found else panic("she could go back")
+  :way_back(way) = retracing else panic("she could go back")
   expect (way.legs, way.bypassed) == (legs, bypassed)
   expect (way.minutes, way.arrives_at) == (at - model.latest().1, at)
   slowest = model.latest().1 + legs.sum(leg => model.minutes(leg.link, :longest))
@@ -123,19 +123,19 @@ fn expect_same_way_back(model: Model, progress: Journey, adviser: Guide, count: 
   expect way.has_way_on == model.has_open_way(her)
 }
 
-pub fn expect_same_advice(model: Model, progress: Journey, adviser: Guide) {
+pub fn expect_same_advice(model: Model, progress: Journey, guide: Guide) {
   (her, now) = model.latest()
   expect (progress.standing(), progress.now()) == (her, now)
-  expect (progress.advice(adviser) is none) == (her.place == model.trip.onward.plane)
-  expect_same_choices(model, progress, adviser)
-  advice = progress.advice(adviser) else return
-  for count in 1..model.stops.size { expect_same_way_back(model, progress, adviser, count) }
+  expect (progress.advice(guide) is none) == (her.place == model.trip.onward.plane)
+  expect_same_choices(model, progress, guide)
+  advice = progress.advice(guide) else return
+  for count in 1..model.stops.size { expect_same_way_back(model, progress, guide, count) }
   expect advice.verdict == model.verdict()
   expect (advice.flight_legs is not none) == model.has_open_way(her)
   if advice.flight_legs is some(legs) { expect_not_outdone(model, her, legs) }
   if advice.verdict != :missed {
     expect model.follow(advice.legs, now).place == model.trip.onward.plane
-    expect_same_fallback(model, progress, adviser, stages_of(advice.legs)[0])
+    expect_same_fallback(model, progress, guide, stages_of(advice.legs)[0])
   } else if model.can_reach_desk(her) {
     expect advice.goal == :transfer_desk and model.follow(advice.legs, now).place.is_transfer_desk()
   } else {

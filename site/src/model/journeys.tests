@@ -16,15 +16,15 @@ import ./model { Model }
 test "for every set of answers, the verdict changes at the same minutes as the model's" {
   set_time_limit(3m)
   walking = Walking { pace: each(Pace.all), avoids_stairs: each(false, true) }
-  adviser = Guide(Trip { onward: each(Onward.all), bags: each(BagTag.all), walking })
+  guide = Guide(Trip { onward: each(Onward.all), bags: each(BagTag.all), walking })
   for inbound in Inbound.all {
     for has_pass in [false, true] {
-      trip = Trip { ..adviser.trip, inbound, has_pass }
-      needs = adviser.needs(trip.on_landing()) else panic("no way")
+      trip = Trip { ..guide.trip, inbound, has_pass }
+      needs = guide.needs(trip.on_landing()) else panic("no way")
       for least in [needs.shortest, needs.usual, needs.longest] {
         for departure in [least - 1, least] {
           model = Model { ..Model(Answers { trip }), departure }
-          advice = adviser.advise(trip.on_landing(), departure)
+          advice = guide.advise(trip.on_landing(), departure)
           expect advice.verdict == model.verdict()
           expect_not_outdone(model, trip.on_landing(), advice.flight_legs else panic("no way"))
         }
@@ -59,38 +59,38 @@ const closable = signed_queues + rides
 fn report_in_both(
   edit model: Model,
   edit progress: Journey,
-  adviser: Guide,
+  guide: Guide,
   stage: Stage,
   wait: Wait,
 ) {
   at = model.latest().1 + wait
-  forecast = verdict_for(stage.needs_after(adviser, progress.standing()), model.departure - at)
+  forecast = verdict_for(stage.needs_after(guide, progress.standing()), model.departure - at)
   model.report(stage.legs(), at)
   expect progress.report(stage, at) and model.latest().1 == at and model.verdict() == forecast
 }
 
 fn play(answers: Answers, events: [Event]) -> Journey {
-  var progress = Journey(answers), adviser = Guide(answers.trip.as_listed()), model = Model(answers)
-  expect_same_advice(model, progress, adviser)
+  var progress = Journey(answers), guide = Guide(answers.trip.as_listed()), model = Model(answers)
+  expect_same_advice(model, progress, guide)
   for event in events {
     match event {
       :report(wait) => {
-        stage = stages_of(progress.advice(adviser)?.legs else []).first() else continue
-        report_in_both(edit model, edit progress, adviser, stage, wait)
+        stage = stages_of(progress.advice(guide)?.legs else []).first() else continue
+        report_in_both(edit model, edit progress, guide, stage, wait)
       }
       :choose(which, wait) => {
-        choices = choices_for(progress, adviser) else continue
+        choices = choices_for(progress, guide) else continue
         links = model.next_queues().keys()
         if links.is_empty() { continue }
         stage = choices.stage(:queue(links[which % links.size])) else panic("it isn't offered")
-        report_in_both(edit model, edit progress, adviser, stage, wait)
+        report_in_both(edit model, edit progress, guide, stage, wait)
       }
       :locate(which, wait) => {
-        choices = choices_for(progress, adviser) else continue
+        choices = choices_for(progress, guide) else continue
         reach = model.within_reach(model.latest().0).keys()
         her = reach[which % reach.size]
         stage = choices.stage(:place(her.place)) else panic("it isn't offered")
-        report_in_both(edit model, edit progress, adviser, stage, wait)
+        report_in_both(edit model, edit progress, guide, stage, wait)
         expect model.latest().0 == her and progress.reports.last()?.was_closed == false
       }
       :undo => {
@@ -104,7 +104,7 @@ fn play(answers: Answers, events: [Event]) -> Journey {
       }
       :walk(walking) => {
         progress.set_walking(walking)
-        adviser = Guide(progress.answers.trip)
+        guide = Guide(progress.answers.trip)
         model.trip.walking = walking
       }
       :shut_or_open(which) => {
@@ -115,17 +115,17 @@ fn play(answers: Answers, events: [Event]) -> Journey {
           _ = model.shut.add(link)
         }
 
-        var found = copy adviser.trip.conditions
-        found.set_shut(link, model.shut.has(link))
-        progress.set_conditions(found)
-        adviser = Guide(progress.answers.trip)
+        var conditions = copy guide.trip.conditions
+        conditions.set_shut(link, model.shut.has(link))
+        progress.set_conditions(conditions)
+        guide = Guide(progress.answers.trip)
       }
       :post(which, wait) => {
         link = signed_queues[which % signed_queues.size]
-        var found = copy adviser.trip.conditions
-        found.set_wait(link, wait)
-        progress.set_conditions(found)
-        adviser = Guide(progress.answers.trip)
+        var conditions = copy guide.trip.conditions
+        conditions.set_wait(link, wait)
+        progress.set_conditions(conditions)
+        guide = Guide(progress.answers.trip)
         if wait is some(posted) {
           model.waits[link] = posted
         } else {
@@ -134,7 +134,7 @@ fn play(answers: Answers, events: [Event]) -> Journey {
       }
     }
 
-    expect_same_advice(model, progress, adviser)
+    expect_same_advice(model, progress, guide)
     expect json.try_decode<Journey>(json.encode(progress)) == progress
   }
 
@@ -160,12 +160,12 @@ test "from anywhere, with a few ways shut, she's sent by the way that a report w
     trip.conditions.set_shut(closable[which % closable.size], true)
   }
 
-  adviser = Guide(trip)
+  guide = Guide(trip)
   for start in all_standings() {
     if start.is_aboard() { continue }
-    (ways, needs) = (Approaches(trip, start), adviser.needs(start) else continue)
+    (ways, needs) = (Approaches(trip, start), guide.needs(start) else continue)
     for left in [needs.shortest, needs.usual, needs.longest] {
-      advised = stages_of(adviser.advise(start, left).legs)[0]
+      advised = stages_of(guide.advise(start, left).legs)[0]
       expect advised.queue is some(queue) and ways.stage_to(queue.link) == advised
     }
   }

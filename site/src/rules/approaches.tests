@@ -45,12 +45,12 @@ test "the shuttle is taken and not the tunnel" {
 test "from anywhere, the quickest way to the advised stop is the one in her directions" {
   set_time_limit(3m)
   walking = Walking { pace: each(Pace.all), avoids_stairs: each(false, true) }
-  adviser = Guide(Trip { onward: each(Onward.all), walking })
+  guide = Guide(Trip { onward: each(Onward.all), walking })
   for start in all_standings() {
     if start.is_aboard() { continue }
-    (ways, needs) = (Approaches(adviser.trip, start), adviser.needs(start) else panic("no way"))
+    (ways, needs) = (Approaches(guide.trip, start), guide.needs(start) else panic("no way"))
     for left in [needs.shortest, needs.usual, needs.longest] {
-      advised = stages_of(adviser.advise(start, left).legs)[0]
+      advised = stages_of(guide.advise(start, left).legs)[0]
       expect advised.queue is some(queue) and ways.stage_to(queue.link) == advised
     }
   }

@@ -27,23 +27,23 @@ pub type Choices {
   claim if @to_desk is some(stage) { is_path(@ways.trip, @ways.start, stage.all_legs()) }
 
 // There are none once she has boarded.
-pub fn choices_for(progress: Journey, adviser: Guide) -> Choices? {
-  require adviser.trip == progress.answers.trip
+pub fn choices_for(progress: Journey, guide: Guide) -> Choices? {
+  require guide.trip == progress.answers.trip
   claim (result is none) == progress.end().is_aboard()
-  claim if result is some(found) {
-    found.ways.trip == progress.answers.trip and found.ways.start == progress.end()
+  claim if result is some(choices) {
+    choices.ways.trip == progress.answers.trip and choices.ways.start == progress.end()
   }
 
   claim never panics
 
-  advice = try progress.advice(adviser)
+  advice = try progress.advice(guide)
   standing = progress.standing()
-  way_to_desk = adviser.way_to_desk(standing)
+  way_to_desk = guide.way_to_desk(standing)
   desk_legs = way_to_desk else []
-  proof routes_are_paths(adviser.trip, standing, desk_legs, :transfer_desk)
+  proof routes_are_paths(guide.trip, standing, desk_legs, :transfer_desk)
   to_desk = first_stage(desk_legs)
   proof if to_desk is some(stage) {
-    paths_join(adviser.trip, standing, stage.all_legs(), desk_legs[stage.all_legs().size..])
+    paths_join(guide.trip, standing, stage.all_legs(), desk_legs[stage.all_legs().size..])
   }
 
   Choices {
@@ -51,7 +51,7 @@ pub fn choices_for(progress: Journey, adviser: Guide) -> Choices? {
       some(queue) => :queue(queue.link)
       none => if advice.goal is none { :staff } else { :desk }
     },
-    ways: Approaches(adviser.trip, standing),
+    ways: Approaches(guide.trip, standing),
     can_reach_desk: way_to_desk is not none,
     to_desk,
   }

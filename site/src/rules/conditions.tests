@@ -15,22 +15,22 @@ test "a wait below the usual time lowers only that, and no further than the shor
 }
 
 test "a wait replaces its queue's last, and no other" {
-  var found = Conditions()
-  found.set_wait(:main_security, 25)
-  found.set_wait(:west_security, 10)
-  found.set_wait(:main_security, 0)
-  expect found.wait_at(:main_security) == 0 and found.wait_at(:west_security) == 10
-  for link in [Link.main_security, :west_security] { found.set_wait(link, none) }
-  expect found == Conditions()
+  var conditions = Conditions()
+  conditions.set_wait(:main_security, 25)
+  conditions.set_wait(:west_security, 10)
+  conditions.set_wait(:main_security, 0)
+  expect conditions.wait_at(:main_security) == 0 and conditions.wait_at(:west_security) == 10
+  for link in [Link.main_security, :west_security] { conditions.set_wait(link, none) }
+  expect conditions == Conditions()
 }
 
 test "a shut queue keeps its wait, and shutting it twice takes one opening" {
-  var found = Conditions()
-  found.set_wait(:customs, 5)
-  for _ in 0..2 { found.set_shut(:customs, true) }
-  expect found.is_shut(:customs) and not found.is_shut(:reclaim)
-  found.set_shut(:customs, false)
-  expect not found.is_shut(:customs) and found.wait_at(:customs) == 5
+  var conditions = Conditions()
+  conditions.set_wait(:customs, 5)
+  for _ in 0..2 { conditions.set_shut(:customs, true) }
+  expect conditions.is_shut(:customs) and not conditions.is_shut(:reclaim)
+  conditions.set_shut(:customs, false)
+  expect not conditions.is_shut(:customs) and conditions.wait_at(:customs) == 5
 }
 
 test "a save can't hold a wait or a closure that she couldn't have entered" {

@@ -12,8 +12,8 @@ import ./stages { Stage, first_stage }
 pub data Fallback { last_chance: Int, other_stop: Stage?, way: List<Leg>, desk: Place? }
 
 // There's no minute to give up if no way to her gate is open beyond the stop.
-pub fn Fallback.new(progress: Journey, adviser: Guide, stage: Stage) -> Fallback? {
-  spec needs = stage.needs_after(adviser, progress.end())
+pub fn Fallback.new(progress: Journey, guide: Guide, stage: Stage) -> Fallback? {
+  spec needs = stage.needs_after(guide, progress.end())
   claim if needs is some(needed) {
     result is some(plan) and plan.last_chance == progress.departure() - needed.shortest
   } else {
@@ -23,7 +23,7 @@ pub fn Fallback.new(progress: Journey, adviser: Guide, stage: Stage) -> Fallback
   // She can follow the way from the stop's queue, and it ends at the desk that's named.
   spec start = end_of(progress.end(), stage.approach)
   claim if result is some(plan) {
-    is_path(adviser.trip, start, plan.way)
+    is_path(guide.trip, start, plan.way)
       and every leg in plan.way { leg.stop() is none | some(:plane_door) }
   }
 
@@ -31,7 +31,7 @@ pub fn Fallback.new(progress: Journey, adviser: Guide, stage: Stage) -> Fallback
     if plan.desk is some(desk) {
       desk == end_of(start, plan.way).place and desk.is_transfer_desk()
     } else {
-      plan.way.is_empty() and has_no_route(adviser.trip, start, :transfer_desk)
+      plan.way.is_empty() and has_no_route(guide.trip, start, :transfer_desk)
     }
   }
 
@@ -39,18 +39,16 @@ pub fn Fallback.new(progress: Journey, adviser: Guide, stage: Stage) -> Fallback
   // told to rebook if it's missed from that queue by every route.
   claim if result is some(plan) {
     left_then = progress.departure() - plan.last_chance - 1
-    (plan.other_stop is none) == (verdict_for(adviser.needs(start), left_then) == :missed)
+    (plan.other_stop is none) == (verdict_for(guide.needs(start), left_then) == :missed)
   }
 
   standing = progress.standing()
-  needed = try stage.needs_after(adviser, standing)?.shortest
+  needed = try stage.needs_after(guide, standing)?.shortest
   in_queue = after_all(standing, stage.approach)
-  way = adviser.way_to_desk(in_queue)
-  proof if way is some(legs) {
-    routes_are_paths(adviser.trip, in_queue, legs, :transfer_desk)
-  }
+  way = guide.way_to_desk(in_queue)
+  proof if way is some(legs) { routes_are_paths(guide.trip, in_queue, legs, :transfer_desk) }
 
-  too_late = adviser.advise(in_queue, needed - 1)
+  too_late = guide.advise(in_queue, needed - 1)
   Fallback {
     last_chance: progress.departure() - needed,
     other_stop: if too_late.verdict == :missed { none } else { first_stage(too_late.legs) },

@@ -22,15 +22,15 @@ import ./trip { Pace, Standing, Trip, Walking }
 // just where she is. So no verdict has to be worked out from somewhere that she has never been.
 pub fn she_can_say_where_she_is(
   progress: Journey,
-  adviser: Guide,
+  guide: Guide,
   chosen: Target,
   used: Stage,
 ) -> Bool {
-  require adviser.trip == progress.answers.trip and not progress.has_boarded()
-  proved require used.queue is not none and is_path(adviser.trip, progress.end(), used.all_legs())
+  require guide.trip == progress.answers.trip and not progress.has_boarded()
+  proved require used.queue is not none and is_path(guide.trip, progress.end(), used.all_legs())
   claim result
 
-  choices = choices_for(progress, adviser) else return false
+  choices = choices_for(progress, guide) else return false
   target = Target.queue(used.queue?.link else return false)
   stage = choices.stage(target) else return false
   choices.offered(chosen).has(target)
@@ -40,11 +40,11 @@ pub fn she_can_say_where_she_is(
 
 // A report of a place that's offered is taken and is never too late. It moves her there at that
 // minute, and changes nothing that she holds, or the numbers of her stops.
-pub fn a_place_only_moves_her(progress: Journey, adviser: Guide, place: Place, at: Minute) -> Bool {
-  require adviser.trip == progress.answers.trip and at >= progress.now()
+pub fn a_place_only_moves_her(progress: Journey, guide: Guide, place: Place, at: Minute) -> Bool {
+  require guide.trip == progress.answers.trip and at >= progress.now()
   claim result
 
-  stage = choices_for(progress, adviser)?.stage(:place(place)) else return true
+  stage = choices_for(progress, guide)?.stage(:place(place)) else return true
   var later = copy progress
   if not later.report(stage, at) { return false }
   later.reports.last()?.was_closed == false
@@ -54,70 +54,70 @@ pub fn a_place_only_moves_her(progress: Journey, adviser: Guide, place: Place, a
 }
 
 // Until she chooses, her report is of the stop that she was sent to, and leaves her just beyond it.
-pub fn advice_needs_no_choosing(progress: Journey, adviser: Guide) -> Bool {
-  require adviser.trip == progress.answers.trip
+pub fn advice_needs_no_choosing(progress: Journey, guide: Guide) -> Bool {
+  require guide.trip == progress.answers.trip
   claim result
 
-  sent = next_stage(progress, adviser) else return true
+  sent = next_stage(progress, guide) else return true
 
   // Only the way to a desk can end without a queue.
-  spec flight_legs = adviser.advise(progress.end(), progress.left()).flight_legs
-  proof if flight_legs is some(legs) { ends_by_boarding(adviser.trip, progress.end(), legs) }
-  choices = choices_for(progress, adviser) else return false
+  spec flight_legs = guide.advise(progress.end(), progress.left()).flight_legs
+  proof if flight_legs is some(legs) { ends_by_boarding(guide.trip, progress.end(), legs) }
+  choices = choices_for(progress, guide) else return false
   stage = choices.stage(choices.advised) else return false
   stage.queue == sent.queue
     and stage.leads_to(progress.standing()) == sent.leads_to(progress.standing())
 }
 
 // Whatever she chooses, her report of it is taken, and brings the verdict that was forecast.
-pub fn forecast_comes_true(progress: Journey, adviser: Guide, chosen: Target, at: Minute) -> Bool {
-  require adviser.trip == progress.answers.trip and at >= progress.now()
+pub fn forecast_comes_true(progress: Journey, guide: Guide, chosen: Target, at: Minute) -> Bool {
+  require guide.trip == progress.answers.trip and at >= progress.now()
   claim result
   claim never panics
 
-  stage = choices_for(progress, adviser)?.stage(chosen) else return true
-  proof how_a_stage_ends(adviser.trip, progress.end(), stage)
-  forecast = verdict_for(stage.needs_after(adviser, progress.standing()), progress.departure() - at)
-  verdict_after(progress, adviser, stage, at) == forecast
+  stage = choices_for(progress, guide)?.stage(chosen) else return true
+  proof how_a_stage_ends(guide.trip, progress.end(), stage)
+  forecast = verdict_for(stage.needs_after(guide, progress.standing()), progress.departure() - at)
+  verdict_after(progress, guide, stage, at) == forecast
 }
 
 // If she undoes a queue's report and enters the same time for the queue that this leaves chosen,
 // she has the same journey as before.
 pub fn repeating_a_report_changes_nothing(
   progress: Journey,
-  adviser: Guide,
+  guide: Guide,
   link: Link,
   at: Minute,
 ) -> Bool {
-  require adviser.trip == progress.answers.trip and at >= progress.now()
+  require guide.trip == progress.answers.trip and at >= progress.now()
   claim result
 
-  stage = choices_for(progress, adviser)?.stage(:queue(link)) else return true
+  stage = choices_for(progress, guide)?.stage(:queue(link)) else return true
   var first = copy progress
   if not first.report(stage, at) { return false }
   chosen = queue_reported(first.reports.last() else return false) else return false
 
   var second = copy first
   second.undo()
-  again = choices_for(second, adviser)?.stage(chosen) else return false
+  again = choices_for(second, guide)?.stage(chosen) else return false
   second.report(again, at) and second == first
 }
 
 // The place that a way back leads to is one that she can report, and doing so at the time that's
 // shown brings the verdict that's shown, or "comfortable" where she's told that only a slow lift or
 // shuttle makes it tight. If that's too late for any report, it's shown as missed.
-pub fn look_back_comes_true(progress: Journey, adviser: Guide, count: Size) -> Bool {
-  require adviser.trip == progress.answers.trip and not progress.has_boarded()
+pub fn look_back_comes_true(progress: Journey, guide: Guide, count: Size) -> Bool {
+  require guide.trip == progress.answers.trip and not progress.has_boarded()
   require count <= progress.reports.size
   claim result
 
-  :way_back(way) = retrace(progress, adviser, count) else return true
+  :way_back(way) = retrace(progress, guide, count) else return true
   target = Target.place(progress.place_after(count))
-  stage = choices_for(progress, adviser)?.stage(target) else return false
+  stage = choices_for(progress, guide)?.stage(target) else return false
   prove stage.queue is none
     and end_of(progress.end(), stage.all_legs()) == end_of(progress.end(), way.legs)
   at = Minute.of(way.arrives_at) else return way.verdict == :missed
-  reported = verdict_after(progress, adviser, stage, at)
+  reported = verdict_after(progress, guide, stage, at)
   if way.is_tight_for_rides {
     reported == :comfortable and way.verdict == :tight
   } else {
@@ -126,15 +126,15 @@ pub fn look_back_comes_true(progress: Journey, adviser: Guide, count: Size) -> B
 }
 
 // She has missed her flight if she finishes after the minute that's named, and not otherwise.
-pub fn last_chance_is_exact(progress: Journey, adviser: Guide, chosen: Target, at: Minute) -> Bool {
-  require adviser.trip == progress.answers.trip and at >= progress.now()
+pub fn last_chance_is_exact(progress: Journey, guide: Guide, chosen: Target, at: Minute) -> Bool {
+  require guide.trip == progress.answers.trip and at >= progress.now()
   claim result
   claim never panics
 
-  stage = choices_for(progress, adviser)?.stage(chosen) else return true
-  proof how_a_stage_ends(adviser.trip, progress.end(), stage)
-  is_missed = verdict_after(progress, adviser, stage, at) == :missed
-  plan = Fallback(progress, adviser, stage) else return is_missed
+  stage = choices_for(progress, guide)?.stage(chosen) else return true
+  proof how_a_stage_ends(guide.trip, progress.end(), stage)
+  is_missed = verdict_after(progress, guide, stage, at) == :missed
+  plan = Fallback(progress, guide, stage) else return is_missed
   is_missed == (at > plan.last_chance)
 }
 
@@ -144,14 +144,14 @@ pub fn suggestion_comes_true(
   progress: Journey,
   faster: FasterGuides,
   pace: Pace,
-  hurried: Guide,
+  hurried_guide: Guide,
 ) -> Bool {
   require faster.trip == progress.answers.trip and not progress.has_boarded()
   require pace.is_faster_than(faster.trip.walking.pace)
-    and hurried.trip == faster.trip.at_pace(pace)
+    and hurried_guide.trip == faster.trip.at_pace(pace)
   claim result
 
-  verdict = changed_to(progress, pace).advice(hurried)?.verdict else return false
+  verdict = changed_to(progress, pace).advice(hurried_guide)?.verdict else return false
   told = faster.suggestion(progress) else return verdict == :missed
   if told.pace == pace { return verdict == told.verdict and verdict != :missed }
   told.pace.is_faster_than(faster.trip.walking.pace)
@@ -162,18 +162,18 @@ pub fn suggestion_comes_true(
 pub fn brisk_minute_comes_true(
   progress: Journey,
   brisk: BestRoutes,
-  hurried: Guide,
+  hurried_guide: Guide,
   stage: Stage,
 ) -> Bool {
   require brisk.search == brisk_search(progress.answers.trip)
-  require hurried.trip == progress.answers.trip.at_pace(:brisk) and not progress.has_boarded()
+  require hurried_guide.trip == progress.answers.trip.at_pace(:brisk) and not progress.has_boarded()
   proved require is_path(progress.answers.trip, progress.end(), stage.all_legs())
   claim result
 
   proof how_a_stage_ends(progress.answers.trip, progress.end(), stage)
-  proof hurried.agrees_with(brisk, end_of(progress.end(), stage.all_legs()))
+  proof hurried_guide.agrees_with(brisk, end_of(progress.end(), stage.all_legs()))
   last_chance_briskly(progress, brisk, stage)
-    == Fallback(changed_to(progress, :brisk), hurried, stage)?.last_chance
+    == Fallback(changed_to(progress, :brisk), hurried_guide, stage)?.last_chance
 }
 
 fn changed_to(take progress: Journey, pace: Pace) -> Journey {
@@ -183,66 +183,66 @@ fn changed_to(take progress: Journey, pace: Pace) -> Journey {
 
 // If a stage takes no longer than the verdict allowed for, the verdict gets no worse. So a
 // comfortable connection stays so through any listed queues, however often it's planned again.
-pub fn keeping_up_does_no_harm(progress: Journey, adviser: Guide, at: Minute) -> Bool {
-  require adviser.trip == progress.answers.trip and at >= progress.now()
+pub fn keeping_up_does_no_harm(progress: Journey, guide: Guide, at: Minute) -> Bool {
+  require guide.trip == progress.answers.trip and at >= progress.now()
   claim result
 
-  advice = progress.advice(adviser) else return true
+  advice = progress.advice(guide) else return true
   if advice.verdict == :missed { return true }
-  stage = next_stage(progress, adviser) else return false
+  stage = next_stage(progress, guide) else return false
   queues = queues_to_plan_for(advice.verdict)
-  if at - progress.now() > total_minutes(stage.legs(), adviser.trip, queues) { return true }
+  if at - progress.now() > total_minutes(stage.legs(), guide.trip, queues) { return true }
 
-  proof leaves_enough(adviser, progress.end(), advice.legs, stage, queues, progress.left())
-  proof how_a_stage_ends(adviser.trip, progress.end(), stage)
-  choices = choices_for(progress, adviser) else return false
+  proof leaves_enough(guide, progress.end(), advice.legs, stage, queues, progress.left())
+  proof how_a_stage_ends(guide.trip, progress.end(), stage)
+  choices = choices_for(progress, guide) else return false
   reported = choices.stage(choices.advised) else return false
-  proof ends_by_boarding(adviser.trip, progress.end(), advice.legs)
+  proof ends_by_boarding(guide.trip, progress.end(), advice.legs)
   prove stage.queue is some(queue) and choices.advised == :queue(queue.link)
   prove reported.queue == stage.queue
   prove end_of(progress.end(), reported.all_legs()) == end_of(progress.end(), stage.all_legs())
-  verdict_after(progress, adviser, reported, at) is some(next) and Int(next) <= Int(advice.verdict)
+  verdict_after(progress, guide, reported, at) is some(next) and Int(next) <= Int(advice.verdict)
 }
 
-fn next_stage(progress: Journey, adviser: Guide) -> Stage? {
-  require adviser.trip == progress.answers.trip
+fn next_stage(progress: Journey, guide: Guide) -> Stage? {
+  require guide.trip == progress.answers.trip
   claim if not progress.end().is_aboard() {
-    sent = adviser.advise(progress.end(), progress.left()).legs
+    sent = guide.advise(progress.end(), progress.left()).legs
     if result is some(stage) { stage.all_legs().is_prefix_of(sent) } else { sent.is_empty() }
   }
 
   claim if result is some(stage) {
-    is_path(adviser.trip, progress.end(), stage.all_legs())
+    is_path(guide.trip, progress.end(), stage.all_legs())
       and not progress.end().is_aboard()
       and stage.kind() != :place
   } else {
     progress.end().is_aboard()
       or progress.end().place.is_transfer_desk()
-      or adviser.advise(progress.end(), progress.left()).goal is none
+      or guide.advise(progress.end(), progress.left()).goal is none
   }
 
-  legs = (try progress.advice(adviser)).legs
+  legs = (try progress.advice(guide)).legs
   stage = try first_stage(legs)
   proof {
-    routes_are_paths(adviser.trip, progress.end(), legs, :flight)
-    routes_are_paths(adviser.trip, progress.end(), legs, :transfer_desk)
-    paths_join(adviser.trip, progress.end(), stage.all_legs(), legs[stage.all_legs().size..])
+    routes_are_paths(guide.trip, progress.end(), legs, :flight)
+    routes_are_paths(guide.trip, progress.end(), legs, :transfer_desk)
+    paths_join(guide.trip, progress.end(), stage.all_legs(), legs[stage.all_legs().size..])
   }
 
   stage
 }
 
 // This is none if the report is refused. Being aboard counts as comfortable.
-fn verdict_after(progress: Journey, adviser: Guide, stage: Stage, at: Minute) -> Verdict? {
-  require adviser.trip == progress.answers.trip and at >= progress.now()
-  proved require is_path(adviser.trip, progress.end(), stage.all_legs())
+fn verdict_after(progress: Journey, guide: Guide, stage: Stage, at: Minute) -> Verdict? {
+  require guide.trip == progress.answers.trip and at >= progress.now()
+  proved require is_path(guide.trip, progress.end(), stage.all_legs())
     and not progress.end().is_aboard()
-  claim result == verdict_for(stage.needs_after(adviser, progress.end()), progress.departure() - at)
+  claim result == verdict_for(stage.needs_after(guide, progress.end()), progress.departure() - at)
 
   var later = copy progress
   if not later.report(stage, at) { return none }
-  proof how_a_stage_ends(adviser.trip, progress.end(), stage)
-  later.advice(adviser)?.verdict else :comfortable
+  proof how_a_stage_ends(guide.trip, progress.end(), stage)
+  later.advice(guide)?.verdict else :comfortable
 }
 
 proof fn how_a_stage_ends(trip: Trip, start: Standing, stage: Stage) {
@@ -260,7 +260,7 @@ proof fn how_a_stage_ends(trip: Trip, start: Standing, stage: Stage) {
 }
 
 proof fn leaves_enough(
-  adviser: Guide,
+  guide: Guide,
   start: Standing,
   legs: [Leg],
   stage: Stage,
@@ -269,21 +269,21 @@ proof fn leaves_enough(
 ) {
   spec front = stage.all_legs()
 
-  require not start.is_aboard() and is_route(adviser.trip, start, legs, :flight)
-  require works(legs, adviser.trip, queues, left)
+  require not start.is_aboard() and is_route(guide.trip, start, legs, :flight)
+  require works(legs, guide.trip, queues, left)
     and front.is_prefix_of(legs)
     and stage.kind() != :place
 
-  spec left_after = left - duration(front, adviser.trip, queues)
-  claim adviser.has_way(end_of(start, front))
-  claim left_after >= adviser.need(end_of(start, front), queues)
+  spec left_after = left - duration(front, guide.trip, queues)
+  claim guide.has_way(end_of(start, front))
+  claim left_after >= guide.need(end_of(start, front), queues)
   claim if stage.queue is some(queue) { left_after >= (closes(queue) else 0) }
 
   back = legs[front.size..]
-  ends_by_boarding(adviser.trip, start, legs)
-  lead_decides(legs, adviser.trip, queues, left)
-  lead_splits(front, back, adviser.trip, queues)
-  routes_are_paths(adviser.trip, start, legs, :flight)
-  paths_join(adviser.trip, start, front, back)
-  adviser.needs_no_more_than(end_of(start, front), back, queues)
+  ends_by_boarding(guide.trip, start, legs)
+  lead_decides(legs, guide.trip, queues, left)
+  lead_splits(front, back, guide.trip, queues)
+  routes_are_paths(guide.trip, start, legs, :flight)
+  paths_join(guide.trip, start, front, back)
+  guide.needs_no_more_than(end_of(start, front), back, queues)
 }

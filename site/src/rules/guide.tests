@@ -34,8 +34,8 @@ test "bag drop's deadline is checked to the minute, when the gate alone would al
 
   // The usual queue is 4 minutes and the shortest 2, and bag drop closes 35 early. The gate would
   // usually need only 4 + 7 for security + 9 of walking + 15 = 35.
-  found = [39, 38, 37, 36].map(left => guide.advise(standing, left).verdict)
-  expect found == [:tight, :unlikely, :unlikely, :missed]
+  given = [39, 38, 37, 36].map(left => guide.advise(standing, left).verdict)
+  expect given == [:tight, :unlikely, :unlikely, :missed]
 }
 
 test "a missed connection leads to the nearest desk" {

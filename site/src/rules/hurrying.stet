@@ -11,11 +11,11 @@ pub data Suggestion { pace: Pace, verdict: Verdict }
 pub type FasterGuides { pub readonly trip: Trip, steady: Guide?, brisk: Guide? }
   claim is_for_faster(@steady, @trip, :steady) and is_for_faster(@brisk, @trip, :brisk)
 
-spec fn is_for_faster(adviser: Guide?, trip: Trip, pace: Pace) -> Bool {
+spec fn is_for_faster(guide: Guide?, trip: Trip, pace: Pace) -> Bool {
   if pace.is_faster_than(trip.walking.pace) {
-    adviser?.trip == trip.at_pace(pace)
+    guide?.trip == trip.at_pace(pace)
   } else {
-    adviser is none
+    guide is none
   }
 }
 
@@ -37,13 +37,13 @@ fn guide_if_faster(trip: Trip, pace: Pace) -> Guide? {
 pub fn FasterGuides.suggestion(self, progress: Journey) -> Suggestion? {
   require @trip == progress.answers.trip and not progress.has_boarded()
 
-  if @steady is some(adviser) and rescue(progress, adviser) is some(found) { return found }
+  if @steady is some(guide) and rescue(progress, guide) is some(suggestion) { return suggestion }
   rescue(progress, try @brisk)
 }
 
-fn rescue(progress: Journey, adviser: Guide) -> Suggestion? {
-  verdict = verdict_for(adviser.needs(progress.standing()), progress.left())
-  if verdict == :missed { none } else { Suggestion { pace: adviser.trip.walking.pace, verdict } }
+fn rescue(progress: Journey, guide: Guide) -> Suggestion? {
+  verdict = verdict_for(guide.needs(progress.standing()), progress.left())
+  if verdict == :missed { none } else { Suggestion { pace: guide.trip.walking.pace, verdict } }
 }
 
 // A minute to give up goes by the shortest queues alone, so it doesn't need a whole guide.

@@ -169,14 +169,14 @@ pub fn Journey.legs_since(self, count: Size) -> List<Leg> {
 pub fn Journey.has_boarded(self) -> Bool { @standing().is_aboard() }
 
 // The advice as of her latest report. There's none once she has boarded, and always some till then.
-pub fn Journey.advice(self, adviser: Guide) -> Advice? {
-  require adviser.trip == @answers.trip
+pub fn Journey.advice(self, guide: Guide) -> Advice? {
+  require guide.trip == @answers.trip
   claim (result is none) == @end().is_aboard()
-  claim if result is some(advice) { advice == adviser.advise(@end(), @left()) }
+  claim if result is some(advice) { advice == guide.advise(@end(), @left()) }
   claim never panics
   claim terminates
 
-  if @has_boarded() { none } else { adviser.advise(@standing(), @left()) }
+  if @has_boarded() { none } else { guide.advise(@standing(), @left()) }
 }
 
 // Records that she finished a stage. Returns false if that's earlier than her last report, or if
@@ -240,10 +240,9 @@ pub fn Journey.set_walking(edit self, walking: Walking) {
   @answers.trip.walking = walking
 }
 
-pub fn Journey.set_conditions(edit self, found: Conditions) {
-  claim @answers
-    == Answers { ..old @answers, trip: Trip { ..old @answers.trip, conditions: found } }
+pub fn Journey.set_conditions(edit self, conditions: Conditions) {
+  claim @answers == Answers { ..old @answers, trip: Trip { ..old @answers.trip, conditions } }
   claim @delay == old @delay and @reports == old @reports
 
-  @answers.trip.conditions = found
+  @answers.trip.conditions = conditions
 }

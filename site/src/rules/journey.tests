@@ -14,9 +14,9 @@ fn verdict(journey: Journey, guide: Guide) -> Verdict {
 fn next_stage(journey: Journey, guide: Guide) -> Stage? {
   if journey.has_boarded() { return none }
   legs = guide.advise(journey.standing(), journey.left()).legs
-  found = stages_of(legs)
-  expect found.flat_map(stage => stage.legs()) == legs
-  found.first()
+  stages = stages_of(legs)
+  expect stages.flat_map(stage => stage.legs()) == legs
+  stages.first()
 }
 
 fn after_reports(times: [Minute]) -> Journey {

@@ -29,7 +29,7 @@ pub fn LastChances.new(
   plan = Fallback(progress, guide, stage)
   at_her_pace = if plan is some(own) and own.last_chance >= progress.now() { own } else { none }
   too_late_from = if at_her_pace is some(own) { own.last_chance + 1 } else { progress.now() }
-  hurried = last_chance_briskly(progress, brisk, stage)
-  briskly = if hurried is some(minute) and minute >= too_late_from { minute } else { none }
+  brisk_minute = last_chance_briskly(progress, brisk, stage)
+  briskly = if brisk_minute is some(minute) and minute >= too_late_from { minute } else { none }
   LastChances { at_her_pace, briskly }
 }

@@ -13,56 +13,56 @@ import ./routes {
 import ./trip { Standing, Trip }
 
 // Advice neither panics, runs for ever nor outgrows a list, so no promise has to suppose that.
-pub proof fn advice_always_comes(adviser: Guide, standing: Standing, left: Int) {
+pub proof fn advice_always_comes(guide: Guide, standing: Standing, left: Int) {
   require not standing.is_aboard()
-  claim adviser.advise(standing, left) returns _
+  claim guide.advise(standing, left) returns _
 }
 
 // These hold whether she's sent to her flight or to a desk.
-pub proof fn she_can_follow_it(adviser: Guide, standing: Standing, left: Int) {
+pub proof fn she_can_follow_it(guide: Guide, standing: Standing, left: Int) {
   require not standing.is_aboard()
 
-  spec advice = adviser.advise(standing, left)
+  spec advice = guide.advise(standing, left)
 
   claim every leg in advice.legs {
     if leg.start().zone != leg.end().zone { not leg.is_backward }
   }
 
   claim every leg in advice.legs {
-    if adviser.trip.walking.avoids_stairs { leg.link.way != :stairs }
+    if guide.trip.walking.avoids_stairs { leg.link.way != :stairs }
   }
 
-  claim every leg in advice.legs { not adviser.trip.conditions.is_shut(leg.link) }
+  claim every leg in advice.legs { not guide.trip.conditions.is_shut(leg.link) }
   claim every leg in advice.legs {
     if advice.verdict == :missed { leg.stop() is none | some(:plane_door) }
   }
 
-  if advice.goal is some(goal) { routes_are_paths(adviser.trip, standing, advice.legs, goal) }
-  paths_are_walkable(adviser.trip, standing, advice.legs)
+  if advice.goal is some(goal) { routes_are_paths(guide.trip, standing, advice.legs, goal) }
+  paths_are_walkable(guide.trip, standing, advice.legs)
 }
 
 // Someone who's told that it's comfortable is never late, if she keeps her pace and no wait is
 // longer than the airport lists, plus however much a posted wait is over the usual one.
-pub proof fn comfortable_is_safe(adviser: Guide, standing: Standing, left: Int, taken: [u16]) {
+pub proof fn comfortable_is_safe(guide: Guide, standing: Standing, left: Int, taken: [u16]) {
   require not standing.is_aboard()
 
-  spec advice = adviser.advise(standing, left)
+  spec advice = guide.advise(standing, left)
 
   require advice.verdict == :comfortable and taken.size == advice.legs.size
   require every i, leg in advice.legs {
     if listed_times(leg) is some((_, usual, longest)) {
       taken[i] <= longest
-        or (adviser.trip.conditions.wait_at(leg.link) is some(wait)
+        or (guide.trip.conditions.wait_at(leg.link) is some(wait)
           and taken[i] <= longest + wait - usual)
     } else {
-      taken[i] <= minutes(leg, adviser.trip, :usual)
+      taken[i] <= minutes(leg, guide.trip, :usual)
     }
   }
 
   claim meets_deadlines(advice.legs, taken, left)
 
   // The route works with the longest queues, and shorter ones only make her earlier.
-  longest_covers_any_day(advice.legs, adviser.trip, taken, left)
+  longest_covers_any_day(advice.legs, guide.trip, taken, left)
 }
 
 // Whether these are the same trip, except that `fewer` lacks some of the waits and closures.
@@ -75,17 +75,22 @@ spec fn knows_less(fewer: Trip, trip: Trip) -> Bool {
 }
 
 // No wait or closure, and no set of them, makes a connection comfortable that wouldn't be without.
-pub proof fn findings_never_comfort(adviser: Guide, without: Guide, standing: Standing, left: Int) {
-  require not standing.is_aboard() and knows_less(without.trip, adviser.trip)
-  require adviser.advise(standing, left).verdict == :comfortable
-  claim without.advise(standing, left).verdict == :comfortable
+pub proof fn findings_never_comfort(
+  guide: Guide,
+  guide_without: Guide,
+  standing: Standing,
+  left: Int,
+) {
+  require not standing.is_aboard() and knows_less(guide_without.trip, guide.trip)
+  require guide.advise(standing, left).verdict == :comfortable
+  claim guide_without.advise(standing, left).verdict == :comfortable
 
   // Her comfortable route would be open without them, and no slower with the longest queues.
-  legs = adviser.advise(standing, left).legs
-  knowing_less_is_no_worse(without.trip, adviser.trip, standing, legs)
-  ends_by_boarding(adviser.trip, standing, legs)
-  lead_decides(legs, adviser.trip, :longest, left)
-  lead_decides(legs, without.trip, :longest, left)
+  legs = guide.advise(standing, left).legs
+  knowing_less_is_no_worse(guide_without.trip, guide.trip, standing, legs)
+  ends_by_boarding(guide.trip, standing, legs)
+  lead_decides(legs, guide.trip, :longest, left)
+  lead_decides(legs, guide_without.trip, :longest, left)
 }
 
 proof fn knowing_less_is_no_worse(fewer: Trip, trip: Trip, start: Standing, legs: [Leg]) {
@@ -100,59 +105,59 @@ proof fn knowing_less_is_no_worse(fewer: Trip, trip: Trip, start: Standing, legs
 
 // All that she has reported, and then the way that she's now sent. The promises about it hold of
 // any Journey, and so after any run of reports, undos and changes on the way.
-spec fn whole_way(progress: Journey, adviser: Guide) -> [Leg] {
-  require adviser.trip == progress.answers.trip
+spec fn whole_way(progress: Journey, guide: Guide) -> [Leg] {
+  require guide.trip == progress.answers.trip
 
   behind = way_of(progress.reports)
   if progress.end().is_aboard() { return behind }
-  behind + adviser.advise(progress.end(), progress.left()).legs
+  behind + guide.advise(progress.end(), progress.left()).legs
 }
 
 // She needs a desk, and can't reach one.
-spec fn is_stranded(progress: Journey, adviser: Guide) -> Bool {
-  not progress.end().is_aboard() and adviser.advise(progress.end(), progress.left()).goal is none
+spec fn is_stranded(progress: Journey, guide: Guide) -> Bool {
+  not progress.end().is_aboard() and guide.advise(progress.end(), progress.left()).goal is none
 }
 
-spec fn is_missed(progress: Journey, adviser: Guide) -> Bool {
+spec fn is_missed(progress: Journey, guide: Guide) -> Bool {
   not progress.end().is_aboard()
-    and adviser.advise(progress.end(), progress.left()).verdict == :missed
+    and guide.advise(progress.end(), progress.left()).verdict == :missed
 }
 
-proof fn whole_way_is_a_route(progress: Journey, adviser: Guide) {
-  require adviser.trip == progress.answers.trip
+proof fn whole_way_is_a_route(progress: Journey, guide: Guide) {
+  require guide.trip == progress.answers.trip
 
   spec trip = progress.answers.trip
-  spec way = whole_way(progress, adviser)
-  spec goal = if is_missed(progress, adviser) { Goal.transfer_desk } else { Goal.flight }
+  spec way = whole_way(progress, guide)
+  spec goal = if is_missed(progress, guide) { Goal.transfer_desk } else { Goal.flight }
   claim is_path(trip.unhindered(), trip.on_landing(), way)
-  claim is_stranded(progress, adviser) or goal.is_reached(trip, end_of(trip.on_landing(), way))
+  claim is_stranded(progress, guide) or goal.is_reached(trip, end_of(trip.on_landing(), way))
 
   behind = way_of(progress.reports)
   if progress.end().is_aboard() {
     paths_are_walkable(trip.unhindered(), trip.on_landing(), behind)
   } else {
-    ahead = adviser.advise(progress.end(), progress.left()).legs
+    ahead = guide.advise(progress.end(), progress.left()).legs
     routes_are_paths(trip, progress.end(), ahead, goal)
     hindrances_add_no_paths(trip, progress.end(), ahead)
     paths_join(trip.unhindered(), trip.on_landing(), behind, ahead)
   }
 }
 
-pub proof fn whole_way_is_walkable(progress: Journey, adviser: Guide) {
-  require adviser.trip == progress.answers.trip
+pub proof fn whole_way_is_walkable(progress: Journey, guide: Guide) {
+  require guide.trip == progress.answers.trip
 
   spec trip = progress.answers.trip
-  spec way = whole_way(progress, adviser)
+  spec way = whole_way(progress, guide)
 
   // It runs from her plane, without a gap, to her own next plane or else to a desk. If she's
   // stranded, it ends where she is.
   claim way.first()?.start() == trip.inbound.plane
-    or (way.is_empty() and is_stranded(progress, adviser))
+    or (way.is_empty() and is_stranded(progress, guide))
   claim every i in 1..way.size { way[i].start() == way[i - 1].end() }
   spec end = way.last()?.end() else trip.inbound.plane
-  claim if is_stranded(progress, adviser) {
+  claim if is_stranded(progress, guide) {
     end == progress.end().place
-  } else if is_missed(progress, adviser) {
+  } else if is_missed(progress, guide) {
     end.is_transfer_desk()
   } else {
     end == trip.onward.plane
@@ -163,16 +168,16 @@ pub proof fn whole_way_is_walkable(progress: Journey, adviser: Guide) {
     if leg.start().zone != leg.end().zone { not leg.is_backward }
   }
 
-  whole_way_is_a_route(progress, adviser)
+  whole_way_is_a_route(progress, guide)
   paths_are_walkable(trip.unhindered(), trip.on_landing(), way)
 }
 
 // Unless it's missed, it has every stop that her answers call for.
-pub proof fn whole_way_skips_nothing(progress: Journey, adviser: Guide) {
-  require adviser.trip == progress.answers.trip and not is_missed(progress, adviser)
+pub proof fn whole_way_skips_nothing(progress: Journey, guide: Guide) {
+  require guide.trip == progress.answers.trip and not is_missed(progress, guide)
 
   spec trip = progress.answers.trip
-  spec way = whole_way(progress, adviser)
+  spec way = whole_way(progress, guide)
   spec from = trip.inbound.plane.zone
   spec to = trip.onward.plane.zone
   spec enters_country = from.is_abroad and not to.is_abroad
@@ -185,17 +190,17 @@ pub proof fn whole_way_skips_nothing(progress: Journey, adviser: Guide) {
     }
   }
 
-  whole_way_is_a_route(progress, adviser)
+  whole_way_is_a_route(progress, guide)
   routes_are_paths(trip.unhindered(), trip.on_landing(), way, :flight)
   routes_skip_nothing(trip.unhindered(), trip.on_landing(), way)
 }
 
 // She's never sent to a counter that would turn her away, or made to leave her bag astray.
-pub proof fn whole_way_is_in_order(progress: Journey, adviser: Guide, at: Size) {
-  require adviser.trip == progress.answers.trip and at < whole_way(progress, adviser).size
+pub proof fn whole_way_is_in_order(progress: Journey, guide: Guide, at: Size) {
+  require guide.trip == progress.answers.trip and at < whole_way(progress, guide).size
 
   spec trip = progress.answers.trip
-  spec way = whole_way(progress, adviser)
+  spec way = whole_way(progress, guide)
   spec leg = way[at]
   spec has_pass = trip.has_pass or stops_for(way[..at], :get_pass)
   spec has_collected = stops_for(way[..at], :collect_bag)
@@ -210,7 +215,7 @@ pub proof fn whole_way_is_in_order(progress: Journey, adviser: Guide, at: Size) 
   claim if leg.stop() == :bag_drop { has_suitcase and has_pass }
   claim if leg.stop() == :bag_recheck { has_suitcase and trip.bags == :tagged_through }
 
-  whole_way_is_a_route(progress, adviser)
+  whole_way_is_a_route(progress, guide)
   paths_join(trip.unhindered(), trip.on_landing(), way[..at], way[at..])
   stops_decide_what_she_holds(trip.unhindered(), trip.on_landing(), way[..at])
 }

@@ -73,36 +73,36 @@ pub proof fn only_a_lift_bars_her(trip: Trip, link: Link) {
 }
 
 // The way back to where she was once she had made this many reports.
-pub fn retrace(progress: Journey, adviser: Guide, count: Size) -> Retracing {
-  require adviser.trip == progress.answers.trip and not progress.has_boarded()
+pub fn retrace(progress: Journey, guide: Guide, count: Size) -> Retracing {
+  require guide.trip == progress.answers.trip and not progress.has_boarded()
   require count <= progress.reports.size
 
   spec came_by = trail_of(way_of(progress.reports[count..]))
   spec there = Standing { ..progress.end(), place: progress.end_after(count).place }
   claim (result == :still_there) == came_by.is_empty()
   claim if result == :still_there { progress.end() == there }
-  claim if result is :barred(leg) { came_by.has(leg) and is_impassable(adviser.trip, leg.link) }
+  claim if result is :barred(leg) { came_by.has(leg) and is_impassable(guide.trip, leg.link) }
 
   // It's a way that she may take, and leaves her there with what she holds now.
   claim if result is :way_back(way) {
-    is_path(adviser.trip, progress.end(), way.legs) and end_of(progress.end(), way.legs) == there
+    is_path(guide.trip, progress.end(), way.legs) and end_of(progress.end(), way.legs) == there
   }
 
   claim if result is :way_back(way) {
     way.legs.size == came_by.size
-      and every i, leg in way.legs { follows(adviser.trip, leg, came_by[i]) }
+      and every i, leg in way.legs { follows(guide.trip, leg, came_by[i]) }
   }
 
   claim if result is :way_back(way) {
-    way.minutes == duration(way.legs, adviser.trip, :usual)
+    way.minutes == duration(way.legs, guide.trip, :usual)
       and way.arrives_at == progress.now() + way.minutes
   }
 
   claim if result is :way_back(_) { not there.is_aboard() }
   claim if result is :way_back(way) {
-    needs = adviser.needs(there)
+    needs = guide.needs(there)
     on_time = verdict_for(needs, progress.departure() - way.arrives_at)
-    if_slow = verdict_for(needs, progress.left() - duration(way.legs, adviser.trip, :longest))
+    if_slow = verdict_for(needs, progress.left() - duration(way.legs, guide.trip, :longest))
     way.is_tight_for_rides == (on_time == :comfortable and if_slow != :comfortable)
       and way.verdict == if way.is_tight_for_rides { Verdict.tight } else { on_time }
   }
@@ -110,7 +110,7 @@ pub fn retrace(progress: Journey, adviser: Guide, count: Size) -> Retracing {
   // If it's called comfortable, she can go back and on to her flight with every time at its
   // longest.
   claim if result is :way_back(way) and way.verdict == :comfortable {
-    can_go_on(adviser.trip, progress.end(), way.legs, progress.left())
+    can_go_on(guide.trip, progress.end(), way.legs, progress.left())
   }
 
   // She's given no hope if the gate would close while she was still on her way back.
@@ -119,7 +119,7 @@ pub fn retrace(progress: Journey, adviser: Guide, count: Size) -> Retracing {
   }
 
   came = progress.legs_since(count)
-  proof trails_lead_back(adviser.trip.unhindered(), progress.end_after(count), came)
+  proof trails_lead_back(guide.trip.unhindered(), progress.end_after(count), came)
   trail = in_reverse(came)
   if trail.is_empty() { return :still_there }
 
@@ -127,22 +127,21 @@ pub fn retrace(progress: Journey, adviser: Guide, count: Size) -> Retracing {
   for at, retraced in trail {
     invariant standing == Standing { ..there, place: standing.place } and not standing.is_aboard()
     invariant runs(standing.place, trail[at..], there.place)
-    invariant is_path(adviser.trip, progress.end(), legs)
-      and end_of(progress.end(), legs) == standing
+    invariant is_path(guide.trip, progress.end(), legs) and end_of(progress.end(), legs) == standing
 
-    leg = same_or_beside(adviser.trip, standing, retraced) else return :barred(retraced)
+    leg = same_or_beside(guide.trip, standing, retraced) else return :barred(retraced)
     if leg != retraced { bypassed.push(retraced.link) }
-    proof paths_join(adviser.trip, progress.end(), legs, [leg])
+    proof paths_join(guide.trip, progress.end(), legs, [leg])
     legs.push(leg)
     standing.place = leg.end()
   }
 
-  minutes = total_minutes(legs, adviser.trip, :usual)
-  needs = adviser.needs(standing)
+  minutes = total_minutes(legs, guide.trip, :usual)
+  needs = guide.needs(standing)
   on_time = verdict_for(needs, progress.left() - minutes)
-  if_slow = verdict_for(needs, progress.left() - total_minutes(legs, adviser.trip, :longest))
+  if_slow = verdict_for(needs, progress.left() - total_minutes(legs, guide.trip, :longest))
   is_tight_for_rides = on_time == :comfortable and if_slow != :comfortable
-  proof if if_slow == :comfortable { goes_on(adviser, progress.end(), legs, progress.left()) }
+  proof if if_slow == :comfortable { goes_on(guide, progress.end(), legs, progress.left()) }
   :way_back(WayBack {
     legs,
     bypassed,
@@ -184,17 +183,17 @@ fn same_or_beside(trip: Trip, standing: Standing, leg: Leg) -> Leg? {
   none
 }
 
-proof fn goes_on(adviser: Guide, start: Standing, back: [Leg], left: Int) {
-  spec trip = adviser.trip
+proof fn goes_on(guide: Guide, start: Standing, back: [Leg], left: Int) {
+  spec trip = guide.trip
   spec there = end_of(start, back)
   spec left_there = left - duration(back, trip, :longest)
 
   require is_path(trip, start, back) and every leg in back { leg.stop() is none }
-  require not there.is_aboard() and verdict_for(adviser.needs(there), left_there) == :comfortable
+  require not there.is_aboard() and verdict_for(guide.needs(there), left_there) == :comfortable
 
   claim can_go_on(trip, start, back, left)
 
-  onward = adviser.route(there, :longest)?.legs else never
+  onward = guide.route(there, :longest)?.legs else never
   routes_are_paths(trip, there, onward, :flight)
   routes_are_paths(trip, start, back + onward, :flight)
   paths_join(trip, start, back, onward)

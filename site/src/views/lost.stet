@@ -34,7 +34,7 @@ pub view LostSomething() {
 
 view Look(count: Size) {
   live place = state.progress.place_after(count).label
-  live retracing = retrace(state.progress, state.planner, count)
+  live retracing = retrace(state.progress, state.guide, count)
 
   // Giving up stairs can change the way back.
   <SettleOnChange mover={:stairs_on_way_back(state.trip.walking.avoids_stairs)}/>

@@ -12,7 +12,7 @@ import ./settling { SettleOnChange }
 pub view NextReport(options: Choices, target: Target, on.choose: Target) {
   <QueueChoice options={options} chosen={target} on.choose={on.choose(value)}/>
   if options.stage(target) is some(stage) {
-    chances = LastChances(state.progress, state.planner, state.brisk_routes, stage)
+    chances = LastChances(state.progress, state.guide, state.brisk_routes, stage)
     if chances is some(it) {
       <WhenToGiveUp queue={stop_names.name(stage)} chances={it}/>
     }

@@ -92,7 +92,7 @@ view Belongings() {
 
 view Schedule() {
   live layover = state.progress.answers.layover
-  live needs = state.planner.needs(state.trip.on_landing())
+  live needs = state.guide.needs(state.trip.on_landing())
   live track = List.filled_by(
     longest_layover - shortest_layover + 1,
     i => verdict_for(@needs, shortest_layover + i),

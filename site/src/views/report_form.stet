@@ -56,7 +56,7 @@ pub view TimeForm(stage: Stage) {
   live form = form_for(stage.kind())
   live now = state.progress.now()
   live departure = state.progress.departure()
-  live needs = stage.needs_after(state.planner, state.standing)
+  live needs = stage.needs_after(state.guide, state.standing)
   live expected = @now + total_minutes(stage.legs(), state.trip, :usual)
 
   // Until she touches it, the field follows the time that the usual queue would give.
