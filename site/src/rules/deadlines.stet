@@ -1,27 +1,16 @@
 // How long a route takes, and whether that meets the two deadlines. Every time is in whole minutes,
 // and `left` is always the number of them until the onward flight departs.
 import ../airport/links { Leg }
+import ../airport/rides { Ride }
 import ../airport/stops { Queues }
 import ./conditions { minutes_with_wait }
 import ./trip { Trip, Walking }
 
 // These count back from departure. The closing minute itself is still in time.
+// Claims, spec functions and the tests' model write out 35 and 15 on purpose, and never use these
+// names. A slip here then fails a proof, where it would otherwise change the rule with the code.
 pub const bag_drop_closes = 35
 pub const gate_closes = 15
-
-// Waiting for a lift or the shuttle is a queue too, so each has three listed times.
-pub table Ride | label: Str | shortest: u8 | usual: u8 | longest: u8 {
-  lift         | "Any lift" | 2            | 3         | 5
-  shuttle      | "Shuttle"  | 3            | 4         | 6
-}
-
-fn Ride.minutes(self, queues: Queues) -> u8 {
-  match queues {
-    :shortest => @shortest
-    :usual => @usual
-    :longest => @longest
-  }
-}
 
 // The shortest, usual and longest times that the airport lists for a leg on which she has to wait.
 pub spec fn listed_times(leg: Leg) -> (u8, u8, u8)? {

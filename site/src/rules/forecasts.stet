@@ -1,22 +1,19 @@
 // What she's told before a report, proved against the advice that the report then brings.
 // The page never runs this file. Each promise makes the calls that the page would, and is proved to
 // return true for any journey and any minute.
-import ../airport/links { Leg, Link }
+import ../airport/links { Leg }
 import ../airport/places { Place }
 import ../airport/stops { Queues }
-import ./choices { Target, choices_for, queue_reported }
+import ./choices { Target, choices_for }
 import ./deadlines { closes, duration, lead_decides, lead_splits, total_minutes, works }
 import ./fallback { Fallback }
 import ./guide { Guide, Verdict, queues_to_plan_for, verdict_for }
-import ./hurrying { FasterGuides, brisk_search, last_chance_briskly }
 import ./journey { Journey, Minute }
-import ./retracing { retrace }
 import ./routes {
   end_of, ends_by_boarding, is_path, is_route, paths_are_walkable, paths_join, routes_are_paths,
 }
-import ./search { BestRoutes }
 import ./stages { Stage, first_stage }
-import ./trip { Pace, Standing, Trip, Walking }
+import ./trip { Standing, Trip }
 
 // Whichever queue she really used, and however she got there, she can make a report that puts her
 // just where she is. So no verdict has to be worked out from somewhere that she has never been.
@@ -81,50 +78,6 @@ pub fn forecast_comes_true(progress: Journey, guide: Guide, chosen: Target, at: 
   verdict_after(progress, guide, stage, at) == forecast
 }
 
-// If she undoes a queue's report and enters the same time for the queue that this leaves chosen,
-// she has the same journey as before.
-pub fn repeating_a_report_changes_nothing(
-  progress: Journey,
-  guide: Guide,
-  link: Link,
-  at: Minute,
-) -> Bool {
-  require guide.trip == progress.answers.trip and at >= progress.now()
-  claim result
-
-  stage = choices_for(progress, guide)?.stage(:queue(link)) else return true
-  var first = copy progress
-  if not first.report(stage, at) { return false }
-  chosen = queue_reported(first.reports.last() else return false) else return false
-
-  var second = copy first
-  second.undo()
-  again = choices_for(second, guide)?.stage(chosen) else return false
-  second.report(again, at) and second == first
-}
-
-// The place that a way back leads to is one that she can report, and doing so at the time that's
-// shown brings the verdict that's shown, or "comfortable" where she's told that only a slow lift or
-// shuttle makes it tight. If that's too late for any report, it's shown as missed.
-pub fn look_back_comes_true(progress: Journey, guide: Guide, count: Size) -> Bool {
-  require guide.trip == progress.answers.trip and not progress.has_boarded()
-  require count <= progress.reports.size
-  claim result
-
-  :way_back(way) = retrace(progress, guide, count) else return true
-  target = Target.place(progress.place_after(count))
-  stage = choices_for(progress, guide)?.stage(target) else return false
-  prove stage.queue is none
-    and end_of(progress.end(), stage.all_legs()) == end_of(progress.end(), way.legs)
-  at = Minute.of(way.arrives_at) else return way.verdict == :missed
-  reported = verdict_after(progress, guide, stage, at)
-  if way.is_tight_for_rides {
-    reported == :comfortable and way.verdict == :tight
-  } else {
-    reported == way.verdict
-  }
-}
-
 // She has missed her flight if she finishes after the minute that's named, and not otherwise.
 pub fn last_chance_is_exact(progress: Journey, guide: Guide, chosen: Target, at: Minute) -> Bool {
   require guide.trip == progress.answers.trip and at >= progress.now()
@@ -136,49 +89,6 @@ pub fn last_chance_is_exact(progress: Journey, guide: Guide, chosen: Target, at:
   is_missed = verdict_after(progress, guide, stage, at) == :missed
   plan = Fallback(progress, guide, stage) else return is_missed
   is_missed == (at > plan.last_chance)
-}
-
-// Whichever faster pace she changes to, it saves her flight only if she was told of it or a slower
-// one. The pace that she was told of does save it, and brings the verdict that was promised.
-pub fn suggestion_comes_true(
-  progress: Journey,
-  faster: FasterGuides,
-  pace: Pace,
-  hurried_guide: Guide,
-) -> Bool {
-  require faster.trip == progress.answers.trip and not progress.has_boarded()
-  require pace.is_faster_than(faster.trip.walking.pace)
-    and hurried_guide.trip == faster.trip.at_pace(pace)
-  claim result
-
-  verdict = changed_to(progress, pace).advice(hurried_guide)?.verdict else return false
-  told = faster.suggestion(progress) else return verdict == :missed
-  if told.pace == pace { return verdict == told.verdict and verdict != :missed }
-  told.pace.is_faster_than(faster.trip.walking.pace)
-    and (verdict == :missed or pace.is_faster_than(told.pace))
-}
-
-// If she changes to walking briskly, the minute to give up is the one that she was told for that.
-pub fn brisk_minute_comes_true(
-  progress: Journey,
-  brisk: BestRoutes,
-  hurried_guide: Guide,
-  stage: Stage,
-) -> Bool {
-  require brisk.search == brisk_search(progress.answers.trip)
-  require hurried_guide.trip == progress.answers.trip.at_pace(:brisk) and not progress.has_boarded()
-  proved require is_path(progress.answers.trip, progress.end(), stage.all_legs())
-  claim result
-
-  proof how_a_stage_ends(progress.answers.trip, progress.end(), stage)
-  proof hurried_guide.agrees_with(brisk, end_of(progress.end(), stage.all_legs()))
-  last_chance_briskly(progress, brisk, stage)
-    == Fallback(changed_to(progress, :brisk), hurried_guide, stage)?.last_chance
-}
-
-fn changed_to(take progress: Journey, pace: Pace) -> Journey {
-  progress.set_walking(Walking { ..progress.answers.trip.walking, pace })
-  progress
 }
 
 // If a stage takes no longer than the verdict allowed for, the verdict gets no worse. So a
@@ -233,7 +143,7 @@ fn next_stage(progress: Journey, guide: Guide) -> Stage? {
 }
 
 // This is none if the report is refused. Being aboard counts as comfortable.
-fn verdict_after(progress: Journey, guide: Guide, stage: Stage, at: Minute) -> Verdict? {
+pub fn verdict_after(progress: Journey, guide: Guide, stage: Stage, at: Minute) -> Verdict? {
   require guide.trip == progress.answers.trip and at >= progress.now()
   proved require is_path(guide.trip, progress.end(), stage.all_legs())
     and not progress.end().is_aboard()
@@ -245,7 +155,7 @@ fn verdict_after(progress: Journey, guide: Guide, stage: Stage, at: Minute) -> V
   later.advice(guide)?.verdict else :comfortable
 }
 
-proof fn how_a_stage_ends(trip: Trip, start: Standing, stage: Stage) {
+pub proof fn how_a_stage_ends(trip: Trip, start: Standing, stage: Stage) {
   require is_path(trip, start, stage.all_legs()) and not start.is_aboard()
 
   spec purpose = stage.stop()?.purpose

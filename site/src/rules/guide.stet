@@ -1,4 +1,5 @@
 // Chooses a route for a passenger, and says how her connection stands.
+// The claims' 35 and 15 are the two deadlines, written out on purpose, as deadlines.stet explains.
 import ../airport/links { Leg }
 import ../airport/stops { Queues }
 import ./dead_ends { finds_a_way }

@@ -1,4 +1,4 @@
-// What walking faster would do for her. forecasts.stet proves that it comes true.
+// What walking faster would do for her. hurrying_promises.stet proves that it comes true.
 import ./guide { Guide, Verdict, verdict_for }
 import ./journey { Journey }
 import ./search { BestRoutes, Search }

@@ -1,4 +1,5 @@
 // A passenger's answers, and what she has reported since she landed.
+// The claims' 35 and 15 are the two deadlines, written out on purpose, as deadlines.stet explains.
 import json { Json }
 import ../airport/links { Leg }
 import ../airport/places { Place }

@@ -1,4 +1,5 @@
 // The minutes that she has to spare, at each deadline for the chart, and at the closest of them.
+// The claims' 35 and 15 are the two deadlines, written out on purpose, as deadlines.stet explains.
 import ../airport/links { Leg }
 import ../airport/stops { Queues }
 import ./deadlines { closes, duration, total_minutes, works }

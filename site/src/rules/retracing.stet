@@ -18,10 +18,12 @@ pub data WayBack {
   bypassed: List<Link>,
   minutes: Int,
   arrives_at: Int,
-  // These are for her connection, if she then reported that place.
+  // This is what reporting that place at that time would bring, unless `is_tight_for_rides`.
   verdict: Verdict,
+  // Whether there's an open way from that place to her gate.
   has_way_on: Bool,
-  // Reporting it at that time would be comfortable, but it's tight since she might get there later.
+  // The report would bring "comfortable", but a slow lift or shuttle on the way back could spoil
+  // that, so the verdict here is "tight".
   is_tight_for_rides: Bool,
 }
 
@@ -113,7 +115,8 @@ pub fn retrace(progress: Journey, guide: Guide, count: Size) -> Retracing {
     can_go_on(guide.trip, progress.end(), way.legs, progress.left())
   }
 
-  // She's given no hope if the gate would close while she was still on her way back.
+  // She's given no hope if the gate would close while she was still on her way back. The 15 is
+  // written out on purpose, as deadlines.stet explains.
   claim if result is :way_back(way) and way.arrives_at > progress.departure() - 15 {
     way.verdict == :missed
   }

@@ -1,4 +1,5 @@
 // Routes that have the same margin with one length of queue can differ with the others.
+// The claims' 35 and 15 are the two deadlines, written out on purpose, as deadlines.stet explains.
 import ../airport/links { Leg, Link }
 import ../airport/stops { Queues }
 import ./deadlines { duration, gate_closes, lead, lead_splits, minutes }

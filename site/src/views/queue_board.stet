@@ -3,8 +3,9 @@ import fields
 import icons { Icon }
 import extra/data_table
 import widgets/dialog
+import ../airport/rides { Ride }
 import ../airport/stops { Stop }
-import ../rules/deadlines { Ride, bag_drop_closes, gate_closes }
+import ../rules/deadlines { bag_drop_closes, gate_closes }
 import ../rules/trip { Pace }
 
 pub data Listing { name: Text, shortest: Int, usual: Int, longest: Int }
