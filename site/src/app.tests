@@ -16,6 +16,50 @@ test "the first screen answers for seventy minutes" {
     == ["Unlikely from 53 min", "Tight from 67 min", "Comfortable from 104 min"]
 }
 
+// If this has to change, so does the table in README.md.
+test "the journey in the README runs as it's shown" {
+  tab = open_tab("/")
+  tab.click("Kirkholm")
+  expect tab.is_visible("Probably, but it's tight.")
+  expect tab.texts(css(".itinerary .name")).has("Main security")
+  helpers.press(tab, "Guide me through")
+  (tight, comfortable) = ("Probably, but it's tight.", "Yes, it's comfortable.")
+  for (stop, time, button, headline, usual, longest) in [
+    ("Leave the plane", "14:05", "I'm off the plane", tight, "3 min spare", "32 min late"),
+    (
+      "Arrivals passport control",
+      "14:19",
+      "I'm through passport control",
+      tight,
+      "3 min spare",
+      "22 min late",
+    ),
+    ("Baggage reclaim", "14:26", "I have my bags", tight, "3 min spare", "14 min late"),
+    ("Customs", "14:29", "I'm through customs", tight, "3 min spare", "11 min late"),
+    (
+      "Bag re-check",
+      "14:32",
+      "I've been served at bag drop",
+      comfortable,
+      "3 min spare",
+      "0 min spare",
+    ),
+    ("West security", "14:47", "I'm through security", comfortable, "3 min spare", "3 min spare"),
+  ] {
+    expect tab.texts(css(".next-stop h2")) == [stop]
+    tab.type(helpers.time_field, time)
+    helpers.press(tab, button)
+    expect tab.texts(css(".outlook h2, .outlook dd")) == [headline, usual, longest]
+    expect tab.is_visible("New route: use West security instead of Main security.")
+      == (time == "14:32")
+  }
+
+  expect tab.texts(css(".next-stop h2")) == ["Gate A6"]
+  tab.type(helpers.time_field, "14:52")
+  helpers.press(tab, "I'm at the gate")
+  expect tab.is_visible("You made it.")
+}
+
 test "the verdict changes at just the minutes that the slider names" {
   tab = open_tab("/")
   for (layover, headline) in [
