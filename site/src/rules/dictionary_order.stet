@@ -25,13 +25,7 @@ pub proof fn is_not_skipped(front: [Leg], next: [Leg], legs: [Leg], at: Int) {
 
   claim next == legs or comes_before(next, legs)
 
-  prove next[..at] == legs[..at]
-  if at == last and next[at] == legs[at] {
-    prove next == legs[..next.size]
-    prove next == legs or parts_at(next, legs, next.size)
-  } else {
-    prove parts_at(next, legs, at)
-  }
+  if at == last and next[at] == legs[at] { prove next == legs or parts_at(next, legs, next.size) }
 }
 
 // A run of at most `longest` legs is read as a number, with a digit for each leg. This many numbers

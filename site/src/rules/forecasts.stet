@@ -107,9 +107,7 @@ pub fn keeping_up_does_no_harm(progress: Journey, guide: Guide, at: Minute) -> B
   proof how_a_stage_ends(guide.trip, progress.end(), stage)
   choices = choices_for(progress, guide) else return false
   reported = choices.stage(choices.advised) else return false
-  proof ends_by_boarding(guide.trip, progress.end(), advice.legs)
   prove stage.queue is some(queue) and choices.advised == :queue(queue.link)
-  prove reported.queue == stage.queue
   prove end_of(progress.end(), reported.all_legs()) == end_of(progress.end(), stage.all_legs())
   verdict_after(progress, guide, reported, at) is some(next) and Int(next) <= Int(advice.verdict)
 }

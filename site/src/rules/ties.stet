@@ -60,12 +60,12 @@ pub fn best_of_ties(best: BestRoutes, start: Standing) -> List<Leg>? {
   loop {
     spec total = total_of_times(chosen.legs, trip)
 
+    // Each swap keeps the margin and saves some time, so they come to an end.
     invariant is_best(best, start, chosen)
     decreases total
 
     better = first_to_outdo(best, start, chosen) else return chosen.legs
     proof never_later_needs_no_more(trip, start, better, chosen.legs, best.search.queues)
-    proof best.beats(start, better)
     proof outdoing_saves_time(better, chosen.legs, trip)
     chosen.legs = better
   }
@@ -100,7 +100,7 @@ fn first_to_outdo(best: BestRoutes, start: Standing, found: Route) -> List<Leg>?
 
   var front = List<Leg>(), first: List<Leg>? = none
   loop {
-    invariant is_path(trip, start, front)
+    // Until one is found, every route that outdoes `found` is still to come.
     invariant if first is some(legs) {
       is_route(trip, start, legs, :flight) and outdoes(legs, found.legs, trip)
     } else {
@@ -156,7 +156,6 @@ fn next_front(best: BestRoutes, start: Standing, found: Route, front: [Leg]) -> 
     next = front[..size] + [leg]
     proof paths_join(trip, start, front[..size], front[size..])
     proof paths_join(trip, start, front[..size], [leg])
-    prove parts_at(front, next, size)
     prove every legs: List<Leg> {
       every at in 0..=size {
         if is_rival(trip, start, legs, found) and parts_at(front, legs, at) {
@@ -206,7 +205,6 @@ fn next_leg(best: BestRoutes, start: Standing, found: Route, front: [Leg], from:
     never_later_needs_no_more(trip, start, legs, found.legs, best.search.queues)
     lead_is_latest_deadline(trip, start, legs, best.search.queues)
     link_decides_leg(legs[front.size], standing)
-    prove legs[..front.size + 1] == front + [legs[front.size]]
   }
 
   if front.size >= found.lead { return none }
@@ -281,7 +279,6 @@ proof fn rivals_keep_up(best: BestRoutes, start: Standing, legs: [Leg], size: Si
   routes_are_paths(trip, start, legs, :flight)
   paths_join(trip, start, legs[..size], legs[size..])
   paths_join(trip, start, front, back)
-  routes_are_paths(trip, end_of(start, front), back, :flight)
   best.beats(end_of(start, front), back)
   lead_splits(front, back, trip, queues)
   lead_is_latest_deadline(trip, end_of(start, front), back, queues)
